@@ -1,0 +1,215 @@
+// Whole-number sums in a standard order, so that `a + b - 1` and `b - 1 + a` are the same value.
+import big { Integer }
+
+// Unknown whole numbers that are multiplied together, in sorted order. Each is named by a Python
+// expression that works it out, such as `a` or `(a // 2)`, so equal names stand for equal numbers.
+pub type Product = List<Text>
+
+pub data Term { product: Product, coefficient: Integer }
+
+pub type Sum { pub readonly terms: List<Term>, pub readonly constant: Integer }
+  claim is_standard(@terms)
+
+pub fn Sum.of(take constant: Integer) -> Sum { Sum { terms: [], constant } }
+
+pub fn Sum.of_int(n: Int) -> Sum { Sum.of(Integer.from_int(n)) }
+
+pub fn Sum.unknown(name: Str) -> Sum {
+  term = Term { product: [name], coefficient: Integer.from_int(1) }
+  Sum { terms: [term], constant: Integer.from_int(0) }
+}
+
+// Returns the number that the sum is, if it has no unknowns.
+pub fn Sum.as_constant(self) -> Integer? {
+  if @terms.is_empty() { @constant } else { none }
+}
+
+fn add_term(edit terms: List<Term>, product: Product, coefficient: Integer) {
+  proved require is_standard(terms)
+  claim is_standard(terms)
+  claim every other: Product {
+    weight(terms, other)
+      == weight(old terms, other) + if other == product { coefficient.value() } else { 0 }
+  }
+
+  claim every values: Values {
+    total(terms, values)
+      == total(old terms, values) + coefficient.value() * value_of(product, values)
+  }
+
+  if coefficient.is_zero() { return }
+
+  at = terms.find_where(term => term.product >= product) else terms.size
+  if at == terms.size or terms[at].product != product {
+    terms.insert(at, Term { product, coefficient })
+    return
+  }
+
+  combined = terms[at].coefficient.add(coefficient)
+  if combined.is_zero() { _ = terms.remove(at) } else { terms[at].coefficient = combined }
+}
+
+// Returns this sum plus `factor` times the other.
+pub fn Sum.plus_multiple(self, other: Sum, factor: Integer) -> Sum {
+  claim every values: Values {
+    result.value(values) == @value(values) + factor.value() * other.value(values)
+  }
+
+  claim result.constant.value() == @constant.value() + factor.value() * other.constant.value()
+  claim every product: Product {
+    weight(result.terms, product)
+      == weight(@terms, product) + factor.value() * weight(other.terms, product)
+  }
+
+  var terms = @terms
+  for at, term in other.terms {
+    invariant is_standard(terms)
+    invariant every product: Product {
+      weight(terms, product)
+        == weight(@terms, product) + factor.value() * weight(other.terms[..at], product)
+    }
+
+    invariant every values: Values {
+      total(terms, values)
+        == total(@terms, values) + factor.value() * total(other.terms[..at], values)
+    }
+
+    add_term(edit terms, term.product, term.coefficient.mul(factor))
+  }
+
+  Sum { terms, constant: @constant.add(other.constant.mul(factor)) }
+}
+
+pub fn Sum.plus(self, other: Sum) -> Sum { @plus_multiple(other, Integer.from_int(1)) }
+
+pub fn Sum.minus(self, other: Sum) -> Sum { @plus_multiple(other, Integer.from_int(-1)) }
+
+pub fn Sum.scaled(self, factor: Integer) -> Sum { Sum.of_int(0).plus_multiple(self, factor) }
+
+pub fn Sum.negated(self) -> Sum { Sum.of_int(0).minus(self) }
+
+// Multiplies out the brackets.
+pub fn Sum.times(self, other: Sum) -> Sum {
+  var terms = @scaled(other.constant).terms
+  for right in other.terms {
+    invariant is_standard(terms)
+
+    add_term(edit terms, right.product, right.coefficient.mul(@constant))
+    for left in @terms {
+      invariant is_standard(terms)
+
+      product = (left.product + copy right.product).sorted()
+      add_term(edit terms, product, left.coefficient.mul(right.coefficient))
+    }
+  }
+
+  Sum { terms, constant: @constant.mul(other.constant) }
+}
+
+// A sum prints as Python, such as `2*a - b + 1`.
+Sum is Shown {
+  fn text(self) -> Text {
+    var text = ""
+    for term in @terms { add_signed(edit text, term.coefficient, term.product) }
+    if text.is_empty() or not @constant.is_zero() { add_signed(edit text, @constant, []) }
+    text
+  }
+}
+
+fn add_signed(edit text: Text, coefficient: Integer, unknowns: [Text]) {
+  if not text.is_empty() {
+    text.add(if coefficient.negative { " - " } else { " + " })
+  } else if coefficient.negative {
+    text.add("-")
+  }
+
+  var factors = copy unknowns
+  digits = coefficient.abs().decimal()
+  if factors.is_empty() or digits != "1" { factors.insert(0, digits) }
+  text.add(factors.join("*"))
+}
+
+// A number for each product. The claims hold for any numbers at all, so they hold for those that
+// real vote counts give.
+pub type Values = Map<Product, Integer>
+
+pub spec fn value_of(product: Product, values: Values) -> Int {
+  if values.get(product) is some(number) { number.value() } else { 0 }
+}
+
+pub spec fn total(terms: [Term], values: Values) -> Int {
+  terms.sum(term => term.coefficient.value() * value_of(term.product, values))
+}
+
+pub spec fn Sum.value(self, values: Values) -> Int { total(@terms, values) + @constant.value() }
+
+// The terms are sorted, like terms are merged, and those that cancel are gone.
+spec fn is_standard(terms: [Term]) -> Bool {
+  (every term in terms { term.coefficient.value() != 0 }) and every j in 0..terms.size {
+    every i in 0..j { terms[i].product < terms[j].product }
+  }
+}
+
+// **Order doesn't matter.** Terms give the very same Sum in whatever order they're added or
+// subtracted, and however they're bracketed.
+pub proof fn order_is_ignored(x: Sum, y: Sum, z: Sum) {
+  claim x.plus(y) == y.plus(x)
+  claim x.plus(y).plus(z) == x.plus(y.plus(z))
+  claim x.minus(y) == x.plus(y.negated())
+
+  if x.plus(y) returns left and y.plus(x) returns right { same_sum(left, right) }
+  if x.plus(y) returns front and y.plus(z) returns back {
+    if front.plus(z) returns left and x.plus(back) returns right { same_sum(left, right) }
+  }
+
+  if y.negated() returns opposite {
+    if x.minus(y) returns left and x.plus(opposite) returns right { same_sum(left, right) }
+  }
+}
+
+proof fn same_sum(x: Sum, y: Sum) {
+  require x.constant.value() == y.constant.value()
+  require every product: Product { weight(x.terms, product) == weight(y.terms, product) }
+  claim x == y
+
+  x.constant.equals_by_value(y.constant)
+  same_terms(x.terms, y.terms)
+}
+
+// How many times the terms count this product.
+spec fn weight(terms: [Term], product: Product) -> Int {
+  terms.sum(term => if term.product == product { term.coefficient.value() } else { 0 })
+}
+
+proof fn weight_is_coefficient(terms: [Term], product: Product) {
+  require is_standard(terms)
+  claim every term in terms {
+    if term.product == product { weight(terms, product) == term.coefficient.value() }
+  }
+
+  claim if every term in terms { term.product != product } { weight(terms, product) == 0 }
+
+  if terms.size > 0 { weight_is_coefficient(terms[..terms.size - 1], product) }
+}
+
+proof fn same_terms(x: [Term], y: [Term]) {
+  require is_standard(x), is_standard(y)
+  require every product: Product { weight(x, product) == weight(y, product) }
+  claim x == y
+
+  if x.last() is some(last) {
+    weight_is_coefficient(x, last.product)
+    weight_is_coefficient(y, last.product)
+  }
+
+  if y.last() is some(last) {
+    weight_is_coefficient(x, last.product)
+    weight_is_coefficient(y, last.product)
+  }
+
+  if x.last() is some(left) and y.last() is some(right) {
+    prove left.product == right.product
+    left.coefficient.equals_by_value(right.coefficient)
+    same_terms(x[..x.size - 1], y[..y.size - 1])
+  }
+}
