@@ -1,5 +1,5 @@
 // Whole-number sums in a standard order, so that `a + b - 1` and `b - 1 + a` are the same value.
-import big { Integer }
+import big { Integer, Nat }
 
 // Unknown whole numbers that are multiplied together, in sorted order. Each is named by a Python
 // expression that works it out, such as `a` or `(a // 2)`, so equal names stand for equal numbers.
@@ -104,6 +104,69 @@ pub fn Sum.times(self, other: Sum) -> Sum {
   }
 
   Sum { terms, constant: @constant.mul(other.constant) }
+}
+
+// Divides by the coefficients' common factor. For whole numbers, `2*a - 3 >= 0` says the same as
+// `a - 2 >= 0`.
+pub fn Sum.in_lowest_terms(self) -> Sum {
+  claim every values: Values { (result.value(values) >= 0) == (@value(values) >= 0) }
+
+  var common = Nat.zero()
+  for term in @terms { common = common.gcd(term.coefficient.magnitude) }
+  divisor = common.to_integer()
+  constant = @constant.div_rem_floor(divisor) else return self  // There are no terms.
+
+  var terms = List<Term>()
+  for at, term in @terms {
+    invariant is_standard(terms)
+    invariant every values: Values {
+      divisor.value() * total(terms, values) == total(@terms[..at], values)
+    }
+
+    division = term.coefficient.div_rem_floor(divisor) else panic("the divisor isn't zero")
+    if not division.remainder.is_zero() { panic("a common factor divides every coefficient") }
+    add_term(edit terms, term.product, division.quotient)
+  }
+
+  Sum { terms, constant: constant.quotient }
+}
+
+// True if adding the two sums would leave no unknowns.
+pub fn Sum.cancels(self, other: Sum) -> Bool {
+  claim every values: Values {
+    if result { total(@terms, values) + total(other.terms, values) == 0 }
+  }
+
+  if @terms.size != other.terms.size { return false }
+  for at, term in @terms {
+    invariant every values: Values {
+      total(@terms[..at], values) + total(other.terms[..at], values) == 0
+    }
+
+    twin = other.terms[at]
+    if term.coefficient.negative == twin.coefficient.negative { return false }
+    if term.product != twin.product { return false }
+    if term.coefficient.magnitude != twin.coefficient.magnitude { return false }
+  }
+
+  true
+}
+
+// Returns what's added and what's subtracted, which are `a + 1` and `b` for `a - b + 1`.
+pub fn Sum.sides(self) -> (Sum, Sum) {
+  var added = List<Term>()
+  for term in @terms {
+    invariant is_standard(added)
+
+    if not term.coefficient.negative { add_term(edit added, term.product, term.coefficient) }
+  }
+
+  left = Sum {
+    terms: added,
+    constant: if @constant.negative { Integer.from_int(0) } else { @constant },
+  }
+
+  (left, left.minus(self))
 }
 
 // A sum prints as Python, such as `2*a - b + 1`.
