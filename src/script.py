@@ -1,0 +1,242 @@
+"""The Python side of script.stet. It translates a function's ast, and refuses anything that it doesn't know."""
+
+from __future__ import annotations
+
+import ast
+import warnings
+from collections import defaultdict
+from contextlib import contextmanager
+
+from stet import Action, Constant, Expression, Function, Operator, Refusal, Relation, Statement, Step
+
+# A tree that's much deeper can't be passed to Stet.
+MAX_DEPTH = 50
+
+OPERATORS = {ast.Add: Operator.add, ast.Sub: Operator.subtract, ast.Mult: Operator.multiply}
+RELATIONS = {
+    ast.Lt: Relation.less,
+    ast.LtE: Relation.at_most,
+    ast.Eq: Relation.equal,
+    ast.NotEq: Relation.not_equal,
+    ast.GtE: Relation.at_least,
+    ast.Gt: Relation.greater,
+}
+
+
+class Script:
+    def __init__(self, source: bytes, name: str | None):
+        module = Module(parse(source))
+        self.definition = module.choose_function(name)
+        self.translation = Translator(self.definition).function()
+
+    @staticmethod
+    def load(source: bytes, name: str | None) -> Script:
+        try:
+            return Script(source, name)
+        except (RecursionError, MemoryError):
+            raise Refusal(None, "the code is nested too deeply") from None
+
+    def function(self) -> Function:
+        return self.translation
+
+
+def parse(source):
+    warnings.simplefilter("ignore")  # The script's style isn't our business.
+    try:
+        tree = ast.parse(source)
+        compile(tree, "script", "exec", dont_inherit=True)  # This finds errors that the parser doesn't.
+    except SyntaxError as error:
+        raise Refusal(error.lineno or None, f"this isn't valid Python: {error.msg}") from None
+    except ValueError as error:
+        raise Refusal(None, f"this isn't valid Python: {error}") from None
+    return tree
+
+
+def unsupported(node):
+    code = ast.unparse(node).partition("\n")[0]
+    return Refusal(node.lineno, f"`{code}` isn't supported")
+
+
+def constant(value):
+    """Returns the Constant for a Python value, or None if there's no such Constant."""
+    match value:
+        case None:
+            return Constant.nothing
+        case bool():
+            return Constant.truth(value)
+        case int():
+            return Constant.whole(value)
+        case str() if not any("\ud800" <= char <= "\udfff" for char in value):
+            return Constant.text(value)
+    return None
+
+
+def literal(value):
+    return Expression.constant(constant(value))
+
+
+class Module:
+    """What the names at the top of a file stand for."""
+
+    def __init__(self, tree):
+        self.tree = tree
+        self.bindings = defaultdict(list)
+        self.note_bindings(tree)
+        for node in ast.walk(tree):
+            if isinstance(node, ast.Global):
+                for name in node.names:
+                    self.bindings[name].append(node)
+
+    def note_bindings(self, node):
+        match node:
+            case ast.FunctionDef(name) | ast.AsyncFunctionDef(name) | ast.ClassDef(name):
+                self.bindings[name].append(node)
+                return  # What's bound inside is local.
+            case (
+                ast.Name(name, ast.Store() | ast.Del())
+                | ast.ExceptHandler(name=name)
+                | ast.MatchAs(name=name)
+                | ast.MatchStar(name)
+                | ast.MatchMapping(rest=name)
+            ):
+                self.bindings[name].append(node)
+            case ast.alias(name, alias):
+                self.bindings[alias or name.partition(".")[0]].append(node)
+        for child in ast.iter_child_nodes(node):
+            self.note_bindings(child)
+
+    def check_unchanged(self, name, definition):
+        """Refuses a name that may stand for something else by the time it's used."""
+        later_imports = [node for node in self.bindings["*"] if node.lineno >= definition.lineno]
+        for node in self.bindings[name] + later_imports:
+            if node is not definition:
+                raise Refusal(node.lineno, f"`{name}` may be changed here, so its meaning isn't certain")
+
+    def choose_function(self, name):
+        functions = {node.name: node for node in self.tree.body if isinstance(node, ast.FunctionDef)}
+        if not functions:
+            raise Refusal(None, "there's no function at the top level of this file")
+        if name is None and len(functions) == 1:
+            [name] = functions
+        if name not in functions:
+            raise Refusal(None, f"name one of these with --function: {', '.join(functions)}")
+        self.check_unchanged(name, functions[name])
+        return functions[name]
+
+
+class Translator:
+    """Translates one function."""
+
+    def __init__(self, definition):
+        self.definition = definition
+        arguments = definition.args
+        self.parameters = [arg.arg for arg in arguments.posonlyargs + arguments.args + arguments.kwonlyargs]
+        stored = [node for node in ast.walk(definition) if isinstance(getattr(node, "ctx", None), ast.Store)]
+        self.locals = {*self.parameters, *(node.id for node in stored if isinstance(node, ast.Name))}
+        self.depth = 0
+
+    @contextmanager
+    def nested(self, node):
+        self.depth += 1
+        if self.depth > MAX_DEPTH:
+            raise Refusal(node.lineno, "the code is nested too deeply")
+        yield
+        self.depth -= 1
+
+    def function(self):
+        definition, arguments = self.definition, self.definition.args
+        if definition.decorator_list:
+            raise Refusal(definition.decorator_list[0].lineno, "a decorator isn't supported")
+        if arguments.vararg or arguments.kwarg:
+            raise Refusal(definition.lineno, "each parameter needs a name of its own, with no * or **")
+        for default in filter(None, arguments.defaults + arguments.kw_defaults):
+            if not (isinstance(default, ast.Constant) and isinstance(default.value, int)):
+                raise Refusal(default.lineno, "parameters are counts, so a default has to be a whole number")
+        return Function(definition.name, self.parameters, self.block(definition.body))
+
+    def block(self, nodes):
+        return [Statement(node.lineno, self.action(node)) for node in nodes]
+
+    def action(self, node):
+        match node:
+            case ast.Return(value):
+                return Action.give(self.expression(value) if value else literal(None))
+            case ast.If(test, yes, no):
+                with self.nested(node):
+                    return Action.fork(self.expression(test), self.block(yes), self.block(no))
+            case ast.Assign(targets, value):
+                return Action.assign([self.target(target) for target in targets], self.expression(value))
+            case ast.AnnAssign(ast.Name() as target, value=value) if value:
+                return Action.assign([self.target(target)], self.expression(value))
+            case ast.AugAssign(ast.Name(name) as target, operator, value) if type(operator) in OPERATORS:
+                total = Expression.arithmetic(Expression.variable(name), [self.step(operator, value)])
+                return Action.assign([self.target(target)], total)
+            case ast.Raise():
+                return Action.throw
+            case ast.Assert(test):
+                return Action.fork(self.expression(test), [], [Statement(node.lineno, Action.throw)])
+            case ast.Pass() | ast.Expr(ast.Constant()):
+                return Action.skip
+            case ast.For() | ast.While():
+                raise Refusal(node.lineno, "the function has a loop")
+        raise unsupported(node)
+
+    def target(self, node):
+        if isinstance(node, ast.Name):
+            return node.id
+        raise unsupported(node)
+
+    def expression(self, node):
+        with self.nested(node):
+            match node:
+                case ast.Constant(value) if constant(value) is not None:
+                    return literal(value)
+                case ast.Name(name):
+                    return self.variable(node, name)
+                case ast.BinOp(op=operator) if type(operator) in OPERATORS:
+                    return self.arithmetic(node)
+                case ast.UnaryOp(ast.USub(), operand):
+                    return Expression.arithmetic(literal(0), [self.step(ast.Sub(), operand)])
+                case ast.UnaryOp(ast.UAdd(), operand):
+                    return Expression.arithmetic(literal(0), [self.step(ast.Add(), operand)])
+                case ast.UnaryOp(ast.Not(), operand):
+                    return Expression.choice(self.expression(operand), literal(False), literal(True))
+                case ast.BoolOp(ast.And(), operands):
+                    return Expression.all_of(self.expressions(operands))
+                case ast.BoolOp(ast.Or(), operands):
+                    return Expression.any_of(self.expressions(operands))
+                case ast.IfExp(test, yes, no):
+                    return Expression.choice(*self.expressions([test, yes, no]))
+                case ast.Compare(first, relations, rest):
+                    links = zip([first, *rest], relations, rest)
+                    return Expression.all_of([self.comparison(node, *link) for link in links])
+            raise unsupported(node)
+
+    def expressions(self, nodes):
+        return [self.expression(node) for node in nodes]
+
+    def variable(self, node, name):
+        if name in self.locals:
+            return Expression.variable(name)
+        raise Refusal(node.lineno, f"`{name}` isn't one of the function's own variables")
+
+    def step(self, operator, operand):
+        return Step(OPERATORS[type(operator)], self.expression(operand))
+
+    def arithmetic(self, node):
+        """Unrolls `a + b + c`, so that a long sum isn't a deep tree."""
+        steps = []
+        while isinstance(node, ast.BinOp) and type(node.op) in OPERATORS:
+            steps.append(self.step(node.op, node.right))
+            node = node.left
+        return Expression.arithmetic(self.expression(node), steps[::-1])
+
+    def comparison(self, node, left, relation, right):
+        match relation, right:
+            case ast.Is(), ast.Constant(None):
+                relation = ast.Eq()
+            case ast.IsNot(), ast.Constant(None):
+                relation = ast.NotEq()
+        if type(relation) not in RELATIONS:
+            raise unsupported(node)
+        return Expression.comparison(self.expression(left), RELATIONS[type(relation)], self.expression(right))

@@ -1,0 +1,58 @@
+fn refusal(source: Str, name: Str? = none) -> Text {
+  _ = Script.load(source, name) catch e { return "{e.line else 0}: {e.message}" }
+  "accepted"
+}
+
+test "a function is translated" {
+  function = Script.load("def f(a, /, b, *, c=1):\n  'Counts.'\n  return a", none).function()
+  expect function.name == "f" and function.parameters == ["a", "b", "c"]
+  expect function.body.map(statement => statement.line) == [2, 3]
+  expect function.body.map(statement => statement.action) == [:skip, :give(:variable("a"))]
+}
+
+test "the function has to be named if there are several" {
+  source = "def f(a, b): pass\ndef g(a, b): pass"
+  expect Script.load(source, "g").function().name == "g"
+  expect refusal(source) == "0: name one of these with --function: f, g"
+  expect refusal(source, "h") == "0: name one of these with --function: f, g"
+  expect refusal("") == "0: there's no function at the top level of this file"
+}
+
+test "what isn't understood is refused, with its line" {
+  expect refusal("def f(a, b):\n  while a: a -= 1") == "2: the function has a loop"
+  expect refusal("def f(a, b):\n  return 1\n  print(a)") == "3: `print(a)` isn't supported"
+  expect refusal("def f(a, b):\n  return a is b") == "2: `a is b` isn't supported"
+  expect refusal("def f(a, b):\n  a.x = 1") == "2: `a.x` isn't supported"
+  expect refusal("def f(a, b):\n  return '\\ud800'") == "2: `'\\ud800'` isn't supported"
+  expect refusal("@cache\ndef f(a, b): pass") == "1: a decorator isn't supported"
+  expect refusal("def f(*a): pass").starts_with("1: each parameter needs a name")
+  expect refusal("def f(a, b=None): pass").starts_with("1: parameters are counts")
+  expect refusal("def f(a, b):\n  return c").starts_with("2: `c` isn't")
+}
+
+test "invalid Python is refused" {
+  expect refusal("def f(a, b)") == "1: this isn't valid Python: expected ':'"
+  expect refusal("def f(a, a): pass").starts_with("1: this isn't valid Python")
+  expect Script.load([0xff, 0], none) fails Refusal { .. }
+}
+
+test "a function that may be replaced is refused" {
+  line = each("f = max", "from other import f", "from other import *", "def g(): global f")
+  expect refusal("def f(a, b): pass\n{line}", "f")
+    == "2: `f` may be changed here, so its meaning isn't certain"
+}
+
+test "code of any depth is passed whole or refused" {
+  depth = each(47, 48, 49, 50, 51, 300, 5000)
+  piece = each("not ", "-", "a if b else ")
+  outcome = refusal("def f(a, b): return {piece.repeat(depth)}a")
+  if outcome == "accepted" {
+    _ = Script.load("def f(a, b): return {piece.repeat(depth)}a", none).function()
+  }
+
+  expect if depth < 50 { outcome == "accepted" } else { outcome.ends_with("nested too deeply") }
+}
+
+test "a long sum isn't deep" {
+  expect Script.load("def f(a, b): return a{" + b".repeat(300)}", none).function().body.size == 1
+}

@@ -1,0 +1,44 @@
+// The part of Python that the checker understands. script.py builds these from Python's ast.
+import big { Integer }
+
+pub type Constant = whole(Integer) | truth(Bool) | text(Text) | nothing
+
+// A constant prints as Python would write it.
+Constant is Shown {
+  fn text(self) -> Text {
+    match self {
+      :whole(number) => number.decimal()
+      :truth(is_true) => if is_true { "True" } else { "False" }
+      :text(text) => "'{text.replace("\\", "\\\\").replace("'", "\\'")}'"
+      :nothing => "None"
+    }
+  }
+}
+
+pub type Operator = add | subtract | multiply
+pub type Relation = less | at_most | equal | not_equal | at_least | greater
+
+pub data Step { operator: Operator, operand: Expression }
+
+pub type Expression =
+  | constant(Constant)
+  | variable(Text)
+  | arithmetic(first: Expression, steps: List<Step>)  // worked out from left to right
+  | comparison(left: Expression, relation: Relation, right: Expression)
+  | all_of(List<Expression>)  // `and`
+  | any_of(List<Expression>)  // `or`
+  | choice(condition: Expression, yes: Expression, no: Expression)
+
+pub type Action =
+  | assign(names: List<Text>, value: Expression)
+  | fork(condition: Expression, yes: List<Statement>, no: List<Statement>)
+  | give(Expression)  // `return`
+  | throw             // `raise`
+  | skip              // `pass`
+
+pub data Statement { line: Int, action: Action }
+
+pub data Function { name: Text, parameters: List<Text>, body: List<Statement> }
+
+// Why a script can't be checked.
+pub data Refusal { line: Int?, message: Text }
