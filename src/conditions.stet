@@ -36,6 +36,12 @@ pub fn Conditions.assuming(take self, sum: Sum) -> Conditions? {
   Conditions { bounds }
 }
 
+pub fn Conditions.assuming_all(take self, sums: [Sum]) -> Conditions? {
+  var conditions = self
+  for sum in sums { conditions = try conditions.assuming(sum) }
+  conditions
+}
+
 // True if one of the conditions is the reverse of `bound >= 0`, as `a <= b` is of `a > b`.
 fn Conditions.excludes(self, bound: Sum) -> Bool {
   claim every values: Values {

@@ -1,0 +1,165 @@
+// Follows every way through a function, to find when it gives each outcome.
+import ./conditions { Conditions }
+import ./sums { Sum }
+import ./syntax { Constant, Expression, Function, Refusal, Statement }
+import ./values { Case, Value, only }
+
+// Every exception is the same outcome, which belongs to neither candidate.
+pub type Outcome = value(Constant) | error
+
+Outcome is Shown {
+  fn text(self) -> Text {
+    match self {
+      :value(constant) => "returns {constant}"
+      :error => "raises an exception"
+    }
+  }
+}
+
+// How a call ends. `line` is that of the last statement that ran.
+pub data Ending { line: Int, outcome: Outcome }
+
+pub data Branch { when: Conditions, ending: Ending }
+
+// Returns the branches of a call whose arguments are these unknowns. Any vote counts take exactly
+// one of them.
+pub fn find(function: Function, unknowns: [Text]) -> List<Branch> {
+  arguments: List<Value> = unknowns.map(name => :whole(Sum.unknown(name)))
+  call(function, arguments, Conditions.always()).map(exit => {
+    Branch { when: exit.when, ending: Ending { line: exit.line, outcome: exit.outcome() } }
+  })
+}
+
+type Variables = Map<Text, Value>
+
+// One way through a function, as far as `line`.
+data Route { when: Conditions, variables: Variables, line: Int }
+
+// One way out of a function.
+data Exit { when: Conditions, value: Value, line: Int }
+
+fn Exit.outcome(self) -> Outcome {
+  if @value is :error { return :error }
+
+  message = "this returns a number that depends on the votes, and not a fixed outcome"
+  :value(@value.as_constant() else fail Refusal { line: @line, message })
+}
+
+fn call(function: Function, arguments: [Value], when: Conditions) -> List<Exit> {
+  require arguments.size == function.parameters.size
+
+  var variables = Map<Text, Value>(), exits = List<Exit>()
+  for at, name in function.parameters { variables[name] = arguments[at] }
+
+  for route in follow(function.body, Route { when, variables, line: 0 }, edit exits) {
+    exits.push(Exit { when: route.when, value: :nothing, line: route.line })
+  }
+
+  exits
+}
+
+// Returns the routes that reach the end of the block, and adds the others to `exits`.
+fn follow(block: [Statement], take start: Route, edit exits: List<Exit>) -> List<Route> {
+  var routes: List<Route> = [start]
+  for statement in block {
+    var next = List<Route>()
+    for route in routes {
+      next.append(perform(statement, route, edit exits) catch e {
+        fail Refusal { line: e.line else statement.line, message: e.message }
+      })
+    }
+
+    routes = next
+  }
+
+  routes
+}
+
+fn perform(statement: Statement, route: Route, edit exits: List<Exit>) -> List<Route> {
+  line = statement.line
+  var onward = List<Route>()
+  match statement.action {
+    :skip => onward.push(Route { ..route, line })
+    :throw => exits.push(Exit { when: route.when, value: :error, line })
+    :give(expression) => for case in evaluate(expression, route.variables, route.when) {
+      exits.push(Exit { when: case.when, value: case.value, line })
+    }
+    :assign(names, expression) => for case in evaluate(expression, route.variables, route.when) {
+      if case.value is :error {
+        exits.push(Exit { when: case.when, value: :error, line })
+        continue
+      }
+
+      var variables = copy route.variables
+      for name in names { variables[name] = case.value }
+      onward.push(Route { when: case.when, variables, line })
+    }
+    :fork(condition, yes, no) => for case in decide(condition, route.variables, route.when) {
+      if case.value is :truth(is_true) {
+        start = Route { when: case.when, variables: copy route.variables, line }
+        onward.append(follow(if is_true { yes } else { no }, start, edit exits))
+      } else {
+        exits.push(Exit { when: case.when, value: :error, line })
+      }
+    }
+  }
+
+  onward
+}
+
+// Each case is true, false or an error.
+fn decide(condition: Expression, variables: Variables, when: Conditions) -> List<Case> {
+  evaluate(condition, variables, when).flat_map(case => values.truth_of(case.value, case.when))
+}
+
+fn evaluate(expression: Expression, variables: Variables, when: Conditions) -> List<Case> {
+  match expression {
+    :constant(constant) => only(when, Value.of(constant))
+    // Python raises UnboundLocalError for a variable that this route hasn't set.
+    :variable(name) => only(when, variables.get(name) else :error)
+    :arithmetic(first, steps) => {
+      var cases = evaluate(first, variables, when)
+      for step in steps {
+        cases = cases.flat_map(
+          left => evaluate(step.operand, variables, left.when).flat_map(right => {
+            values.calculate(left.value, step.operator, right.value, right.when)
+          })
+        )
+      }
+
+      cases
+    }
+    :comparison(first, relation, second) => evaluate(first, variables, when).flat_map(left => {
+      evaluate(second, variables, left.when).flat_map(right => {
+        values.compare(left.value, relation, right.value, right.when)
+      })
+    })
+    :all_of(operands) => short_circuit(operands, false, variables, when)
+    :any_of(operands) => short_circuit(operands, true, variables, when)
+    :choice(condition, yes, no) => decide(condition, variables, when).flat_map(case => {
+      :truth(is_true) = case.value else return only(case.when, :error)
+      evaluate(if is_true { yes } else { no }, variables, case.when)
+    })
+  }
+}
+
+// Gives the first operand whose truth is `stop_at`, or else the last one, as `and` and `or` do.
+fn short_circuit(
+  operands: [Expression],
+  stop_at: Bool,
+  variables: Variables,
+  when: Conditions,
+) -> List<Case> {
+  require operands.size > 0
+
+  cases = evaluate(operands[0], variables, when)
+  if operands.size == 1 { return cases }
+
+  cases.flat_map(case => values.truth_of(case.value, case.when).flat_map(truth => {
+    if truth.value == :truth(not stop_at) {
+      short_circuit(operands[1..], stop_at, variables, truth.when)
+    } else {
+      only(truth.when, case.value)
+    }
+  }))
+}

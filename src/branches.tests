@@ -1,0 +1,48 @@
+import ./script { Script }
+
+// Lists the branches of a function of a and b. Its body starts at line 2.
+fn listed(body: Str) -> List<Text> {
+  function = Script.load("def f(a, b):\n  {body.replace("\n", "\n  ")}", "f").function()
+  find(function, function.parameters).map(branch => {
+    "{branch.when}: line {branch.ending.line} {branch.ending.outcome}"
+  })
+}
+
+test "each branch has its simplified conditions" {
+  expect listed("if a > b: return 'A'\nelif b > a: return 'B'\nreturn 'tie'")
+    == ["b > a: line 3 returns 'B'", "a > b: line 2 returns 'A'", "a == b: line 4 returns 'tie'"]
+}
+
+test "variables are replaced by what they hold" {
+  expect listed("lead = a - b\nlead *= 2\nreturn lead > 3")
+    == ["b + 1 >= a: line 4 returns False", "a >= b + 2: line 4 returns True"]
+}
+
+test "True and False count as 1 and 0" {
+  expect listed("return (a > b) - (a < b)")
+    == ["b > a: line 2 returns -1", "a == b: line 2 returns 0", "a > b: line 2 returns 1"]
+}
+
+test "`and` and `or` give an operand, and stop early" {
+  expect listed("return a > b and 'A' or 'B'")
+    == ["b >= a: line 2 returns 'B'", "a > b: line 2 returns 'A'"]
+  expect listed("return None and 1 + 'x'") == ["True: line 2 returns None"]
+}
+
+test "running off the end returns None" {
+  expect listed("if a > b:\n  return 'A'")
+    == ["a > b: line 3 returns 'A'", "b >= a: line 2 returns None"]
+}
+
+test "exceptions are outcomes" {
+  expect listed("assert a > b\nraise Tie()")
+    == ["b >= a: line 2 raises an exception", "a > b: line 3 raises an exception"]
+  expect listed("if a > b: winner = 'A'\nreturn winner")
+    == ["b >= a: line 3 raises an exception", "a > b: line 3 returns 'A'"]
+}
+
+test "a tally isn't an outcome, and text isn't a number" {
+  expect listed("return a - b") fails Refusal { line: some(2), .. }
+  expect listed("if a:\n  return 'A' * b") fails Refusal { line: some(3), .. }
+  expect listed("return a < None") fails Refusal { line: some(2), .. }
+}

@@ -1,0 +1,116 @@
+// Python's operators, on values that depend on vote counts that aren't known. Where the answer
+// depends on the counts, an operator returns a case for each possibility.
+import ./conditions { Conditions }
+import ./sums { Sum }
+import ./syntax { Constant, Operator, Refusal, Relation }
+
+// An exception is the value `error`, which spreads to whatever uses it. Both operands are worked
+// out even after an error, so that a sum has the same cases whichever term comes first.
+pub type Value = whole(Sum) | truth(Bool) | text(Text) | nothing | error
+
+// The value of an expression while these conditions hold.
+pub data Case { when: Conditions, value: Value }
+
+pub fn only(when: Conditions, take value: Value) -> List<Case> { [Case { when, value }] }
+
+pub fn Value.of(constant: Constant) -> Value {
+  match constant {
+    :whole(number) => :whole(Sum.of(number))
+    :truth(is_true) => :truth(is_true)
+    :text(text) => :text(text)
+    :nothing => :nothing
+  }
+}
+
+// Returns none for an error, or a value that depends on the counts.
+pub fn Value.as_constant(self) -> Constant? {
+  match self {
+    :whole(sum) => :whole(try sum.as_constant())
+    :truth(is_true) => :truth(is_true)
+    :text(text) => :text(text)
+    :nothing => :nothing
+    :error => none
+  }
+}
+
+// In Python, True and False are also 1 and 0.
+fn Value.as_sum(self) -> Sum? {
+  match self {
+    :whole(sum) => sum
+    :truth(is_true) => Sum.of_int(if is_true { 1 } else { 0 })
+    :text(_) | :nothing | :error => none
+  }
+}
+
+// The statement that's being followed fills in the line.
+pub fn refusal(message: Str) -> Refusal { Refusal { line: none, message } }
+
+pub fn calculate(left: Value, operator: Operator, right: Value, when: Conditions) -> List<Case> {
+  if left is :error or right is :error { return only(when, :error) }
+
+  (some(x), some(y)) =
+    (left.as_sum(), right.as_sum()) else fail refusal("arithmetic is only supported on numbers")
+
+  match operator {
+    :add => only(when, :whole(x.plus(y)))
+    :subtract => only(when, :whole(x.minus(y)))
+    :multiply => only(when, :whole(x.times(y)))
+  }
+}
+
+// Each case is true, false or an error, as `if value:` would find it.
+pub fn truth_of(value: Value, when: Conditions) -> List<Case> {
+  match value {
+    :whole(_) => compare(value, :not_equal, :whole(Sum.of_int(0)), when)
+    :truth(_) | :error => only(when, value)
+    :text(text) => only(when, :truth(not text.is_empty()))
+    :nothing => only(when, :truth(false))
+  }
+}
+
+// Each case is true, false or an error.
+pub fn compare(left: Value, relation: Relation, right: Value, when: Conditions) -> List<Case> {
+  if left is :error or right is :error { return only(when, :error) }
+
+  if left.as_sum() is some(x) and right.as_sum() is some(y) {
+    return compare_with_zero(x.minus(y), relation, when)
+  }
+
+  if left is :text(x) and right is :text(y) {
+    return only(
+      when,
+      :truth(accepts(relation, if x < y { :below } else if x == y { :level } else { :above })),
+    )
+  }
+
+  if relation is not :equal | :not_equal { fail refusal("these values can't be put in order") }
+
+  only(when, :truth((left == right) == (relation is :equal)))
+}
+
+// Where the left side of a comparison stands.
+type Order = below | level | above
+
+table accepts(relation: Relation, order: Order) -> Bool {
+  :less or :at_most or :not_equal     | :below => true
+  :equal or :at_most or :at_least     | :level => true
+  :greater or :at_least or :not_equal | :above => true
+  _                                   | _      => false
+}
+
+fn compare_with_zero(sum: Sum, relation: Relation, when: Conditions) -> List<Case> {
+  one = Sum.of_int(1)
+  below = sum.negated().minus(one)
+  above = sum.minus(one)
+
+  // Each way for the test to go, with the sums that are then at least zero.
+  ways: List<(Order, List<Sum>)> = match relation {
+    :less | :at_least => [(:below, [below]), (:above, [sum])]
+    :at_most | :greater => [(:below, [sum.negated()]), (:above, [above])]
+    :equal | :not_equal => [(:below, [below]), (:level, [sum, sum.negated()]), (:above, [above])]
+  }
+
+  ways.filter_map(((order, bounds)) => {
+    Case { when: try when.assuming_all(bounds), value: :truth(accepts(relation, order)) }
+  })
+}
