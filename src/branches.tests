@@ -1,8 +1,8 @@
-import ./script { Script }
+import ./samples
 
 // Lists the branches of a function of a and b. Its body starts at line 2.
 fn listed(body: Str) -> List<Text> {
-  function = Script.load("def f(a, b):\n  {body.replace("\n", "\n  ")}", "f").function()
+  function = samples.load("a, b", body).function()
   find(function, function.parameters).map(branch => {
     "{branch.when}: line {branch.ending.line} {branch.ending.outcome}"
   })

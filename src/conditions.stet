@@ -37,9 +37,38 @@ pub fn Conditions.assuming(take self, sum: Sum) -> Conditions? {
 }
 
 pub fn Conditions.assuming_all(take self, sums: [Sum]) -> Conditions? {
+  claim every values: Values {
+    (result is some(all) and all.hold(values))
+      == (old @hold(values) and every sum in sums { sum.value(values) >= 0 })
+  }
+
   var conditions = self
-  for sum in sums { conditions = try conditions.assuming(sum) }
+  for at, sum in sums {
+    invariant every values: Values {
+      conditions.hold(values)
+        == (old @hold(values) and every done in sums[..at] { done.value(values) >= 0 })
+    }
+
+    conditions = try conditions.assuming(sum)
+  }
+
   conditions
+}
+
+// True if no whole numbers meet both sets of conditions as well as what's `given`. False only means
+// that no contradiction was found.
+pub fn Conditions.contradict(self, other: Conditions, given: Conditions) -> Bool {
+  claim every values: Values {
+    if result {
+      not (@hold(values) and other.hold(values) and given.hold(values))
+    }
+  }
+
+  // Most pairs of branches are told apart here, with nothing copied.
+  if other.bounds.any(bound => @excludes(bound)) { return true }
+
+  both = @assuming_all(other.bounds) else return true
+  both.assuming_all(given.bounds) is none
 }
 
 // True if one of the conditions is the reverse of `bound >= 0`, as `a <= b` is of `a > b`.

@@ -111,6 +111,6 @@ fn compare_with_zero(sum: Sum, relation: Relation, when: Conditions) -> List<Cas
   }
 
   ways.filter_map(((order, bounds)) => {
-    Case { when: try when.assuming_all(bounds), value: :truth(accepts(relation, order)) }
+    Case { when: try (copy when).assuming_all(bounds), value: :truth(accepts(relation, order)) }
   })
 }

@@ -1,0 +1,36 @@
+import ./samples
+
+fn unmatched_lines(parameters: Str, body: Str) -> List<Int> {
+  script = samples.load(parameters, body)
+  roles = samples.roles_of(script)
+  Versions.of(script.function(), roles).unmatched(roles).map(branch => branch.ending.line)
+}
+
+test "an even function is matched however it's written" {
+  body = each(
+    "if a > b: return 'A'\nif b > a: return 'B'\nreturn 'tie'",
+    "if a == b: return 'tie'\nreturn 'A' if a >= b else 'B'",
+    "if a - b >= 1: return 'A'\nif not a != b: raise Tie\nreturn 'B'",
+    "if a < 0: return 'A'\nreturn 'tie'",
+    "if 2 * a > 2 * b + 1: return 'A'\nif a < b: return 'B'",
+  )
+  expect unmatched_lines("a, b", body).is_empty()
+}
+
+test "a tie-break is matched" {
+  body = """
+    if a1 > b1 or (a1 == b1 and a2 > b2): return 'A'
+    if a2 == b2 and b1 == a1: return 'tie'
+    return 'B'
+    """
+  expect unmatched_lines("a1, a2, b1, b2", body).is_empty()
+}
+
+test "only the branch that takes the tie is unmatched" {
+  expect unmatched_lines("a, b", "if a >= b: return 'A'\nreturn 'B'") == [2]
+  expect unmatched_lines("a, b", "if a > b: return 'A'\nreturn 'B'") == [3]
+}
+
+test "a difference that's far away is still unmatched" {
+  expect unmatched_lines("a, b", "if a > 1000000 + b: return 'A'\nreturn 'tie'") == [2, 3]
+}
