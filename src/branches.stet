@@ -5,12 +5,12 @@ import ./syntax { Constant, Expression, Function, Refusal, Statement }
 import ./values { Case, Value, only }
 
 // Every exception is the same outcome, which belongs to neither candidate.
-pub type Outcome = value(Constant) | error
+pub type Outcome = fixed(Constant) | error
 
 Outcome is Shown {
   fn text(self) -> Text {
     match self {
-      :value(constant) => "returns {constant}"
+      :fixed(constant) => "returns {constant}"
       :error => "raises an exception"
     }
   }
@@ -42,7 +42,7 @@ fn Exit.outcome(self) -> Outcome {
   if @value is :error { return :error }
 
   message = "this returns a number that depends on the votes, and not a fixed outcome"
-  :value(@value.as_constant() else fail Refusal { line: @line, message })
+  :fixed(@value.as_constant() else fail Refusal { line: @line, message })
 }
 
 fn call(function: Function, arguments: [Value], when: Conditions) -> List<Exit> {

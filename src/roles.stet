@@ -41,8 +41,8 @@ pub fn Roles.pair_inputs(edit self, first: Str, second: Str) {
 
 pub fn Roles.pair_outcomes(edit self, first: Constant, second: Constant) {
   claim if succeeds {
-    @swap_outcome(:value(first)) == :value(second)
-      and @swap_outcome(:value(second)) == :value(first)
+    @swap_outcome(:fixed(first)) == :fixed(second)
+      and @swap_outcome(:fixed(second)) == :fixed(first)
   }
 
   if not @outcomes.add(first, second) { fail RoleError.outcome_repeated(first, second) }
@@ -57,7 +57,7 @@ pub fn Roles.swap_inputs<T: Copy>(self, inputs: [T]) -> List<T> {
 
 pub fn Roles.swap_outcome(self, outcome: Outcome) -> Outcome {
   match outcome {
-    :value(constant) => :value(@outcomes.partner(constant))
+    :fixed(constant) => :fixed(@outcomes.partner(constant))
     :error => :error
   }
 }

@@ -9,8 +9,8 @@ test "each candidate gets the other's inputs, and shared ones stay" {
 test "each candidate gets the other's outcomes, and shared ones stay" {
   var roles = Roles.new([])
   roles.pair_outcomes(:text("A"), :text("B"))
-  expect roles.swap_outcome(:value(:text("B"))) == :value(:text("A"))
-  expect roles.swap_outcome(:value(:text("tie"))) == :value(:text("tie"))
+  expect roles.swap_outcome(:fixed(:text("B"))) == :fixed(:text("A"))
+  expect roles.swap_outcome(:fixed(:text("tie"))) == :fixed(:text("tie"))
   expect roles.swap_outcome(:error) == :error
 }
 

@@ -7,10 +7,13 @@ import warnings
 from collections import defaultdict
 from contextlib import contextmanager
 
-from stet import Action, Constant, Expression, Function, Operator, Refusal, Relation, Statement, Step
+from stet import Action, Constant, Expression, Function, Operator, Outcome, Refusal, Relation, Run, Statement, Step
 
 # A tree that's much deeper can't be passed to Stet.
 MAX_DEPTH = 50
+
+# The variable in which a call notes its lines. It isn't an identifier, so no script can name it.
+LINES = "<lines>"
 
 OPERATORS = {ast.Add: Operator.add, ast.Sub: Operator.subtract, ast.Mult: Operator.multiply}
 RELATIONS = {
@@ -26,8 +29,11 @@ RELATIONS = {
 class Script:
     def __init__(self, source: bytes, name: str | None):
         module = Module(parse(source))
-        self.definition = module.choose_function(name)
-        self.translation = Translator(self.definition).function()
+        definition = module.choose_function(name)
+        self.translation = Translator(definition).function()
+
+        # This comes second, so that only code that has been understood can be run.
+        self.code = Runnable().compile([definition])
 
     @staticmethod
     def load(source: bytes, name: str | None) -> Script:
@@ -38,6 +44,21 @@ class Script:
 
     def function(self) -> Function:
         return self.translation
+
+    def run(self, elections: list[list[int]]) -> list[Run]:
+        names = {"__builtins__": {}}
+        exec(self.code, names)
+        function = names[self.translation.name]
+        runs = []
+        for votes in elections:
+            lines = names[LINES] = []
+            try:
+                result = function(*votes)
+            except Exception:
+                runs.append(Run(votes, lines, Outcome.error))
+            else:
+                runs.append(Run(votes, lines, Outcome.fixed(constant(result))))
+        return runs
 
 
 def parse(source):
@@ -73,6 +94,11 @@ def constant(value):
 
 def literal(value):
     return Expression.constant(constant(value))
+
+
+def parameters_of(definition):
+    arguments = definition.args
+    return [argument.arg for argument in arguments.posonlyargs + arguments.args + arguments.kwonlyargs]
 
 
 class Module:
@@ -129,8 +155,7 @@ class Translator:
 
     def __init__(self, definition):
         self.definition = definition
-        arguments = definition.args
-        self.parameters = [arg.arg for arg in arguments.posonlyargs + arguments.args + arguments.kwonlyargs]
+        self.parameters = parameters_of(definition)
         stored = [node for node in ast.walk(definition) if isinstance(getattr(node, "ctx", None), ast.Store)]
         self.locals = {*self.parameters, *(node.id for node in stored if isinstance(node, ast.Name))}
         self.depth = 0
@@ -240,3 +265,44 @@ class Translator:
         if type(relation) not in RELATIONS:
             raise unsupported(node)
         return Expression.comparison(self.expression(left), RELATIONS[type(relation)], self.expression(right))
+
+
+class Runnable(ast.NodeTransformer):
+    """Makes each statement note its line, and removes the parts that Translator doesn't look at.
+
+    Those are annotations, defaults and the details of exceptions, and they could hold any code.
+    """
+
+    def compile(self, definitions):
+        tree = ast.Module([self.visit(definition) for definition in definitions], type_ignores=[])
+        return compile(ast.fix_missing_locations(tree), "script", "exec", dont_inherit=True, optimize=0)
+
+    def visit_FunctionDef(self, node):
+        parameters = [ast.arg(name) for name in parameters_of(node)]
+        node.args = ast.arguments(posonlyargs=parameters, args=[], kwonlyargs=[], kw_defaults=[], defaults=[])
+        node.returns = None
+        node.body = self.block(node.body)
+        return node
+
+    def block(self, statements):
+        block = []
+        for statement in statements:
+            append = ast.Attribute(ast.Name(LINES, ast.Load()), "append", ast.Load())
+            block.append(ast.Expr(ast.Call(append, [ast.Constant(statement.lineno)], [])))
+            block.append(self.visit(statement))
+        return block
+
+    def generic_visit(self, node):
+        return node  # Expressions are run just as they're written.
+
+    def visit_If(self, node):
+        return ast.If(node.test, self.block(node.body), self.block(node.orelse))
+
+    def visit_AnnAssign(self, node):
+        return ast.Assign([node.target], node.value)
+
+    def visit_Assert(self, node):
+        return ast.Assert(node.test)
+
+    def visit_Raise(self, node):
+        return ast.Assert(ast.Constant(False))

@@ -1,12 +1,22 @@
-// Reads a counting function with Python's own parser. script.py answers the port.
+// Reads and runs a counting function with Python itself. script.py answers the port.
+import ./branches { Ending, Outcome }
 import ./syntax { Function, Refusal }
 
 // One function of a Python file, which uses only what syntax.stet can express.
 pub foreign type Script
+
+// One call of the function, with the lines of the statements that it ran.
+pub data Run { votes: List<Int>, lines: Lines, outcome: Outcome }
+pub type Lines = List<Int> where it.size > 0
+
+pub fn Run.ending(self) -> Ending { Ending { line: @lines[@lines.size - 1], outcome: @outcome } }
 
 pub port Scripts {
   // The name may be left out if the file has only one function.
   Script.load(source: [u8], name: Str?) readonly -> Script fails Refusal
 
   Script.function(self) readonly -> Function
+
+  // Calls the function once with each list of arguments. The rest of the file is never run.
+  Script.run(self, elections: [List<Int>]) readonly -> List<Run>
 }

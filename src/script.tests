@@ -56,3 +56,27 @@ test "code of any depth is passed whole or refused" {
 test "a long sum isn't deep" {
   expect Script.load("def f(a, b): return a{" + b".repeat(300)}", none).function().body.size == 1
 }
+
+test "a run gives the outcome and the lines that led to it" {
+  script = Script.load("def f(a, *, b):\n  if a > b:\n    return 'A'\n  assert a == b", none)
+  expect script.run([[1, 0], [0, 1], [2, 2]]) == [
+    Run { votes: [1, 0], lines: [2, 3], outcome: :fixed(:text("A")) },
+    Run { votes: [0, 1], lines: [2, 4], outcome: :error },
+    Run { votes: [2, 2], lines: [2, 4], outcome: :fixed(:nothing) },
+  ]
+}
+
+test "code that wasn't translated is never run" {
+  // Each of these would never finish.
+  forever = "[0 for x in [[0]] for _ in x if x.__setitem__(slice(None), x + [0])]"
+  source = """
+    while True: pass
+    def f(a: {forever}, b) -> {forever}:
+      c: {forever} = a
+      assert c, {forever}
+      raise SystemExit({forever})
+    """
+  runs = Script.load(source, none).run([[0, 0], [1, 0]])
+  expect runs.map(run => run.ending())
+    == [Ending { line: 4, outcome: :error }, Ending { line: 5, outcome: :error }]
+}
