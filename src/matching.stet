@@ -22,7 +22,7 @@ pub fn Versions.of(function: Function, roles: Roles) -> Versions {
 
 // Returns the original's branches for which swapping the candidates may not swap the outcome.
 pub fn Versions.unmatched(self, roles: Roles) -> List<Branch> {
-  claim if result.is_empty() { @is_even(roles) }
+  claim every branch in @original { result.has(branch) or @swaps_outcome(branch, roles) }
 
   @original.filter(branch => not @has_match(branch, roles))
 }
@@ -40,12 +40,8 @@ fn Versions.has_match(self, branch: Branch, roles: Roles) -> Bool {
     )
 }
 
-// Whichever branch any counts take, swapping the candidates swaps its outcome.
-pub spec fn Versions.is_even(self, roles: Roles) -> Bool {
-  every branch in @original { @swaps_outcome(branch, roles) }
-}
-
-spec fn Versions.swaps_outcome(self, branch: Branch, roles: Roles) -> Bool {
+// For any counts that take this branch, swapping the candidates swaps the outcome.
+pub spec fn Versions.swaps_outcome(self, branch: Branch, roles: Roles) -> Bool {
   every values: Values {
     if @given.hold(values) and branch.when.hold(values) and has_one_outcome(@swapped, values) {
       every other in @swapped {

@@ -1,0 +1,46 @@
+// Decides whether a function is even, biased or undecided.
+import ./branches { Branch }
+import ./matching { Versions }
+import ./roles { Roles }
+import ./script { Script }
+import ./search { Bias }
+
+pub type Verdict = even | biased | undecided
+
+pub data Findings {
+  biases: List<Bias>,
+  undecided: List<Branch>,  // unmatched, with no example
+}
+
+pub fn Findings.verdict(self) -> Verdict {
+  if not @biases.is_empty() {
+    :biased
+  } else if not @undecided.is_empty() {
+    :undecided
+  } else {
+    :even
+  }
+}
+
+pub fn judge(script: Script, versions: Versions, roles: Roles, max_votes: Size) -> Findings {
+  // **Nobody is wrongly cleared.**
+  claim if result.verdict() is :even {
+    every branch in versions.original { versions.swaps_outcome(branch, roles) }
+  }
+
+  // **Nobody is accused without an example.**
+  claim (result.verdict() is :biased) == (result.biases.size > 0)
+  claim every bias in result.biases { bias.is_genuine(roles) }
+
+  // **No difference goes unreported.**
+  claim every branch in versions.original {
+    versions.swaps_outcome(branch, roles)
+      or result.biases.any(bias => bias.explains(branch.ending))
+      or result.undecided.has(branch)
+  }
+
+  unmatched = versions.unmatched(roles)
+  biases = search.find_biases(script, roles, unmatched.map(branch => branch.ending), max_votes)
+  undecided = unmatched.filter(branch => not search.is_explained(branch.ending, biases))
+  Findings { biases, undecided }
+}

@@ -1,0 +1,30 @@
+import ./samples
+
+fn findings(parameters: Str, body: Str) -> Findings {
+  script = samples.load(parameters, body)
+  roles = samples.roles_of(script)
+  judge(script, Versions.of(script.function(), roles), roles, 12)
+}
+
+fn verdict(parameters: Str, body: Str) -> Verdict { findings(parameters, body).verdict() }
+
+test "each verdict" {
+  expect verdict("a, b", "if a > b: return 'A'\nif b > a: return 'B'") == :even
+  expect verdict("a, b", "return 'A' if a >= b else 'B'") == :biased
+  expect verdict("a, b", "if a > b + 5000: return 'A'") == :undecided
+}
+
+test "an even function that can't be matched is undecided, and not biased" {
+  expect verdict("a, b", "if a * a > b * b: return 'A'\nif b > a: return 'B'") == :undecided
+}
+
+test "a bias doesn't hide a difference elsewhere" {
+  found = findings("a, b", "if a == 5000: return 'recount'\nreturn 'A' if a >= b else 'B'")
+  expect found.verdict() == :biased and found.biases.size == 1
+  expect found.undecided.any(branch => branch.ending.line == 2)
+}
+
+test "an exception for only one candidate is a bias" {
+  body = "if a > b: winner = 'A'\nif a == b: winner = 'tie'\nreturn winner"
+  expect findings("a, b", body).biases.map(bias => bias.swapped.outcome) == [:error]
+}
