@@ -29,6 +29,16 @@ pub type RoleError =
   | input_repeated(Text, Text)
   | outcome_repeated(Constant, Constant)
 
+RoleError is Shown {
+  fn text(self) -> Text {
+    match self {
+      :no_such_input(name) => "the function has no parameter named {name}"
+      :input_repeated(first, second) => "--inputs {first} {second} names a parameter again"
+      :outcome_repeated(first, second) => "--outcomes {first} {second} names an outcome again"
+    }
+  }
+}
+
 pub fn Roles.new(take parameters: List<Text>) -> Roles {
   Roles { parameters, inputs: Pairing {}, outcomes: Pairing {} }
 }

@@ -3,6 +3,7 @@
 from __future__ import annotations
 
 import ast
+import tokenize
 import warnings
 from collections import defaultdict
 from contextlib import contextmanager
@@ -28,6 +29,7 @@ RELATIONS = {
 
 class Script:
     def __init__(self, source: bytes, name: str | None):
+        self.source = source
         module = Module(parse(source))
         definition = module.choose_function(name)
         self.translation = Translator(definition).function()
@@ -45,6 +47,10 @@ class Script:
     def function(self) -> Function:
         return self.translation
 
+    def source_lines(self) -> list[str]:
+        encoding, _ = tokenize.detect_encoding(iter(self.source.splitlines(keepends=True)).__next__)
+        return [line.decode(encoding, "replace").expandtabs(4) for line in self.source.splitlines()]
+
     def run(self, elections: list[list[int]]) -> list[Run]:
         names = {"__builtins__": {}}
         exec(self.code, names)
@@ -59,6 +65,13 @@ class Script:
             else:
                 runs.append(Run(votes, lines, Outcome.fixed(constant(result))))
         return runs
+
+
+def parse_literal(code: str) -> Constant | None:
+    try:
+        return constant(ast.literal_eval(code))
+    except (SyntaxError, ValueError, TypeError, RecursionError, MemoryError):
+        return None
 
 
 def parse(source):

@@ -1,6 +1,6 @@
 // Reads and runs a counting function with Python itself. script.py answers the port.
 import ./branches { Ending, Outcome }
-import ./syntax { Function, Refusal }
+import ./syntax { Constant, Function, Refusal }
 
 // One function of a Python file, which uses only what syntax.stet can express.
 pub foreign type Script
@@ -16,7 +16,11 @@ pub port Scripts {
   Script.load(source: [u8], name: Str?) readonly -> Script fails Refusal
 
   Script.function(self) readonly -> Function
+  Script.source_lines(self) readonly -> List<Text>
 
   // Calls the function once with each list of arguments. The rest of the file is never run.
   Script.run(self, elections: [List<Int>]) readonly -> List<Run>
+
+  // Reads a Python literal, such as `-1`, `None` or `'1'`.
+  parse_literal(code: Str) readonly -> Constant?
 }

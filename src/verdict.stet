@@ -13,6 +13,8 @@ pub data Findings {
 }
 
 pub fn Findings.verdict(self) -> Verdict {
+  claim (result is :biased) == (@biases.size > 0)
+
   if not @biases.is_empty() {
     :biased
   } else if not @undecided.is_empty() {
@@ -29,7 +31,6 @@ pub fn judge(script: Script, versions: Versions, roles: Roles, max_votes: Size) 
   }
 
   // **Nobody is accused without an example.**
-  claim (result.verdict() is :biased) == (result.biases.size > 0)
   claim every bias in result.biases { bias.is_genuine(roles) }
 
   // **No difference goes unreported.**

@@ -1,0 +1,107 @@
+import server/scenarios { CommandResult, run_command }
+
+const a_and_b = "--inputs a b --outcomes A B"
+
+const even = """
+  def winner(a, b):
+      if a > b:
+          return "A"
+      if b > a:
+          return "B"
+      return "tie"
+  """
+
+// Runs the command on a file named count.py.
+fn check(source: Str, arguments: Str = a_and_b) -> CommandResult {
+  var answer = CommandResult {}
+  scenarios.run(main, autostart: false, files: [("count.py", source)], () => {
+    answer = run_command("count.py {arguments}")
+  })
+
+  answer
+}
+
+fn refused(message: Str) -> CommandResult {
+  CommandResult { exit_code: 2, stderr: "even-treatment: {message}\n" }
+}
+
+test "an even function" with scenarios {
+  expect check(even) == CommandResult {
+    stdout: "even: winner treats the two candidates alike, whatever the counts.\n",
+  }
+}
+
+test "a tie that favors whoever comes first" with scenarios {
+  stdout = """
+    biased: winner treats the two candidates differently.
+
+    winner(a=0, b=0) returns 'A'
+        2 |     if a >= b:
+        3 |         return "A"
+    Swapping the candidates leaves these counts the same, so it should also return 'B'.
+
+    """
+  expect check(even.replace("a > b", "a >= b")) == CommandResult { exit_code: 1, stdout }
+}
+
+test "a bias shows both calls" with scenarios {
+  stdout = """
+    biased: winner treats the two candidates differently.
+
+    winner(a=1, b=0) returns 'A'
+        2 |     if a > b:
+        3 |         return "A"
+    With the candidates swapped it should return 'B', but
+    winner(a=0, b=1) returns 'tie'
+        2 |     if a > b:
+        4 |     if b > a + 1:
+        6 |     return "tie"
+
+    """
+  expect check(even.replace("b > a", "b > a + 1")) == CommandResult { exit_code: 1, stdout }
+}
+
+test "a difference with no example is undecided, until the search reaches one" with scenarios {
+  source = even.replace("a > b", "a > b or a == b == 80 - a")
+  stdout = """
+    undecided: winner doesn't match its mirror image, but no example of bias was found.
+
+    Undecided: nothing matches the branch that returns 'A'
+        3 |         return "A"
+    when a + b == 80 and a == b.
+
+    The search covered counts that add up to 79 or less. --max-votes takes it further.
+
+    """
+  expect check(source, "{a_and_b} --max-votes 79") == CommandResult { exit_code: 3, stdout }
+  expect check(source, "{a_and_b} --max-votes 80").stdout.contains("winner(a=40, b=40) returns 'A'")
+}
+
+test "outcomes may be numbers, or strings that look like them" with scenarios {
+  numbers = even.replace("\"A\"", "1").replace("\"B\"", "-1")
+  expect check(numbers, "-i a b -o 1 -1").exit_code == 0
+  digits = even.replace("\"A\"", "'1'").replace("\"B\"", "'2'")
+  expect check(digits, "-i a b -o \"'1'\" \"'2'\"").exit_code == 0
+  expect check(digits, "-i a b -o 1 2") == refused(
+    "count.py: the function never returns 1 or 2: it returns '1', or returns '2', or returns 'tie'"
+  )
+}
+
+test "roles that may have been left out or misspelled are pointed out" with scenarios {
+  expect check(even, "-i a b -o A b").stdout.contains("It never returns 'b'.")
+  expect check(even.replace("(a, b)", "(a, b, quorum)")).stdout
+    .contains("belong to neither: quorum.")
+}
+
+test "what can't be checked exits with 2" with scenarios {
+  expect check("def f(a, b):\n  for _ in a: pass") == refused("count.py:2: the function has a loop")
+  expect check(even, "-i a c -o A B") == refused("the function has no parameter named c")
+  expect check(even, "-i a b -i b a -o A B") == refused("--inputs b a names a parameter again")
+  expect check(even, "-i a b -o A A") == refused("--outcomes 'A' 'A' names an outcome again")
+  expect check(even, "-i a b").exit_code == 2
+}
+
+test "a script can't send control codes to the terminal" with scenarios {
+  output = check("def f(a, b): return 'A'  # \u{1b}[2J").stdout
+  expect output.starts_with("biased") and not output.has(0x1b)
+}

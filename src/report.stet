@@ -1,0 +1,94 @@
+// Words the findings for a returning officer.
+import printf
+import ./branches { Branch, Ending }
+import ./roles { Roles }
+import ./script { Run }
+import ./search { Bias }
+import ./verdict { Findings }
+
+pub data Report {
+  name: Text,          // the function's
+  source: List<Text>,  // the file's lines
+  roles: Roles,
+  notes: List<Text>,
+  max_votes: Size,
+  findings: Findings,
+}
+
+pub fn Report.text(self) -> Text {
+  var lines: List<Text> = [@headline()]
+  lines.extend(@notes)
+  for bias in @findings.biases { lines.append([""] + @bias_lines(bias)) }
+  for _, group in @findings.undecided.group_by(branch => branch.ending) {
+    lines.append([""] + @undecided_lines(group))
+  }
+
+  if not @findings.undecided.is_empty() {
+    lines.push("")
+    lines.push(
+      "The search covered counts that add up to {@max_votes} or less. --max-votes takes it further."
+    )
+  }
+
+  // A script's own text mustn't be able to redraw the verdict on a terminal.
+  lines.map(line => "{printf.replace_control_chars(line)}\n").join("")
+}
+
+fn Report.headline(self) -> Text {
+  match @findings.verdict() {
+    :even => "even: {@name} treats the two candidates alike, whatever the counts."
+    :biased => "biased: {@name} treats the two candidates differently."
+    :undecided =>
+      "undecided: {@name} doesn't match its mirror image, but no example of bias was found."
+  }
+}
+
+fn Report.bias_lines(self, bias: Bias) -> List<Text> {
+  expected = match @roles.swap_outcome(bias.original.outcome) {
+    :fixed(constant) => "return {constant}"
+    :error => "raise one too"
+  }
+
+  var lines = @run_lines(bias.original)
+  if bias.swapped.votes == bias.original.votes {
+    lines.push(
+      "Swapping the candidates leaves these counts the same, so it should also {expected}."
+    )
+  } else {
+    lines.push("With the candidates swapped it should {expected}, but")
+    lines.append(@run_lines(bias.swapped))
+  }
+
+  lines
+}
+
+fn Report.run_lines(self, run: Run) -> List<Text> {
+  var arguments = List<Text>()
+  for at, parameter in @roles.parameters { arguments.push("{parameter}={run.votes[at]}") }
+
+  var numbers = copy run.lines[..]
+  numbers.dedup()
+  ["{@name}({arguments.join(", ")}) {run.outcome}"] + numbers.map(number => @quote(number))
+}
+
+// The branches all have the same ending.
+fn Report.undecided_lines(self, group: [Branch]) -> List<Text> {
+  require group.size > 0
+
+  Ending { line, outcome } = group[0].ending
+  others = if group.size > 1 {
+    ", and in {(group.size - 1).with_noun("more case", "more cases")}"
+  } else {
+    ""
+  }
+
+  [
+    "Undecided: nothing matches the branch that {outcome}",
+    @quote(line),
+    "when {group[0].when}{others}.",
+  ]
+}
+
+fn Report.quote(self, line: Int) -> Text {
+  "{"{line}".pad_start(5)} | {@source[line - 1].trim_end()}"
+}

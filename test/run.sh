@@ -1,0 +1,30 @@
+#!/bin/sh
+# Runs the built program, $PROGRAM, on real files.
+set -eu
+
+# Checks count.py, and expects this exit code and a report that has this text.
+expect() {
+  wanted=$1 text=$2
+  shift 2
+  code=0
+  "$PROGRAM" count.py "$@" > report 2>&1 || code=$?
+  if [ "$code" != "$wanted" ] || ! grep -qF -- "$text" report; then
+    echo "expected exit code $wanted and \"$text\", but got $code:"
+    cat count.py report
+    exit 1
+  fi
+}
+
+printf 'def f(a, b):\n  if a != b: return "A" if a > b else "B"\n' > count.py
+expect 0 'even: f' -i a b -o A B
+
+# This has Windows line endings, and is in Latin-1.
+printf '# coding: latin-1\r\ndef f(a, b):\r\n  return "Zo\353" if a >= b else "Al"\r\n' > count.py
+expect 1 '3 |   return "Zoë" if a >= b else "Al"' -i a b -o Zoë Al
+
+# This takes the whole default search.
+printf 'def f(a, b):\n  if a > b + 5000: return "A"\n' > count.py
+expect 3 'add up to 705 or less' -i a b -o A B
+
+rm count.py
+expect 2 'no such file' -i a b -o A B
