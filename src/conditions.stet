@@ -1,13 +1,16 @@
 // What has to be true of the vote counts for a branch to be taken, in a standard order.
-import ./sums { Sum, Values }
+import big { Integer }
+import ./sums { Product, Sum, Values }
 
 // Each bound is a sum that's at least zero, in lowest terms. They're sorted, and of bounds that
 // differ only in their constants, just the strictest is kept. So the order in which a function
 // makes its tests leaves no trace.
 pub type Conditions { pub readonly bounds: List<Sum> }
 
-pub spec fn Conditions.hold(self, values: Values) -> Bool {
-  every bound in @bounds { bound.value(values) >= 0 }
+pub spec fn Conditions.hold(self, values: Values) -> Bool { all_hold(@bounds, values) }
+
+pub spec fn all_hold(bounds: [Sum], values: Values) -> Bool {
+  every bound in bounds { bound.value(values) >= 0 }
 }
 
 pub fn Conditions.always() -> Conditions { Conditions { bounds: [] } }
@@ -38,15 +41,13 @@ pub fn Conditions.assuming(take self, sum: Sum) -> Conditions? {
 
 pub fn Conditions.assuming_all(take self, sums: [Sum]) -> Conditions? {
   claim every values: Values {
-    (result is some(all) and all.hold(values))
-      == (old @hold(values) and every sum in sums { sum.value(values) >= 0 })
+    (result is some(all) and all.hold(values)) == (old @hold(values) and all_hold(sums, values))
   }
 
   var conditions = self
   for at, sum in sums {
     invariant every values: Values {
-      conditions.hold(values)
-        == (old @hold(values) and every done in sums[..at] { done.value(values) >= 0 })
+      conditions.hold(values) == (old @hold(values) and all_hold(sums[..at], values))
     }
 
     conditions = try conditions.assuming(sum)
@@ -68,7 +69,88 @@ pub fn Conditions.contradict(self, other: Conditions, given: Conditions) -> Bool
   if other.bounds.any(bound => @excludes(bound)) { return true }
 
   both = @assuming_all(other.bounds) else return true
-  both.assuming_all(given.bounds) is none
+  all = both.assuming_all(given.bounds) else return true
+  all.are_impossible()
+}
+
+// Elimination can square the number of bounds each time. Past this many new ones it gives up, which
+// can only leave a branch unmatched.
+const max_combinations = 400
+
+// Removes one unknown after another, by Fourier-Motzkin elimination, to look for a contradiction.
+// This is what shows that two candidates can't both have more than half of the votes.
+fn Conditions.are_impossible(self) -> Bool {
+  claim every values: Values {
+    if result { not @hold(values) }
+  }
+
+  var rest = self
+  while rest.easiest_to_eliminate() is some(product) {
+    invariant every values: Values {
+      if @hold(values) { rest.hold(values) }
+    }
+
+    rest = rest.without(product) else return true
+  }
+
+  false
+}
+
+fn Conditions.easiest_to_eliminate(self) -> Product? {
+  // How many bounds limit each product from below, and how many from above.
+  var limits = Map<Product, (Int, Int)>()
+  for bound in @bounds {
+    for term in bound.terms {
+      edit counts = limits.get_or_insert(term.product, (0, 0))
+      if term.coefficient.negative { counts.1 += 1 } else { counts.0 += 1 }
+    }
+  }
+
+  costs = limits.map((product, (below, above)) => (below * above, copy product))
+  (combinations, product) = try costs.min()
+  if combinations <= max_combinations { product } else { none }
+}
+
+// Returns what the conditions imply about the other unknowns, or none if that's a contradiction.
+fn Conditions.without(self, product: Product) -> Conditions? {
+  claim every values: Values {
+    if @hold(values) { result is some(rest) and rest.hold(values) }
+  }
+
+  var implied = List<Sum>()
+  for lower in @bounds {
+    invariant every values: Values {
+      if @hold(values) { all_hold(implied, values) }
+    }
+
+    rising = lower.coefficient(product) else {
+      implied.push(lower)
+      continue
+    }
+
+    if rising.sign() < 0 { continue }
+
+    for upper in @bounds {
+      invariant every values: Values {
+        if @hold(values) { all_hold(implied, values) }
+      }
+
+      if upper.coefficient(product) is some(falling) and falling.sign() < 0 {
+        implied.push(blend(lower, falling.neg(), upper, rising))
+      }
+    }
+  }
+
+  Conditions.always().assuming_all(implied)
+}
+
+fn blend(x: Sum, x_factor: Integer, y: Sum, y_factor: Integer) -> Sum {
+  proved require x_factor.value() >= 0 and y_factor.value() >= 0
+  claim every values: Values {
+    if x.value(values) >= 0 and y.value(values) >= 0 { result.value(values) >= 0 }
+  }
+
+  x.scaled(x_factor).plus_multiple(y, y_factor)
 }
 
 // True if one of the conditions is the reverse of `bound >= 0`, as `a <= b` is of `a > b`.
@@ -77,7 +159,15 @@ fn Conditions.excludes(self, bound: Sum) -> Bool {
     if result and @hold(values) { bound.value(values) < 0 }
   }
 
-  @bounds.any(other => other.cancels(bound) and other.constant.add(bound.constant).sign() < 0)
+  @bounds.any(other => are_reversed(other, bound))
+}
+
+fn are_reversed(x: Sum, y: Sum) -> Bool {
+  claim every values: Values {
+    if result { x.value(values) + y.value(values) < 0 }
+  }
+
+  x.cancels(y) and x.constant.compare(y.constant.neg()) < 0
 }
 
 fn comes_before(x: Sum, y: Sum) -> Bool {

@@ -42,3 +42,21 @@ test "the order of the tests doesn't matter" (tests: List<Test>, seed: u64) {
   rng.shuffle(edit shuffled)
   expect all_of(shuffled) == all_of(tests)
 }
+
+test "a contradiction may take several conditions" {
+  a_has_most = all_of([Test { a: 1, b: -1, c: -1, constant: -1 }]) else panic("possible")
+  b_has_most = all_of([Test { a: -1, b: 1, c: -1, constant: -1 }]) else panic("possible")
+  c_is_a_count = all_of([Test { a: 0, b: 0, c: 1, constant: 0 }]) else panic("possible")
+  expect a_has_most.contradict(b_has_most, c_is_a_count)
+  expect not a_has_most.contradict(b_has_most, Conditions.always())
+}
+
+test "conditions that some numbers meet don't contradict" (
+  tests: List<Test>,
+  a: Small,
+  b: Small,
+  c: Small,
+) {
+  met = tests.filter(one => one.a * a + one.b * b + one.c * c + one.constant >= 0)
+  expect all_of(met) is some(all) and not all.contradict(all, Conditions.always())
+}

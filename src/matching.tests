@@ -34,3 +34,18 @@ test "only the branch that takes the tie is unmatched" {
 test "a difference that's far away is still unmatched" {
   expect unmatched_lines("a, b", "if a > 1000000 + b: return 'A'\nreturn 'tie'") == [2, 3]
 }
+
+test "two candidates can't both have a majority" {
+  body = """
+    total = a + b + spoiled
+    if 2 * a > total: return 'A'
+    if 2 * b > total: return 'B'
+    return 'runoff'
+    """
+  expect unmatched_lines("a, b, spoiled", body).is_empty()
+}
+
+test "but they can both pass a lower bar" {
+  body = "if 3 * a > a + b: return 'A'\nif 3 * b > a + b: return 'B'"
+  expect unmatched_lines("a, b", body) == [2]
+}

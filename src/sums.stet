@@ -24,6 +24,11 @@ pub fn Sum.as_constant(self) -> Integer? {
   if @terms.is_empty() { @constant } else { none }
 }
 
+// Returns none if the sum has no such term.
+pub fn Sum.coefficient(self, product: Product) -> Integer? {
+  @terms.first_where(term => term.product == product)?.coefficient
+}
+
 fn add_term(edit terms: List<Term>, product: Product, coefficient: Integer) {
   proved require is_standard(terms)
   claim is_standard(terms)
@@ -134,7 +139,9 @@ pub fn Sum.in_lowest_terms(self) -> Sum {
 // True if adding the two sums would leave no unknowns.
 pub fn Sum.cancels(self, other: Sum) -> Bool {
   claim every values: Values {
-    if result { total(@terms, values) + total(other.terms, values) == 0 }
+    if result {
+      @value(values) + other.value(values) == @constant.value() + other.constant.value()
+    }
   }
 
   if @terms.size != other.terms.size { return false }
