@@ -46,3 +46,9 @@ test "a tally isn't an outcome, and text isn't a number" {
   expect listed("if a:\n  return 'A' * b") fails Refusal { line: some(3), .. }
   expect listed("return a < None") fails Refusal { line: some(2), .. }
 }
+
+test "division rounds down, and raises an exception for zero" {
+  expect listed("return -7 // 2 * 10 + -7 % 2") == ["True: line 2 returns -39"]
+  expect listed("return 1 % 0") == ["True: line 2 raises an exception"]
+  expect listed("x = a // b").has("b == 0: line 2 raises an exception")
+}

@@ -49,3 +49,17 @@ test "but they can both pass a lower bar" {
   body = "if 3 * a > a + b: return 'A'\nif 3 * b > a + b: return 'B'"
   expect unmatched_lines("a, b", body) == [2]
 }
+
+test "a majority may be worked out by whole-number division" {
+  body = """
+    needed = (a + b + spoiled) // 2 + 1
+    if a >= needed: return 'A'
+    if b >= needed: return 'B'
+    """
+  expect unmatched_lines("a, b, spoiled", body).is_empty()
+}
+
+test "a tie that's settled by an odd or even count isn't matched" {
+  body = "if a != b: return 'A' if a > b else 'B'\nreturn 'A' if a % 2 else 'B'"
+  expect unmatched_lines("a, b", body) == [3, 3]
+}

@@ -20,11 +20,12 @@ fn Writer.number(edit self, depth: Int) -> Text {
     return @pick(["P1", "P1", "P2", "Q1", "Q2", "c", "0", "1", "2", "3", "True"])
   }
 
-  match @choices.below(8) {
+  match @choices.below(9) {
     0 => "({@number(depth - 1)} * {@number(0)})"
     1 => "({@number(depth - 1)} if {@condition(depth - 1)} else {@number(0)})"
     2 => "({@number(0)} {@pick(["and", "or"])} {@number(depth - 1)})"
     3 => "({@condition(depth - 1)})"
+    4 => "({@number(depth - 1)} {@pick(["//", "%"])} {@pick(["2", "3", "-2", "c", "Q1"])})"
     else => @sum(depth)
   }
 }

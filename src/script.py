@@ -16,7 +16,13 @@ MAX_DEPTH = 50
 # The variable in which a call notes its lines. It isn't an identifier, so no script can name it.
 LINES = "<lines>"
 
-OPERATORS = {ast.Add: Operator.add, ast.Sub: Operator.subtract, ast.Mult: Operator.multiply}
+OPERATORS = {
+    ast.Add: Operator.add,
+    ast.Sub: Operator.subtract,
+    ast.Mult: Operator.multiply,
+    ast.FloorDiv: Operator.floor_divide,
+    ast.Mod: Operator.remainder,
+}
 RELATIONS = {
     ast.Lt: Relation.less,
     ast.LtE: Relation.at_most,

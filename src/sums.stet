@@ -186,6 +186,17 @@ Sum is Shown {
   }
 }
 
+// The sum's text, in brackets unless it's a lone number or unknown.
+pub fn Sum.operand_text(self) -> Text {
+  is_lone = match @terms {
+    [] => true
+    [term] => self == Sum.unknown(term.product[0])
+    else => false
+  }
+
+  if is_lone { "{self}" } else { "({self})" }
+}
+
 fn add_signed(edit text: Text, coefficient: Integer, unknowns: [Text]) {
   if not text.is_empty() {
     text.add(if coefficient.negative { " - " } else { " + " })

@@ -15,7 +15,7 @@ Constant is Shown {
   }
 }
 
-pub type Operator = add | subtract | multiply
+pub type Operator = add | subtract | multiply | floor_divide | remainder
 pub type Relation = less | at_most | equal | not_equal | at_least | greater
 
 pub data Step { operator: Operator, operand: Expression }

@@ -55,7 +55,32 @@ pub fn calculate(left: Value, operator: Operator, right: Value, when: Conditions
     :add => only(when, :whole(x.plus(y)))
     :subtract => only(when, :whole(x.minus(y)))
     :multiply => only(when, :whole(x.times(y)))
+    :floor_divide | :remainder => truth_of(right, when).flat_map(is_nonzero => {
+      if is_nonzero.value == :truth(false) { return only(is_nonzero.when, :error) }
+      divide_whole(x, y, operator is :remainder, is_nonzero.when)
+    })
   }
+}
+
+fn divide_whole(x: Sum, y: Sum, wants_remainder: Bool, when: Conditions) -> List<Case> {
+  quotient = if x.as_constant() is some(top) and y.as_constant() is some(bottom) {
+    Sum.of((top.div_rem_floor(bottom) else panic("the divisor isn't zero")).quotient)
+  } else {
+    Sum.unknown("({x.operand_text()} // {y.operand_text()})")
+  }
+
+  remainder = x.minus(quotient.times(y))
+
+  // The remainder's range is what ties `total // 2` to `total`. It's a fact, so conditions that
+  // contradict it never hold.
+  facts: List<Sum> = if y.as_constant() is some(divisor) and divisor.sign() > 0 {
+    [remainder, y.minus(remainder).minus(Sum.of_int(1))]
+  } else {
+    []
+  }
+
+  known = when.assuming_all(facts) else return []
+  only(known, :whole(if wants_remainder { remainder } else { quotient }))
 }
 
 // Each case is true, false or an error, as `if value:` would find it.
