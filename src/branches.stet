@@ -1,7 +1,7 @@
 // Follows every way through a function, to find when it gives each outcome.
 import ./conditions { Conditions }
 import ./sums { Sum }
-import ./syntax { Constant, Expression, Function, Refusal, Statement }
+import ./syntax { Constant, Expression, Function, Refusal, Statement, Target }
 import ./values { Case, Value, only }
 
 // Every exception is the same outcome, which belongs to neither candidate.
@@ -84,15 +84,13 @@ fn perform(statement: Statement, route: Route, edit exits: List<Exit>) -> List<R
     :give(expression) => for case in evaluate(expression, route.variables, route.when) {
       exits.push(Exit { when: case.when, value: case.value, line })
     }
-    :assign(names, expression) => for case in evaluate(expression, route.variables, route.when) {
-      if case.value is :error {
-        exits.push(Exit { when: case.when, value: :error, line })
-        continue
-      }
-
+    :assign(targets, expression) => for case in evaluate(expression, route.variables, route.when) {
       var variables = copy route.variables
-      for name in names { variables[name] = case.value }
-      onward.push(Route { when: case.when, variables, line })
+      if targets.all(target => assign(edit variables, target, case.value)) {
+        onward.push(Route { when: case.when, variables, line })
+      } else {
+        exits.push(Exit { when: case.when, value: :error, line })
+      }
     }
     :fork(condition, yes, no) => for case in decide(condition, route.variables, route.when) {
       if case.value is :truth(is_true) {
@@ -107,6 +105,24 @@ fn perform(statement: Statement, route: Route, edit exits: List<Exit>) -> List<R
   onward
 }
 
+// Returns false if Python would raise an exception.
+fn assign(edit variables: Variables, target: Target, value: Value) -> Bool {
+  if value is :error { return false }
+
+  match target {
+    :variable(name) => variables[name] = value
+    :tuple(targets) => {
+      :tuple(items) = value else fail values.refusal("only a tuple can be unpacked")
+      if items.size != targets.size { return false }
+      for at, item in items {
+        if not assign(edit variables, targets[at], item) { return false }
+      }
+    }
+  }
+
+  true
+}
+
 // Each case is true, false or an error.
 fn decide(condition: Expression, variables: Variables, when: Conditions) -> List<Case> {
   evaluate(condition, variables, when).flat_map(case => values.truth_of(case.value, case.when))
@@ -117,6 +133,12 @@ fn evaluate(expression: Expression, variables: Variables, when: Conditions) -> L
     :constant(constant) => only(when, Value.of(constant))
     // Python raises UnboundLocalError for a variable that this route hasn't set.
     :variable(name) => only(when, variables.get(name) else :error)
+    :tuple(items) => evaluate_tuple(items, variables, when)
+    :item(tuple, position) => evaluate(tuple, variables, when).flat_map(items => {
+      evaluate(position, variables, items.when).map(at => {
+        Case { when: at.when, value: values.item_of(items.value, at.value) }
+      })
+    })
     :arithmetic(first, steps) => {
       var cases = evaluate(first, variables, when)
       for step in steps {
@@ -141,6 +163,22 @@ fn evaluate(expression: Expression, variables: Variables, when: Conditions) -> L
       evaluate(if is_true { yes } else { no }, variables, case.when)
     })
   }
+}
+
+// Each case is a tuple or an error.
+fn evaluate_tuple(items: [Expression], variables: Variables, when: Conditions) -> List<Case> {
+  var cases = only(when, :tuple([]))
+  for item in items {
+    cases = cases.flat_map(front => evaluate(item, variables, front.when).map(last => {
+      if front.value is :tuple(before) and last.value is not :error {
+        Case { when: last.when, value: :tuple(before + [last.value]) }
+      } else {
+        Case { when: last.when, value: :error }
+      }
+    }))
+  }
+
+  cases
 }
 
 // Gives the first operand whose truth is `stop_at`, or else the last one, as `and` and `or` do.

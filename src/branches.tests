@@ -52,3 +52,17 @@ test "division rounds down, and raises an exception for zero" {
   expect listed("return 1 % 0") == ["True: line 2 raises an exception"]
   expect listed("x = a // b").has("b == 0: line 2 raises an exception")
 }
+
+test "tuples are compared item by item" {
+  expect listed("return (a, 'A') > (b, 'B')")
+    == ["b > a: line 2 returns False", "a == b: line 2 returns False", "a > b: line 2 returns True"]
+  expect listed("return (1, None) == (1, None) != (1,) < (1, 0)") == ["True: line 2 returns True"]
+}
+
+test "tuples are unpacked, indexed and returned" {
+  expect listed("a, (b, c) = 1, (a, 'C')\nreturn (c, b, a)[-1], (c,)")
+    == ["True: line 3 returns (1, ('C',))"]
+  expect listed("a, b = 1, 2, 3") == ["True: line 2 raises an exception"]
+  expect listed("return 'A', a - b") fails Refusal { line: some(2), .. }
+  expect listed("return ('A', 'B')[a]") fails Refusal { line: some(2), .. }
+}

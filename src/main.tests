@@ -105,3 +105,8 @@ test "a script can't send control codes to the terminal" with scenarios {
   output = check("def f(a, b): return 'A'  # \u{1b}[2J").stdout
   expect output.starts_with("biased") and not output.has(0x1b)
 }
+
+test "outcomes may be tuples" with scenarios {
+  ranked = even.replace("\"A\"", "'A', 'B'").replace("return \"B\"", "return 'B', 'A'")
+  expect check(ranked, "-i a b -o \"'A', 'B'\" \"'B', 'A'\"").exit_code == 0
+}

@@ -20,12 +20,13 @@ fn Writer.number(edit self, depth: Int) -> Text {
     return @pick(["P1", "P1", "P2", "Q1", "Q2", "c", "0", "1", "2", "3", "True"])
   }
 
-  match @choices.below(9) {
+  match @choices.below(10) {
     0 => "({@number(depth - 1)} * {@number(0)})"
     1 => "({@number(depth - 1)} if {@condition(depth - 1)} else {@number(0)})"
     2 => "({@number(0)} {@pick(["and", "or"])} {@number(depth - 1)})"
     3 => "({@condition(depth - 1)})"
     4 => "({@number(depth - 1)} {@pick(["//", "%"])} {@pick(["2", "3", "-2", "c", "Q1"])})"
+    5 => "{@tuple(depth - 1)}[{@pick(["0", "1", "-1", "-2", "P1 > Q1"])}]"
     else => @sum(depth)
   }
 }
@@ -41,6 +42,10 @@ fn Writer.sum(edit self, depth: Int) -> Text {
   "({terms.join(" ")})"
 }
 
+fn Writer.tuple(edit self, depth: Int) -> Text {
+  "({@number(depth)}, {if @choices.below(4) > 0 { @number(0) } else { "" }})"
+}
+
 fn Writer.relation(edit self) -> Text { @pick([">", ">", ">=", "<", "<=", "==", "!="]) }
 
 fn Writer.condition(edit self, depth: Int) -> Text {
@@ -48,17 +53,19 @@ fn Writer.condition(edit self, depth: Int) -> Text {
     1 => "(not {@number(depth - 1)})"
     2 => "({@condition(depth - 1)} {@pick(["and", "or"])} {@condition(0)})"
     3 => "{@number(0)} {@relation()} {@number(depth - 1)} {@relation()} {@number(0)}"
+    4 => "{@tuple(depth - 1)} {@relation()} {@tuple(0)}"
     else => "{@number(depth)} {@relation()} {@number(0)}"
   }
 }
 
 fn Writer.statement(edit self) -> Text {
   name = @pick(["x", "y"])
-  statement = match @choices.below(6) {
+  statement = match @choices.below(8) {
     0 => "{name} = {@number(1)}"
     1 => "if {@condition(0)}:\n  {name} = {@number(1)}"
     2 => "{name} = {@number(0)}\n{name} {@pick(["+=", "-=", "*="])} {@number(0)}"
     3 => return "assert {@condition(1)}"
+    4 => "{name}, z = {@tuple(1)}"
     else => return "if {@condition(1)}:\n  {@pick(["return 'A'", "return 'B'", "raise Tie"])}"
   }
 

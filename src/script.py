@@ -8,7 +8,20 @@ import warnings
 from collections import defaultdict
 from contextlib import contextmanager
 
-from stet import Action, Constant, Expression, Function, Operator, Outcome, Refusal, Relation, Run, Statement, Step
+from stet import (
+    Action,
+    Constant,
+    Expression,
+    Function,
+    Operator,
+    Outcome,
+    Refusal,
+    Relation,
+    Run,
+    Statement,
+    Step,
+    Target,
+)
 
 # A tree that's much deeper can't be passed to Stet.
 MAX_DEPTH = 50
@@ -108,6 +121,8 @@ def constant(value):
             return Constant.whole(value)
         case str() if not any("\ud800" <= char <= "\udfff" for char in value):
             return Constant.text(value)
+        case tuple() if None not in (items := [constant(item) for item in value]):
+            return Constant.tuple(items)
     return None
 
 
@@ -226,8 +241,12 @@ class Translator:
         raise unsupported(node)
 
     def target(self, node):
-        if isinstance(node, ast.Name):
-            return node.id
+        match node:
+            case ast.Name(name):
+                return Target.variable(name)
+            case ast.Tuple(items):
+                with self.nested(node):
+                    return Target.tuple([self.target(item) for item in items])
         raise unsupported(node)
 
     def expression(self, node):
@@ -237,6 +256,10 @@ class Translator:
                     return literal(value)
                 case ast.Name(name):
                     return self.variable(node, name)
+                case ast.Tuple(items):
+                    return Expression.tuple(self.expressions(items))
+                case ast.Subscript(items, position):
+                    return Expression.item(self.expression(items), self.expression(position))
                 case ast.BinOp(op=operator) if type(operator) in OPERATORS:
                     return self.arithmetic(node)
                 case ast.UnaryOp(ast.USub(), operand):

@@ -1,7 +1,7 @@
 // The part of Python that the checker understands. script.py builds these from Python's ast.
 import big { Integer }
 
-pub type Constant = whole(Integer) | truth(Bool) | text(Text) | nothing
+pub type Constant = whole(Integer) | truth(Bool) | text(Text) | nothing | tuple(List<Constant>)
 
 // A constant prints as Python would write it.
 Constant is Shown {
@@ -11,6 +11,8 @@ Constant is Shown {
       :truth(is_true) => if is_true { "True" } else { "False" }
       :text(text) => "'{text.replace("\\", "\\\\").replace("'", "\\'")}'"
       :nothing => "None"
+      :tuple(items) =>
+        "({items.map(item => "{item}").join(", ")}{if items.size == 1 { "," } else { "" }})"
     }
   }
 }
@@ -23,14 +25,19 @@ pub data Step { operator: Operator, operand: Expression }
 pub type Expression =
   | constant(Constant)
   | variable(Text)
+  | tuple(List<Expression>)
+  | item(tuple: Expression, position: Expression)
   | arithmetic(first: Expression, steps: List<Step>)  // worked out from left to right
   | comparison(left: Expression, relation: Relation, right: Expression)
   | all_of(List<Expression>)  // `and`
   | any_of(List<Expression>)  // `or`
   | choice(condition: Expression, yes: Expression, no: Expression)
 
+// What's on the left of an `=`.
+pub type Target = variable(Text) | tuple(List<Target>)
+
 pub type Action =
-  | assign(names: List<Text>, value: Expression)
+  | assign(targets: List<Target>, value: Expression)
   | fork(condition: Expression, yes: List<Statement>, no: List<Statement>)
   | give(Expression)  // `return`
   | throw             // `raise`

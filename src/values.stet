@@ -6,7 +6,7 @@ import ./syntax { Constant, Operator, Refusal, Relation }
 
 // An exception is the value `error`, which spreads to whatever uses it. Both operands are worked
 // out even after an error, so that a sum has the same cases whichever term comes first.
-pub type Value = whole(Sum) | truth(Bool) | text(Text) | nothing | error
+pub type Value = whole(Sum) | truth(Bool) | text(Text) | nothing | tuple(List<Value>) | error
 
 // The value of an expression while these conditions hold.
 pub data Case { when: Conditions, value: Value }
@@ -19,6 +19,7 @@ pub fn Value.of(constant: Constant) -> Value {
     :truth(is_true) => :truth(is_true)
     :text(text) => :text(text)
     :nothing => :nothing
+    :tuple(items) => :tuple(items.map(item => Value.of(item)))
   }
 }
 
@@ -29,6 +30,10 @@ pub fn Value.as_constant(self) -> Constant? {
     :truth(is_true) => :truth(is_true)
     :text(text) => :text(text)
     :nothing => :nothing
+    :tuple(items) => {
+      constants = items.filter_map(item => item.as_constant())
+      if constants.size == items.size { :tuple(constants) } else { none }
+    }
     :error => none
   }
 }
@@ -38,7 +43,7 @@ fn Value.as_sum(self) -> Sum? {
   match self {
     :whole(sum) => sum
     :truth(is_true) => Sum.of_int(if is_true { 1 } else { 0 })
-    :text(_) | :nothing | :error => none
+    :text(_) | :nothing | :tuple(_) | :error => none
   }
 }
 
@@ -90,6 +95,7 @@ pub fn truth_of(value: Value, when: Conditions) -> List<Case> {
     :truth(_) | :error => only(when, value)
     :text(text) => only(when, :truth(not text.is_empty()))
     :nothing => only(when, :truth(false))
+    :tuple(items) => only(when, :truth(not items.is_empty()))
   }
 }
 
@@ -102,19 +108,52 @@ pub fn compare(left: Value, relation: Relation, right: Value, when: Conditions) 
   }
 
   if left is :text(x) and right is :text(y) {
-    return only(
-      when,
-      :truth(accepts(relation, if x < y { :below } else if x == y { :level } else { :above })),
-    )
+    return only(when, :truth(accepts(relation, order_of(x, y))))
   }
+
+  if left is :tuple(x) and right is :tuple(y) { return compare_tuples(x, relation, y, when) }
 
   if relation is not :equal | :not_equal { fail refusal("these values can't be put in order") }
 
   only(when, :truth((left == right) == (relation is :equal)))
 }
 
+// The first items that differ decide.
+fn compare_tuples(
+  left: [Value],
+  relation: Relation,
+  right: [Value],
+  when: Conditions,
+) -> List<Case> {
+  if left.is_empty() or right.is_empty() {
+    return only(when, :truth(accepts(relation, order_of(left.size, right.size))))
+  }
+
+  compare(left[0], :equal, right[0], when).flat_map(same => {
+    if same.value == :truth(true) {
+      compare_tuples(left[1..], relation, right[1..], same.when)
+    } else {
+      compare(left[0], relation, right[0], same.when)
+    }
+  })
+}
+
+// Gives `tuple[position]`.
+pub fn item_of(tuple: Value, position: Value) -> Value {
+  if tuple is :error or position is :error { return :error }
+
+  (:tuple(items), some(at)) = (tuple, position.as_sum()?.as_constant()?.to_int())
+    else fail refusal("only a tuple can be indexed, and only by a fixed number")
+
+  items.get(if at < 0 { at + items.size } else { at }) else :error
+}
+
 // Where the left side of a comparison stands.
 type Order = below | level | above
+
+fn order_of<T: Ordered + Equal>(left: T, right: T) -> Order {
+  if left < right { :below } else if left == right { :level } else { :above }
+}
 
 table accepts(relation: Relation, order: Order) -> Bool {
   :less or :at_most or :not_equal     | :below => true
