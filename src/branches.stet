@@ -1,4 +1,5 @@
 // Follows every way through a function, to find when it gives each outcome.
+import ./builtins
 import ./conditions { Conditions }
 import ./sums { Sum }
 import ./syntax { Constant, Expression, Function, Refusal, Statement, Target }
@@ -155,6 +156,10 @@ fn evaluate(expression: Expression, variables: Variables, when: Conditions) -> L
       evaluate(second, variables, left.when).flat_map(right => {
         values.compare(left.value, relation, right.value, right.when)
       })
+    })
+    :builtin(builtin, arguments) => evaluate_tuple(arguments, variables, when).flat_map(case => {
+      :tuple(items) = case.value else return only(case.when, :error)
+      builtins.apply(builtin, items, case.when)
     })
     :all_of(operands) => short_circuit(operands, false, variables, when)
     :any_of(operands) => short_circuit(operands, true, variables, when)

@@ -20,13 +20,16 @@ fn Writer.number(edit self, depth: Int) -> Text {
     return @pick(["P1", "P1", "P2", "Q1", "Q2", "c", "0", "1", "2", "3", "True"])
   }
 
-  match @choices.below(10) {
+  match @choices.below(14) {
     0 => "({@number(depth - 1)} * {@number(0)})"
     1 => "({@number(depth - 1)} if {@condition(depth - 1)} else {@number(0)})"
     2 => "({@number(0)} {@pick(["and", "or"])} {@number(depth - 1)})"
     3 => "({@condition(depth - 1)})"
     4 => "({@number(depth - 1)} {@pick(["//", "%"])} {@pick(["2", "3", "-2", "c", "Q1"])})"
     5 => "{@tuple(depth - 1)}[{@pick(["0", "1", "-1", "-2", "P1 > Q1"])}]"
+    6 => "abs({@number(depth - 1)})"
+    7 => "{@pick(["min", "max"])}({@number(depth - 1)}, {@number(0)})"
+    8 => "{@pick(["min", "max", "sum"])}({@tuple(depth - 1)})"
     else => @sum(depth)
   }
 }
@@ -49,11 +52,12 @@ fn Writer.tuple(edit self, depth: Int) -> Text {
 fn Writer.relation(edit self) -> Text { @pick([">", ">", ">=", "<", "<=", "==", "!="]) }
 
 fn Writer.condition(edit self, depth: Int) -> Text {
-  match @choices.below(if depth > 0 { 8 } else { 1 }) {
+  match @choices.below(if depth > 0 { 10 } else { 1 }) {
     1 => "(not {@number(depth - 1)})"
     2 => "({@condition(depth - 1)} {@pick(["and", "or"])} {@condition(0)})"
     3 => "{@number(0)} {@relation()} {@number(depth - 1)} {@relation()} {@number(0)}"
     4 => "{@tuple(depth - 1)} {@relation()} {@tuple(0)}"
+    5 => "{@number(0)} {@pick(["in", "not in"])} {@tuple(depth - 1)}"
     else => "{@number(depth)} {@relation()} {@number(0)}"
   }
 }

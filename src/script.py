@@ -3,6 +3,7 @@
 from __future__ import annotations
 
 import ast
+import builtins
 import tokenize
 import warnings
 from collections import defaultdict
@@ -10,6 +11,7 @@ from contextlib import contextmanager
 
 from stet import (
     Action,
+    Builtin,
     Constant,
     Expression,
     Function,
@@ -44,6 +46,7 @@ RELATIONS = {
     ast.GtE: Relation.at_least,
     ast.Gt: Relation.greater,
 }
+BUILTINS = {"abs": Builtin.abs, "min": Builtin.min, "max": Builtin.max, "sum": Builtin.sum}
 
 
 class Script:
@@ -51,7 +54,7 @@ class Script:
         self.source = source
         module = Module(parse(source))
         definition = module.choose_function(name)
-        self.translation = Translator(definition).function()
+        self.translation = Translator(module, definition).function()
 
         # This comes second, so that only code that has been understood can be run.
         self.code = Runnable().compile([definition])
@@ -71,7 +74,7 @@ class Script:
         return [line.decode(encoding, "replace").expandtabs(4) for line in self.source.splitlines()]
 
     def run(self, elections: list[list[int]]) -> list[Run]:
-        names = {"__builtins__": {}}
+        names = {"__builtins__": {name: getattr(builtins, name) for name in BUILTINS}}
         exec(self.code, names)
         function = names[self.translation.name]
         runs = []
@@ -130,6 +133,15 @@ def literal(value):
     return Expression.constant(constant(value))
 
 
+def negation(expression):
+    return Expression.choice(expression, literal(False), literal(True))
+
+
+def as_tuple(node):
+    """A list that's only looked through, as in `max([a, b])`, acts just like a tuple."""
+    return ast.copy_location(ast.Tuple(node.elts, ast.Load()), node) if isinstance(node, ast.List) else node
+
+
 def parameters_of(definition):
     arguments = definition.args
     return [argument.arg for argument in arguments.posonlyargs + arguments.args + arguments.kwonlyargs]
@@ -166,8 +178,8 @@ class Module:
             self.note_bindings(child)
 
     def check_unchanged(self, name, definition):
-        """Refuses a name that may stand for something else by the time it's used."""
-        later_imports = [node for node in self.bindings["*"] if node.lineno >= definition.lineno]
+        """Refuses a name that may stand for something else by the time it's used. A builtin has no definition."""
+        later_imports = [node for node in self.bindings["*"] if not definition or node.lineno >= definition.lineno]
         for node in self.bindings[name] + later_imports:
             if node is not definition:
                 raise Refusal(node.lineno, f"`{name}` may be changed here, so its meaning isn't certain")
@@ -187,7 +199,8 @@ class Module:
 class Translator:
     """Translates one function."""
 
-    def __init__(self, definition):
+    def __init__(self, module, definition):
+        self.module = module
         self.definition = definition
         self.parameters = parameters_of(definition)
         stored = [node for node in ast.walk(definition) if isinstance(getattr(node, "ctx", None), ast.Store)]
@@ -260,6 +273,11 @@ class Translator:
                     return Expression.tuple(self.expressions(items))
                 case ast.Subscript(items, position):
                     return Expression.item(self.expression(items), self.expression(position))
+                case ast.Call(ast.Name(name), arguments, keywords=[]) if name in BUILTINS.keys() - self.locals:
+                    self.module.check_unchanged(name, None)
+                    if len(arguments) == 1:
+                        arguments = [as_tuple(arguments[0])]
+                    return Expression.builtin(BUILTINS[name], self.expressions(arguments))
                 case ast.BinOp(op=operator) if type(operator) in OPERATORS:
                     return self.arithmetic(node)
                 case ast.UnaryOp(ast.USub(), operand):
@@ -267,7 +285,7 @@ class Translator:
                 case ast.UnaryOp(ast.UAdd(), operand):
                     return Expression.arithmetic(literal(0), [self.step(ast.Add(), operand)])
                 case ast.UnaryOp(ast.Not(), operand):
-                    return Expression.choice(self.expression(operand), literal(False), literal(True))
+                    return negation(self.expression(operand))
                 case ast.BoolOp(ast.And(), operands):
                     return Expression.all_of(self.expressions(operands))
                 case ast.BoolOp(ast.Or(), operands):
@@ -304,6 +322,10 @@ class Translator:
                 relation = ast.Eq()
             case ast.IsNot(), ast.Constant(None):
                 relation = ast.NotEq()
+            case ast.In() | ast.NotIn(), _:
+                with self.nested(node):
+                    is_in = Expression.builtin(Builtin.is_in, self.expressions([left, as_tuple(right)]))
+                return is_in if isinstance(relation, ast.In) else negation(is_in)
         if type(relation) not in RELATIONS:
             raise unsupported(node)
         return Expression.comparison(self.expression(left), RELATIONS[type(relation)], self.expression(right))

@@ -80,3 +80,10 @@ test "code that wasn't translated is never run" {
   expect runs.map(run => run.ending())
     == [Ending { line: 4, outcome: :error }, Ending { line: 5, outcome: :error }]
 }
+
+test "a builtin that may have been replaced is refused" {
+  line = each("max = min", "from other import *")
+  expect refusal("{line}\ndef f(a, b): return max(a, b) > 0").starts_with("1: `max` may be changed")
+  expect refusal("def f(a, max): return max(a, 1)") == "1: `max(a, 1)` isn't supported"
+  expect refusal("def f(a, b): return max(a, b, key=abs)").ends_with("isn't supported")
+}

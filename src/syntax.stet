@@ -19,6 +19,7 @@ Constant is Shown {
 
 pub type Operator = add | subtract | multiply | floor_divide | remainder
 pub type Relation = less | at_most | equal | not_equal | at_least | greater
+pub type Builtin = abs | min | max | sum | is_in
 
 pub data Step { operator: Operator, operand: Expression }
 
@@ -29,6 +30,7 @@ pub type Expression =
   | item(tuple: Expression, position: Expression)
   | arithmetic(first: Expression, steps: List<Step>)  // worked out from left to right
   | comparison(left: Expression, relation: Relation, right: Expression)
+  | builtin(function: Builtin, arguments: List<Expression>)
   | all_of(List<Expression>)  // `and`
   | any_of(List<Expression>)  // `or`
   | choice(condition: Expression, yes: Expression, no: Expression)

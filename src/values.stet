@@ -11,6 +11,8 @@ pub type Value = whole(Sum) | truth(Bool) | text(Text) | nothing | tuple(List<Va
 // The value of an expression while these conditions hold.
 pub data Case { when: Conditions, value: Value }
 
+pub fn Case.is_true(self) -> Bool { @value is :truth(true) }
+
 pub fn only(when: Conditions, take value: Value) -> List<Case> { [Case { when, value }] }
 
 pub fn Value.of(constant: Constant) -> Value {
@@ -61,7 +63,7 @@ pub fn calculate(left: Value, operator: Operator, right: Value, when: Conditions
     :subtract => only(when, :whole(x.minus(y)))
     :multiply => only(when, :whole(x.times(y)))
     :floor_divide | :remainder => truth_of(right, when).flat_map(is_nonzero => {
-      if is_nonzero.value == :truth(false) { return only(is_nonzero.when, :error) }
+      if not is_nonzero.is_true() { return only(is_nonzero.when, :error) }
       divide_whole(x, y, operator is :remainder, is_nonzero.when)
     })
   }
@@ -130,7 +132,7 @@ fn compare_tuples(
   }
 
   compare(left[0], :equal, right[0], when).flat_map(same => {
-    if same.value == :truth(true) {
+    if same.is_true() {
       compare_tuples(left[1..], relation, right[1..], same.when)
     } else {
       compare(left[0], relation, right[0], same.when)

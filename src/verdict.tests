@@ -28,3 +28,17 @@ test "an exception for only one candidate is a bias" {
   body = "if a > b: winner = 'A'\nif a == b: winner = 'tie'\nreturn winner"
   expect findings("a, b", body).biases.map(bias => bias.swapped.outcome) == [:error]
 }
+
+test "max gives a tie to one side" {
+  expect verdict("a, b", "return max((a, 'A'), (b, 'B'))[1]") == :biased
+  expect verdict("a, b", "return 'A' if max([a, b]) == a else 'B'") == :biased
+  expect verdict(
+    "a, b",
+    "if abs(a - b) in [0, 1]: return None\nreturn 'A' if min(a, b) == b else 'B'",
+  ) == :even
+}
+
+test "the order of a call of sum doesn't matter" {
+  body = "lead = sum([a1, a2, 1]) - sum((1, b2, b1))\nif lead: return 'A' if lead > 0 else 'B'"
+  expect verdict("a1, a2, b1, b2", body) == :even
+}
