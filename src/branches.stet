@@ -161,6 +161,10 @@ fn evaluate(expression: Expression, variables: Variables, when: Conditions) -> L
       :tuple(items) = case.value else return only(case.when, :error)
       builtins.apply(builtin, items, case.when)
     })
+    :call(helper, arguments) => evaluate_tuple(arguments, variables, when).flat_map(case => {
+      :tuple(items) = case.value else return only(case.when, :error)
+      call(helper, items, case.when).map(exit => Case { when: exit.when, value: exit.value })
+    })
     :all_of(operands) => short_circuit(operands, false, variables, when)
     :any_of(operands) => short_circuit(operands, true, variables, when)
     :choice(condition, yes, no) => decide(condition, variables, when).flat_map(case => {

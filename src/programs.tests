@@ -17,10 +17,10 @@ fn Writer.pick(edit self, options: [Str]) -> Text { options[@choices.below(optio
 fn Writer.number(edit self, depth: Int) -> Text {
   if depth <= 0 {
     if @choices.below(4) == 0 and @choices.choice(@variables) is some(name) { return name }
-    return @pick(["P1", "P1", "P2", "Q1", "Q2", "c", "0", "1", "2", "3", "True"])
+    return @pick(["P1", "P1", "P2", "Q1", "Q2", "c", "0", "1", "2", "LIMIT", "True"])
   }
 
-  match @choices.below(14) {
+  match @choices.below(15) {
     0 => "({@number(depth - 1)} * {@number(0)})"
     1 => "({@number(depth - 1)} if {@condition(depth - 1)} else {@number(0)})"
     2 => "({@number(0)} {@pick(["and", "or"])} {@number(depth - 1)})"
@@ -30,6 +30,7 @@ fn Writer.number(edit self, depth: Int) -> Text {
     6 => "abs({@number(depth - 1)})"
     7 => "{@pick(["min", "max"])}({@number(depth - 1)}, {@number(0)})"
     8 => "{@pick(["min", "max", "sum"])}({@tuple(depth - 1)})"
+    9 => "capped({@number(depth - 1)})"
     else => @sum(depth)
   }
 }

@@ -2,9 +2,19 @@
 import ./roles { Roles }
 import ./script { Script }
 
+// What `f` can use from the rest of its file.
+const helpers = """
+  LIMIT = 3
+  def cmp(x, y): return (x > y) - (x < y)
+  def capped(x):
+    if x > LIMIT: return LIMIT
+    assert x >= 0
+    return x
+  """
+
 // The body starts at line 2.
 pub fn load(parameters: Str, body: Str) -> Script {
-  Script.load("def f({parameters}):\n  {body.replace("\n", "\n  ")}", "f")
+  Script.load("def f({parameters}):\n  {body.replace("\n", "\n  ")}\n{helpers}", "f")
 }
 
 pub fn roles_of(script: Script) -> Roles {

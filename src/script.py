@@ -54,10 +54,14 @@ class Script:
         self.source = source
         module = Module(parse(source))
         definition = module.choose_function(name)
+        check_parameters_are_counts(definition)
         self.translation = Translator(module, definition).function()
 
         # This comes second, so that only code that has been understood can be run.
-        self.code = Runnable().compile([definition])
+        self.names = {"__builtins__": {name: getattr(builtins, name) for name in BUILTINS}, **module.constants}
+        helpers = [Runnable(notes_lines=False).visit(helper) for helper in module.helpers.values()]
+        tree = ast.Module([*helpers, Runnable(notes_lines=True).visit(definition)], type_ignores=[])
+        self.code = compile(ast.fix_missing_locations(tree), "script", "exec", dont_inherit=True, optimize=0)
 
     @staticmethod
     def load(source: bytes, name: str | None) -> Script:
@@ -74,7 +78,7 @@ class Script:
         return [line.decode(encoding, "replace").expandtabs(4) for line in self.source.splitlines()]
 
     def run(self, elections: list[list[int]]) -> list[Run]:
-        names = {"__builtins__": {name: getattr(builtins, name) for name in BUILTINS}}
+        names = dict(self.names)
         exec(self.code, names)
         function = names[self.translation.name]
         runs = []
@@ -147,11 +151,23 @@ def parameters_of(definition):
     return [argument.arg for argument in arguments.posonlyargs + arguments.args + arguments.kwonlyargs]
 
 
+def check_parameters_are_counts(definition):
+    for default in filter(None, definition.args.defaults + definition.args.kw_defaults):
+        if not (isinstance(default, ast.Constant) and isinstance(default.value, int)):
+            raise Refusal(default.lineno, "parameters are counts, so a default has to be a whole number")
+
+
 class Module:
     """What the names at the top of a file stand for."""
 
     def __init__(self, tree):
         self.tree = tree
+        self.functions = {node.name: node for node in tree.body if isinstance(node, ast.FunctionDef)}
+
+        # These two hold only what the function has been found to use.
+        self.constants = {}
+        self.helpers = {}
+
         self.bindings = defaultdict(list)
         self.note_bindings(tree)
         for node in ast.walk(tree):
@@ -185,7 +201,7 @@ class Module:
                 raise Refusal(node.lineno, f"`{name}` may be changed here, so its meaning isn't certain")
 
     def choose_function(self, name):
-        functions = {node.name: node for node in self.tree.body if isinstance(node, ast.FunctionDef)}
+        functions = self.functions
         if not functions:
             raise Refusal(None, "there's no function at the top level of this file")
         if name is None and len(functions) == 1:
@@ -195,17 +211,33 @@ class Module:
         self.check_unchanged(name, functions[name])
         return functions[name]
 
+    def use_helper(self, name):
+        self.check_unchanged(name, self.functions[name])
+        self.helpers[name] = self.functions[name]
+        return self.functions[name]
+
+    def use_constant(self, use):
+        for statement in self.tree.body:
+            match statement:
+                case ast.Assign([ast.Name(use.id) as target]) | ast.AnnAssign(ast.Name(use.id) as target):
+                    self.check_unchanged(use.id, target)
+                    if statement.value and parse_literal(ast.unparse(statement.value)) is not None:
+                        self.constants[use.id] = ast.literal_eval(statement.value)
+                        return self.constants[use.id]
+        raise Refusal(use.lineno, f"`{use.id}` isn't a variable of the function's, or a plain constant of the file's")
+
 
 class Translator:
     """Translates one function."""
 
-    def __init__(self, module, definition):
+    def __init__(self, module, definition, caller=None):
         self.module = module
+        self.active = [*caller.active, definition] if caller else [definition]
         self.definition = definition
         self.parameters = parameters_of(definition)
         stored = [node for node in ast.walk(definition) if isinstance(getattr(node, "ctx", None), ast.Store)]
         self.locals = {*self.parameters, *(node.id for node in stored if isinstance(node, ast.Name))}
-        self.depth = 0
+        self.depth = caller.depth + 1 if caller else 0
 
     @contextmanager
     def nested(self, node):
@@ -221,9 +253,6 @@ class Translator:
             raise Refusal(definition.decorator_list[0].lineno, "a decorator isn't supported")
         if arguments.vararg or arguments.kwarg:
             raise Refusal(definition.lineno, "each parameter needs a name of its own, with no * or **")
-        for default in filter(None, arguments.defaults + arguments.kw_defaults):
-            if not (isinstance(default, ast.Constant) and isinstance(default.value, int)):
-                raise Refusal(default.lineno, "parameters are counts, so a default has to be a whole number")
         return Function(definition.name, self.parameters, self.block(definition.body))
 
     def block(self, nodes):
@@ -273,11 +302,8 @@ class Translator:
                     return Expression.tuple(self.expressions(items))
                 case ast.Subscript(items, position):
                     return Expression.item(self.expression(items), self.expression(position))
-                case ast.Call(ast.Name(name), arguments, keywords=[]) if name in BUILTINS.keys() - self.locals:
-                    self.module.check_unchanged(name, None)
-                    if len(arguments) == 1:
-                        arguments = [as_tuple(arguments[0])]
-                    return Expression.builtin(BUILTINS[name], self.expressions(arguments))
+                case ast.Call(ast.Name(name), arguments, keywords=[]) if name not in self.locals:
+                    return self.call(node, name, arguments)
                 case ast.BinOp(op=operator) if type(operator) in OPERATORS:
                     return self.arithmetic(node)
                 case ast.UnaryOp(ast.USub(), operand):
@@ -303,7 +329,23 @@ class Translator:
     def variable(self, node, name):
         if name in self.locals:
             return Expression.variable(name)
-        raise Refusal(node.lineno, f"`{name}` isn't one of the function's own variables")
+        return literal(self.module.use_constant(node))
+
+    def call(self, node, name, arguments):
+        if name in self.module.functions:
+            helper = self.module.use_helper(name)
+            if helper in self.active:
+                raise Refusal(node.lineno, f"`{name}` calls itself, which is a loop")
+            function = Translator(self.module, helper, caller=self).function()
+            if len(arguments) != len(function.parameters) or helper.args.kwonlyargs:
+                raise Refusal(node.lineno, f"each of the arguments of `{name}` has to be given, in order")
+            return Expression.call(function, self.expressions(arguments))
+        if name in BUILTINS:
+            self.module.check_unchanged(name, None)
+            if len(arguments) == 1:
+                arguments = [as_tuple(arguments[0])]
+            return Expression.builtin(BUILTINS[name], self.expressions(arguments))
+        raise unsupported(node)
 
     def step(self, operator, operand):
         return Step(OPERATORS[type(operator)], self.expression(operand))
@@ -332,14 +374,13 @@ class Translator:
 
 
 class Runnable(ast.NodeTransformer):
-    """Makes each statement note its line, and removes the parts that Translator doesn't look at.
+    """Can make each statement note its line, and removes the parts that Translator doesn't look at.
 
     Those are annotations, defaults and the details of exceptions, and they could hold any code.
     """
 
-    def compile(self, definitions):
-        tree = ast.Module([self.visit(definition) for definition in definitions], type_ignores=[])
-        return compile(ast.fix_missing_locations(tree), "script", "exec", dont_inherit=True, optimize=0)
+    def __init__(self, notes_lines):
+        self.notes_lines = notes_lines
 
     def visit_FunctionDef(self, node):
         parameters = [ast.arg(name) for name in parameters_of(node)]
@@ -351,8 +392,9 @@ class Runnable(ast.NodeTransformer):
     def block(self, statements):
         block = []
         for statement in statements:
-            append = ast.Attribute(ast.Name(LINES, ast.Load()), "append", ast.Load())
-            block.append(ast.Expr(ast.Call(append, [ast.Constant(statement.lineno)], [])))
+            if self.notes_lines:
+                append = ast.Attribute(ast.Name(LINES, ast.Load()), "append", ast.Load())
+                block.append(ast.Expr(ast.Call(append, [ast.Constant(statement.lineno)], [])))
             block.append(self.visit(statement))
         return block
 

@@ -87,3 +87,30 @@ test "a builtin that may have been replaced is refused" {
   expect refusal("def f(a, max): return max(a, 1)") == "1: `max(a, 1)` isn't supported"
   expect refusal("def f(a, b): return max(a, b, key=abs)").ends_with("isn't supported")
 }
+
+test "a constant has to be plain, and set once" {
+  function = "def f(a, b): return a > N"
+  expect refusal("N: int = -5\n{function}") == "accepted"
+  expect refusal("N = input()\n{function}").starts_with("2: `N` isn't a variable")
+  expect refusal("N = 1\nif x: N = 2\n{function}").starts_with("2: `N` may be changed")
+}
+
+test "a helper is checked like the function itself" {
+  function = "def f(a, b): return g(a)"
+  expect refusal("def g(x): print(x)\n{function}", "f") == "1: `print(x)` isn't supported"
+  expect refusal("def g(x): return f(x, x)\n{function}", "f")
+    == "1: `f` calls itself, which is a loop"
+  expect refusal("def g(x, y=1): pass\n{function}", "f").starts_with("2: each of the arguments")
+}
+
+test "a long chain of helpers is passed whole or refused" {
+  length = each(10, 15, 16, 17, 24, 25, 200)
+  var source = "def f0(a, b): pass\n"
+  for n in 0..length { source.add("def f{n + 1}(a, b): return f{n}(a, b)\n") }
+  script = Script.load(source, "f{length}") catch e {
+    expect length >= 25 and e.message.ends_with("nested too deeply")
+    return
+  }
+
+  expect script.function().body.size == 1
+}

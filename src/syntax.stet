@@ -31,6 +31,7 @@ pub type Expression =
   | arithmetic(first: Expression, steps: List<Step>)  // worked out from left to right
   | comparison(left: Expression, relation: Relation, right: Expression)
   | builtin(function: Builtin, arguments: List<Expression>)
+  | call(helper: Function, arguments: List<Expression>)
   | all_of(List<Expression>)  // `and`
   | any_of(List<Expression>)  // `or`
   | choice(condition: Expression, yes: Expression, no: Expression)

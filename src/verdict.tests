@@ -42,3 +42,10 @@ test "the order of a call of sum doesn't matter" {
   body = "lead = sum([a1, a2, 1]) - sum((1, b2, b1))\nif lead: return 'A' if lead > 0 else 'B'"
   expect verdict("a1, a2, b1, b2", body) == :even
 }
+
+test "helpers and constants are followed" {
+  body = "return ('tie', 'A', 'B')[cmp(capped(a), capped(b))]"
+  expect verdict("a, b", body) == :even
+  expect verdict("a, b", body.replace("capped(b)", "b")) == :biased
+  expect findings("a, b", "if a > LIMIT: return 'A'").biases[0].original.votes == [4, 0]
+}
