@@ -13,9 +13,12 @@ pub fn apply(builtin: Builtin, arguments: [Value], when: Conditions) -> List<Cas
     (:max, [:tuple(items)]) => best_of(items, :greater, when)
     (:max, [_, _, ..]) => best_of(arguments, :greater, when)
     (:sum, [:tuple(items)]) => add_up(items, when)
+    (:int | :round, [:fraction(code)]) => only(when, :whole(Sum.unknown("{builtin.name}({code})")))
+    (:int | :round, [number]) if number.as_sum() is some(sum) => only(when, :whole(sum))
+    (:round, [:fraction(code), :whole(places)]) => only(when, :fraction("round({code}, {places})"))
     (:is_in, [item, :tuple(items)]) => is_in(item, items, when)
     (:is_in, _) => fail refusal("`in` is only supported with a tuple")
-    (:abs | :min | :max | :sum, _) =>
+    (:abs | :min | :max | :sum | :int | :round, _) =>
       fail refusal("{builtin.name} isn't supported with these arguments")
   }
 }
@@ -49,6 +52,11 @@ fn best_of(items: [Value], beats: Relation, when: Conditions) -> List<Case> {
 }
 
 fn add_up(items: [Value], when: Conditions) -> List<Case> {
+  // Since Python 3.12, sum rounds floats differently from `+`.
+  if items.all(item => item.is_number()) and items.any(item => item is :fraction(_)) {
+    return only(when, :fraction("sum([{items.map(item => item.code()).join(", ")}])"))
+  }
+
   var cases = only(when, zero())
   for item in items {
     cases = cases.flat_map(total => calculate(total.value, :add, item, total.when))

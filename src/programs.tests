@@ -20,7 +20,7 @@ fn Writer.number(edit self, depth: Int) -> Text {
     return @pick(["P1", "P1", "P2", "Q1", "Q2", "c", "0", "1", "2", "LIMIT", "True"])
   }
 
-  match @choices.below(15) {
+  match @choices.below(16) {
     0 => "({@number(depth - 1)} * {@number(0)})"
     1 => "({@number(depth - 1)} if {@condition(depth - 1)} else {@number(0)})"
     2 => "({@number(0)} {@pick(["and", "or"])} {@number(depth - 1)})"
@@ -31,6 +31,7 @@ fn Writer.number(edit self, depth: Int) -> Text {
     7 => "{@pick(["min", "max"])}({@number(depth - 1)}, {@number(0)})"
     8 => "{@pick(["min", "max", "sum"])}({@tuple(depth - 1)})"
     9 => "capped({@number(depth - 1)})"
+    10 => "{@pick(["int", "round"])}({@fraction(depth - 1)})"
     else => @sum(depth)
   }
 }
@@ -46,6 +47,17 @@ fn Writer.sum(edit self, depth: Int) -> Text {
   "({terms.join(" ")})"
 }
 
+// This is never a term of a sum that's reordered.
+fn Writer.fraction(edit self, depth: Int) -> Text {
+  number = @number(depth)
+  match @choices.below(6) {
+    0 => "({number} {@pick(["+", "-", "*", "/", "//", "%"])} {@pick(["0.1", "-2.0", "0.0"])})"
+    1 => "abs(sum([{number}, -1.5, {@fraction(0)}]))"
+    2 => "round({number} / 3, 1)"
+    else => "({number} / {@number(0)})"
+  }
+}
+
 fn Writer.tuple(edit self, depth: Int) -> Text {
   "({@number(depth)}, {if @choices.below(4) > 0 { @number(0) } else { "" }})"
 }
@@ -53,12 +65,14 @@ fn Writer.tuple(edit self, depth: Int) -> Text {
 fn Writer.relation(edit self) -> Text { @pick([">", ">", ">=", "<", "<=", "==", "!="]) }
 
 fn Writer.condition(edit self, depth: Int) -> Text {
-  match @choices.below(if depth > 0 { 10 } else { 1 }) {
+  match @choices.below(if depth > 0 { 12 } else { 1 }) {
     1 => "(not {@number(depth - 1)})"
     2 => "({@condition(depth - 1)} {@pick(["and", "or"])} {@condition(0)})"
     3 => "{@number(0)} {@relation()} {@number(depth - 1)} {@relation()} {@number(0)}"
     4 => "{@tuple(depth - 1)} {@relation()} {@tuple(0)}"
     5 => "{@number(0)} {@pick(["in", "not in"])} {@tuple(depth - 1)}"
+    6 => "{@fraction(depth - 1)} {@relation()} {@number(0)}"
+    7 => "{@fraction(0)} {@relation()} {@fraction(0)}"
     else => "{@number(depth)} {@relation()} {@number(0)}"
   }
 }

@@ -4,6 +4,7 @@ from __future__ import annotations
 
 import ast
 import builtins
+import math
 import tokenize
 import warnings
 from collections import defaultdict
@@ -35,6 +36,7 @@ OPERATORS = {
     ast.Add: Operator.add,
     ast.Sub: Operator.subtract,
     ast.Mult: Operator.multiply,
+    ast.Div: Operator.divide,
     ast.FloorDiv: Operator.floor_divide,
     ast.Mod: Operator.remainder,
 }
@@ -46,7 +48,7 @@ RELATIONS = {
     ast.GtE: Relation.at_least,
     ast.Gt: Relation.greater,
 }
-BUILTINS = {"abs": Builtin.abs, "min": Builtin.min, "max": Builtin.max, "sum": Builtin.sum}
+BUILTINS = {name: getattr(Builtin, name) for name in ["abs", "min", "max", "sum", "int", "round"]}
 
 
 class Script:
@@ -126,6 +128,8 @@ def constant(value):
             return Constant.truth(value)
         case int():
             return Constant.whole(value)
+        case float() if math.isfinite(value):
+            return Constant.fraction(repr(value))
         case str() if not any("\ud800" <= char <= "\udfff" for char in value):
             return Constant.text(value)
         case tuple() if None not in (items := [constant(item) for item in value]):
@@ -306,6 +310,8 @@ class Translator:
                     return self.call(node, name, arguments)
                 case ast.BinOp(op=operator) if type(operator) in OPERATORS:
                     return self.arithmetic(node)
+                case ast.UnaryOp(ast.USub(), ast.Constant(float(value))) if math.isfinite(value):
+                    return literal(-value)
                 case ast.UnaryOp(ast.USub(), operand):
                     return Expression.arithmetic(literal(0), [self.step(ast.Sub(), operand)])
                 case ast.UnaryOp(ast.UAdd(), operand):

@@ -1,13 +1,20 @@
 // The part of Python that the checker understands. script.py builds these from Python's ast.
 import big { Integer }
 
-pub type Constant = whole(Integer) | truth(Bool) | text(Text) | nothing | tuple(List<Constant>)
+pub type Constant =
+  | whole(Integer)
+  | fraction(Text)  // a float, as Python writes it
+  | truth(Bool)
+  | text(Text)
+  | nothing
+  | tuple(List<Constant>)
 
 // A constant prints as Python would write it.
 Constant is Shown {
   fn text(self) -> Text {
     match self {
       :whole(number) => number.decimal()
+      :fraction(code) => code
       :truth(is_true) => if is_true { "True" } else { "False" }
       :text(text) => "'{text.replace("\\", "\\\\").replace("'", "\\'")}'"
       :nothing => "None"
@@ -17,9 +24,17 @@ Constant is Shown {
   }
 }
 
-pub type Operator = add | subtract | multiply | floor_divide | remainder
+pub table Operator | symbol: Str | divides: Bool {
+  add              | "+"         | false
+  subtract         | "-"         | false
+  multiply         | "*"         | false
+  divide           | "/"         | true
+  floor_divide     | "//"        | true
+  remainder        | "%"         | true
+}
+
 pub type Relation = less | at_most | equal | not_equal | at_least | greater
-pub type Builtin = abs | min | max | sum | is_in
+pub type Builtin = abs | min | max | sum | int | round | is_in
 
 pub data Step { operator: Operator, operand: Expression }
 

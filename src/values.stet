@@ -6,7 +6,14 @@ import ./syntax { Constant, Operator, Refusal, Relation }
 
 // An exception is the value `error`, which spreads to whatever uses it. Both operands are worked
 // out even after an error, so that a sum has the same cases whichever term comes first.
-pub type Value = whole(Sum) | truth(Bool) | text(Text) | nothing | tuple(List<Value>) | error
+pub type Value =
+  | whole(Sum)
+  | fraction(Text)  // a float, known only by the Python that works it out
+  | truth(Bool)
+  | text(Text)
+  | nothing
+  | tuple(List<Value>)
+  | error
 
 // The value of an expression while these conditions hold.
 pub data Case { when: Conditions, value: Value }
@@ -18,6 +25,7 @@ pub fn only(when: Conditions, take value: Value) -> List<Case> { [Case { when, v
 pub fn Value.of(constant: Constant) -> Value {
   match constant {
     :whole(number) => :whole(Sum.of(number))
+    :fraction(code) => :fraction(code)
     :truth(is_true) => :truth(is_true)
     :text(text) => :text(text)
     :nothing => :nothing
@@ -29,6 +37,7 @@ pub fn Value.of(constant: Constant) -> Value {
 pub fn Value.as_constant(self) -> Constant? {
   match self {
     :whole(sum) => :whole(try sum.as_constant())
+    :fraction(code) => if code.to_float() is not none { :fraction(code) } else { none }
     :truth(is_true) => :truth(is_true)
     :text(text) => :text(text)
     :nothing => :nothing
@@ -41,12 +50,22 @@ pub fn Value.as_constant(self) -> Constant? {
 }
 
 // In Python, True and False are also 1 and 0.
-fn Value.as_sum(self) -> Sum? {
+pub fn Value.as_sum(self) -> Sum? {
   match self {
     :whole(sum) => sum
     :truth(is_true) => Sum.of_int(if is_true { 1 } else { 0 })
-    :text(_) | :nothing | :tuple(_) | :error => none
+    :fraction(_) | :text(_) | :nothing | :tuple(_) | :error => none
   }
+}
+
+pub fn Value.is_number(self) -> Bool { self is :whole(_) | :fraction(_) | :truth(_) }
+
+// Python that works a number out, for use as an operand.
+pub fn Value.code(self) -> Text {
+  require @is_number()
+
+  if self is :fraction(code) { return code }
+  (@as_sum() else panic("any other number is whole")).operand_text()
 }
 
 // The statement that's being followed fills in the line.
@@ -54,19 +73,38 @@ pub fn refusal(message: Str) -> Refusal { Refusal { line: none, message } }
 
 pub fn calculate(left: Value, operator: Operator, right: Value, when: Conditions) -> List<Case> {
   if left is :error or right is :error { return only(when, :error) }
+  if not (left.is_number() and right.is_number()) {
+    fail refusal("arithmetic is only supported on numbers")
+  }
 
+  if not operator.divides { return combine(left, operator, right, when) }
+
+  truth_of(right, when).flat_map(is_nonzero => {
+    if not is_nonzero.is_true() { return only(is_nonzero.when, :error) }
+    combine(left, operator, right, is_nonzero.when)
+  })
+}
+
+// Both values are numbers, and no divisor is zero.
+fn combine(left: Value, operator: Operator, right: Value, when: Conditions) -> List<Case> {
   (some(x), some(y)) =
-    (left.as_sum(), right.as_sum()) else fail refusal("arithmetic is only supported on numbers")
+    (left.as_sum(), right.as_sum()) else return only(when, fraction_of(left, operator, right))
 
   match operator {
     :add => only(when, :whole(x.plus(y)))
     :subtract => only(when, :whole(x.minus(y)))
     :multiply => only(when, :whole(x.times(y)))
-    :floor_divide | :remainder => truth_of(right, when).flat_map(is_nonzero => {
-      if not is_nonzero.is_true() { return only(is_nonzero.when, :error) }
-      divide_whole(x, y, operator is :remainder, is_nonzero.when)
-    })
+    :divide => only(when, fraction_of(left, operator, right))
+    :floor_divide | :remainder => divide_whole(x, y, operator is :remainder, when)
   }
+}
+
+// Floats are rounded at each step, so regrouping them could change the answer. All that's safe is
+// to exchange the two sides of one `+` or `*`.
+fn fraction_of(left: Value, operator: Operator, right: Value) -> Value {
+  var operands = [left.code(), right.code()]
+  if operator is :add | :multiply { operands.sort() }
+  :fraction("({operands[0]} {operator.symbol} {operands[1]})")
 }
 
 fn divide_whole(x: Sum, y: Sum, wants_remainder: Bool, when: Conditions) -> List<Case> {
@@ -93,7 +131,8 @@ fn divide_whole(x: Sum, y: Sum, wants_remainder: Bool, when: Conditions) -> List
 // Each case is true, false or an error, as `if value:` would find it.
 pub fn truth_of(value: Value, when: Conditions) -> List<Case> {
   match value {
-    :whole(_) => compare(value, :not_equal, :whole(Sum.of_int(0)), when)
+    :fraction(code) if code.to_float() is some(number) => only(when, :truth(number != 0.0))
+    :whole(_) | :fraction(_) => compare(value, :not_equal, :whole(Sum.of_int(0)), when)
     :truth(_) | :error => only(when, value)
     :text(text) => only(when, :truth(not text.is_empty()))
     :nothing => only(when, :truth(false))
@@ -109,6 +148,10 @@ pub fn compare(left: Value, relation: Relation, right: Value, when: Conditions) 
     return compare_with_zero(x.minus(y), relation, when)
   }
 
+  if left.is_number() and right.is_number() {
+    return compare_with_zero(sign_of_difference(left.code(), right.code()), relation, when)
+  }
+
   if left is :text(x) and right is :text(y) {
     return only(when, :truth(accepts(relation, order_of(x, y))))
   }
@@ -118,6 +161,16 @@ pub fn compare(left: Value, relation: Relation, right: Value, when: Conditions) 
   if relation is not :equal | :not_equal { fail refusal("these values can't be put in order") }
 
   only(when, :truth((left == right) == (relation is :equal)))
+}
+
+// How a float compares with another number is an unknown of its own, which is -1, 0 or 1. It has
+// the same name whichever side the float is on.
+fn sign_of_difference(left: Str, right: Str) -> Sum {
+  match order_of(left, right) {
+    :below => Sum.unknown("cmp({left}, {right})")
+    :level => Sum.of_int(0)
+    :above => Sum.unknown("cmp({right}, {left})").negated()
+  }
 }
 
 // The first items that differ decide.

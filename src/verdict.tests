@@ -49,3 +49,26 @@ test "helpers and constants are followed" {
   expect verdict("a, b", body.replace("capped(b)", "b")) == :biased
   expect findings("a, b", "if a > LIMIT: return 'A'").biases[0].original.votes == [4, 0]
 }
+
+test "shares that are worked out alike are even" {
+  body = "x = a / (a + b)\ny = b / (b + a)\nif x > y: return 'A'\nif y > x: return 'B'\nreturn 0.5"
+  expect verdict("a, b", body) == :even
+}
+
+test "the order of a sum of floats can be a bias" {
+  body = """
+    x = 0.1 * a1 + 0.1 * a2 + 0.1 * c
+    y = 0.1 * c + 0.1 * b2 + 0.1 * b1
+    if x != y: return 'A' if x > y else 'B'
+    """
+  expect verdict("a1, a2, b1, b2, c", body) == :biased
+  expect verdict("a1, a2, b1, b2, c", body.replace("0.1 * ", "")) == :even
+}
+
+test "floats aren't taken for exact numbers" {
+  // With a and b both 2**53 + 1, half of the total is rounded down, and A wins.
+  body = "if a > (a + b) / 2: return 'A'\nif b > (a + b) / 2: return 'B'"
+  expect verdict("a, b", body) == :undecided
+  large = (1 << 53) + 1
+  expect samples.load("a, b", body).run([[large, large]])[0].outcome == :fixed(:text("A"))
+}
