@@ -42,7 +42,7 @@ data Exit { when: Conditions, value: Value, line: Int }
 fn Exit.outcome(self) -> Outcome {
   if @value is :error { return :error }
 
-  message = "this returns a calculated number, and not a fixed outcome"
+  message = "this returns a calculated number; if its sign is the outcome, use --by-sign"
   :fixed(@value.as_constant() else fail Refusal { line: @line, message })
 }
 

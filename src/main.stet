@@ -19,6 +19,7 @@ data Options {
   function: Text?,               // the function to check, if the file has several
   inputs: List<(Text, Text)>,    // a parameter of each candidate's; repeat for more pairs
   outcomes: List<(Text, Text)>,  // a result for each candidate; repeat for more pairs
+  by_sign: Bool,                 // treat a positive result as 1, and a negative one as -1
   max_votes: Size?,              // try elections of up to N votes in all
 } where inputs.size > 0 and outcomes.size > 0, "give both --inputs and --outcomes"
 
@@ -58,7 +59,7 @@ fn note_missing(first: Constant, second: Constant, all: [Branch]) -> Text? {
 }
 
 fn examine(source: [u8], options: Options) -> Report {
-  script = Script.load(source, options.function)
+  script = Script.load(source, options.function, options.by_sign)
   function = script.function()
   outcomes =
     options.outcomes.map(((first, second)) => (parse_outcome(first), parse_outcome(second)))
@@ -70,6 +71,10 @@ fn examine(source: [u8], options: Options) -> Report {
   versions = Versions.of(function, roles)
   var notes =
     outcomes.filter_map(((first, second)) => note_missing(first, second, versions.original))
+  if options.by_sign {
+    notes.push("Here 1 stands for any positive result, and -1 for any negative one.")
+  }
+
   shared = roles.shared_inputs()
   if not shared.is_empty() {
     notes.push("Not swapped, as they belong to neither: {shared.join(", ")}.")

@@ -110,3 +110,13 @@ test "outcomes may be tuples" with scenarios {
   ranked = even.replace("\"A\"", "'A', 'B'").replace("return \"B\"", "return 'B', 'A'")
   expect check(ranked, "-i a b -o \"'A', 'B'\" \"'B', 'A'\"").exit_code == 0
 }
+
+test "a comparison function can be judged by its sign" with scenarios {
+  source = "def compare(a, b):\n  return 3 * a - 3 * b"
+  expect check(source, "-i a b -o 1 -1") == refused(
+    "count.py:2: this returns a calculated number; if its sign is the outcome, use --by-sign"
+  )
+  expect check(source, "-i a b -o 1 -1 --by-sign").exit_code == 0
+  expect check("{source} or 7", "-i a b -o 1 -1 --by-sign").stdout
+    .contains("compare(a=0, b=0) returns 1")
+}

@@ -14,7 +14,11 @@ const helpers = """
 
 // The body starts at line 2.
 pub fn load(parameters: Str, body: Str) -> Script {
-  Script.load("def f({parameters}):\n  {body.replace("\n", "\n  ")}\n{helpers}", "f")
+  Script.load(
+    "def f({parameters}):\n  {body.replace("\n", "\n  ")}\n{helpers}",
+    "f",
+    by_sign: false,
+  )
 }
 
 pub fn roles_of(script: Script) -> Roles {

@@ -52,11 +52,13 @@ BUILTINS = {name: getattr(Builtin, name) for name in ["abs", "min", "max", "sum"
 
 
 class Script:
-    def __init__(self, source: bytes, name: str | None):
+    def __init__(self, source: bytes, name: str | None, by_sign: bool):
         self.source = source
         module = Module(parse(source))
         definition = module.choose_function(name)
         check_parameters_are_counts(definition)
+        if by_sign:
+            return_signs(definition)
         self.translation = Translator(module, definition).function()
 
         # This comes second, so that only code that has been understood can be run.
@@ -66,9 +68,9 @@ class Script:
         self.code = compile(ast.fix_missing_locations(tree), "script", "exec", dont_inherit=True, optimize=0)
 
     @staticmethod
-    def load(source: bytes, name: str | None) -> Script:
+    def load(source: bytes, name: str | None, by_sign: bool) -> Script:
         try:
-            return Script(source, name)
+            return Script(source, name, by_sign)
         except (RecursionError, MemoryError):
             raise Refusal(None, "the code is nested too deeply") from None
 
@@ -159,6 +161,18 @@ def check_parameters_are_counts(definition):
     for default in filter(None, definition.args.defaults + definition.args.kw_defaults):
         if not (isinstance(default, ast.Constant) and isinstance(default.value, int)):
             raise Refusal(default.lineno, "parameters are counts, so a default has to be a whole number")
+
+
+def return_signs(definition):
+    """Changes each `return x` to `return (x > 0) - (x < 0)`."""
+    for node in list(ast.walk(definition)):
+        match node:
+            case ast.Return(None | ast.Constant(None)):
+                pass
+            case ast.Return(value):
+                above, below = (ast.Compare(value, [test], [ast.Constant(0)]) for test in [ast.Gt(), ast.Lt()])
+                node.value = ast.BinOp(above, ast.Sub(), below)
+                ast.fix_missing_locations(node)
 
 
 class Module:

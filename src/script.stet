@@ -12,8 +12,9 @@ pub type Lines = List<Int> where it.size > 0
 pub fn Run.ending(self) -> Ending { Ending { line: @lines[@lines.size - 1], outcome: @outcome } }
 
 pub port Scripts {
-  // The name may be left out if the file has only one function.
-  Script.load(source: [u8], name: Str?) readonly -> Script fails Refusal
+  // The name may be left out if the file has only one function. With `by_sign`, each number that
+  // it returns is replaced by -1, 0 or 1.
+  Script.load(source: [u8], name: Str?, by_sign: Bool) readonly -> Script fails Refusal
 
   Script.function(self) readonly -> Function
   Script.source_lines(self) readonly -> List<Text>

@@ -1,10 +1,11 @@
 fn refusal(source: Str, name: Str? = none) -> Text {
-  _ = Script.load(source, name) catch e { return "{e.line else 0}: {e.message}" }
+  _ = Script.load(source, name, by_sign: false) catch e { return "{e.line else 0}: {e.message}" }
   "accepted"
 }
 
 test "a function is translated" {
-  function = Script.load("def f(a, /, b, *, c=1):\n  'Counts.'\n  return a", none).function()
+  function =
+    Script.load("def f(a, /, b, *, c=1):\n  'Counts.'\n  return a", none, by_sign: false).function()
   expect function.name == "f" and function.parameters == ["a", "b", "c"]
   expect function.body.map(statement => statement.line) == [2, 3]
   expect function.body.map(statement => statement.action) == [:skip, :give(:variable("a"))]
@@ -12,7 +13,7 @@ test "a function is translated" {
 
 test "the function has to be named if there are several" {
   source = "def f(a, b): pass\ndef g(a, b): pass"
-  expect Script.load(source, "g").function().name == "g"
+  expect Script.load(source, "g", by_sign: false).function().name == "g"
   expect refusal(source) == "0: name one of these with --function: f, g"
   expect refusal(source, "h") == "0: name one of these with --function: f, g"
   expect refusal("") == "0: there's no function at the top level of this file"
@@ -33,7 +34,7 @@ test "what isn't understood is refused, with its line" {
 test "invalid Python is refused" {
   expect refusal("def f(a, b)") == "1: this isn't valid Python: expected ':'"
   expect refusal("def f(a, a): pass").starts_with("1: this isn't valid Python")
-  expect Script.load([0xff, 0], none) fails Refusal { .. }
+  expect Script.load([0xff, 0], none, by_sign: false) fails Refusal { .. }
 }
 
 test "a function that may be replaced is refused" {
@@ -47,18 +48,24 @@ test "code of any depth is passed whole or refused" {
   piece = each("not ", "-", "a if b else ")
   outcome = refusal("def f(a, b): return {piece.repeat(depth)}a")
   if outcome == "accepted" {
-    _ = Script.load("def f(a, b): return {piece.repeat(depth)}a", none).function()
+    _ = Script.load("def f(a, b): return {piece.repeat(depth)}a", none, by_sign: false).function()
   }
 
   expect if depth < 50 { outcome == "accepted" } else { outcome.ends_with("nested too deeply") }
 }
 
 test "a long sum isn't deep" {
-  expect Script.load("def f(a, b): return a{" + b".repeat(300)}", none).function().body.size == 1
+  expect Script.load("def f(a, b): return a{" + b".repeat(300)}", none, by_sign: false)
+      .function().body.size
+    == 1
 }
 
 test "a run gives the outcome and the lines that led to it" {
-  script = Script.load("def f(a, *, b):\n  if a > b:\n    return 'A'\n  assert a == b", none)
+  script = Script.load(
+    "def f(a, *, b):\n  if a > b:\n    return 'A'\n  assert a == b",
+    none,
+    by_sign: false,
+  )
   expect script.run([[1, 0], [0, 1], [2, 2]]) == [
     Run { votes: [1, 0], lines: [2, 3], outcome: :fixed(:text("A")) },
     Run { votes: [0, 1], lines: [2, 4], outcome: :error },
@@ -76,7 +83,7 @@ test "code that wasn't translated is never run" {
       assert c, {forever}
       raise SystemExit({forever})
     """
-  runs = Script.load(source, none).run([[0, 0], [1, 0]])
+  runs = Script.load(source, none, by_sign: false).run([[0, 0], [1, 0]])
   expect runs.map(run => run.ending())
     == [Ending { line: 4, outcome: :error }, Ending { line: 5, outcome: :error }]
 }
@@ -107,7 +114,7 @@ test "a long chain of helpers is passed whole or refused" {
   length = each(10, 15, 16, 17, 24, 25, 200)
   var source = "def f0(a, b): pass\n"
   for n in 0..length { source.add("def f{n + 1}(a, b): return f{n}(a, b)\n") }
-  script = Script.load(source, "f{length}") catch e {
+  script = Script.load(source, "f{length}", by_sign: false) catch e {
     expect length >= 25 and e.message.ends_with("nested too deeply")
     return
   }
