@@ -2,13 +2,14 @@
 import cli
 import io
 import printf
+import tasks
 import ./branches { Branch }
 import ./matching { Versions }
 import ./report { Report }
 import ./roles { RoleError, Roles }
 import ./script { Script, Scripts }
 import ./search
-import ./syntax { Constant, Refusal }
+import ./syntax { Constant, Function, Refusal }
 import ./verdict { Verdict }
 
 // Swaps two candidates' roles in a Python counting function, and shows where it treats them
@@ -17,8 +18,8 @@ import ./verdict { Verdict }
 data Options {
   file: cli.File,
   function: Text?,               // the function to check, if the file has several
-  inputs: List<(Text, Text)>,    // a parameter of each candidate's; repeat for more pairs
-  outcomes: List<(Text, Text)>,  // a result for each candidate; repeat for more pairs
+  inputs: List<(Text, Text)>,    // a parameter of each candidate's
+  outcomes: List<(Text, Text)>,  // a result for each candidate
   by_sign: Bool,                 // treat a positive result as 1, and a negative one as -1
   max_votes: Size?,              // try elections of up to N votes in all
 } where inputs.size > 0 and outcomes.size > 0, "give both --inputs and --outcomes"
@@ -58,6 +59,15 @@ fn note_missing(first: Constant, second: Constant, all: [Branch]) -> Text? {
   "It never returns {try missing.first()}. Check the spelling in --outcomes."
 }
 
+// Each test can double the number of branches, so a short function could use up the machine.
+fn find_versions(function: Function, roles: Roles) -> Versions {
+  limits = tasks.Limits { cpu: :total(60s), memory: 256 << 20 }
+  tasks.isolated(limits: limits, () => Versions.of(function, roles)) catch tasks.StopReport(stop) {
+    if stop.reason is not :memory | :cpu { panic("finding the branches was stopped by a bug") }
+    fail Refusal { line: none, message: "the function is too large to check: {stop}" }
+  }
+}
+
 fn examine(source: [u8], options: Options) -> Report {
   script = Script.load(source, options.function, options.by_sign)
   function = script.function()
@@ -68,7 +78,7 @@ fn examine(source: [u8], options: Options) -> Report {
   for (first, second) in options.inputs { roles.pair_inputs(first, second) }
   for (first, second) in outcomes { roles.pair_outcomes(first, second) }
 
-  versions = Versions.of(function, roles)
+  versions = find_versions(function, roles)
   var notes =
     outcomes.filter_map(((first, second)) => note_missing(first, second, versions.original))
   if options.by_sign {

@@ -97,7 +97,7 @@ class Script:
         return runs
 
 
-def parse_literal(code: str) -> Constant | None:
+def parse_literal(code: str | ast.expr) -> Constant | None:
     try:
         return constant(ast.literal_eval(code))
     except (SyntaxError, ValueError, TypeError, RecursionError, MemoryError):
@@ -239,7 +239,7 @@ class Module:
             match statement:
                 case ast.Assign([ast.Name(use.id) as target]) | ast.AnnAssign(ast.Name(use.id) as target):
                     self.check_unchanged(use.id, target)
-                    if statement.value and parse_literal(ast.unparse(statement.value)) is not None:
+                    if parse_literal(statement.value) is not None:
                         self.constants[use.id] = ast.literal_eval(statement.value)
                         return self.constants[use.id]
         raise Refusal(use.lineno, f"`{use.id}` isn't a variable of the function's, or a plain constant of the file's")

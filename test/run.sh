@@ -26,5 +26,21 @@ expect 1 '3 |   return "Zoë" if a >= b else "Al"' -i a b -o Zoë Al
 printf 'def f(a, b):\n  if a > b + 5000: return "A"\n' > count.py
 expect 3 'add up to 705 or less' -i a b -o A B
 
+# Whoever wins more districts wins. Each district triples the number of branches.
+districts() {
+  parameters= pairs= body=
+  for n in $(seq "$1"); do
+    parameters="${parameters}a$n, b$n, "
+    pairs="$pairs -i a$n b$n"
+    body="$body  lead += (a$n > b$n) - (a$n < b$n)\n"
+  done
+  printf "def f($parameters):\n  lead = 0\n$body  return lead\n" > count.py
+}
+
+districts 8
+expect 0 'even: f' $pairs -o 1 -1 --by-sign
+districts 25
+expect 2 'too large to check' $pairs -o 1 -1 --by-sign
+
 rm count.py
 expect 2 'no such file' -i a b -o A B
