@@ -78,8 +78,12 @@ class Script:
         return self.translation
 
     def source_lines(self) -> list[str]:
-        encoding, _ = tokenize.detect_encoding(iter(self.source.splitlines(keepends=True)).__next__)
-        return [line.decode(encoding, "replace").expandtabs(4) for line in self.source.splitlines()]
+        lines = self.source.splitlines()
+
+        # The parser allows stray bytes in a comment, but detect_encoding doesn't.
+        cleaned = (line.decode("utf-8", "replace").encode() + b"\n" for line in lines)
+        encoding, _ = tokenize.detect_encoding(cleaned.__next__)
+        return [line.decode(encoding, "replace").expandtabs(4) for line in lines]
 
     def run(self, elections: list[list[int]]) -> list[Run]:
         names = dict(self.names)

@@ -121,3 +121,9 @@ test "a long chain of helpers is passed whole or refused" {
 
   expect script.function().body.size == 1
 }
+
+test "a comment that isn't UTF-8 can be shown" {
+  source = concat(["# Zo", [0xeb], "\rdef f(a, b): pass"])
+  expect Script.load(source, none, by_sign: false).source_lines()
+    == ["# Zo\u{fffd}", "def f(a, b): pass"]
+}
