@@ -1,0 +1,4 @@
+def winner(alice, bob):
+    if alice >= bob:
+        return "Alice"
+    return "Bob"
