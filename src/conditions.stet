@@ -131,10 +131,6 @@ fn Conditions.without(self, product: Product) -> Conditions? {
     if rising.sign() < 0 { continue }
 
     for upper in @bounds {
-      invariant every values: Values {
-        if @hold(values) { all_hold(implied, values) }
-      }
-
       if upper.coefficient(product) is some(falling) and falling.sign() < 0 {
         implied.push(blend(lower, falling.neg(), upper, rising))
       }

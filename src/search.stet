@@ -51,8 +51,6 @@ pub fn find_biases(
     originals = script.run(elections)
     swapped = script.run(elections.map(election => roles.swap_inputs(election)))
     for at, original in originals {
-      invariant every bias in biases { bias.is_genuine(roles) }
-
       bias = Bias { original, swapped: swapped[at] }
       if not bias.is_genuine(roles) { continue }
       if is_explained(original.ending(), biases) and is_explained(bias.swapped.ending(), biases) {

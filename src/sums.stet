@@ -68,12 +68,6 @@ pub fn Sum.plus_multiple(self, other: Sum, factor: Integer) -> Sum {
 
   var terms = @terms
   for at, term in other.terms {
-    invariant is_standard(terms)
-    invariant every product: Product {
-      weight(terms, product)
-        == weight(@terms, product) + factor.value() * weight(other.terms[..at], product)
-    }
-
     invariant every values: Values {
       total(terms, values)
         == total(@terms, values) + factor.value() * total(other.terms[..at], values)
@@ -97,12 +91,8 @@ pub fn Sum.negated(self) -> Sum { Sum.of_int(0).minus(self) }
 pub fn Sum.times(self, other: Sum) -> Sum {
   var terms = @scaled(other.constant).terms
   for right in other.terms {
-    invariant is_standard(terms)
-
     add_term(edit terms, right.product, right.coefficient.mul(@constant))
     for left in @terms {
-      invariant is_standard(terms)
-
       product = (left.product + copy right.product).sorted()
       add_term(edit terms, product, left.coefficient.mul(right.coefficient))
     }
@@ -123,7 +113,6 @@ pub fn Sum.in_lowest_terms(self) -> Sum {
 
   var terms = List<Term>()
   for at, term in @terms {
-    invariant is_standard(terms)
     invariant every values: Values {
       divisor.value() * total(terms, values) == total(@terms[..at], values)
     }
@@ -146,10 +135,6 @@ pub fn Sum.cancels(self, other: Sum) -> Bool {
 
   if @terms.size != other.terms.size { return false }
   for at, term in @terms {
-    invariant every values: Values {
-      total(@terms[..at], values) + total(other.terms[..at], values) == 0
-    }
-
     twin = other.terms[at]
     if term.coefficient.negative == twin.coefficient.negative { return false }
     if term.product != twin.product { return false }
@@ -163,8 +148,6 @@ pub fn Sum.cancels(self, other: Sum) -> Bool {
 pub fn Sum.sides(self) -> (Sum, Sum) {
   var added = List<Term>()
   for term in @terms {
-    invariant is_standard(added)
-
     if not term.coefficient.negative { add_term(edit added, term.product, term.coefficient) }
   }
 
@@ -283,10 +266,7 @@ proof fn same_terms(x: [Term], y: [Term]) {
     weight_is_coefficient(y, last.product)
   }
 
-  if y.last() is some(last) {
-    weight_is_coefficient(x, last.product)
-    weight_is_coefficient(y, last.product)
-  }
+  if y.last() is some(last) { weight_is_coefficient(y, last.product) }
 
   if x.last() is some(left) and y.last() is some(right) {
     prove left.product == right.product
