@@ -88,6 +88,37 @@ test "code that wasn't translated is never run" {
     == [Ending { line: 4, outcome: :error }, Ending { line: 5, outcome: :error }]
 }
 
+// An exception hides what its details did, so the spy leaves a mark for the next call to return.
+test "a spy is never run, wherever it's put" {
+  spy = "f.__globals__.update(MARK='spied')"
+  statement = each(
+    "raise {spy}",
+    "raise Tie({spy})",
+    "raise f from {spy}",
+    "assert not a, {spy}",
+    "c: {spy} = a",
+  )
+  source = each(
+    "def f(a, b):\n  if a: {statement}\n  return MARK",
+    "def f(a, b):\n  if not a: return MARK\n  else: {statement}",
+    "def f(a, b):\n  if not a: return MARK\n  {statement}",
+    "def f(a, b): return g(a) if a else MARK\ndef g(a): {statement}",
+  )
+  runs = Script.load("{source}\nMARK = 'clean'", "f", by_sign: false).run([[1, 0], [0, 0]])
+  expect runs[1].outcome == :fixed(:text("clean"))
+}
+
+// Python would work these out as it defined the functions, and raise an exception.
+test "annotations, defaults and the rest of the file are never run" {
+  source = each(
+    "def f(a: 1 // 0, /, b: 1 // 0, *, c: 1 // 0) -> 1 // 0: return a",
+    "def f(a, b, c): return g(a)\ndef g(x: 1 // 0 = 1 // 0) -> 1 // 0: return x",
+    "def f(a, b, c): return N\nN: 1 // 0 = 7",
+    "def f(a, b, c): return a\n@(1 // 0)\ndef unused(): pass\n1 // 0",
+  )
+  expect "{Script.load(source, "f", by_sign: false).run([[7, 0, 0]])[0].outcome}" == "returns 7"
+}
+
 test "a builtin that may have been replaced is refused" {
   line = each("max = min", "from other import *")
   expect refusal("{line}\ndef f(a, b): return max(a, b) > 0").starts_with("1: `max` may be changed")
