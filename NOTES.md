@@ -18,6 +18,6 @@
 - There's one example for each line and outcome at which an unmatched branch ends. Other branches that end the same way aren't listed.
 - If a function returns neither outcome of a pair, it's refused, as that's likely a misspelling. If it returns only one, it's checked, and the report says so.
 - A parameter with a default is still tried with every count, and a default that isn't a whole number is refused.
-- A function, constant or builtin that the file may bind again, as by `import *`, is refused.
+- A function, constant or builtin that the file may bind again, as by `import *`, is refused. A change that's made by reflection, as through `globals()`, `exec` or `builtins.max = min`, isn't seen.
 - "Even" assumes that no float overflows, which takes a number above 10^308.
 - Code that's nested more than 50 deep is refused. So is a function whose branches take more than 256 MB or a minute to find, which is about 10,000 of them.

@@ -201,7 +201,10 @@ class Module:
         match node:
             case ast.FunctionDef(name) | ast.AsyncFunctionDef(name) | ast.ClassDef(name):
                 self.bindings[name].append(node)
-                return  # What's bound inside is local.
+                for part in ast.iter_child_nodes(node):
+                    if not isinstance(part, ast.stmt):  # What the body binds is local, but not a default's `:=`.
+                        self.note_bindings(part)
+                return
             case (
                 ast.Name(name, ast.Store() | ast.Del())
                 | ast.ExceptHandler(name=name)
@@ -218,7 +221,8 @@ class Module:
     def check_unchanged(self, name, definition):
         """Refuses a name that may stand for something else by the time it's used. A builtin has no definition."""
         later_imports = [node for node in self.bindings["*"] if not definition or node.lineno >= definition.lineno]
-        for node in self.bindings[name] + later_imports:
+        other_builtins = [] if definition else self.bindings["__builtins__"]
+        for node in self.bindings[name] + later_imports + other_builtins:
             if node is not definition:
                 raise Refusal(node.lineno, f"`{name}` may be changed here, so its meaning isn't certain")
 

@@ -120,7 +120,7 @@ test "annotations, defaults and the rest of the file are never run" {
 }
 
 test "a builtin that may have been replaced is refused" {
-  line = each("max = min", "from other import *")
+  line = each("max = min", "from other import *", "__builtins__ = \{'max': min}")
   expect refusal("{line}\ndef f(a, b): return max(a, b) > 0").starts_with("1: `max` may be changed")
   expect refusal("def f(a, max): return max(a, 1)") == "1: `max(a, 1)` isn't supported"
   expect refusal("def f(a, b): return max(a, b, key=abs)").ends_with("isn't supported")
@@ -131,6 +131,60 @@ test "a constant has to be plain, and set once" {
   expect refusal("N: int = -5\n{function}") == "accepted"
   expect refusal("N = input()\n{function}").starts_with("2: `N` isn't a variable")
   expect refusal("N = 1\nif x: N = 2\n{function}").starts_with("2: `N` may be changed")
+}
+
+test "every way to bind a name again counts as a change" {
+  name = each("f", "helper", "LIMIT", "max")
+  change = each(
+    "N = 1",
+    "N += 1",
+    "N: int = 1",
+    "x, [y, *N] = z",
+    "del N",
+    "del x, (y, N)",
+    "print(N := 1)",
+    "for N in x: pass",
+    "with x as N: pass",
+    "try: pass\nexcept E as N: pass",
+    "match x:\n  case N: pass",
+    "match x:\n  case [*N]: pass",
+    "match x:\n  case \{**N}: pass",
+    "import N",
+    "import N.path",
+    "import x as N",
+    "from x import y as N",
+    "if x:\n  def N(): pass",
+    "async def N(): pass",
+    "class N: pass",
+    "class C:\n  def g(): global N",
+    // A definition's heading is worked out at the top level.
+    "def g(x=(N := 1)): pass",
+    "def g(x: (N := 1)): pass",
+    "async def g() -> (N := 1): pass",
+    "@(N := x)\ndef g(): pass",
+    "class C((N := object)): pass",
+    "class C(metaclass=(N := type)): pass",
+  )
+  source = "LIMIT = 1\ndef helper(x): return x\ndef f(a, b): return max(helper(a), b) > LIMIT"
+  expect refusal("{source}\n{change.replace("N", "other")}", "f") == "accepted"
+  expect refusal("{source}\n{change.replace("N", name)}", "f")
+    .contains("`{name}` may be changed here")
+}
+
+test "`import *` may change what's above it, but not what's below" {
+  function = "def f(a, b): return g(a) > N"
+  expect refusal("N = 1\nfrom x import *\ndef g(x): return x\n{function}", "f")
+    .starts_with("2: `N` may")
+  expect refusal("def g(x): return x\nfrom x import *\nN = 1\n{function}", "f")
+    .starts_with("2: `g` may")
+  expect refusal("N = 1; from x import *\ndef g(x): return x\n{function}", "f")
+    .starts_with("1: `N` may")
+  expect refusal("from x import *\nN = 1\ndef g(x): return x\n{function}", "f") == "accepted"
+}
+
+test "a name that's bound inside another function or a class isn't changed" {
+  other = each("def g(N): pass", "def g(): N = 2", "def g(): del N", "class C: N = 2")
+  expect refusal("N = 1\ndef f(a, b): return a > N\n{other}", "f") == "accepted"
 }
 
 test "a helper is checked like the function itself" {
