@@ -14,6 +14,7 @@
 
 ## Other rules
 - Every exception is the same outcome, and belongs to neither candidate. Raising one for only one of them is a bias.
+- Annotations, what a `raise` raises and an `assert`'s message are neither read nor run, so they may hold any code but `yield` and `:=`, which would change the rest of the function.
 - `True`, `1` and `1.0` are three different outcomes.
 - There's one example for each line and outcome at which an unmatched branch ends. Other branches that end the same way aren't listed.
 - If a function returns neither outcome of a pair, it's refused, as that's likely a misspelling. If it returns only one, it's checked, and the report says so.

@@ -161,6 +161,23 @@ def parameters_of(definition):
     return [argument.arg for argument in arguments.posonlyargs + arguments.args + arguments.kwonlyargs]
 
 
+def assigned_names(definition):
+    """A comprehension's variables aren't among these, since they belong to the comprehension."""
+    for node in ast.walk(definition):
+        match node:
+            case ast.Assign(targets):
+                yield from (part.id for target in targets for part in ast.walk(target) if isinstance(part, ast.Name))
+            case ast.AnnAssign(ast.Name(name)) | ast.AugAssign(ast.Name(name)):
+                yield name
+
+
+def check_unread_parts(definition):
+    """Even in a message that's never shown, `yield` makes a generator and `:=` makes a name local."""
+    for node in ast.walk(definition):
+        if isinstance(node, ast.Yield | ast.YieldFrom | ast.NamedExpr):
+            raise unsupported(node)
+
+
 def check_parameters_are_counts(definition):
     for default in filter(None, definition.args.defaults + definition.args.kw_defaults):
         if not (isinstance(default, ast.Constant) and isinstance(default.value, int)):
@@ -261,8 +278,7 @@ class Translator:
         self.active = [*caller.active, definition] if caller else [definition]
         self.definition = definition
         self.parameters = parameters_of(definition)
-        stored = [node for node in ast.walk(definition) if isinstance(getattr(node, "ctx", None), ast.Store)]
-        self.locals = {*self.parameters, *(node.id for node in stored if isinstance(node, ast.Name))}
+        self.locals = {*self.parameters, *assigned_names(definition)}
         self.depth = caller.depth + 1 if caller else 0
 
     @contextmanager
@@ -279,7 +295,9 @@ class Translator:
             raise Refusal(definition.decorator_list[0].lineno, "a decorator isn't supported")
         if arguments.vararg or arguments.kwarg:
             raise Refusal(definition.lineno, "each parameter needs a name of its own, with no * or **")
-        return Function(definition.name, self.parameters, self.block(definition.body))
+        body = self.block(definition.body)
+        check_unread_parts(definition)
+        return Function(definition.name, self.parameters, body)
 
     def block(self, nodes):
         return [Statement(node.lineno, self.action(node)) for node in nodes]

@@ -119,6 +119,23 @@ test "annotations, defaults and the rest of the file are never run" {
   expect "{Script.load(source, "f", by_sign: false).run([[7, 0, 0]])[0].outcome}" == "returns 7"
 }
 
+test "a part that's never run is refused if it changes what the rest means" {
+  statement = each("assert a >= 0, X", "if a < 0: raise Tie(X)", "c: X = a")
+  part = each("(yield)", "(yield from b)", "(N := 1)")
+  source = "def f(a, b):\n  {statement.replace("X", part)}\n  return a > N\nN = 0"
+  expect refusal(source) == "2: `{part}` isn't supported"
+}
+
+test "a comprehension's variable doesn't hide a constant" {
+  script = Script.load(
+    "N = 0\ndef f(a, b):\n  assert a >= 0, [N for N in b]\n  return N",
+    none,
+    by_sign: false,
+  )
+  expect script.function().body[1].action is :give(:constant(_))
+  expect "{script.run([[0, 0]])[0].outcome}" == "returns 0"
+}
+
 test "a builtin that may have been replaced is refused" {
   line = each("max = min", "from other import *", "__builtins__ = \{'max': min}")
   expect refusal("{line}\ndef f(a, b): return max(a, b) > 0").starts_with("1: `max` may be changed")
