@@ -120,3 +120,8 @@ test "a comparison function can be judged by its sign" with scenarios {
   expect check("{source} or 7", "-i a b -o 1 -1 --by-sign").stdout
     .contains("compare(a=0, b=0) returns 1")
 }
+
+test "the search gets past a float that overflows" with scenarios {
+  source = "def f(a, b):\n  x = a * 1e308 * 0\n  if x != x: return x\n  if a > 2: return 'A'"
+  expect check(source).stdout.contains("f(a=2, b=0) returns nan")
+}

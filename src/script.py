@@ -97,7 +97,7 @@ class Script:
             except Exception:
                 runs.append(Run(votes, lines, Outcome.error))
             else:
-                runs.append(Run(votes, lines, Outcome.fixed(constant(result))))
+                runs.append(Run(votes, lines, Outcome.fixed(constant(result, may_overflow=True))))
         return runs
 
 
@@ -121,11 +121,14 @@ def parse(source):
 
 
 def unsupported(node):
-    code = ast.unparse(node).partition("\n")[0]
+    try:
+        code = ast.unparse(node).partition("\n")[0]
+    except ValueError:  # Python won't print a number of thousands of digits.
+        return Refusal(node.lineno, "this code isn't supported")
     return Refusal(node.lineno, f"`{code}` isn't supported")
 
 
-def constant(value):
+def constant(value, may_overflow=False):
     """Returns the Constant for a Python value, or None if there's no such Constant."""
     match value:
         case None:
@@ -134,11 +137,11 @@ def constant(value):
             return Constant.truth(value)
         case int():
             return Constant.whole(value)
-        case float() if math.isfinite(value):
+        case float() if may_overflow or math.isfinite(value):
             return Constant.fraction(repr(value))
         case str() if not any("\ud800" <= char <= "\udfff" for char in value):
             return Constant.text(value)
-        case tuple() if None not in (items := [constant(item) for item in value]):
+        case tuple() if None not in (items := [constant(item, may_overflow) for item in value]):
             return Constant.tuple(items)
     return None
 

@@ -31,6 +31,11 @@ test "what isn't understood is refused, with its line" {
   expect refusal("def f(a, b):\n  return c").starts_with("2: `c` isn't")
 }
 
+test "code that Python can't print is still refused, with its line" {
+  expect refusal("def f(a, b):\n  return a ** 0x{"f".repeat(5000)}")
+    == "2: this code isn't supported"
+}
+
 test "invalid Python is refused" {
   expect refusal("def f(a, b)") == "1: this isn't valid Python: expected ':'"
   expect refusal("def f(a, a): pass").starts_with("1: this isn't valid Python")
@@ -71,6 +76,13 @@ test "a run gives the outcome and the lines that led to it" {
     Run { votes: [0, 1], lines: [2, 4], outcome: :error },
     Run { votes: [2, 2], lines: [2, 4], outcome: :fixed(:nothing) },
   ]
+}
+
+test "a float that has overflowed can be a run's outcome, but not a literal" {
+  script = Script.load("def f(a, b): return a * 1e308, (a * 1e308 * 0,)", none, by_sign: false)
+  expect "{script.run([[2, 0]])[0].outcome}" == "returns (inf, (nan,))"
+  expect refusal("def f(a, b): return a > 1e999") == "1: `1e309` isn't supported"
+  expect refusal("def f(a, b): return N\nN = (1e999,)").starts_with("1: `N` isn't a variable")
 }
 
 test "code that wasn't translated is never run" {
