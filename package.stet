@@ -6,3 +6,4 @@ limits src/main.stet
   may read args
 
 foreign src/script sandboxed
+foreign src/plain_python sandboxed

@@ -66,3 +66,19 @@ test "tuples are unpacked, indexed and returned" {
   expect listed("return 'A', a - b") fails Refusal { line: some(2), .. }
   expect listed("return ('A', 'B')[a]") fails Refusal { line: some(2), .. }
 }
+
+test "an operation that isn't understood is refused, with its line" {
+  statement = each(
+    "x, y = a",
+    "x = a in b",
+    "x = 'A' in 'AB'",
+    "x = abs('A')",
+    "x = int('1')",
+    "x = max(a)",
+    "x = round(a, 1)",
+    "x = sum((a,), b)",
+    "x = (a,) + (b,)",
+    "x = 'AB'[0]",
+  )
+  expect listed("if a > b:\n  {statement}\nreturn 'A'") fails Refusal { line: some(3), .. }
+}

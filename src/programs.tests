@@ -1,7 +1,8 @@
 // Writes random counting functions, and compares what the checker makes of them with Python.
 import random { Rng }
-import ./branches { Branch }
+import ./conditions { Conditions }
 import ./matching { Versions }
+import ./plain_python { PlainPython }
 import ./samples
 import ./script { Script }
 import ./verdict { Verdict }
@@ -110,9 +111,33 @@ fn Writer.body(edit self) -> Text {
   }
 }
 
-fn program(seed: u64, order: u64 = 0) -> Script {
+data Program { body: Text }
+
+fn program(seed: u64, order: u64 = 0) -> Program {
   var writer = Writer { choices: random.new(seed), order: random.new(order) }
-  samples.load(parameters, writer.body())
+  Program { body: writer.body() }
+}
+
+fn Program.source(self) -> Text { samples.source(parameters, @body) }
+
+fn Program.script(self) -> Script { Script.load(@source(), "f", by_sign: false) }
+
+fn call_with(votes: [Int]) -> Text { "f({votes.map(count => "{count}").join(", ")})" }
+
+// What Python does with the untouched source.
+fn Program.results(self, all: [List<Int>]) -> List<Text> {
+  PlainPython.evaluate(@source(), all.map(votes => call_with(votes)))
+}
+
+// These two say what a swap is, without the help of Roles.
+fn mirrored(votes: [Int]) -> List<Int> { [votes[2], votes[3], votes[0], votes[1], votes[4]] }
+
+fn mirrored_result(result_text: Str) -> Text {
+  match result_text {
+    "returns 'A'" => "returns 'B'"
+    "returns 'B'" => "returns 'A'"
+    else => result_text
+  }
 }
 
 fn elections(seed: u64) -> List<List<Int>> {
@@ -125,48 +150,113 @@ fn elections(seed: u64) -> List<List<Int>> {
 }
 
 // Conditions print as Python, so Python can say which elections meet them.
-fn is_taken(branch: Branch, all: [List<Int>]) -> List<Bool> {
-  samples.load(parameters, "return {branch.when}")
-    .run(all)
-    .map(run => run.outcome == :fixed(:truth(true)))
+fn meet(conditions: Conditions, all: [List<Int>]) -> List<Bool> {
+  Program { body: "return {conditions}" }.results(all).map(answer => answer == "returns True")
 }
 
-fn verdict_on(script: Script) -> Verdict {
+fn verdict_on(drawn: Program) -> Verdict {
+  script = drawn.script()
   roles = samples.roles_of(script)
   verdict.judge(script, Versions.of(script.function(), roles), roles, 3).verdict()
 }
 
+// Each election takes exactly one branch of each version, which ends as Python does.
+fn expect_branches_match_python(drawn: Program, all: [List<Int>]) {
+  script = drawn.script()
+  versions = Versions.of(script.function(), samples.roles_of(script))
+  expect meet(versions.given, all).all(is_met => is_met)
+  for is_swapped in [false, true] {
+    arguments = all.map(votes => if is_swapped { mirrored(votes) } else { copy votes })
+    runs = script.run(arguments)
+    expect runs.map(run => "{run.outcome}") == drawn.results(arguments)
+
+    var times_taken = List.filled(all.size, 0)
+    for branch in if is_swapped { versions.swapped } else { versions.original } {
+      for at, taken in meet(branch.when, all) {
+        if not taken { continue }
+        times_taken[at] += 1
+        expect branch.ending == runs[at].ending()
+      }
+    }
+
+    expect times_taken.all(times => times == 1)
+  }
+}
+
 test "any counts take exactly one branch, which ends as Python does" (seed: u64) {
   set_time_limit(120s)
-  script = program(seed)
-  all = elections(seed)
-  runs = script.run(all)
-  var times_taken = List.filled(all.size, 0)
-  for branch in branches.find(script.function(), script.function().parameters) {
-    for at, taken in is_taken(branch, all) {
-      if not taken { continue }
-      times_taken[at] += 1
-      expect branch.ending == runs[at].ending()
-    }
-  }
+  expect_branches_match_python(program(seed), elections(seed))
+}
 
-  expect times_taken.all(times => times == 1)
+// A random function may not use a piece of syntax where it matters, so each is also tried here.
+test "each kind of test means what it does in Python" {
+  set_time_limit(120s)
+  condition = each(
+    "(None if a1 > b1 else a2) is None",
+    "(None if a1 > b1 else a2) is not None",
+    "(None if a1 > b1 else 'x') != ('x' if c else 1)",
+    "('A' if a1 else 'é') < ('B' if b1 else 'A')",
+    "('A' if a1 else 'a') >= ('B' if b1 else 'A')",
+    "('' if a1 else 'x') or (() if b1 else (0,))",
+    "(0.0 if a1 else -0.5) or None",
+    "a1 in [1, b1] and a2 not in (0, b2)",
+    "a1 in ()",
+    "(a1, a2) <= (b1, b2, c)",
+    "(a1, (a2,)) > (b1, (b2,))",
+    "-a1 + +b1 < -(-1) - True",
+    "a1 * a2 - b1 * (b2 - 1) > c",
+    "a1 // 3 == b1 % 3",
+    "(a1 - b1) // -2 > (a2 - b2) % -3",
+    "(a1 - b1) % (c - 1) > 0",
+    "a1 // 2 > b1 // 2 or a1 // 3 > b1 // 2",
+    "a1 // 2 > b1 and 2 * b1 == a1",
+    "a1 / 3 == a1 / 3",
+    "a1 / 4 - b1 > b2 - a2 / 4",
+    "2 / (a1 + 1) > (a1 + 1) / 2",
+    "a1 // 0.4 > b1 % 1.5 + 2",
+    "-(a1 / 2) < -1.0",
+    "a1 * WEIGHTS[0] + b1 * WEIGHTS[1] > c * WEIGHTS[-1]",
+    "int(a1 / 4) == round(a1 / 4)",
+    "int(a1 > b1) + round(a2) > int(b2)",
+    "round(a1 / 7, 1) < round(a1 / 7, 2)",
+    "round(a1 / 7, c) > 0.14",
+    "round(a1 / 0.3, -1) > 0",
+    "abs(a1 - b1) > abs(a2 / 2 - b2)",
+    "min(a1, b1, c) == max([a2, b2])",
+    "max(()) if a1 else min((b1,))",
+    "sum(()) + sum([a1, True]) > sum((b1, 0.5, b2))",
+    "max(a1, 1 // b1) > capped(c - 1)",
+  )
+  drawn = Program { body: "if {condition}: return 'A'" }
+  expect_branches_match_python(drawn, elections(0))
+}
+
+test "each kind of statement means what it does in Python" {
+  set_time_limit(120s)
+  body = each(
+    "'A docstring.'\nif a1: pass\nelif b1: return\nelse: return 'B'",
+    "x: int = a1\nx -= b1\nx *= 3\nx //= 2\nx %= 4\nx /= c\nreturn x > 1",
+    "x = y = a1\na1, b1 = b1, a1\nreturn x > a1, y == b1",
+    "x, (y, z) = a1, ((b1, c) if a2 else (b1,))\nreturn x > y + z",
+    "if a1: x = 1\nx += b1\nreturn x > 2",
+    "if a1: LIMIT = 1\nreturn b1 > LIMIT",
+    "assert a1 > b1, 'behind'\nif c: raise ValueError('no') from None",
+    "return (0.5, -0.0, True, 1, 1.0, None, ('A',))[(a1 > b1) * 3 + (a2 > b2) - 2 * (c > 0)]",
+    "return ('A', 'B')[(a1 > b1) * 2 - (a2 > b2) * 3]",
+    "return max(a1 > b1, 1), min(0, a2 > b2)",
+    "return WEIGHTS",
+  )
+  expect_branches_match_python(Program { body }, elections(0))
 }
 
 test "a function that's called even is even in Python" (seed: u64) {
   set_time_limit(120s)
-  script = program(seed)
-  if verdict_on(script) is not :even { return }
+  drawn = program(seed)
+  if verdict_on(drawn) is not :even { return }
 
   all = elections(seed)
-  swapped = script.run(all.map(votes => [votes[2], votes[3], votes[0], votes[1], votes[4]]))
-  for at, run in script.run(all) {
-    expect swapped[at].outcome == match run.outcome {
-      :fixed(:text("A")) => :fixed(:text("B"))
-      :fixed(:text("B")) => :fixed(:text("A"))
-      else => run.outcome
-    }
-  }
+  expect drawn.results(all.map(votes => mirrored(votes)))
+    == drawn.results(all).map(answer => mirrored_result(answer))
 }
 
 test "reordering the terms of sums never changes the verdict" (seed: u64, order: u64) {

@@ -5,6 +5,7 @@ import ./script { Script }
 // What `f` can use from the rest of its file.
 const helpers = """
   LIMIT = 3
+  WEIGHTS = (2, -1, 0.5)
   def cmp(x, y): return (x > y) - (x < y)
   def capped(x):
     if x > LIMIT: return LIMIT
@@ -13,12 +14,12 @@ const helpers = """
   """
 
 // The body starts at line 2.
+pub fn source(parameters: Str, body: Str) -> Text {
+  "def f({parameters}):\n  {body.replace("\n", "\n  ")}\n{helpers}"
+}
+
 pub fn load(parameters: Str, body: Str) -> Script {
-  Script.load(
-    "def f({parameters}):\n  {body.replace("\n", "\n  ")}\n{helpers}",
-    "f",
-    by_sign: false,
-  )
+  Script.load(source(parameters, body), "f", by_sign: false)
 }
 
 pub fn roles_of(script: Script) -> Roles {

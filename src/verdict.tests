@@ -72,3 +72,13 @@ test "floats aren't taken for exact numbers" {
   large = (1 << 53) + 1
   expect samples.load("a, b", body).run([[large, large]])[0].outcome == :fixed(:text("A"))
 }
+
+test "roundings to different places aren't taken for the same" {
+  body = """
+    x = round(a / 7, 1)
+    y = round(b / 7, 2)
+    if x != y: return 'A' if x > y else 'B'
+    """
+  expect verdict("a, b", body) == :biased
+  expect verdict("a, b", body.replace("7, 1", "7, 2")) == :even
+}
