@@ -1,5 +1,6 @@
 // Writes random counting functions, and compares what the checker makes of them with Python.
 import random { Rng }
+import ./branches
 import ./conditions { Conditions }
 import ./matching { Versions }
 import ./plain_python { PlainPython }
@@ -54,7 +55,7 @@ fn Writer.fraction(edit self, depth: Int) -> Text {
   match @choices.below(6) {
     0 => "({number} {@pick(["+", "-", "*", "/", "//", "%"])} {@pick(["0.1", "-2.0", "0.0"])})"
     1 => "abs(sum([{number}, -1.5, {@fraction(0)}]))"
-    2 => "round({number} / 3, 1)"
+    2 => "round({number} / 3, {@pick(["1", "2", "0", "-1"])})"
     else => "({number} / {@number(0)})"
   }
 }
@@ -66,7 +67,7 @@ fn Writer.tuple(edit self, depth: Int) -> Text {
 fn Writer.relation(edit self) -> Text { @pick([">", ">", ">=", "<", "<=", "==", "!="]) }
 
 fn Writer.condition(edit self, depth: Int) -> Text {
-  match @choices.below(if depth > 0 { 12 } else { 1 }) {
+  match @choices.below(if depth > 0 { 14 } else { 1 }) {
     1 => "(not {@number(depth - 1)})"
     2 => "({@condition(depth - 1)} {@pick(["and", "or"])} {@condition(0)})"
     3 => "{@number(0)} {@relation()} {@number(depth - 1)} {@relation()} {@number(0)}"
@@ -74,11 +75,13 @@ fn Writer.condition(edit self, depth: Int) -> Text {
     5 => "{@number(0)} {@pick(["in", "not in"])} {@tuple(depth - 1)}"
     6 => "{@fraction(depth - 1)} {@relation()} {@number(0)}"
     7 => "{@fraction(0)} {@relation()} {@fraction(0)}"
+    8 => "({@number(0)} or None) {@pick(["is", "is not"])} None"
+    9 => "{@number(depth - 1)} {@relation()} {@pick(["20", "1000", "9007199254740992"])}"
     else => "{@number(depth)} {@relation()} {@number(0)}"
   }
 }
 
-fn Writer.statement(edit self) -> Text {
+fn Writer.statement(edit self, endings: [Str]) -> Text {
   name = @pick(["x", "y"])
   statement = match @choices.below(8) {
     0 => "{name} = {@number(1)}"
@@ -86,7 +89,7 @@ fn Writer.statement(edit self) -> Text {
     2 => "{name} = {@number(0)}\n{name} {@pick(["+=", "-=", "*="])} {@number(0)}"
     3 => return "assert {@condition(1)}"
     4 => "{name}, z = {@tuple(1)}"
-    else => return "if {@condition(1)}:\n  {@pick(["return 'A'", "return 'B'", "raise Tie"])}"
+    else => return "if {@condition(1)}:\n  {@pick(endings)}"
   }
 
   @variables.push_unique(name)
@@ -96,37 +99,67 @@ fn Writer.statement(edit self) -> Text {
 fn for_a(code: Str) -> Text { code.replace("P", "a").replace("Q", "b") }
 fn for_b(code: Str) -> Text { code.replace("P", "b").replace("Q", "a") }
 
-// Most code that's written freely is biased, so two of the three shapes are even, or nearly so.
+// Most code that's written freely is biased, so the other shapes are even, or nearly so.
 fn Writer.body(edit self) -> Text {
-  match @choices.below(3) {
-    0 => for_a("{@statement()}\n{@statement()}\n{@statement()}")
+  match @choices.below(4) {
+    0 => {
+      endings: List<Str> = ["return 'A'", "return 'B'", "return 'P wins big'", "raise Tie"]
+      for_a("{@statement(endings)}\n{@statement(endings)}\n{@statement(endings)}")
+    }
     1 => {
       wins = @condition(2)
       "if {for_a(wins)}: return 'A'\nif {for_b(wins)}: return 'B'"
     }
+    2 => "{@scores()}\nif x == y: return None\nreturn 'A' if x > y else 'B'"
     else => {
-      score = @number(2)
-      "x = {for_a(score)}\ny = {for_b(score)}\nif x == y: return None\nreturn 'A' if x > y else 'B'"
+      big = "if {@condition(0)}: return '{@pick(["P", "P", "a"])} wins big'\n"
+      "{@scores()}\nif x > y:\n  {for_a(big)}  return 'A'\nif y > x:\n  {for_b(big)}  return 'B'"
     }
   }
 }
 
-data Program { body: Text }
+// The sign of what this returns names the winner.
+fn Writer.signed_body(edit self) -> Text {
+  match @choices.below(3) {
+    0 => {
+      endings: List<Str> = ["return P1 - Q1", "return -2", "return P2 / 4", "return", "raise Tie"]
+      for_a("{@statement(endings)}\n{@statement(endings)}\nreturn {@number(1)}")
+    }
+    1 => "{@scores()}\nreturn x - y"
+    else =>
+      "{@scores()}\nreturn {@pick(["3 * (x - y)", "(x - y) / 2", "x > y", "x - y or a2 - b2"])}"
+  }
+}
+
+fn Writer.scores(edit self) -> Text {
+  score = @number(2)
+  "x = {for_a(score)}\ny = {for_b(score)}"
+}
+
+data Program { body: Text, by_sign: Bool = false }
 
 fn program(seed: u64, order: u64 = 0) -> Program {
   var writer = Writer { choices: random.new(seed), order: random.new(order) }
-  Program { body: writer.body() }
+  by_sign = writer.choices.below(4) == 0
+  Program { body: if by_sign { writer.signed_body() } else { writer.body() }, by_sign }
 }
 
 fn Program.source(self) -> Text { samples.source(parameters, @body) }
 
-fn Program.script(self) -> Script { Script.load(@source(), "f", by_sign: false) }
+fn Program.script(self) -> Script { Script.load(@source(), "f", @by_sign) }
 
 fn call_with(votes: [Int]) -> Text { "f({votes.map(count => "{count}").join(", ")})" }
 
 // What Python does with the untouched source.
 fn Program.results(self, all: [List<Int>]) -> List<Text> {
-  PlainPython.evaluate(@source(), all.map(votes => call_with(votes)))
+  @results_of(all.map(votes => call_with(votes)))
+}
+
+fn Program.results_of(self, calls: [Text]) -> List<Text> {
+  if not @by_sign { return PlainPython.evaluate(@source(), calls) }
+
+  sign = "def sign(x): return None if x is None else 0 if x == 0 else 1 if x > 0 else -1"
+  PlainPython.evaluate("{@source()}\n{sign}", calls.map(call => "sign({call})"))
 }
 
 // These two say what a swap is, without the help of Roles.
@@ -136,14 +169,25 @@ fn mirrored_result(result_text: Str) -> Text {
   match result_text {
     "returns 'A'" => "returns 'B'"
     "returns 'B'" => "returns 'A'"
+    "returns 'a wins big'" => "returns 'b wins big'"
+    "returns 'b wins big'" => "returns 'a wins big'"
+    "returns 1" => "returns -1"
+    "returns -1" => "returns 1"
     else => result_text
   }
 }
 
 fn elections(seed: u64) -> List<List<Int>> {
   var rng = random.new(seed), all = List<List<Int>>()
-  for most in [1, 3, 12] {
+  for most in [1, 3, 12, 2000] {
     for _ in 0..12 { all.push(List.filled_by(5, _ => rng.below(most + 1))) }
+  }
+
+  // Large elections that are close, some of them past where a float can tell two counts apart.
+  for least in [19, 999, 1 << 32, (1 << 53) - 1, 1 << 62] {
+    for _ in 0..6 {
+      all.push(List.filled_by(5, _ => rng.below(3) + if rng.below(4) > 0 { least } else { 0 }))
+    }
   }
 
   all
@@ -249,6 +293,17 @@ test "each kind of statement means what it does in Python" {
   expect_branches_match_python(Program { body }, elections(0))
 }
 
+test "each kind of result has the sign that it has in Python" {
+  body = each(
+    "return 3 * (a1 - b1)",
+    "return a1 / 2 - b1",
+    "return a1 > b1",
+    "return cmp(a1, b1) * 2 + capped(c - 1)",
+    "if a1 > b1: return\nif a2 > b2: return None\nif c: return -0.5\nreturn 1 // a1",
+  )
+  expect_branches_match_python(Program { body, by_sign: true }, elections(0))
+}
+
 test "a function that's called even is even in Python" (seed: u64) {
   set_time_limit(120s)
   drawn = program(seed)
@@ -264,9 +319,31 @@ test "reordering the terms of sums never changes the verdict" (seed: u64, order:
   expect verdict_on(program(seed, order)) == verdict_on(program(seed))
 }
 
-test "the random functions get every verdict" {
+test "reordering the terms of sums leaves the very same branches" (seed: u64, order: u64) {
   set_time_limit(120s)
-  var counts = Map<Verdict, Int>()
-  for seed in 0..150 { counts.increment(verdict_on(program(u64(seed)))) }
-  expect Verdict.all.all(kind => counts.has(kind))
+  expect branches_of(program(seed, order)) == branches_of(program(seed))
+}
+
+fn branches_of(drawn: Program) -> Set<Text> {
+  function = drawn.script().function()
+  Set.of(branches.find(function, function.parameters).map(branch => "{branch}"))
+}
+
+test "each kind of random function gets every verdict" {
+  set_time_limit(120s)
+  var seen = Set<(Text, Verdict)>()
+  for seed in 0..200 {
+    drawn = program(u64(seed))
+    kind = if drawn.by_sign {
+      "sign"
+    } else if drawn.body.contains("big") {
+      "two pairs"
+    } else {
+      "one pair"
+    }
+
+    seen.add((kind, verdict_on(drawn)))
+  }
+
+  expect seen.size == 3 * Verdict.all.size
 }

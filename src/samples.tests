@@ -1,4 +1,5 @@
 // Helpers for tests about a function `f`, whose inputs that start with a or b belong to A or B.
+import big { Integer }
 import ./roles { Roles }
 import ./script { Script }
 
@@ -30,5 +31,7 @@ pub fn roles_of(script: Script) -> Roles {
   }
 
   roles.pair_outcomes(:text("A"), :text("B"))
+  roles.pair_outcomes(:text("a wins big"), :text("b wins big"))
+  roles.pair_outcomes(:whole(Integer.from_int(1)), :whole(Integer.from_int(-1)))
   roles
 }
