@@ -1,4 +1,5 @@
 import server/scenarios { CommandResult, run_command }
+import ./programs { Program, mirrored, mirrored_result }
 
 const a_and_b = "--inputs a b --outcomes A B"
 
@@ -124,4 +125,79 @@ test "a comparison function can be judged by its sign" with scenarios {
 test "the search gets past a float that overflows" with scenarios {
   source = "def f(a, b):\n  x = a * 1e308 * 0\n  if x != x: return x\n  if a > 2: return 'A'"
   expect check(source).stdout.contains("f(a=2, b=0) returns nan")
+}
+
+// One call in a report, such as `f(a1=1, a2=0, b1=0, b2=0, c=2) returns 'A'`.
+data PrintedCall { code: Text, votes: List<Int>, answer: Text }
+
+fn printed_calls(paragraph: Str) -> List<PrintedCall> {
+  paragraph.lines().filter(line => line.starts_with("f(")).map(line => {
+    (front, some(answer)) = line.cut_text(") ") else panic("a call is followed by its result")
+    votes = front.split(',').map(part => part.cut('=').1?.to_int() else panic("a count"))
+    PrintedCall { code: "{front})", votes, answer }
+  })
+}
+
+// Checks a report's example in Python, as a doubtful candidate would.
+fn expect_real_bias(drawn: Program, paragraph: Str) {
+  calls = printed_calls(paragraph)
+  expect calls.map(call => call.answer) == drawn.results_of(calls.map(call => call.code))
+
+  first = calls[0]
+  other_votes = mirrored(first.votes)
+  fair = mirrored_result(first.answer)
+  expect first.votes.all(count => count >= 0)
+  expect drawn.results([other_votes]) != [fair]
+  expect calls[1..].map(call => call.votes)
+    == if other_votes == first.votes { [] } else { [other_votes] }
+
+  should = fair.replace("returns", "return").replace("raises an exception", "raise one too")
+  expect paragraph.contains("should {should}, but") or paragraph.contains("should also {should}.")
+}
+
+fn is_ever_unequal(drawn: Program, all: [List<Int>]) -> Bool {
+  drawn.results(all.map(votes => mirrored(votes)))
+    != drawn.results(all).map(answer => mirrored_result(answer))
+}
+
+// Every way to give five inputs this many votes or fewer.
+fn elections_up_to(max_votes: Int) -> List<List<Int>> {
+  var all: List<List<Int>> = [[]]
+  for _ in 0..5 {
+    all = all.flat_map(front => List.filled_by(max_votes - front.sum() + 1, n => front + [n]))
+  }
+
+  all
+}
+
+// The command refuses a pair of outcomes if it finds neither, so this leaves out such pairs.
+fn check_drawn(drawn: Program, max_votes: Int) -> CommandResult? {
+  script = drawn.script()
+  given = branches.find(script.function(), script.function().parameters)
+    .map(branch => "{branch.ending.outcome}".replace("returns ", ""))
+  pairs = [("'A'", "'B'"), ("'a wins big'", "'b wins big'"), ("1", "-1")]
+    .filter(((first, second)) => given.has(first) or given.has(second))
+    .map(((first, second)) => "-o \"{first}\" \"{second}\"")
+  if pairs.is_empty() { return none }
+
+  sign = if drawn.by_sign { " --by-sign" } else { "" }
+  check(drawn.source(), "-f f -i a1 b1 -i b2 a2 {pairs.join(" ")} --max-votes {max_votes}{sign}")
+}
+
+test "what's printed about a random function is true in Python" (seed: u64) with scenarios {
+  set_time_limit(120s)
+  drawn = programs.program(seed)
+  answer = check_drawn(drawn, 4) else return
+  examples = answer.stdout.split_text("\n\n").filter(paragraph => paragraph.starts_with("f("))
+  for example in examples { expect_real_bias(drawn, example) }
+
+  headline = answer.stdout.cut(':').0
+  if is_ever_unequal(drawn, elections_up_to(4)) {
+    expect (headline, answer.exit_code) == ("biased", 1) and examples.size > 0
+  } else if answer.stdout.contains("\nUndecided: ")
+      or is_ever_unequal(drawn, programs.elections(seed)) {
+    expect (headline, answer.exit_code) == ("undecided", 3) and examples.is_empty()
+  } else {
+    expect (headline, answer.exit_code) == ("even", 0) and examples.is_empty()
+  }
 }

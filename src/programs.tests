@@ -136,26 +136,26 @@ fn Writer.scores(edit self) -> Text {
   "x = {for_a(score)}\ny = {for_b(score)}"
 }
 
-data Program { body: Text, by_sign: Bool = false }
+pub data Program { body: Text, by_sign: Bool = false }
 
-fn program(seed: u64, order: u64 = 0) -> Program {
+pub fn program(seed: u64, order: u64 = 0) -> Program {
   var writer = Writer { choices: random.new(seed), order: random.new(order) }
   by_sign = writer.choices.below(4) == 0
   Program { body: if by_sign { writer.signed_body() } else { writer.body() }, by_sign }
 }
 
-fn Program.source(self) -> Text { samples.source(parameters, @body) }
+pub fn Program.source(self) -> Text { samples.source(parameters, @body) }
 
-fn Program.script(self) -> Script { Script.load(@source(), "f", @by_sign) }
+pub fn Program.script(self) -> Script { Script.load(@source(), "f", @by_sign) }
 
 fn call_with(votes: [Int]) -> Text { "f({votes.map(count => "{count}").join(", ")})" }
 
 // What Python does with the untouched source.
-fn Program.results(self, all: [List<Int>]) -> List<Text> {
+pub fn Program.results(self, all: [List<Int>]) -> List<Text> {
   @results_of(all.map(votes => call_with(votes)))
 }
 
-fn Program.results_of(self, calls: [Text]) -> List<Text> {
+pub fn Program.results_of(self, calls: [Text]) -> List<Text> {
   if not @by_sign { return PlainPython.evaluate(@source(), calls) }
 
   sign = "def sign(x): return None if x is None else 0 if x == 0 else 1 if x > 0 else -1"
@@ -163,9 +163,9 @@ fn Program.results_of(self, calls: [Text]) -> List<Text> {
 }
 
 // These two say what a swap is, without the help of Roles.
-fn mirrored(votes: [Int]) -> List<Int> { [votes[2], votes[3], votes[0], votes[1], votes[4]] }
+pub fn mirrored(votes: [Int]) -> List<Int> { [votes[2], votes[3], votes[0], votes[1], votes[4]] }
 
-fn mirrored_result(result_text: Str) -> Text {
+pub fn mirrored_result(result_text: Str) -> Text {
   match result_text {
     "returns 'A'" => "returns 'B'"
     "returns 'B'" => "returns 'A'"
@@ -177,7 +177,7 @@ fn mirrored_result(result_text: Str) -> Text {
   }
 }
 
-fn elections(seed: u64) -> List<List<Int>> {
+pub fn elections(seed: u64) -> List<List<Int>> {
   var rng = random.new(seed), all = List<List<Int>>()
   for most in [1, 3, 12, 2000] {
     for _ in 0..12 { all.push(List.filled_by(5, _ => rng.below(most + 1))) }
