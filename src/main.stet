@@ -74,10 +74,7 @@ fn examine(source: [u8], options: Options) -> Report {
   outcomes =
     options.outcomes.map(((first, second)) => (parse_outcome(first), parse_outcome(second)))
 
-  var roles = Roles.new(function.parameters)
-  for (first, second) in options.inputs { roles.pair_inputs(first, second) }
-  for (first, second) in outcomes { roles.pair_outcomes(first, second) }
-
+  roles = Roles.of(function.parameters, options.inputs, outcomes)
   versions = find_versions(function, roles)
   var notes =
     outcomes.filter_map(((first, second)) => note_missing(first, second, versions.original))

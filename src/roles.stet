@@ -39,6 +39,37 @@ RoleError is Shown {
   }
 }
 
+// The roles that --inputs and --outcomes describe.
+pub fn Roles.of(
+  parameters: [Text],
+  inputs: [(Text, Text)],
+  outcomes: [(Constant, Constant)],
+) -> Roles {
+  // **The swap exchanges what was named, and nothing else.**
+  claim if succeeds {
+    result.parameters == parameters
+      and result.exchanges_just_inputs(inputs)
+      and result.exchanges_just_outcomes(outcomes)
+  }
+
+  var roles = Roles.new(parameters)
+  for at, (first, second) in inputs {
+    invariant roles.parameters == parameters
+    invariant roles.exchanges_just_inputs(inputs[..at]) and roles.exchanges_just_outcomes([])
+
+    roles.pair_inputs(first, second)
+  }
+
+  for at, (first, second) in outcomes {
+    invariant roles.parameters == parameters
+    invariant roles.exchanges_just_inputs(inputs) and roles.exchanges_just_outcomes(outcomes[..at])
+
+    roles.pair_outcomes(first, second)
+  }
+
+  roles
+}
+
 pub fn Roles.new(take parameters: List<Text>) -> Roles {
   Roles { parameters, inputs: Pairing {}, outcomes: Pairing {} }
 }
@@ -61,11 +92,14 @@ pub fn Roles.pair_outcomes(edit self, first: Constant, second: Constant) {
 // Gives each candidate what the other had. There's an item for each parameter.
 pub fn Roles.swap_inputs<T: Copy>(self, inputs: [T]) -> List<T> {
   require inputs.size == @parameters.size
+  claim @is_swap(inputs, result)
 
   List.filled_by(inputs.size, at => inputs[@inputs.partner(at)])
 }
 
 pub fn Roles.swap_outcome(self, outcome: Outcome) -> Outcome {
+  claim (result is :error) == (outcome is :error)
+
   match outcome {
     :fixed(constant) => :fixed(@outcomes.partner(constant))
     :error => :error
@@ -80,6 +114,40 @@ pub fn Roles.shared_inputs(self) -> List<Text> {
   }
 
   shared
+}
+
+// The position of the parameter that this one is exchanged with.
+pub spec fn Roles.counterpart(self, at: Int) -> Int { @inputs.partners.get(at) else at }
+
+pub spec fn Roles.is_swap<T: Exact>(self, inputs: [T], swapped: [T]) -> Bool {
+  inputs.size == @parameters.size and swapped.size == inputs.size and every at in 0..inputs.size {
+    inputs.get(@counterpart(at)) is some(other) and identical(swapped[at], other)
+  }
+}
+
+pub spec fn Roles.exchanges_just_inputs(self, pairs: [(Text, Text)]) -> Bool {
+  (every pair in pairs {
+    @parameters.find(pair.0) is some(left)
+      and @parameters.find(pair.1) is some(right)
+      and left != right
+      and @counterpart(left) == right
+      and @counterpart(right) == left
+  })
+    and every at, name in @parameters {
+      @counterpart(at) == at or any pair in pairs { pair.0 == name or pair.1 == name }
+    }
+}
+
+pub spec fn Roles.exchanges_just_outcomes(self, pairs: [(Constant, Constant)]) -> Bool {
+  (every pair in pairs {
+    pair.0 != pair.1
+      and @swap_outcome(:fixed(pair.0)) == :fixed(pair.1)
+      and @swap_outcome(:fixed(pair.1)) == :fixed(pair.0)
+  })
+    and every constant: Constant {
+      @swap_outcome(:fixed(constant)) == :fixed(constant)
+        or any pair in pairs { pair.0 == constant or pair.1 == constant }
+    }
 }
 
 // So the swap itself favors nobody, and it doesn't matter which candidate is named first.

@@ -1,13 +1,21 @@
 // Tries small elections in Python, to find ones in which the candidates are treated unequally.
 import ./branches { Ending }
 import ./roles { Roles }
-import ./script { Run, Script }
+import ./script { Run, Script, Scripts }
 
 // Two real calls of the function.
 pub data Bias { original: Run, swapped: Run }
 
-// The candidates were swapped, and the outcome wasn't.
-pub fn Bias.is_genuine(self, roles: Roles) -> Bool {
+// The candidates were swapped, and the outcome wasn't. The claims use this and the search uses
+// `is_genuine`, so that one slip can't change both.
+pub spec fn Bias.is_unequal_treatment(self, roles: Roles) -> Bool {
+  roles.is_swap(@original.votes, @swapped.votes)
+    and @swapped.outcome != roles.swap_outcome(@original.outcome)
+}
+
+fn Bias.is_genuine(self, roles: Roles) -> Bool {
+  claim result == @is_unequal_treatment(roles)
+
   @swapped.votes == roles.swap_inputs(@original.votes)
     and @swapped.outcome != roles.swap_outcome(@original.outcome)
 }
@@ -41,11 +49,15 @@ pub fn find_biases(
   suspects: [Ending],
   max_votes: Size,
 ) -> List<Bias> {
-  claim every bias in result { bias.is_genuine(roles) }
+  claim every bias in result { bias.is_unequal_treatment(roles) }
+
+  // Both of an example's calls were really made.
+  claim every bias in result { was_run(bias.original) and was_run(bias.swapped) }
 
   var biases = List<Bias>(), votes = List.filled(roles.parameters.size, 0)
   while votes.sum() <= max_votes and not suspects.all(ending => is_explained(ending, biases)) {
-    invariant every bias in biases { bias.is_genuine(roles) }
+    invariant every bias in biases { bias.is_unequal_treatment(roles) }
+    invariant every bias in biases { was_run(bias.original) and was_run(bias.swapped) }
 
     elections = next_batch(edit votes, roles, max_votes)
     originals = script.run(elections)
@@ -62,6 +74,10 @@ pub fn find_biases(
   }
 
   biases
+}
+
+spec fn was_run(run: Run) -> Bool {
+  any Scripts.run(_, _) returned runs { runs.has(run) }
 }
 
 pub fn is_explained(ending: Ending, biases: [Bias]) -> Bool {

@@ -14,6 +14,7 @@ pub data Findings {
 
 pub fn Findings.verdict(self) -> Verdict {
   claim (result is :biased) == (@biases.size > 0)
+  claim (result is :undecided) == (@biases.size == 0 and @undecided.size > 0)
 
   if not @biases.is_empty() {
     :biased
@@ -31,7 +32,7 @@ pub fn judge(script: Script, versions: Versions, roles: Roles, max_votes: Size) 
   }
 
   // **Nobody is accused without an example.**
-  claim every bias in result.biases { bias.is_genuine(roles) }
+  claim every bias in result.biases { bias.is_unequal_treatment(roles) }
 
   // **No difference goes unreported.**
   claim every branch in versions.original {
