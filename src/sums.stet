@@ -15,6 +15,8 @@ pub fn Sum.of(take constant: Integer) -> Sum { Sum { terms: [], constant } }
 pub fn Sum.of_int(n: Int) -> Sum { Sum.of(Integer.from_int(n)) }
 
 pub fn Sum.unknown(name: Str) -> Sum {
+  claim every values: Values { result.value(values) == number_named(name, values) }
+
   term = Term { product: [name], coefficient: Integer.from_int(1) }
   Sum { terms: [term], constant: Integer.from_int(0) }
 }
@@ -89,16 +91,63 @@ pub fn Sum.negated(self) -> Sum { Sum.of_int(0).minus(self) }
 
 // Multiplies out the brackets.
 pub fn Sum.times(self, other: Sum) -> Sum {
+  claim every values: Values { result.value(values) == @value(values) * other.value(values) }
+
   var terms = @scaled(other.constant).terms
-  for right in other.terms {
-    add_term(edit terms, right.product, right.coefficient.mul(@constant))
-    for left in @terms {
-      product = (left.product + copy right.product).sorted()
-      add_term(edit terms, product, left.coefficient.mul(right.coefficient))
+  for at, right in other.terms {
+    invariant every values: Values {
+      total(terms, values)
+        == total(@terms, values) * other.constant.value()
+          + @value(values) * total(other.terms[..at], values)
     }
+
+    add_multiple(edit terms, self, right)
   }
 
   Sum { terms, constant: @constant.mul(other.constant) }
+}
+
+// Adds `sum` times one term.
+fn add_multiple(edit terms: List<Term>, sum: Sum, factor: Term) {
+  proved require is_standard(terms)
+  claim is_standard(terms)
+  claim every values: Values {
+    total(terms, values)
+      == total(old terms, values)
+        + sum.value(values) * factor.coefficient.value() * value_of(factor.product, values)
+  }
+
+  add_term(edit terms, factor.product, factor.coefficient.mul(sum.constant))
+  for at, term in sum.terms {
+    invariant every values: Values {
+      total(terms, values)
+        == total(old terms, values)
+          + (total(sum.terms[..at], values) + sum.constant.value()) * factor.coefficient.value()
+            * value_of(factor.product, values)
+    }
+
+    add_term(
+      edit terms,
+      multiply(term.product, factor.product),
+      term.coefficient.mul(factor.coefficient),
+    )
+  }
+}
+
+fn multiply(x: Product, y: Product) -> Product {
+  claim every values: Values {
+    value_of(result, values) == value_of(x, values) * value_of(y, values)
+  }
+
+  product = (x + copy y).sorted()
+  prove every values: Values {
+    value_of(product, values) == value_of(x, values) * value_of(y, values)
+  } by {
+    value_of_joined(x, y, values)
+    value_of_reordered(product, x + y, values)
+  }
+
+  product
 }
 
 // Divides by the coefficients' common factor. For whole numbers, `2*a - 3 >= 0` says the same as
@@ -193,12 +242,18 @@ fn add_signed(edit text: Text, coefficient: Integer, unknowns: [Text]) {
   text.add(factors.join("*"))
 }
 
-// A number for each product. The claims hold for any numbers at all, so they hold for those that
+// A number for each unknown. The claims hold for any numbers at all, so they hold for those that
 // real vote counts give.
-pub type Values = Map<Product, Integer>
+pub type Values = Map<Text, Integer>
 
-pub spec fn value_of(product: Product, values: Values) -> Int {
-  if values.get(product) is some(number) { number.value() } else { 0 }
+pub spec fn number_named(name: Str, values: Values) -> Int {
+  if values.get(name) is some(number) { number.value() } else { 0 }
+}
+
+pub spec fn value_of(product: [Text], values: Values) -> Int {
+  opaque
+  last = product.last() else return 1
+  value_of(product[..product.size - 1], values) * number_named(last, values)
 }
 
 pub spec fn total(terms: [Term], values: Values) -> Int {
@@ -272,5 +327,34 @@ proof fn same_terms(x: [Term], y: [Term]) {
     prove left.product == right.product
     left.coefficient.equals_by_value(right.coefficient)
     same_terms(x[..x.size - 1], y[..y.size - 1])
+  }
+}
+
+proof fn value_of_joined(x: [Text], y: [Text], values: Values) {
+  claim value_of(x + y, values) == value_of(x, values) * value_of(y, values)
+
+  if y.size > 0 {
+    value_of_joined(x, y[..y.size - 1], values)
+    prove (x + y)[..x.size + y.size - 1] == x + y[..y.size - 1]
+  }
+}
+
+proof fn value_of_reordered(x: [Text], y: [Text], values: Values) {
+  require is_permutation(x, y)
+  claim value_of(x, values) == value_of(y, values)
+  decreases x.size
+
+  permutation_size(x, y)
+  if x.last() is some(last) {
+    permutation_has_same_items(x, y)
+    prove y.has(last)
+    if y.find(last) is some(at) {
+      prove y == y[..at + 1] + y[at + 1..]
+      prove y[..at + 1][..at] == y[..at]
+      value_of_joined(y[..at + 1], y[at + 1..], values)
+      value_of_joined(y[..at], y[at + 1..], values)
+      prove is_permutation(x[..x.size - 1], y[..at] + y[at + 1..])
+      value_of_reordered(x[..x.size - 1], y[..at] + y[at + 1..], values)
+    }
   }
 }
