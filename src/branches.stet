@@ -1,6 +1,7 @@
 // Follows every way through a function, to find when it gives each outcome.
 import ./builtins
 import ./conditions { Conditions }
+import ./model { Object }
 import ./sums { Sum }
 import ./syntax { Constant, Expression, Function, Refusal, Statement, Target }
 import ./values { Case, Value, only }
@@ -14,6 +15,13 @@ Outcome is Shown {
       :fixed(constant) => "returns {constant}"
       :error => "raises an exception"
     }
+  }
+}
+
+pub spec fn Outcome.object(self) -> Object {
+  match self {
+    :fixed(constant) => model.object_of(constant)
+    :error => :error
   }
 }
 

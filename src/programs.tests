@@ -3,9 +3,11 @@ import random { Rng }
 import ./branches
 import ./conditions { Conditions }
 import ./matching { Versions }
+import ./model
 import ./plain_python { PlainPython }
 import ./samples
-import ./script { Script }
+import ./script { Run, Script }
+import ./syntax { Function }
 import ./verdict { Verdict }
 
 const parameters = "a1, a2, b1, b2, c"
@@ -204,11 +206,25 @@ fn verdict_on(drawn: Program) -> Verdict {
   verdict.judge(script, Versions.of(script.function(), roles), roles, 3).verdict()
 }
 
+// The proofs take model.stet for Python, so this compares the two. Only a claim can call the model.
+fn run_beside_model(script: Script, votes: [Int], has_only_whole_numbers: Bool) -> (Function, Run) {
+  tested claim match model.call(result.0, votes.map(count => model.Object.whole(count))) {
+    some(object) => object == result.1.outcome.object()
+    none => not has_only_whole_numbers
+  }
+
+  (script.function(), script.run([copy votes])[0])
+}
+
 // Each election takes exactly one branch of each version, which ends as Python does.
 fn expect_branches_match_python(drawn: Program, all: [List<Int>]) {
   script = drawn.script()
   versions = Versions.of(script.function(), samples.roles_of(script))
   expect meet(versions.given, all).all(is_met => is_met)
+  has_only_whole_numbers =
+    ["/", "%", "0.", ".0", "WEIGHTS"].all(mark => not drawn.body.contains(mark))
+  for votes in all { _ = run_beside_model(script, votes, has_only_whole_numbers) }
+
   for is_swapped in [false, true] {
     arguments = all.map(votes => if is_swapped { mirrored(votes) } else { copy votes })
     runs = script.run(arguments)
@@ -289,6 +305,8 @@ test "each kind of statement means what it does in Python" {
     "return ('A', 'B')[(a1 > b1) * 2 - (a2 > b2) * 3]",
     "return max(a1 > b1, 1), min(0, a2 > b2)",
     "return WEIGHTS",
+    "return a1 < b1, a1 <= b1, a1 == b1, a1 != b1, a1 >= b1, a1 > b1",
+    "return abs(a1 - b1) > 1, sum([a1, True, -b1]) > sum(())",
   )
   expect_branches_match_python(Program { body }, elections(0))
 }
