@@ -1,7 +1,8 @@
 // Python's operators, on values that depend on vote counts that aren't known. Where the answer
 // depends on the counts, an operator returns a case for each possibility.
 import ./conditions { Conditions }
-import ./sums { Sum }
+import ./model { Object }
+import ./sums { Sum, Values }
 import ./syntax { Constant, Operator, Refusal, Relation }
 
 // An exception is the value `error`, which spreads to whatever uses it. Both operands are worked
@@ -23,6 +24,8 @@ pub fn Case.is_true(self) -> Bool { @value is :truth(true) }
 pub fn only(when: Conditions, take value: Value) -> List<Case> { [Case { when, value }] }
 
 pub fn Value.of(constant: Constant) -> Value {
+  claim every values: Values { result.object(values) == model.object_of(constant) }
+
   match constant {
     :whole(number) => :whole(Sum.of(number))
     :fraction(code) => :fraction(code)
@@ -35,6 +38,10 @@ pub fn Value.of(constant: Constant) -> Value {
 
 // Returns none for an error, or a value that depends on the counts.
 pub fn Value.as_constant(self) -> Constant? {
+  claim every values: Values {
+    if result is some(constant) { model.object_of(constant) == @object(values) }
+  }
+
   match self {
     :whole(sum) => :whole(try sum.as_constant())
     :fraction(code) => if code.to_float() is not none { :fraction(code) } else { none }
@@ -42,8 +49,16 @@ pub fn Value.as_constant(self) -> Constant? {
     :text(text) => :text(text)
     :nothing => :nothing
     :tuple(items) => {
-      constants = items.filter_map(item => item.as_constant())
-      if constants.size == items.size { :tuple(constants) } else { none }
+      var constants = List<Constant>()
+      for at, item in items {
+        invariant every values: Values {
+          constants.map(done => model.object_of(done)) == objects(items[..at], values)
+        }
+
+        constants.push(try item.as_constant())
+      }
+
+      :tuple(constants)
     }
     :error => none
   }
@@ -51,6 +66,8 @@ pub fn Value.as_constant(self) -> Constant? {
 
 // In Python, True and False are also 1 and 0.
 pub fn Value.as_sum(self) -> Sum? {
+  claim every values: Values { result?.value(values) == @object(values).number() }
+
   match self {
     :whole(sum) => sum
     :truth(is_true) => Sum.of_int(if is_true { 1 } else { 0 })
@@ -72,6 +89,11 @@ pub fn Value.code(self) -> Text {
 pub fn refusal(message: Str) -> Refusal { Refusal { line: none, message } }
 
 pub fn calculate(left: Value, operator: Operator, right: Value, when: Conditions) -> List<Case> {
+  claim every values: Values {
+    expected = model.calculate(left.object(values), operator, right.object(values))
+    if succeeds { gives(result, when, values, expected) }
+  }
+
   if left is :error or right is :error { return only(when, :error) }
   if not (left.is_number() and right.is_number()) {
     fail refusal("arithmetic is only supported on numbers")
@@ -79,14 +101,34 @@ pub fn calculate(left: Value, operator: Operator, right: Value, when: Conditions
 
   if not operator.divides { return combine(left, operator, right, when) }
 
-  truth_of(right, when).flat_map(is_nonzero => {
-    if not is_nonzero.is_true() { return only(is_nonzero.when, :error) }
-    combine(left, operator, right, is_nonzero.when)
-  })
+  prove every values: Values {
+    model.calculate(left.object(values), operator, right.object(values)) is none
+  }
+
+  var cases = List<Case>()
+  for is_nonzero in truth_of(right, when) {
+    invariant every values: Values { gives(cases, when, values, none) }
+
+    cases.append(
+      if is_nonzero.is_true() {
+        combine(left, operator, right, is_nonzero.when)
+      } else {
+        only(is_nonzero.when, :error)
+      }
+    )
+  }
+
+  cases
 }
 
 // Both values are numbers, and no divisor is zero.
 fn combine(left: Value, operator: Operator, right: Value, when: Conditions) -> List<Case> {
+  proved require left.is_number() and right.is_number()
+  claim every values: Values {
+    expected = model.calculate(left.object(values), operator, right.object(values))
+    gives(result, when, values, expected)
+  }
+
   (some(x), some(y)) =
     (left.as_sum(), right.as_sum()) else return only(when, fraction_of(left, operator, right))
 
@@ -108,12 +150,20 @@ fn fraction_of(left: Value, operator: Operator, right: Value) -> Value {
 }
 
 fn divide_whole(x: Sum, y: Sum, wants_remainder: Bool, when: Conditions) -> List<Case> {
-  quotient = if x.as_constant() is some(top) and y.as_constant() is some(bottom) {
-    Sum.of((top.div_rem_floor(bottom) else panic("the divisor isn't zero")).quotient)
-  } else {
-    Sum.unknown("({x.operand_text()} // {y.operand_text()})")
+  claim every values: Values { gives(result, when, values, none) }
+
+  // The facts below rule out no real counts, as long as the quotient's name stands for the
+  // quotient.
+  claim every values: Values {
+    top = x.value(values)
+    bottom = y.value(values)
+    if bottom != 0 and quotient_of(x, y).value(values) == top.floor_div(bottom) {
+      answer = if wants_remainder { top.floor_mod(bottom) } else { top.floor_div(bottom) }
+      gives(result, when, values, :whole(answer))
+    }
   }
 
+  quotient = quotient_of(x, y)
   remainder = x.minus(quotient.times(y))
 
   // The remainder's range is what ties `total // 2` to `total`. It's a fact, so conditions that
@@ -128,8 +178,35 @@ fn divide_whole(x: Sum, y: Sum, wants_remainder: Bool, when: Conditions) -> List
   only(known, :whole(if wants_remainder { remainder } else { quotient }))
 }
 
+fn quotient_of(x: Sum, y: Sum) -> Sum {
+  claim every values: Values {
+    if x.terms.is_empty() and y.terms.is_empty() {
+      y.value(values) != 0 and result.value(values) == x.value(values).floor_div(y.value(values))
+    }
+  }
+
+  if x.as_constant() is some(top) and y.as_constant() is some(bottom) {
+    division = top.div_rem_floor(bottom) else panic("the divisor isn't zero")
+    proof is_floor_div(
+      top.value(),
+      bottom.value(),
+      division.quotient.value(),
+      division.remainder.value(),
+    )
+    Sum.of(division.quotient)
+  } else {
+    Sum.unknown("({x.operand_text()} // {y.operand_text()})")
+  }
+}
+
 // Each case is true, false or an error, as `if value:` would find it.
 pub fn truth_of(value: Value, when: Conditions) -> List<Case> {
+  claim every values: Values {
+    if succeeds {
+      gives(result, when, values, model.truth_of(value.object(values)))
+    }
+  }
+
   match value {
     :fraction(code) if code.to_float() is some(number) => only(when, :truth(number != 0.0))
     :whole(_) | :fraction(_) => compare(value, :not_equal, :whole(Sum.of_int(0)), when)
@@ -142,6 +219,11 @@ pub fn truth_of(value: Value, when: Conditions) -> List<Case> {
 
 // Each case is true, false or an error.
 pub fn compare(left: Value, relation: Relation, right: Value, when: Conditions) -> List<Case> {
+  claim every values: Values {
+    expected = model.compare(left.object(values), relation, right.object(values))
+    if succeeds { gives(result, when, values, expected) }
+  }
+
   if left is :error or right is :error { return only(when, :error) }
 
   if left.as_sum() is some(x) and right.as_sum() is some(y) {
@@ -180,21 +262,48 @@ fn compare_tuples(
   right: [Value],
   when: Conditions,
 ) -> List<Case> {
+  claim every values: Values {
+    expected = model.compare_tuples(objects(left, values), relation, objects(right, values))
+    if succeeds { gives(result, when, values, expected) }
+  }
+
   if left.is_empty() or right.is_empty() {
     return only(when, :truth(accepts(relation, order_of(left.size, right.size))))
   }
 
-  compare(left[0], :equal, right[0], when).flat_map(same => {
-    if same.is_true() {
-      compare_tuples(left[1..], relation, right[1..], same.when)
-    } else {
-      compare(left[0], relation, right[0], same.when)
+  firsts = compare(left[0], :equal, right[0], when)
+  var cases = List<Case>()
+  for at, same in firsts {
+    invariant every values: Values {
+      expected = model.compare_tuples(objects(left, values), relation, objects(right, values))
+      continues(cases, firsts[..at], values, expected)
     }
-  })
+
+    prove every values: Values {
+      objects(left[1..], values) == objects(left, values)[1..]
+        and objects(right[1..], values) == objects(right, values)[1..]
+    }
+
+    cases.append(
+      if same.is_true() {
+        compare_tuples(left[1..], relation, right[1..], same.when)
+      } else {
+        compare(left[0], relation, right[0], same.when)
+      }
+    )
+  }
+
+  cases
 }
 
 // Gives `tuple[position]`.
 pub fn item_of(tuple: Value, position: Value) -> Value {
+  claim every values: Values {
+    if succeeds and model.item_of(tuple.object(values), position.object(values)) is some(item) {
+      result.object(values) == item
+    }
+  }
+
   if tuple is :error or position is :error { return :error }
 
   (:tuple(items), some(at)) = (tuple, position.as_sum()?.as_constant()?.to_int())
@@ -218,6 +327,10 @@ table accepts(relation: Relation, order: Order) -> Bool {
 }
 
 fn compare_with_zero(sum: Sum, relation: Relation, when: Conditions) -> List<Case> {
+  claim every values: Values {
+    gives(result, when, values, :truth(model.relates(sum.value(values), relation, 0)))
+  }
+
   one = Sum.of_int(1)
   below = sum.negated().minus(one)
   above = sum.minus(one)
@@ -232,4 +345,54 @@ fn compare_with_zero(sum: Sum, relation: Relation, when: Conditions) -> List<Cas
   ways.filter_map(((order, bounds)) => {
     Case { when: try (copy when).assuming_all(bounds), value: :truth(accepts(relation, order)) }
   })
+}
+
+// What the value is, for these counts.
+pub spec fn Value.object(self, values: Values) -> Object {
+  match self {
+    :whole(sum) => :whole(sum.value(values))
+    :fraction(code) => :fraction(code)
+    :truth(is_true) => :truth(is_true)
+    :text(text) => :text(text)
+    :nothing => :nothing
+    :tuple(items) => :tuple(items.map(item => item.object(values)))
+    :error => :error
+  }
+}
+
+pub spec fn objects(items: [Value], values: Values) -> [Object] {
+  items.map(item => item.object(values))
+}
+
+// The cases are right for these counts. If the counts meet `when` they take a case, and any that
+// they take has the expected value, unless the model has no answer. Otherwise they take none.
+pub spec fn gives(cases: [Case], when: Conditions, values: Values, expected: Object?) -> Bool {
+  are_right(cases, when.hold(values), values, expected)
+}
+
+// The same, for cases that carry on from some earlier ones.
+pub spec fn continues(cases: [Case], earlier: [Case], values: Values, expected: Object?) -> Bool {
+  are_right(cases, is_taken(earlier, values), values, expected)
+}
+
+spec fn are_right(cases: [Case], is_reached: Bool, values: Values, expected: Object?) -> Bool {
+  if not is_reached { return not is_taken(cases, values) }
+
+  object = expected else return true
+  is_taken(cases, values) and every case in cases {
+    if case.when.hold(values) { case.value.object(values) == object }
+  }
+}
+
+pub spec fn is_taken(cases: [Case], values: Values) -> Bool {
+  any case in cases { case.when.hold(values) }
+}
+
+proof fn is_floor_div(top: Int, bottom: Int, quotient: Int, remainder: Int) {
+  require quotient * bottom + remainder == top
+  require 0 <= remainder < bottom or bottom < remainder <= 0
+  claim quotient == top.floor_div(bottom)
+
+  spec gap = quotient - top.floor_div(bottom)
+  prove gap * bottom == top.floor_mod(bottom) - remainder
 }
