@@ -1,11 +1,18 @@
 // Python's built-in functions, on values that depend on vote counts that aren't known.
 import ./conditions { Conditions }
-import ./sums { Sum }
-import ./syntax { Builtin, Relation }
-import ./values { Case, Value, calculate, compare, only, refusal }
+import ./model
+import ./sums { Sum, Values }
+import ./syntax { Builtin, Operator, Relation }
+import ./values { Case, Value, calculate, compare, continues, gives, objects, only, refusal }
 
 // No argument is an error.
 pub fn apply(builtin: Builtin, arguments: [Value], when: Conditions) -> List<Case> {
+  claim every values: Values {
+    if succeeds {
+      gives(result, when, values, model.apply(builtin, objects(arguments, values)))
+    }
+  }
+
   match (builtin, arguments) {
     (:abs, [number]) => absolute(number, when)
     (:min, [:tuple(items)]) => best_of(items, :less, when)
@@ -26,48 +33,125 @@ pub fn apply(builtin: Builtin, arguments: [Value], when: Conditions) -> List<Cas
 fn zero() -> Value { :whole(Sum.of_int(0)) }
 
 fn absolute(number: Value, when: Conditions) -> List<Case> {
-  compare(number, :less, zero(), when).flat_map(is_negative => {
-    calculate(
-      zero(),
-      if is_negative.is_true() { :subtract } else { :add },
-      number,
-      is_negative.when,
-    )
-  })
-}
+  claim every values: Values {
+    if succeeds {
+      gives(result, when, values, model.apply(:abs, [number.object(values)]))
+    }
+  }
 
-// In a tie, the earlier item wins.
-fn best_of(items: [Value], beats: Relation, when: Conditions) -> List<Case> {
-  var cases = only(when, items.first() else return only(when, :error))
-  for item in items[1..] {
-    cases = cases.flat_map(best => compare(item, beats, best.value, best.when).map(is_better => {
-      Case {
-        when: is_better.when,
-        value: if is_better.is_true() { copy item } else { copy best.value },
-      }
-    }))
+  signs = compare(number, :less, zero(), when)
+  var cases = List<Case>()
+  for at, is_negative in signs {
+    invariant every values: Values {
+      continues(cases, signs[..at], values, model.apply(:abs, [number.object(values)]))
+    }
+
+    operator: Operator = if is_negative.is_true() { :subtract } else { :add }
+    cases.append(calculate(zero(), operator, number, is_negative.when))
   }
 
   cases
 }
 
+fn best_of(items: [Value], beats: Relation, when: Conditions) -> List<Case> {
+  claim every values: Values {
+    if succeeds {
+      gives(result, when, values, model.best_of(objects(items, values), beats))
+    }
+  }
+
+  var cases = only(when, items.first() else return only(when, :error))
+  for at in 1..items.size {
+    invariant every values: Values {
+      gives(cases, when, values, model.best_of(objects(items, values)[..at], beats))
+    }
+
+    var next = List<Case>()
+    for done, best in cases {
+      invariant every values: Values {
+        continues(
+          next,
+          cases[..done],
+          values,
+          model.best_of(objects(items, values)[..at + 1], beats),
+        )
+      }
+
+      next.append(better_of(best.value, items[at], beats, best.when))
+    }
+
+    cases = next
+  }
+
+  cases
+}
+
+// In a tie, the earlier item wins.
+fn better_of(earlier: Value, later: Value, beats: Relation, when: Conditions) -> List<Case> {
+  claim every values: Values {
+    expected = model.better_of(earlier.object(values), later.object(values), beats)
+    if succeeds { gives(result, when, values, expected) }
+  }
+
+  compare(later, beats, earlier, when).map(is_better => Case {
+    when: is_better.when,
+    value: if is_better.is_true() { copy later } else { copy earlier },
+  })
+}
+
 fn add_up(items: [Value], when: Conditions) -> List<Case> {
+  claim every values: Values {
+    if succeeds {
+      gives(result, when, values, model.add_up(objects(items, values)))
+    }
+  }
+
   // Since Python 3.12, sum rounds floats differently from `+`.
   if items.all(item => item.is_number()) and items.any(item => item is :fraction(_)) {
     return only(when, :fraction("sum([{items.map(item => item.code()).join(", ")}])"))
   }
 
   var cases = only(when, zero())
-  for item in items {
-    cases = cases.flat_map(total => calculate(total.value, :add, item, total.when))
+  for at, item in items {
+    invariant every values: Values {
+      gives(cases, when, values, model.add_up(objects(items, values)[..at]))
+    }
+
+    var next = List<Case>()
+    for done, total in cases {
+      invariant every values: Values {
+        continues(next, cases[..done], values, model.add_up(objects(items, values)[..at + 1]))
+      }
+
+      next.append(calculate(total.value, :add, item, total.when))
+    }
+
+    cases = next
   }
 
   cases
 }
 
 fn is_in(item: Value, items: [Value], when: Conditions) -> List<Case> {
+  claim every values: Values {
+    expected = model.is_in(item.object(values), objects(items, values))
+    if succeeds { gives(result, when, values, expected) }
+  }
+
   first = items.first() else return only(when, :truth(false))
-  compare(item, :equal, first, when).flat_map(same => {
-    if same.is_true() { only(same.when, same.value) } else { is_in(item, items[1..], same.when) }
-  })
+  prove every values: Values { objects(items[1..], values) == objects(items, values)[1..] }
+  matches = compare(item, :equal, first, when)
+  var cases = List<Case>()
+  for at, same in matches {
+    invariant every values: Values {
+      expected = model.is_in(item.object(values), objects(items, values))
+      continues(cases, matches[..at], values, expected)
+    }
+
+    cases.append(
+      if same.is_true() { only(same.when, same.value) } else { is_in(item, items[1..], same.when) }
+    )
+  }
+
+  cases
 }

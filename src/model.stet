@@ -135,12 +135,17 @@ pub spec fn best_of(items: [Object], beats: Relation) -> Object? {
   last = items.last() else return :error
   if items.size == 1 { return last }
 
-  best = try best_of(items[..items.size - 1], beats)
-  is_better = try compare(last, beats, best)
-  if is_better is :truth(true) { last } else { best }
+  better_of(try best_of(items[..items.size - 1], beats), last, beats)
+}
+
+pub spec fn better_of(earlier: Object, later: Object, beats: Relation) -> Object? {
+  is_better = try compare(later, beats, earlier)
+  if is_better is :truth(true) { later } else { earlier }
 }
 
 pub spec fn add_up(items: [Object]) -> Object? {
+  claim if any item in items { item is :fraction(_) } { result is none }
+
   last = items.last() else return :whole(0)
   if last is :fraction(_) { return none }
   calculate(try add_up(items[..items.size - 1]), :add, last)
