@@ -3,7 +3,9 @@ import ./builtins
 import ./conditions { Conditions }
 import ./model { Object }
 import ./sums { Sum }
-import ./syntax { Constant, Expression, Function, Refusal, Statement, Target }
+import ./syntax {
+  Builtin, Constant, Expression, Function, Operator, Refusal, Relation, Statement, Target,
+}
 import ./values { Case, Value, only }
 
 // Every exception is the same outcome, which belongs to neither candidate.
@@ -47,6 +49,20 @@ data Route { when: Conditions, variables: Variables, line: Int }
 // One way out of a function.
 data Exit { when: Conditions, value: Value, line: Int }
 
+// The routes that have got as far as some point, and those that have left before it.
+data Progress { routes: List<Route> = [], exits: List<Exit> = [] }
+
+fn Progress.onward(take route: Route) -> Progress { Progress { routes: [route] } }
+
+fn Progress.out(when: Conditions, value: Value, line: Int) -> Progress {
+  Progress { exits: [Exit { when, value, line }] }
+}
+
+fn Progress.add(edit self, take other: Progress) {
+  @routes.append(take other.routes)
+  @exits.append(take other.exits)
+}
+
 fn Exit.outcome(self) -> Outcome {
   if @value is :error { return :error }
 
@@ -57,61 +73,60 @@ fn Exit.outcome(self) -> Outcome {
 fn call(function: Function, arguments: [Value], when: Conditions) -> List<Exit> {
   require arguments.size == function.parameters.size
 
-  var variables = Map<Text, Value>(), exits = List<Exit>()
+  var variables = Map<Text, Value>()
   for at, name in function.parameters { variables[name] = arguments[at] }
 
-  for route in follow(function.body, Route { when, variables, line: 0 }, edit exits) {
-    exits.push(Exit { when: route.when, value: :nothing, line: route.line })
-  }
-
-  exits
+  Progress { routes, exits } = follow(function.body, Route { when, variables, line: 0 })
+  exits + routes.map(route => Exit { when: route.when, value: :nothing, line: route.line })
 }
 
-// Returns the routes that reach the end of the block, and adds the others to `exits`.
-fn follow(block: [Statement], take start: Route, edit exits: List<Exit>) -> List<Route> {
-  var routes: List<Route> = [start]
+fn follow(block: [Statement], take start: Route) -> Progress {
+  var progress = Progress.onward(start)
   for statement in block {
-    var next = List<Route>()
+    routes = replace(edit progress.routes, [])
     for route in routes {
-      next.append(perform(statement, route, edit exits) catch e {
+      progress.add(perform(statement, route) catch e {
         fail Refusal { line: e.line else statement.line, message: e.message }
       })
     }
-
-    routes = next
   }
 
-  routes
+  progress
 }
 
-fn perform(statement: Statement, route: Route, edit exits: List<Exit>) -> List<Route> {
+fn perform(statement: Statement, route: Route) -> Progress {
   line = statement.line
-  var onward = List<Route>()
-  match statement.action {
-    :skip => onward.push(Route { ..route, line })
-    :throw => exits.push(Exit { when: route.when, value: :error, line })
-    :give(expression) => for case in evaluate(expression, route.variables, route.when) {
-      exits.push(Exit { when: case.when, value: case.value, line })
-    }
-    :assign(targets, expression) => for case in evaluate(expression, route.variables, route.when) {
-      var variables = copy route.variables
-      if targets.all(target => assign(edit variables, target, case.value)) {
-        onward.push(Route { when: case.when, variables, line })
-      } else {
-        exits.push(Exit { when: case.when, value: :error, line })
-      }
-    }
-    :fork(condition, yes, no) => for case in decide(condition, route.variables, route.when) {
-      if case.value is :truth(is_true) {
-        start = Route { when: case.when, variables: copy route.variables, line }
-        onward.append(follow(if is_true { yes } else { no }, start, edit exits))
-      } else {
-        exits.push(Exit { when: case.when, value: :error, line })
-      }
-    }
+  cases = match statement.action {
+    :skip => return Progress.onward(Route { ..route, line })
+    :throw => return Progress.out(route.when, :error, line)
+    :give(expression) | :assign(_, expression) => evaluate(expression, route.variables, route.when)
+    :fork(condition, _, _) => decide(condition, route.variables, route.when)
   }
 
-  onward
+  var progress = Progress {}
+  for case in cases { progress.add(complete(statement, case, route.variables)) }
+  progress
+}
+
+// Does the rest of a statement, once its expression has been worked out.
+fn complete(statement: Statement, case: Case, variables: Variables) -> Progress {
+  line = statement.line
+  match statement.action {
+    :assign(targets, _) => {
+      var later = copy variables
+      if assign_each(edit later, targets, List.filled(targets.size, case.value)) {
+        Progress.onward(Route { when: case.when, variables: later, line })
+      } else {
+        Progress.out(case.when, :error, line)
+      }
+    }
+    :fork(_, yes, no) => {
+      :truth(is_true) = case.value else return Progress.out(case.when, :error, line)
+      follow(if is_true { yes } else { no }, Route { when: case.when, variables, line })
+    }
+    :give(_) => Progress.out(case.when, case.value, line)
+    :skip | :throw => panic("this statement has no expression")
+  }
 }
 
 // Returns false if Python would raise an exception.
@@ -119,14 +134,22 @@ fn assign(edit variables: Variables, target: Target, value: Value) -> Bool {
   if value is :error { return false }
 
   match target {
-    :variable(name) => variables[name] = value
+    :variable(name) => {
+      variables[name] = value
+      true
+    }
     :tuple(targets) => {
       :tuple(items) = value else fail values.refusal("only a tuple can be unpacked")
-      if items.size != targets.size { return false }
-      for at, item in items {
-        if not assign(edit variables, targets[at], item) { return false }
-      }
+      items.size == targets.size and assign_each(edit variables, targets, items)
     }
+  }
+}
+
+fn assign_each(edit variables: Variables, targets: [Target], items: [Value]) -> Bool {
+  require items.size == targets.size
+
+  for at, target in targets {
+    if not assign(edit variables, target, items[at]) { return false }
   }
 
   true
@@ -134,7 +157,12 @@ fn assign(edit variables: Variables, target: Target, value: Value) -> Bool {
 
 // Each case is true, false or an error.
 fn decide(condition: Expression, variables: Variables, when: Conditions) -> List<Case> {
-  evaluate(condition, variables, when).flat_map(case => values.truth_of(case.value, case.when))
+  var cases = List<Case>()
+  for case in evaluate(condition, variables, when) {
+    cases.append(values.truth_of(case.value, case.when))
+  }
+
+  cases
 }
 
 fn evaluate(expression: Expression, variables: Variables, when: Conditions) -> List<Case> {
@@ -143,56 +171,114 @@ fn evaluate(expression: Expression, variables: Variables, when: Conditions) -> L
     // Python raises UnboundLocalError for a variable that this route hasn't set.
     :variable(name) => only(when, variables.get(name) else :error)
     :tuple(items) => evaluate_tuple(items, variables, when)
-    :item(tuple, position) => evaluate(tuple, variables, when).flat_map(items => {
-      evaluate(position, variables, items.when).map(at => {
-        Case { when: at.when, value: values.item_of(items.value, at.value) }
-      })
-    })
+    :item(tuple, position) => operate(evaluate(tuple, variables, when), :index, position, variables)
     :arithmetic(first, steps) => {
       var cases = evaluate(first, variables, when)
       for step in steps {
-        cases = cases.flat_map(
-          left => evaluate(step.operand, variables, left.when).flat_map(right => {
-            values.calculate(left.value, step.operator, right.value, right.when)
-          })
-        )
+        cases = operate(cases, :calculate(step.operator), step.operand, variables)
       }
 
       cases
     }
-    :comparison(first, relation, second) => evaluate(first, variables, when).flat_map(left => {
-      evaluate(second, variables, left.when).flat_map(right => {
-        values.compare(left.value, relation, right.value, right.when)
-      })
-    })
-    :builtin(builtin, arguments) => evaluate_tuple(arguments, variables, when).flat_map(case => {
-      :tuple(items) = case.value else return only(case.when, :error)
-      builtins.apply(builtin, items, case.when)
-    })
-    :call(helper, arguments) => evaluate_tuple(arguments, variables, when).flat_map(case => {
-      :tuple(items) = case.value else return only(case.when, :error)
-      call(helper, items, case.when).map(exit => Case { when: exit.when, value: exit.value })
-    })
+    :comparison(left, relation, right) =>
+      operate(evaluate(left, variables, when), :compare(relation), right, variables)
+    :builtin(builtin, arguments) => evaluate_builtin(builtin, arguments, variables, when)
+    :call(helper, arguments) => evaluate_call(helper, arguments, variables, when)
     :all_of(operands) => short_circuit(operands, false, variables, when)
     :any_of(operands) => short_circuit(operands, true, variables, when)
-    :choice(condition, yes, no) => decide(condition, variables, when).flat_map(case => {
-      :truth(is_true) = case.value else return only(case.when, :error)
-      evaluate(if is_true { yes } else { no }, variables, case.when)
-    })
+    :choice(condition, yes, no) => choose(condition, yes, no, variables, when)
+  }
+}
+
+// What can be done with two values.
+type Operation = calculate(Operator) | compare(Relation) | index | append
+
+// Works out the operand in each of the cases, and joins it to the case's value.
+fn operate(
+  lefts: [Case],
+  operation: Operation,
+  operand: Expression,
+  variables: Variables,
+) -> List<Case> {
+  var cases = List<Case>()
+  for left in lefts {
+    for right in evaluate(operand, variables, left.when) {
+      cases.append(operation.apply(left.value, right.value, right.when))
+    }
+  }
+
+  cases
+}
+
+fn Operation.apply(self, left: Value, right: Value, when: Conditions) -> List<Case> {
+  match self {
+    :calculate(operator) => values.calculate(left, operator, right, when)
+    :compare(relation) => values.compare(left, relation, right, when)
+    :index => only(when, values.item_of(left, right))
+    :append if left is :tuple(items) and right is not :error => only(when, :tuple(items + [right]))
+    :append => only(when, :error)
   }
 }
 
 // Each case is a tuple or an error.
 fn evaluate_tuple(items: [Expression], variables: Variables, when: Conditions) -> List<Case> {
   var cases = only(when, :tuple([]))
-  for item in items {
-    cases = cases.flat_map(front => evaluate(item, variables, front.when).map(last => {
-      if front.value is :tuple(before) and last.value is not :error {
-        Case { when: last.when, value: :tuple(before + [last.value]) }
-      } else {
-        Case { when: last.when, value: :error }
-      }
-    }))
+  for item in items { cases = operate(cases, :append, item, variables) }
+  cases
+}
+
+fn evaluate_builtin(
+  builtin: Builtin,
+  arguments: [Expression],
+  variables: Variables,
+  when: Conditions,
+) -> List<Case> {
+  var cases = List<Case>()
+  for case in evaluate_tuple(arguments, variables, when) {
+    cases.append(match case.value {
+      :tuple(items) => builtins.apply(builtin, items, case.when)
+      else => only(case.when, :error)
+    })
+  }
+
+  cases
+}
+
+fn evaluate_call(
+  helper: Function,
+  arguments: [Expression],
+  variables: Variables,
+  when: Conditions,
+) -> List<Case> {
+  var cases = List<Case>()
+  for case in evaluate_tuple(arguments, variables, when) {
+    cases.append(match case.value {
+      :tuple(items) => as_cases(call(helper, items, case.when))
+      else => only(case.when, :error)
+    })
+  }
+
+  cases
+}
+
+fn as_cases(exits: [Exit]) -> List<Case> {
+  exits.map(exit => Case { when: exit.when, value: exit.value })
+}
+
+fn choose(
+  condition: Expression,
+  yes: Expression,
+  no: Expression,
+  variables: Variables,
+  when: Conditions,
+) -> List<Case> {
+  var cases = List<Case>()
+  for case in decide(condition, variables, when) {
+    cases.append(match case.value {
+      :truth(true) => evaluate(yes, variables, case.when)
+      :truth(false) => evaluate(no, variables, case.when)
+      else => only(case.when, :error)
+    })
   }
 
   cases
@@ -207,14 +293,21 @@ fn short_circuit(
 ) -> List<Case> {
   require operands.size > 0
 
-  cases = evaluate(operands[0], variables, when)
-  if operands.size == 1 { return cases }
+  firsts = evaluate(operands[0], variables, when)
+  if operands.size == 1 { return firsts }
 
-  cases.flat_map(case => values.truth_of(case.value, case.when).flat_map(truth => {
-    if truth.value == :truth(not stop_at) {
-      short_circuit(operands[1..], stop_at, variables, truth.when)
-    } else {
-      only(truth.when, case.value)
+  var cases = List<Case>()
+  for first in firsts {
+    for truth in values.truth_of(first.value, first.when) {
+      cases.append(
+        if truth.value == :truth(not stop_at) {
+          short_circuit(operands[1..], stop_at, variables, truth.when)
+        } else {
+          only(truth.when, first.value)
+        }
+      )
     }
-  }))
+  }
+
+  cases
 }
