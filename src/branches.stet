@@ -1,12 +1,15 @@
 // Follows every way through a function, to find when it gives each outcome.
 import ./builtins
 import ./conditions { Conditions }
-import ./model { Object }
-import ./sums { Sum }
+import ./model { Object, State, Variable }
+import ./sums { Sum, Values }
 import ./syntax {
-  Builtin, Constant, Expression, Function, Operator, Refusal, Relation, Statement, Target,
+  Builtin, Constant, Expression, Function, Operator, Refusal, Relation, Statement, Step, Target,
 }
-import ./values { Case, Value, only }
+import ./values {
+  Case, Value, calculate, compare, continues, gives, is_taken, item_of, objects, only, refusal,
+  truth_of,
+}
 
 // Every exception is the same outcome, which belongs to neither candidate.
 pub type Outcome = fixed(Constant) | error
@@ -35,7 +38,13 @@ pub data Branch { when: Conditions, ending: Ending }
 // Returns the branches of a call whose arguments are these unknowns. Any vote counts take exactly
 // one of them.
 pub fn find(function: Function, unknowns: [Text]) -> List<Branch> {
+  claim every values: Values {
+    expected = model.call(function, counts(unknowns, values))
+    if succeeds and expected is some(object) { end_with(result, values, object) }
+  }
+
   arguments: List<Value> = unknowns.map(name => :whole(Sum.unknown(name)))
+  prove every values: Values { objects(arguments, values) == counts(unknowns, values) }
   call(function, arguments, Conditions.always()).map(exit => {
     Branch { when: exit.when, ending: Ending { line: exit.line, outcome: exit.outcome() } }
   })
@@ -64,6 +73,10 @@ fn Progress.add(edit self, take other: Progress) {
 }
 
 fn Exit.outcome(self) -> Outcome {
+  claim every values: Values {
+    if succeeds { result.object() == @value.object(values) }
+  }
+
   if @value is :error { return :error }
 
   message = "this returns a calculated number; if its sign is the outcome, use --by-sign"
@@ -72,19 +85,48 @@ fn Exit.outcome(self) -> Outcome {
 
 fn call(function: Function, arguments: [Value], when: Conditions) -> List<Exit> {
   require arguments.size == function.parameters.size
+  claim every values: Values {
+    expected = model.call(function, objects(arguments, values))
+    if succeeds { gives(as_cases(result), when, values, expected) }
+  }
 
   var variables = Map<Text, Value>()
-  for at, name in function.parameters { variables[name] = arguments[at] }
+  for at, name in function.parameters {
+    invariant every values: Values {
+      scope(variables, values) == model.bind(function.parameters[..at], objects(arguments, values))
+    }
+
+    set(edit variables, name, arguments[at])
+  }
 
   Progress { routes, exits } = follow(function.body, Route { when, variables, line: 0 })
   exits + routes.map(route => Exit { when: route.when, value: :nothing, line: route.line })
 }
 
 fn follow(block: [Statement], take start: Route) -> Progress {
+  claim every values: Values {
+    expected = model.follow(block, scope((old start).variables, values))
+    if succeeds {
+      result.is_right((old start).when.hold(values), values, expected)
+    }
+  }
+
   var progress = Progress.onward(start)
-  for statement in block {
+  for at, statement in block {
+    invariant every values: Values {
+      expected = model.follow(block[..at], scope((old start).variables, values))
+      progress.is_right((old start).when.hold(values), values, expected)
+    }
+
     routes = replace(edit progress.routes, [])
-    for route in routes {
+    spec earlier = progress.exits
+    for done, route in routes {
+      invariant every values: Values {
+        expected = model.follow(block[..at + 1], scope((old start).variables, values))
+        is_reached = has_left(earlier, values) or is_on(routes[..done], values)
+        progress.is_right(is_reached, values, expected)
+      }
+
       progress.add(perform(statement, route) catch e {
         fail Refusal { line: e.line else statement.line, message: e.message }
       })
@@ -95,6 +137,11 @@ fn follow(block: [Statement], take start: Route) -> Progress {
 }
 
 fn perform(statement: Statement, route: Route) -> Progress {
+  claim every values: Values {
+    expected = model.perform(statement, scope(route.variables, values))
+    if succeeds { result.is_right(route.when.hold(values), values, expected) }
+  }
+
   line = statement.line
   cases = match statement.action {
     :skip => return Progress.onward(Route { ..route, line })
@@ -104,17 +151,35 @@ fn perform(statement: Statement, route: Route) -> Progress {
   }
 
   var progress = Progress {}
-  for case in cases { progress.add(complete(statement, case, route.variables)) }
+  for at, case in cases {
+    invariant every values: Values {
+      expected = model.perform(statement, scope(route.variables, values))
+      progress.is_right(is_taken(cases[..at], values), values, expected)
+    }
+
+    progress.add(complete(statement, case, route.variables))
+  }
+
   progress
 }
 
 // Does the rest of a statement, once its expression has been worked out.
 fn complete(statement: Statement, case: Case, variables: Variables) -> Progress {
+  claim every values: Values {
+    expected = completed(statement, case.value.object(values), scope(variables, values))
+    if succeeds { result.is_right(case.when.hold(values), values, expected) }
+  }
+
   line = statement.line
   match statement.action {
     :assign(targets, _) => {
       var later = copy variables
-      if assign_each(edit later, targets, List.filled(targets.size, case.value)) {
+      copies = List.filled(targets.size, case.value)
+      prove every values: Values {
+        objects(copies, values) == targets.map(_ => case.value.object(values))
+      }
+
+      if assign_each(edit later, targets, copies) {
         Progress.onward(Route { when: case.when, variables: later, line })
       } else {
         Progress.out(case.when, :error, line)
@@ -131,15 +196,20 @@ fn complete(statement: Statement, case: Case, variables: Variables) -> Progress 
 
 // Returns false if Python would raise an exception.
 fn assign(edit variables: Variables, target: Target, value: Value) -> Bool {
+  claim every values: Values {
+    expected = model.assign(scope(old variables, values), target, value.object(values))
+    if succeeds { expected == after_assigning(result, variables, values) }
+  }
+
   if value is :error { return false }
 
   match target {
     :variable(name) => {
-      variables[name] = value
+      set(edit variables, name, value)
       true
     }
     :tuple(targets) => {
-      :tuple(items) = value else fail values.refusal("only a tuple can be unpacked")
+      :tuple(items) = value else fail refusal("only a tuple can be unpacked")
       items.size == targets.size and assign_each(edit variables, targets, items)
     }
   }
@@ -147,39 +217,74 @@ fn assign(edit variables: Variables, target: Target, value: Value) -> Bool {
 
 fn assign_each(edit variables: Variables, targets: [Target], items: [Value]) -> Bool {
   require items.size == targets.size
+  claim every values: Values {
+    expected = model.assign_each(scope(old variables, values), targets, objects(items, values))
+    if succeeds { expected == after_assigning(result, variables, values) }
+  }
 
   for at, target in targets {
+    invariant every values: Values {
+      model.assign_each(scope(variables, values), targets[at..], objects(items, values)[at..])
+        == model.assign_each(scope(old variables, values), targets, objects(items, values))
+    }
+
     if not assign(edit variables, target, items[at]) { return false }
   }
 
   true
 }
 
+fn set(edit variables: Variables, name: Text, value: Value) {
+  claim every values: Values {
+    scope(variables, values)
+      == model.with_variable(scope(old variables, values), name, value.object(values))
+  }
+
+  variables[name] = value
+}
+
+// Python raises UnboundLocalError for a variable that this route hasn't set.
+fn look_up(variables: Variables, name: Text) -> Value {
+  claim every values: Values {
+    result.object(values) == model.look_up(scope(variables, values), name)
+  }
+
+  variables.get(name) else :error
+}
+
 // Each case is true, false or an error.
 fn decide(condition: Expression, variables: Variables, when: Conditions) -> List<Case> {
+  claim every values: Values {
+    expected = decision(condition, scope(variables, values))
+    if succeeds { gives(result, when, values, expected) }
+  }
+
+  tested = evaluate(condition, variables, when)
   var cases = List<Case>()
-  for case in evaluate(condition, variables, when) {
-    cases.append(values.truth_of(case.value, case.when))
+  for at, case in tested {
+    invariant every values: Values {
+      expected = decision(condition, scope(variables, values))
+      continues(cases, tested[..at], values, expected)
+    }
+
+    cases.append(truth_of(case.value, case.when))
   }
 
   cases
 }
 
 fn evaluate(expression: Expression, variables: Variables, when: Conditions) -> List<Case> {
+  claim every values: Values {
+    expected = model.evaluate(expression, scope(variables, values))
+    if succeeds { gives(result, when, values, expected) }
+  }
+
   match expression {
     :constant(constant) => only(when, Value.of(constant))
-    // Python raises UnboundLocalError for a variable that this route hasn't set.
-    :variable(name) => only(when, variables.get(name) else :error)
+    :variable(name) => only(when, look_up(variables, name))
     :tuple(items) => evaluate_tuple(items, variables, when)
     :item(tuple, position) => operate(evaluate(tuple, variables, when), :index, position, variables)
-    :arithmetic(first, steps) => {
-      var cases = evaluate(first, variables, when)
-      for step in steps {
-        cases = operate(cases, :calculate(step.operator), step.operand, variables)
-      }
-
-      cases
-    }
+    :arithmetic(first, steps) => evaluate_steps(first, steps, variables, when)
     :comparison(left, relation, right) =>
       operate(evaluate(left, variables, when), :compare(relation), right, variables)
     :builtin(builtin, arguments) => evaluate_builtin(builtin, arguments, variables, when)
@@ -188,6 +293,30 @@ fn evaluate(expression: Expression, variables: Variables, when: Conditions) -> L
     :any_of(operands) => short_circuit(operands, true, variables, when)
     :choice(condition, yes, no) => choose(condition, yes, no, variables, when)
   }
+}
+
+fn evaluate_steps(
+  first: Expression,
+  steps: [Step],
+  variables: Variables,
+  when: Conditions,
+) -> List<Case> {
+  claim every values: Values {
+    expected = model.evaluate(:arithmetic(first, steps), scope(variables, values))
+    if succeeds { gives(result, when, values, expected) }
+  }
+
+  var cases = evaluate(first, variables, when)
+  for at, step in steps {
+    invariant every values: Values {
+      expected = model.evaluate(:arithmetic(first, steps[..at]), scope(variables, values))
+      gives(cases, when, values, expected)
+    }
+
+    cases = operate(cases, :calculate(step.operator), step.operand, variables)
+  }
+
+  cases
 }
 
 // What can be done with two values.
@@ -200,9 +329,28 @@ fn operate(
   operand: Expression,
   variables: Variables,
 ) -> List<Case> {
+  claim every values: Values {
+    expected =
+      operation.of(object_in(lefts, values), model.evaluate(operand, scope(variables, values)))
+    if succeeds { continues(result, lefts, values, expected) }
+  }
+
   var cases = List<Case>()
-  for left in lefts {
-    for right in evaluate(operand, variables, left.when) {
+  for at, left in lefts {
+    invariant every values: Values {
+      expected =
+        operation.of(object_in(lefts, values), model.evaluate(operand, scope(variables, values)))
+      continues(cases, lefts[..at], values, expected)
+    }
+
+    rights = evaluate(operand, variables, left.when)
+    for done, right in rights {
+      invariant every values: Values {
+        expected =
+          operation.of(object_in(lefts, values), model.evaluate(operand, scope(variables, values)))
+        continues(cases, lefts[..at] + rights[..done], values, expected)
+      }
+
       cases.append(operation.apply(left.value, right.value, right.when))
     }
   }
@@ -211,10 +359,15 @@ fn operate(
 }
 
 fn Operation.apply(self, left: Value, right: Value, when: Conditions) -> List<Case> {
+  claim every values: Values {
+    expected = @of(left.object(values), right.object(values))
+    if succeeds { gives(result, when, values, expected) }
+  }
+
   match self {
-    :calculate(operator) => values.calculate(left, operator, right, when)
-    :compare(relation) => values.compare(left, relation, right, when)
-    :index => only(when, values.item_of(left, right))
+    :calculate(operator) => calculate(left, operator, right, when)
+    :compare(relation) => compare(left, relation, right, when)
+    :index => only(when, item_of(left, right))
     :append if left is :tuple(items) and right is not :error => only(when, :tuple(items + [right]))
     :append => only(when, :error)
   }
@@ -222,8 +375,21 @@ fn Operation.apply(self, left: Value, right: Value, when: Conditions) -> List<Ca
 
 // Each case is a tuple or an error.
 fn evaluate_tuple(items: [Expression], variables: Variables, when: Conditions) -> List<Case> {
+  claim every values: Values {
+    expected = model.evaluate_tuple(items, scope(variables, values))
+    if succeeds { gives(result, when, values, expected) }
+  }
+
   var cases = only(when, :tuple([]))
-  for item in items { cases = operate(cases, :append, item, variables) }
+  for at, item in items {
+    invariant every values: Values {
+      expected = model.evaluate_tuple(items[..at], scope(variables, values))
+      gives(cases, when, values, expected)
+    }
+
+    cases = operate(cases, :append, item, variables)
+  }
+
   cases
 }
 
@@ -233,8 +399,19 @@ fn evaluate_builtin(
   variables: Variables,
   when: Conditions,
 ) -> List<Case> {
+  claim every values: Values {
+    expected = model.evaluate(:builtin(builtin, arguments), scope(variables, values))
+    if succeeds { gives(result, when, values, expected) }
+  }
+
+  tuples = evaluate_tuple(arguments, variables, when)
   var cases = List<Case>()
-  for case in evaluate_tuple(arguments, variables, when) {
+  for at, case in tuples {
+    invariant every values: Values {
+      expected = model.evaluate(:builtin(builtin, arguments), scope(variables, values))
+      continues(cases, tuples[..at], values, expected)
+    }
+
     cases.append(match case.value {
       :tuple(items) => builtins.apply(builtin, items, case.when)
       else => only(case.when, :error)
@@ -250,8 +427,19 @@ fn evaluate_call(
   variables: Variables,
   when: Conditions,
 ) -> List<Case> {
+  claim every values: Values {
+    expected = model.evaluate(:call(helper, arguments), scope(variables, values))
+    if succeeds { gives(result, when, values, expected) }
+  }
+
+  tuples = evaluate_tuple(arguments, variables, when)
   var cases = List<Case>()
-  for case in evaluate_tuple(arguments, variables, when) {
+  for at, case in tuples {
+    invariant every values: Values {
+      expected = model.evaluate(:call(helper, arguments), scope(variables, values))
+      continues(cases, tuples[..at], values, expected)
+    }
+
     cases.append(match case.value {
       :tuple(items) => as_cases(call(helper, items, case.when))
       else => only(case.when, :error)
@@ -272,8 +460,19 @@ fn choose(
   variables: Variables,
   when: Conditions,
 ) -> List<Case> {
+  claim every values: Values {
+    expected = model.evaluate(:choice(condition, yes, no), scope(variables, values))
+    if succeeds { gives(result, when, values, expected) }
+  }
+
+  decisions = decide(condition, variables, when)
   var cases = List<Case>()
-  for case in decide(condition, variables, when) {
+  for at, case in decisions {
+    invariant every values: Values {
+      expected = model.evaluate(:choice(condition, yes, no), scope(variables, values))
+      continues(cases, decisions[..at], values, expected)
+    }
+
     cases.append(match case.value {
       :truth(true) => evaluate(yes, variables, case.when)
       :truth(false) => evaluate(no, variables, case.when)
@@ -292,13 +491,28 @@ fn short_circuit(
   when: Conditions,
 ) -> List<Case> {
   require operands.size > 0
+  claim every values: Values {
+    expected = model.short_circuit(operands, stop_at, scope(variables, values))
+    if succeeds { gives(result, when, values, expected) }
+  }
 
   firsts = evaluate(operands[0], variables, when)
   if operands.size == 1 { return firsts }
 
   var cases = List<Case>()
-  for first in firsts {
-    for truth in values.truth_of(first.value, first.when) {
+  for at, first in firsts {
+    invariant every values: Values {
+      expected = model.short_circuit(operands, stop_at, scope(variables, values))
+      continues(cases, firsts[..at], values, expected)
+    }
+
+    truths = truth_of(first.value, first.when)
+    for done, truth in truths {
+      invariant every values: Values {
+        expected = model.short_circuit(operands, stop_at, scope(variables, values))
+        continues(cases, firsts[..at] + truths[..done], values, expected)
+      }
+
       cases.append(
         if truth.value == :truth(not stop_at) {
           short_circuit(operands[1..], stop_at, variables, truth.when)
@@ -310,4 +524,78 @@ fn short_circuit(
   }
 
   cases
+}
+
+pub spec fn counts(unknowns: [Text], values: Values) -> [Object] {
+  unknowns.map(name => Object.whole(sums.number_named(name, values)))
+}
+
+// The counts take a branch, and any that they take has this outcome.
+pub spec fn end_with(all: [Branch], values: Values, object: Object) -> Bool {
+  (any branch in all { branch.when.hold(values) }) and every branch in all {
+    if branch.when.hold(values) { branch.ending.outcome.object() == object }
+  }
+}
+
+spec fn scope(variables: Variables, values: Values) -> [Variable] {
+  variables.entry_list()
+    .map(entry => Variable { name: entry.key, object: entry.value.object(values) })
+}
+
+spec fn after_assigning(is_done: Bool, variables: Variables, values: Values) -> State {
+  if is_done { :running(scope(variables, values)) } else { :ended(:error) }
+}
+
+// The value of the cases that the counts take, if there's just one such value.
+spec fn object_in(cases: [Case], values: Values) -> Object? {
+  taken = try cases.first_where(case => case.when.hold(values))
+  object = taken.value.object(values)
+  if continues(cases, cases, values, object) { object } else { none }
+}
+
+spec fn Operation.of(self, left: Object?, right: Object?) -> Object? {
+  match self {
+    :calculate(operator) => model.calculate(try left, operator, try right)
+    :compare(relation) => model.compare(try left, relation, try right)
+    :index => model.item_of(try left, try right)
+    :append => model.append(try left, try right)
+  }
+}
+
+spec fn is_on(routes: [Route], values: Values) -> Bool {
+  any route in routes { route.when.hold(values) }
+}
+
+spec fn has_left(exits: [Exit], values: Values) -> Bool {
+  any exit in exits { exit.when.hold(values) }
+}
+
+// What `gives` says of cases, for routes and exits.
+spec fn Progress.is_right(self, is_reached: Bool, values: Values, expected: State?) -> Bool {
+  if not is_reached {
+    return not is_on(@routes, values) and not has_left(@exits, values)
+  }
+
+  state = expected else return true
+  (is_on(@routes, values) or has_left(@exits, values))
+    and (every route in @routes {
+      if route.when.hold(values) { state == :running(scope(route.variables, values)) }
+    })
+    and every exit in @exits {
+      if exit.when.hold(values) { state == :ended(exit.value.object(values)) }
+    }
+}
+
+spec fn decision(condition: Expression, known: [Variable]) -> Object? {
+  model.truth_of(try model.evaluate(condition, known))
+}
+
+spec fn completed(statement: Statement, object: Object, known: [Variable]) -> State? {
+  match (statement.action, object) {
+    (:assign(targets, _), _) => model.assign_each(known, targets, targets.map(_ => object))
+    (:fork(_, yes, _), :truth(true)) => model.follow(yes, known)
+    (:fork(_, _, no), :truth(false)) => model.follow(no, known)
+    (:fork(_, _, _), _) => :ended(:error)
+    else => :ended(object)
+  }
 }

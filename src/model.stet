@@ -201,7 +201,10 @@ pub spec fn evaluate_tuple(items: [Expression], scope: [Variable]) -> Object? {
   if items.size == 0 { return :tuple([]) }
 
   front = try evaluate_tuple(items[..items.size - 1], scope)
-  last = try evaluate(items[items.size - 1], scope)
+  append(front, try evaluate(items[items.size - 1], scope))
+}
+
+pub spec fn append(front: Object, last: Object) -> Object {
   if front is :tuple(before) and last is not :error { :tuple(before + [last]) } else { :error }
 }
 
