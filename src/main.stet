@@ -61,6 +61,8 @@ fn note_missing(first: Constant, second: Constant, all: [Branch]) -> Text? {
 
 // Each test can double the number of branches, so a short function could use up the machine.
 fn find_versions(function: Function, roles: Roles) -> Versions {
+  claim if succeeds { result.describes(function, roles) }
+
   limits = tasks.Limits { cpu: :total(60s), memory: 256 << 20 }
   tasks.isolated(limits: limits, () => Versions.of(function, roles)) catch tasks.StopReport(stop) {
     if stop.reason is not :memory | :cpu { panic("finding the branches was stopped by a bug") }
@@ -69,6 +71,21 @@ fn find_versions(function: Function, roles: Roles) -> Versions {
 }
 
 fn examine(source: [u8], options: Options) -> Report {
+  // **A function that's called even is even.**
+  claim if succeeds and result.findings.verdict() is :even {
+    last Scripts.function(_) returned function
+      and function.parameters == result.roles.parameters
+      and matching.is_even(function, result.roles)
+  }
+
+  // **Each example is a real one.**
+  claim if succeeds {
+    every bias in result.findings.biases { bias.is_unequal_treatment(result.roles) }
+  }
+
+  // Both are about the inputs that the command line pairs.
+  claim if succeeds { result.roles.exchanges_just_inputs(options.inputs) }
+
   script = Script.load(source, options.function, options.by_sign)
   function = script.function()
   outcomes =
@@ -89,6 +106,10 @@ fn examine(source: [u8], options: Options) -> Report {
 
   max_votes = options.max_votes else search.default_max_votes(function.parameters.size)
   findings = verdict.judge(script, versions, roles, max_votes)
+  prove if findings.verdict() is :even { matching.is_even(function, roles) } by {
+    matching.matched_means_even(versions, function, roles)
+  }
+
   Report { name: function.name, source: script.source_lines(), roles, notes, max_votes, findings }
 }
 

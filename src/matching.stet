@@ -1,9 +1,10 @@
 // Matches a function's branches against those that it has when the candidates are swapped.
-import ./branches { Branch }
+import ./branches { Branch, Outcome }
 import ./conditions { Conditions }
+import ./model { Object }
 import ./roles { Roles }
 import ./sums { Sum, Values }
-import ./syntax { Function }
+import ./syntax { Constant, Function }
 
 pub data Versions {
   original: List<Branch>,
@@ -12,10 +13,17 @@ pub data Versions {
 }
 
 pub fn Versions.of(function: Function, roles: Roles) -> Versions {
+  claim if succeeds { result.describes(function, roles) }
+
+  swapped_names = roles.swap_inputs(function.parameters)
+  prove every values: Values {
+    branches.counts(swapped_names, values) == swapped_counts(function, roles, values)
+  }
+
   counts = function.parameters.map(name => Sum.unknown(name))
   Versions {
     original: branches.find(function, function.parameters),
-    swapped: branches.find(function, roles.swap_inputs(function.parameters)),
+    swapped: branches.find(function, swapped_names),
     given: Conditions.always().assuming_all(counts) else panic("every count can be zero"),
   }
 }
@@ -40,6 +48,42 @@ fn Versions.has_match(self, branch: Branch, roles: Roles) -> Bool {
     )
 }
 
+// For all counts from 0 up, swapping the candidates swaps what the function does in Python. This
+// leaves out counts for which either call uses division or floats.
+pub spec fn is_even(function: Function, roles: Roles) -> Bool {
+  every values: Values { is_even_for(function, roles, values) }
+}
+
+spec fn is_even_for(function: Function, roles: Roles, values: Values) -> Bool {
+  if not are_counts(function.parameters, values) { return true }
+
+  first = model.call(function, branches.counts(function.parameters, values)) else return true
+  second = model.call(function, swapped_counts(function, roles, values)) else return true
+  any outcome: Outcome {
+    outcome.object() == first and roles.swap_outcome(outcome).object() == second
+  }
+}
+
+spec fn are_counts(names: [Text], values: Values) -> Bool {
+  every name in names { sums.number_named(name, values) >= 0 }
+}
+
+spec fn swapped_counts(function: Function, roles: Roles, values: Values) -> [Object] {
+  counts = branches.counts(function.parameters, values)
+  range_list(0, counts.size).map(at => counts.get(roles.counterpart(at)) else Object.error)
+}
+
+// Each version has a branch for any counts, with the outcome that Python gives.
+pub spec fn Versions.describes(self, function: Function, roles: Roles) -> Bool {
+  every values: Values {
+    original = model.call(function, branches.counts(function.parameters, values))
+    swapped = model.call(function, swapped_counts(function, roles, values))
+    (if original is some(object) { branches.end_with(@original, values, object) })
+      and (if swapped is some(object) { branches.end_with(@swapped, values, object) })
+      and if are_counts(function.parameters, values) { @given.hold(values) }
+  }
+}
+
 // For any counts that take this branch, swapping the candidates swaps the outcome.
 pub spec fn Versions.swaps_outcome(self, branch: Branch, roles: Roles) -> Bool {
   every values: Values {
@@ -58,6 +102,50 @@ spec fn has_one_outcome(all: [Branch], values: Values) -> Bool {
   every x in all {
     every y in all {
       if x.when.hold(values) and y.when.hold(values) { x.ending.outcome == y.ending.outcome }
+    }
+  }
+}
+
+// `swaps_outcome` says nothing of counts that take no swapped branch, or two that disagree. This
+// shows that there are no such counts, wherever the model has an answer.
+pub proof fn matched_means_even(versions: Versions, function: Function, roles: Roles) {
+  require versions.describes(function, roles)
+  require every branch in versions.original { versions.swaps_outcome(branch, roles) }
+  claim is_even(function, roles)
+
+  prove every values: Values { is_even_for(function, roles, values) } by {
+    if model.call(function, swapped_counts(function, roles, values)) is some(second) {
+      one_outcome(versions.swapped, values, second)
+    }
+  }
+}
+
+proof fn one_outcome(all: [Branch], values: Values, object: Object) {
+  require branches.end_with(all, values, object)
+  claim has_one_outcome(all, values)
+
+  prove every x in all {
+    every y in all {
+      if x.ending.outcome.object() == y.ending.outcome.object() {
+        x.ending.outcome == y.ending.outcome
+      }
+    }
+  } by {
+    if x.ending.outcome is :fixed(left) and y.ending.outcome is :fixed(right) {
+      same_constant(left, right)
+    }
+  }
+}
+
+proof fn same_constant(x: Constant, y: Constant) {
+  claim if model.object_of(x) == model.object_of(y) { x == y }
+
+  if x is :whole(left) and y is :whole(right) { left.equals_by_value(right) }
+  if x is :tuple(left) and y is :tuple(right) and left.size == right.size {
+    prove every at in 0..left.size {
+      if model.object_of(left[at]) == model.object_of(right[at]) { left[at] == right[at] }
+    } by {
+      same_constant(left[at], right[at])
     }
   }
 }

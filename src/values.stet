@@ -157,7 +157,9 @@ fn divide_whole(x: Sum, y: Sum, wants_remainder: Bool, when: Conditions) -> List
   claim every values: Values {
     top = x.value(values)
     bottom = y.value(values)
-    if bottom != 0 and quotient_of(x, y).value(values) == top.floor_div(bottom) {
+    if bottom != 0
+        and quotient_of(x, y) returns named
+        and named.value(values) == top.floor_div(bottom) {
       answer = if wants_remainder { top.floor_mod(bottom) } else { top.floor_div(bottom) }
       gives(result, when, values, :whole(answer))
     }
