@@ -1,4 +1,5 @@
 import ./samples
+import ./script { Script }
 
 // Lists the branches of a function of a and b. Its body starts at line 2.
 fn listed(body: Str) -> List<Text> {
@@ -81,4 +82,10 @@ test "an operation that isn't understood is refused, with its line" {
     "x = 'AB'[0]",
   )
   expect listed("if a > b:\n  {statement}\nreturn 'A'") fails Refusal { line: some(3), .. }
+}
+
+test "a helper with a builtin's name is followed in its place" {
+  source = "def max(x, y): return x\ndef f(): return max(1, 2)"
+  found = find(Script.load(source, "f", by_sign: false).function(), [])
+  expect found.map(branch => "{branch.ending.outcome}") == ["returns 1"]
 }

@@ -300,6 +300,7 @@ test "each kind of statement means what it does in Python" {
     "x, (y, z) = a1, ((b1, c) if a2 else (b1,))\nreturn x > y + z",
     "if a1: x = 1\nx += b1\nreturn x > 2",
     "if a1: LIMIT = 1\nreturn b1 > LIMIT",
+    "if a1: LIMIT += 1\nreturn b1 > LIMIT",
     "assert a1 > b1, 'behind'\nif c: raise ValueError('no') from None",
     "return (0.5, -0.0, True, 1, 1.0, None, ('A',))[(a1 > b1) * 3 + (a2 > b2) - 2 * (c > 0)]",
     "return ('A', 'B')[(a1 > b1) * 2 - (a2 > b2) * 3]",

@@ -31,6 +31,106 @@ test "what isn't understood is refused, with its line" {
   expect refusal("def f(a, b):\n  return c").starts_with("2: `c` isn't")
 }
 
+test "each kind of statement that isn't understood is refused, wherever it is" {
+  statement = each(
+    "a + b",
+    "a: int",
+    "a **= 2",
+    "a[0] = 1",
+    "a[0] += 1",
+    "a.x: int = 1",
+    "a, *b = 1, 2",
+    "[a, b] = 1, 2",
+    "del a",
+    "global x",
+    "import x",
+    "from x import y",
+    "for x in a: pass",
+    "with a: pass",
+    "try: pass\n    finally: pass",
+    "match a:\n      case 1: pass",
+    "def h(): pass",
+    "async def h(): pass",
+    "class C: pass",
+  )
+  source = each(
+    "def f(a, b):\n    pass\n    {statement}",
+    "def f(a, b):\n    return 1\n    {statement}",
+    "def f(a, b):\n  if False:\n    {statement}",
+    "def f(a, b): return g(a, b)\ndef g(a, b):\n    {statement}",
+  )
+  answer = refusal(source, "f")
+  expect answer.starts_with("3: ") and not answer.contains("valid Python")
+}
+
+test "each kind of expression that isn't understood is refused, wherever it is" {
+  expression = each(
+    "~a",
+    "a ** b",
+    "a @ b",
+    "a << b",
+    "a >> b",
+    "a & b",
+    "a | b",
+    "a ^ b",
+    "a is 1",
+    "a is True",
+    "a is not b",
+    "a is not 0",
+    "None is a",
+    "1j",
+    "b'A'",
+    "...",
+    "f'\{a}'",
+    "[a]",
+    "\{a}",
+    "\{a: b}",
+    "(*a,)",
+    "a[1:]",
+    "a.x",
+    "[x for x in a]",
+    "\{x for x in a}",
+    "\{x: x for x in a}",
+    "sum(x for x in a)",
+    "lambda: a",
+    "x := a",
+    "yield",
+    "len(a)",
+    "a(b)",
+    "a.x()",
+    "max(*a)",
+    "max",
+    "unknown",
+  )
+  statement = each(
+    "return X",
+    "c = X",
+    "c: int = X",
+    "a += X",
+    "if X: pass",
+    "assert X",
+    "return False and -X + 1",
+    "return 1 if a else (a, b)[X]",
+    "return a < b < max([1, X])",
+    "return a in [g(X)]",
+  )
+  source = "def g(x): pass\ndef f(a, b):\n  {statement.replace("X", "({expression})")}"
+  answer = refusal(source, "f")
+  expect answer.starts_with("3: ") and not answer.contains("valid Python")
+}
+
+test "a heading that isn't understood is refused" {
+  expect refusal("def f(a, b, **c): pass").starts_with("1: each parameter needs a name")
+  expect refusal("def f(a, *, b=None): pass").starts_with("1: parameters are counts")
+  expect refusal("def f(a, b=0.5): pass").starts_with("1: parameters are counts")
+  expect refusal("async def f(a, b): pass").starts_with("0: there's no function")
+
+  function = "def f(a, b): return g(a, b)"
+  expect refusal("def g(x, *, y): pass\n{function}", "f").starts_with("2: each of the arguments")
+  expect refusal("def g(x, *y): pass\n{function}", "f").starts_with("1: each parameter needs")
+  expect refusal("@cache\ndef g(x, y): pass\n{function}", "f") == "1: a decorator isn't supported"
+}
+
 test "code that Python can't print is still refused, with its line" {
   expect refusal("def f(a, b):\n  return a ** 0x{"f".repeat(5000)}")
     == "2: this code isn't supported"
