@@ -1,4 +1,5 @@
 import random
+import ./plain_python { PlainPython }
 
 type Name = a | b | c
 type Small = Int where -4 <= it <= 4
@@ -60,4 +61,19 @@ test "arithmetic agrees with plain numbers" (x: List<Piece>, y: List<Piece>, num
   expect left.minus(right).at(numbers) == left.at(numbers) - right.at(numbers)
   expect left.times(right).at(numbers) == left.at(numbers) * right.at(numbers)
   expect left.times(right) == right.times(left)
+}
+
+// A quotient or a float is known only by its text, so the text has to mean just what the sum does.
+test "an operand's text is the sum in Python, on either side of an operator" (
+  pieces: List<Piece>,
+  numbers: [Small; 3],
+) {
+  for sum in [add_up(pieces)] + pieces.map(piece => piece.sum()) {
+    operand = sum.operand_text()
+    value = "({sum.at(numbers)})"
+    forms: List<Str> = ["1000 // X", "X // 7", "1000 - X", "0.5 / X"]
+    source = "a, b, c = {numbers[0]}, {numbers[1]}, {numbers[2]}"
+    expect PlainPython.evaluate(source, forms.map(form => form.replace("X", operand)))
+      == PlainPython.evaluate(source, forms.map(form => form.replace("X", value)))
+  }
 }

@@ -82,3 +82,13 @@ test "roundings to different places aren't taken for the same" {
   expect verdict("a, b", body) == :biased
   expect verdict("a, b", body.replace("7, 1", "7, 2")) == :even
 }
+
+test "the two sides of one float addition or multiplication may be exchanged" {
+  operator = each("+", "*")
+  body = """
+    x = (a1 / 3) {operator} (a2 / 7)
+    y = (b2 / 7) {operator} (b1 / 3)
+    if x != y: return 'A' if x > y else 'B'
+    """
+  expect verdict("a1, a2, b1, b2", body) == :even
+}
