@@ -78,6 +78,50 @@ test "a difference with no example is undecided, until the search reaches one" w
   expect check(source, "{a_and_b} --max-votes 80").stdout.contains("winner(a=40, b=40) returns 'A'")
 }
 
+test "every bias and every undecided difference is reported" with scenarios {
+  source = """
+    def f(a, b):
+      if a == b == 5000: return 'A'
+      if a == b == 6000: return 'B'
+      if a == b < 2: return 'A' if a else 'B'
+      if a == b == 100: return 'A'
+    """
+  stdout = """
+    biased: f treats the two candidates differently.
+
+    f(a=0, b=0) returns 'B'
+        2 |   if a == b == 5000: return 'A'
+        3 |   if a == b == 6000: return 'B'
+        4 |   if a == b < 2: return 'A' if a else 'B'
+    Swapping the candidates leaves these counts the same, so it should also return 'A'.
+
+    f(a=1, b=1) returns 'A'
+        2 |   if a == b == 5000: return 'A'
+        3 |   if a == b == 6000: return 'B'
+        4 |   if a == b < 2: return 'A' if a else 'B'
+    Swapping the candidates leaves these counts the same, so it should also return 'B'.
+
+    f(a=100, b=100) returns 'A'
+        2 |   if a == b == 5000: return 'A'
+        3 |   if a == b == 6000: return 'B'
+        4 |   if a == b < 2: return 'A' if a else 'B'
+        5 |   if a == b == 100: return 'A'
+    Swapping the candidates leaves these counts the same, so it should also return 'B'.
+
+    Undecided: nothing matches the branch that returns 'A'
+        2 |   if a == b == 5000: return 'A'
+    when a == b and b == 5000.
+
+    Undecided: nothing matches the branch that returns 'B'
+        3 |   if a == b == 6000: return 'B'
+    when a == b and b == 6000.
+
+    The search covered counts that add up to 200 or less. --max-votes takes it further.
+
+    """
+  expect check(source, "{a_and_b} --max-votes 200") == CommandResult { exit_code: 1, stdout }
+}
+
 test "outcomes may be numbers, or strings that look like them" with scenarios {
   numbers = even.replace("\"A\"", "1").replace("\"B\"", "-1")
   expect check(numbers, "-i a b -o 1 -1").exit_code == 0

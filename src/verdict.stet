@@ -37,7 +37,9 @@ pub fn judge(script: Script, versions: Versions, roles: Roles, max_votes: Size) 
   // **No difference goes unreported.**
   claim every branch in versions.original {
     versions.swaps_outcome(branch, roles)
-      or result.biases.any(bias => bias.explains(branch.ending))
+      or result.biases.any(
+        bias => bias.original.ending() == branch.ending or bias.swapped.ending() == branch.ending
+      )
       or result.undecided.has(branch)
   }
 

@@ -24,6 +24,13 @@ test "a bias doesn't hide a difference elsewhere" {
   expect found.undecided.any(branch => branch.ending.line == 2)
 }
 
+test "a bias isn't taken for another that ends the same way on one side" {
+  body = "if (a, b) == (0, 1): return 'A'\nif (a, b) == (0, 2): return 'A'"
+  found = findings("a, b", body)
+  expect found.biases.map(bias => bias.original.votes) == [[1, 0], [2, 0]]
+  expect found.undecided.is_empty()
+}
+
 test "an exception for only one candidate is a bias" {
   body = "if a > b: winner = 'A'\nif a == b: winner = 'tie'\nreturn winner"
   expect findings("a, b", body).biases.map(bias => bias.swapped.outcome) == [:error]
