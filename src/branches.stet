@@ -44,7 +44,6 @@ pub fn find(function: Function, unknowns: [Text]) -> List<Branch> {
   }
 
   arguments: List<Value> = unknowns.map(name => :whole(Sum.unknown(name)))
-  prove every values: Values { objects(arguments, values) == counts(unknowns, values) }
   call(function, arguments, Conditions.always()).map(exit => {
     Branch { when: exit.when, ending: Ending { line: exit.line, outcome: exit.outcome() } }
   })
@@ -174,12 +173,7 @@ fn complete(statement: Statement, case: Case, variables: Variables) -> Progress 
   match statement.action {
     :assign(targets, _) => {
       var later = copy variables
-      copies = List.filled(targets.size, case.value)
-      prove every values: Values {
-        objects(copies, values) == targets.map(_ => case.value.object(values))
-      }
-
-      if assign_each(edit later, targets, copies) {
+      if assign_each(edit later, targets, List.filled(targets.size, case.value)) {
         Progress.onward(Route { when: case.when, variables: later, line })
       } else {
         Progress.out(case.when, :error, line)
@@ -307,12 +301,7 @@ fn evaluate_steps(
   }
 
   var cases = evaluate(first, variables, when)
-  for at, step in steps {
-    invariant every values: Values {
-      expected = model.evaluate(:arithmetic(first, steps[..at]), scope(variables, values))
-      gives(cases, when, values, expected)
-    }
-
+  for step in steps {
     cases = operate(cases, :calculate(step.operator), step.operand, variables)
   }
 

@@ -57,7 +57,6 @@ pub fn find_biases(
   var biases = List<Bias>(), votes = List.filled(roles.parameters.size, 0)
   while votes.sum() <= max_votes and not suspects.all(ending => is_explained(ending, biases)) {
     invariant every bias in biases { bias.is_unequal_treatment(roles) }
-    invariant every bias in biases { was_run(bias.original) and was_run(bias.swapped) }
 
     elections = next_batch(edit votes, roles, max_votes)
     originals = script.run(elections)

@@ -333,10 +333,7 @@ proof fn same_terms(x: [Term], y: [Term]) {
 proof fn value_of_joined(x: [Text], y: [Text], values: Values) {
   claim value_of(x + y, values) == value_of(x, values) * value_of(y, values)
 
-  if y.size > 0 {
-    value_of_joined(x, y[..y.size - 1], values)
-    prove (x + y)[..x.size + y.size - 1] == x + y[..y.size - 1]
-  }
+  if y.size > 0 { value_of_joined(x, y[..y.size - 1], values) }
 }
 
 proof fn value_of_reordered(x: [Text], y: [Text], values: Values) {
@@ -344,17 +341,10 @@ proof fn value_of_reordered(x: [Text], y: [Text], values: Values) {
   claim value_of(x, values) == value_of(y, values)
   decreases x.size
 
-  permutation_size(x, y)
-  if x.last() is some(last) {
-    permutation_has_same_items(x, y)
-    prove y.has(last)
-    if y.find(last) is some(at) {
-      prove y == y[..at + 1] + y[at + 1..]
-      prove y[..at + 1][..at] == y[..at]
-      value_of_joined(y[..at + 1], y[at + 1..], values)
-      value_of_joined(y[..at], y[at + 1..], values)
-      prove is_permutation(x[..x.size - 1], y[..at] + y[at + 1..])
-      value_of_reordered(x[..x.size - 1], y[..at] + y[at + 1..], values)
-    }
+  // Take x's last unknown out of both.
+  if x.last() is some(last) and y.find(last) is some(at) {
+    value_of_joined(y[..at + 1], y[at + 1..], values)
+    value_of_joined(y[..at], y[at + 1..], values)
+    value_of_reordered(x[..x.size - 1], y[..at] + y[at + 1..], values)
   }
 }

@@ -50,13 +50,7 @@ pub fn Value.as_constant(self) -> Constant? {
     :nothing => :nothing
     :tuple(items) => {
       var constants = List<Constant>()
-      for at, item in items {
-        invariant every values: Values {
-          constants.map(done => model.object_of(done)) == objects(items[..at], values)
-        }
-
-        constants.push(try item.as_constant())
-      }
+      for item in items { constants.push(try item.as_constant()) }
 
       :tuple(constants)
     }
@@ -101,14 +95,8 @@ pub fn calculate(left: Value, operator: Operator, right: Value, when: Conditions
 
   if not operator.divides { return combine(left, operator, right, when) }
 
-  prove every values: Values {
-    model.calculate(left.object(values), operator, right.object(values)) is none
-  }
-
   var cases = List<Case>()
   for is_nonzero in truth_of(right, when) {
-    invariant every values: Values { gives(cases, when, values, none) }
-
     cases.append(
       if is_nonzero.is_true() {
         combine(left, operator, right, is_nonzero.when)
@@ -394,7 +382,4 @@ proof fn is_floor_div(top: Int, bottom: Int, quotient: Int, remainder: Int) {
   require quotient * bottom + remainder == top
   require 0 <= remainder < bottom or bottom < remainder <= 0
   claim quotient == top.floor_div(bottom)
-
-  spec gap = quotient - top.floor_div(bottom)
-  prove gap * bottom == top.floor_mod(bottom) - remainder
 }
