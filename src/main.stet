@@ -80,7 +80,11 @@ fn examine(source: [u8], options: Options) -> Report {
 
   // **Each example is a real one.**
   claim if succeeds {
-    every bias in result.findings.biases { bias.is_unequal_treatment(result.roles) }
+    every bias in result.findings.biases {
+      bias.is_unequal_treatment(result.roles)
+        and search.was_run(bias.original)
+        and search.was_run(bias.swapped)
+    }
   }
 
   // Both are about the inputs that the command line pairs.

@@ -75,7 +75,7 @@ pub fn find_biases(
   biases
 }
 
-spec fn was_run(run: Run) -> Bool {
+pub spec fn was_run(run: Run) -> Bool {
   any Scripts.run(_, _) returned runs { runs.has(run) }
 }
 
