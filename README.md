@@ -41,13 +41,23 @@ Its parameters are whole numbers from 0 up, and it returns fixed values. Anythin
 Floats are rounded, so their sums aren't reordered, and they often leave a function undecided. `a > total / 2` does, where `2 * a > total` can be matched.
 
 ## What's proved
-- Once a function has been turned into branches, it's only called even if, for all counts, the branch taken with the candidates swapped gives the swapped outcome. Any branch for which that may not be so is undecided, or there's an example with its line and outcome. This takes for granted that the branches are right, and that no counts take two with different outcomes.
-- The verdict is "biased" exactly when there's an example. Each example is checked before it's kept: its second call has the swapped counts, and not the swapped outcome.
-- Adding and subtracting whole-number sums gives the same standard form in any order and with any brackets, and keeps their value.
-- Swapping twice changes nothing.
+The proofs start from the function as src/script.py translates it, and stop at the findings, before they're worded. They take src/model.stet for what Python does.
+- **"Even" is true, for whole numbers.** A function is only called even if, for all counts from 0 up, swapping the candidates swaps its outcome. This leaves out counts for which either call uses `/`, `//` or `%`, or calculates with, compares or tests a float.
+- For those counts, less is proved: the matching is right if the branches are, which means that the counts take just one branch each way round. What the checker assumes about a remainder is true of the real quotient.
+- **No difference is dropped.** A branch for which swapping may not swap the outcome is undecided, or there's an example with its line and outcome. The verdict is "biased" exactly when there's an example, and otherwise "undecided" exactly when a branch is listed as undecided.
+- **Every example is real.** Each is checked as it's found, and it's proved that none gets past that check: both calls are answers from Python, the second has the swapped counts, and it doesn't have the swapped outcome.
+- The swap exchanges the inputs that you named and no others. It does the same for the pairs of outcomes that it's given. Swapping twice changes nothing.
+- Adding and subtracting whole-number sums gives the same standard form in any order and with any brackets. Adding, subtracting and multiplying them gives the right value.
 
 ## What's only tested
-- Reading the Python and turning it into branches, multiplication and division included. The tests compare the branches of random functions with what Python does.
-- That reordering a sum leaves the whole verdict alone, which is tried on the same random functions.
-- That the swap exchanges the inputs that you named, that Python's answers are passed on faithfully, and that the search misses nothing within its limit.
-- That common even functions are recognized, and the wording of the report.
+Most of these are tried on random functions, against plain Python running the untouched file. Those include `--by-sign`, two pairs of outcomes, and counts up to about 2^62.
+- Reading and translating the Python, `--by-sign` included. That the model agrees with Python, and has an answer for any function without division or floats.
+- The branches of division and floats, and each branch's line. A quotient or a float is known by its text, and it's only tested that equal texts mean equal numbers.
+- That code that isn't understood is refused with its line, and so is a name that the file may bind again. That the parts that aren't read are never run: annotations, defaults, an exception's details and the rest of the file.
+- That reordering a sum leaves the branches and the verdict alone.
+- That the search misses nothing within its limit, and that Python's answers are passed on faithfully.
+- Reading the pairs of outcomes from the command line.
+- The report and the exit code. The calls that are printed for random functions are tried in Python.
+- That common even functions are recognized. A checker that called nothing even would pass the proofs.
+
+Nothing checks that no float overflows, or that the file doesn't change its own names by reflection. "Even" assumes both.
