@@ -245,3 +245,16 @@ test "what's printed about a random function is true in Python" (seed: u64) with
     expect (headline, answer.exit_code) == ("even", 0) and examples.is_empty()
   }
 }
+
+// In UTF-7, `+AA0-` ends the comment's line, so `python count.py` gives a tie to A.
+test "a file whose encoding can hide a line is refused" with scenarios {
+  (encoding, comment) = each(
+    ("utf-7", "+AA0-    if a == b: return 'A'"),
+    ("unicode_escape", "{"\\n".repeat(9)}    if a == b: return 'A'"),
+    ("idna", "Counts."),
+  )
+  source = "# coding: {encoding}\n{even.replace("b):", "b):  # {comment}")}"
+  expect check(source) == refused(
+    "count.py:1: the encoding {encoding} isn't supported, as it changes what ASCII characters mean"
+  )
+}
