@@ -1,3 +1,5 @@
+import ./plain_python { PlainPython }
+
 fn refusal(source: Str, name: Str? = none) -> Text {
   _ = Script.load(source, name, by_sign: false) catch e { return "{e.line else 0}: {e.message}" }
   "accepted"
@@ -340,4 +342,61 @@ test "a comment that isn't UTF-8 can be shown" {
   source = concat(["# Zo", [0xeb], "\rdef f(a, b): pass"])
   expect Script.load(source, none, by_sign: false).source_lines()
     == ["# Zo\u{fffd}", "def f(a, b): pass"]
+}
+
+// What `f()` does when Python reads these bytes as a file: it decodes them, and then finds the
+// lines.
+fn result_as_file(source: [u8]) -> Text {
+  reader = """
+    import importlib.util
+    def run(source):
+      exec(importlib.util.decode_source(bytes(source)), names := \{})
+      return names['f']()
+    """
+  PlainPython.evaluate(reader, ["run({source.map(byte => Int(byte))})"])[0]
+}
+
+fn every_encoding() -> List<Text> {
+  names = "' '.join(module.name for module in pkgutil.iter_modules(encodings.__path__))"
+  answer = PlainPython.evaluate("import encodings, pkgutil", [names])[0]
+  answer.trim_prefix("returns '").trim_suffix("'").words().map(name => "{name}")
+}
+
+test "in any encoding, a file is refused, or is run and quoted as Python reads it" {
+  set_time_limit(120s)
+
+  // Each of these ends a line, joins two or ends the file, for some reader or in some encoding.
+  gap = each(
+    "\n",
+    "\r",
+    "\r\n",
+    "\u{c}",
+    "\u{1c}",
+    "\u{85}",
+    "\u{2028}",
+    "+AA0-",
+    "+AAo-",
+    "+AAA-",
+    "\\r",
+    "\\n",
+    "\\u000d",
+    "\\\n",
+    "~\n",
+    "\u{1b}$B\n",
+  )
+  var accepted = Set<Text>()
+  for encoding in every_encoding() {
+    source = "# coding: {encoding}\ndef f():\n  pass # {gap}  return 'A'\n  return 'B'\n"
+    script = Script.load(source, none, by_sign: false) catch _ { continue }
+    ending = script.run([[]])[0].ending()
+    expect "{ending.outcome}" == result_as_file(source)
+    expect script.source_lines()[ending.line - 1]
+      == "  {ending.outcome}".replace("returns", "return")
+    accepted.add(encoding)
+  }
+
+  expect accepted.has_all(Set.of(["utf_8", "latin_1", "koi8_r", "mac_roman"]))
+  if gap.is_ascii() {
+    expect accepted.has_all(Set.of(["ascii", "cp1252", "shift_jis", "gbk"]))
+  }
 }
