@@ -21,4 +21,5 @@
 - If a function returns neither outcome of a pair, it's refused, as that's likely a misspelling. If it returns only one, it's checked, and the report says so.
 - A parameter with a default is still tried with every count, and a default that isn't a whole number is refused.
 - A function, constant or builtin that the file may bind again, as by `import *`, is refused. A change that's made by reflection, as through `globals()`, `exec` or `builtins.max = min`, isn't seen.
+- A file is refused if its encoding changes what ASCII characters mean, as UTF-7 does.
 - Code that's nested more than 50 deep is refused. So is a function whose branches take more than 256 MB or a minute to find, which is about 10,000 of them.

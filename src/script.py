@@ -4,6 +4,7 @@ from __future__ import annotations
 
 import ast
 import builtins
+import codecs
 import math
 import tokenize
 import warnings
@@ -53,8 +54,8 @@ BUILTINS = {name: getattr(Builtin, name) for name in ["abs", "min", "max", "sum"
 
 class Script:
     def __init__(self, source: bytes, name: str | None, by_sign: bool):
-        self.source = source
         module = Module(parse(source))
+        self.lines = decode_lines(source)
         definition = module.choose_function(name)
         check_parameters_are_counts(definition)
         if by_sign:
@@ -78,12 +79,7 @@ class Script:
         return self.translation
 
     def source_lines(self) -> list[str]:
-        lines = self.source.splitlines()
-
-        # The parser allows stray bytes in a comment, but detect_encoding doesn't.
-        cleaned = (line.decode("utf-8", "replace").encode() + b"\n" for line in lines)
-        encoding, _ = tokenize.detect_encoding(cleaned.__next__)
-        return [line.decode(encoding, "replace").expandtabs(4) for line in lines]
+        return [line.expandtabs(4) for line in self.lines]
 
     def run(self, elections: list[list[int]]) -> list[Run]:
         names = dict(self.names)
@@ -118,6 +114,27 @@ def parse(source):
     except ValueError as error:
         raise Refusal(None, f"this isn't valid Python: {error}") from None
     return tree
+
+
+def decode_lines(source):
+    lines = source.splitlines()
+
+    # The parser allows stray bytes in a comment, but detect_encoding doesn't.
+    cleaned = (line.decode("utf-8", "replace").encode() + b"\n" for line in lines)
+    encoding, heading = tokenize.detect_encoding(cleaned.__next__)
+    if not keeps_ascii(encoding):
+        message = f"the encoding {encoding} isn't supported, as it changes what ASCII characters mean"
+        raise Refusal(len(heading), message)
+    return [line.decode(encoding, "replace") for line in lines]
+
+
+def keeps_ascii(encoding):
+    """If it doesn't, a comment can spell a line break that `python FILE` sees and `ast.parse` misses."""
+    decoder = codecs.getincrementaldecoder(encoding)()
+    try:
+        return all(decoder.decode(bytes([code])) == chr(code) for code in range(128))
+    except UnicodeError:
+        return False
 
 
 def unsupported(node):
