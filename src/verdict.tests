@@ -99,3 +99,12 @@ test "the two sides of one float addition or multiplication may be exchanged" {
     """
   expect verdict("a1, a2, b1, b2", body) == :even
 }
+
+test "a function isn't even if a float overflows for only one candidate" {
+  fair = "if a != b: return 'A' if a > b else 'B'"
+  expect verdict("a, b", "x = int(a * 1e308)\n{fair}") == :biased
+  expect verdict("a, b", "x = a * 1e308 * 0\nif x != x: return 'A'\n{fair}") == :biased
+
+  // This one takes about 1,800 votes, which is past the search.
+  expect verdict("a, b", "x = int(a * 1e305)\n{fair}") == :undecided
+}
