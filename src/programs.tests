@@ -138,6 +138,40 @@ fn Writer.scores(edit self) -> Text {
   "x = {for_a(score)}\ny = {for_b(score)}"
 }
 
+// A number that may be too large for a float, for some counts.
+fn Writer.extreme(edit self, depth: Int) -> Text {
+  if depth <= 0 { return @pick(["P1", "P1", "x", @extreme_constant()]) }
+
+  inner = @extreme(depth - 1)
+  match @choices.below(12) {
+    0 => "({inner} {@pick(["/", "//", "%"])} {@extreme_constant()})"
+    1 => "({@extreme(0)} {@pick(["/", "//"])} ({inner} or 1))"
+    2 => "{@pick(["abs", "int", "round", "same", "-"])}({inner})"
+    3 => "round({inner} * 1.0, {@pick(["-308", "-1", "320"])})"
+    4 => "{@pick(["min", "max", "sum"])}(({inner}, {@extreme(0)}))"
+    5 => "({@extreme(0)} if c else {inner})"
+    6 => "({@extreme(0)}, {inner})[c > 0]"
+    7 => "({inner} {@pick(["+", "-", "and", "or"])} {@extreme(0)})"
+    else => "({inner} * {@extreme(depth - 1)})"
+  }
+}
+
+fn Writer.extreme_constant(edit self) -> Text {
+  exponent = @pick(["0", "140", "154", "280", "290", "307", "308"])
+  @pick([
+    "1.7e{exponent}",
+    "1e-{exponent}",
+    "1{"0".repeat(exponent.to_int() else panic("digits"))}",
+  ])
+}
+
+// This is even unless what it works out from A's count overflows.
+fn Writer.extreme_body(edit self) -> Text {
+  assignment = @pick(["x =", "x *=", "if c: x =", "if c: pass\nelse: x =", "x, y = 0, 0\ny = x ="])
+  last = @pick(["x = int(X)", "x = X\nif x != x: return 'A'", "if X * 0.0 != X * 0.0: raise Tie"])
+  for_a("x = P1 + 1\n{assignment} {@extreme(1)}\n{last.replace("X", @extreme(2))}")
+}
+
 pub data Program { body: Text, by_sign: Bool = false }
 
 pub fn program(seed: u64, order: u64 = 0) -> Program {
@@ -323,14 +357,24 @@ test "each kind of result has the sign that it has in Python" {
   expect_branches_match_python(Program { body, by_sign: true }, elections(0))
 }
 
+fn expect_even_in_python(drawn: Program, all: [List<Int>]) {
+  expect drawn.results(all.map(votes => mirrored(votes)))
+    == drawn.results(all).map(answer => mirrored_result(answer))
+}
+
 test "a function that's called even is even in Python" (seed: u64) {
   set_time_limit(120s)
   drawn = program(seed)
-  if verdict_on(drawn) is not :even { return }
+  if verdict_on(drawn) is :even { expect_even_in_python(drawn, elections(seed)) }
+}
 
-  all = elections(seed)
-  expect drawn.results(all.map(votes => mirrored(votes)))
-    == drawn.results(all).map(answer => mirrored_result(answer))
+test "so is one whose numbers are near the limits of a float" (seed: u64) {
+  set_time_limit(120s)
+  var writer = Writer { choices: random.new(seed), order: random.new(0) }
+  for _ in 0..10 {
+    drawn = Program { body: writer.extreme_body() }
+    if verdict_on(drawn) is :even { expect_even_in_python(drawn, elections(seed)) }
+  }
 }
 
 test "reordering the terms of sums never changes the verdict" (seed: u64, order: u64) {

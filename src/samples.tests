@@ -8,6 +8,7 @@ const helpers = """
   LIMIT = 3
   WEIGHTS = (2, -1, 0.5)
   def cmp(x, y): return (x > y) - (x < y)
+  def same(x): return x
   def capped(x):
     if x > LIMIT: return LIMIT
     assert x >= 0
