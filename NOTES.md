@@ -4,7 +4,7 @@
 - **What may an input be?** The spec speaks of vote counts, so every parameter is taken to be a whole number from 0 up. One that belongs to neither candidate, such as a quorum, is too.
 - **What is an outcome?** Here it's a fixed value, such as `"A"`, `1` or `None`. A function that returns a tally is refused, since nothing says whose tally it is, and a wrong guess would be a false accusation. `--by-sign` covers a result whose sign names the winner.
 - **How small are "small vote counts"?** The spec gives no size. The checker tries the smallest elections first, about 250,000 of them, and says how far it went. That's up to 705 votes in all for two inputs, 47 for four and 20 for six. So a bias that only shows above a large quorum is undecided until `--max-votes` is raised.
-- **Does a float that overflows count?** "Even" assumes that none does, which takes a number above 10^308. No real count gets there, but a constant can: a function that works out `int(a * 1e308)` raises an exception for only one candidate, and may still be called even. Ruling that out for every count would leave nearly all functions with floats undecided.
+- **How large can a count be?** Any function with floats overflows for some huge count, such as 10^309. So for those functions, "even" covers counts below 2^63, and the rules below are about such counts.
 
 ## Rules that must always hold
 1. A function is never called even if some vote counts would show it to be biased.
@@ -21,5 +21,6 @@
 - If a function returns neither outcome of a pair, it's refused, as that's likely a misspelling. If it returns only one, it's checked, and the report says so.
 - A parameter with a default is still tried with every count, and a default that isn't a whole number is refused.
 - A function, constant or builtin that the file may bind again, as by `import *`, is refused. A change that's made by reflection, as through `globals()`, `exec` or `builtins.max = min`, isn't seen.
+- If a float may overflow, no branch counts as matched, so the function is biased or undecided. That's judged from the sizes of the numbers alone, even if a test such as `if a < 100` rules it out.
 - A file is refused if its encoding changes what ASCII characters mean, as UTF-7 does.
 - Code that's nested more than 50 deep is refused. So is a function whose branches take more than 256 MB or a minute to find, which is about 10,000 of them.

@@ -53,6 +53,7 @@ The proofs start from the function as src/script.py translates it, and stop at t
 Most of these are tried on random functions, against plain Python running the untouched file. Those include `--by-sign`, two pairs of outcomes, and counts up to about 2^62.
 - Reading and translating the Python, `--by-sign` included. That the model agrees with Python, and has an answer for any function without division or floats.
 - The branches of division and floats, and each branch's line. A quotient or a float is known by its text, and it's only tested that equal texts mean equal numbers.
+- That a function isn't called even if a float could overflow in it, for counts below 2^63.
 - That code that isn't understood is refused with its line, and so is a name that the file may bind again. That the parts that aren't read are never run: annotations, defaults, an exception's details and the rest of the file.
 - That reordering a sum leaves the branches and the verdict alone.
 - That the search misses nothing within its limit, and that Python's answers are passed on faithfully.
@@ -60,4 +61,4 @@ Most of these are tried on random functions, against plain Python running the un
 - The report and the exit code. The calls that are printed for random functions are tried in Python.
 - That common even functions are recognized. A checker that called nothing even would pass the proofs.
 
-Nothing checks that no float overflows, or that the file doesn't change its own names by reflection. "Even" assumes both.
+Nothing checks that the file doesn't change its own names by reflection. "Even" assumes that it doesn't.

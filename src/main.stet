@@ -103,6 +103,10 @@ fn examine(source: [u8], options: Options) -> Report {
     notes.push("Here 1 stands for any positive result, and -1 for any negative one.")
   }
 
+  if versions.overflow_line is some(line) {
+    notes.push("A float may overflow on line {line}, so no branch counts as matched.")
+  }
+
   shared = roles.shared_inputs()
   if not shared.is_empty() {
     notes.push("Not swapped, as they belong to neither: {shared.join(", ")}.")

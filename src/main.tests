@@ -171,6 +171,13 @@ test "the search gets past a float that overflows" with scenarios {
   expect check(source).stdout.contains("f(a=2, b=0) returns nan")
 }
 
+test "a float that may overflow is pointed out" with scenarios {
+  answer = check(even.replace("b):", "b):\n    x = int(a * 1e300)"), "{a_and_b} --max-votes 9")
+  expect answer.exit_code == 3
+  expect answer.stdout.lines()[1]
+    == "A float may overflow on line 2, so no branch counts as matched."
+}
+
 // One call in a report, such as `f(a1=1, a2=0, b1=0, b2=0, c=2) returns 'A'`.
 data PrintedCall { code: Text, votes: List<Int>, answer: Text }
 

@@ -1,0 +1,67 @@
+import ./samples
+
+// The body starts at line 2.
+fn line_in(body: Str) -> Int? { first_line(samples.load("a, b", body).function()) }
+
+test "the floats of an ordinary count can't overflow" {
+  body = each(
+    "x = round(100 * a / (a + b + 1e-9), 2) / 0.01",
+    "x = (a / (a + b) - 0.5) * (b / (a + b) - 0.5) / (a * b / (a + b) / (a + b))",
+    "x = sum([a * WEIGHTS[2], b / 0.3, 1.5]) // 0.1 % 7",
+    "best = 1e308\nx = min(best, a / 2, -1e308) < best",
+    "x = a * 1{"0".repeat(400)} // 3",
+    "x = a * 1e280",
+  )
+  expect line_in(body) is none
+}
+
+// For each of these there are counts below 2^63 with which Python overflows.
+test "a float that can overflow is found, with its line" {
+  expression = each(
+    "a * 1e290",
+    "a / 1e-290",
+    "a // 1e-290",
+    "1e290 / (1 / a)",
+    "1e290 // round(1 / a, 30)",
+    "1e10 / (1e-150 * 1e-150)",
+    "1e10 / (1e-300 % 1)",
+    "(-1 % 1e300) * a",
+    "int(1e300) * a / 1",
+    "0.0 * (a * 1{"0".repeat(300)})",
+    "1 / 3 // (a * 1{"0".repeat(300)})",
+    "8e307 + 8e307 - -8e307",
+    "sum((8e307, 8e307, 8e307))",
+    "round(1.7e308, -308)",
+    "(a > 0) * (a in (1, b)) * True * 1e300 * a",
+  )
+  statement = each(
+    "x = X",
+    "return X",
+    "if X: pass",
+    "if b: x = (0, X)",
+    "assert 0 < X",
+    "x = X < 0",
+    "x = (0, 1)[X > 0]",
+    "x = 0 if X else 1",
+    "x = same(X)",
+  )
+  expect line_in("pass\n{statement.replace("X", "({expression})")}") == 3
+}
+
+test "a large number is followed to where it overflows" {
+  setting = each(
+    "x = 1e300",
+    "y = x = 1e300",
+    "y, (x,) = 0, (1e300,)",
+    "if b: x = 1e300",
+    "x = 1e300\nif b: x = 0",
+    "x = 0\nif b: pass\nelse: x = 1e300",
+    "x = same(1e300)",
+    "x = 1e300 if b else 0",
+    "x = 0 if b else 1e300",
+    "x = b or 1e300",
+    "x = max(0, abs(-1e300))",
+    "x = (0, 1e300)[1]",
+  )
+  expect line_in("{setting}\nx *= a") == 2 + setting.lines().size
+}
