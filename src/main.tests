@@ -265,3 +265,11 @@ test "a file whose encoding can hide a line is refused" with scenarios {
     "count.py:1: the encoding {encoding} isn't supported, as it changes what ASCII characters mean"
   )
 }
+
+// `winner(3, 3)` gives the tie to A.
+test "a default that favors one candidate is refused" with scenarios {
+  source = even.replace("b):", "b, a_postal=1, b_postal=0):\n    a += a_postal\n    b += b_postal")
+  expect check(source, "{a_and_b} -i a_postal b_postal") == refused(
+    "count.py:1: a_postal and b_postal have different defaults, which may favor one candidate"
+  )
+}
