@@ -1,4 +1,5 @@
 import server/scenarios { CommandResult, run_command }
+import ./plain_python { PlainPython }
 import ./programs { Program, mirrored, mirrored_result }
 
 const a_and_b = "--inputs a b --outcomes A B"
@@ -272,4 +273,19 @@ test "a default that favors one candidate is refused" with scenarios {
   expect check(source, "{a_and_b} -i a_postal b_postal") == refused(
     "count.py:1: a_postal and b_postal have different defaults, which may favor one candidate"
   )
+}
+
+test "an even function is even in a call that leaves out a pair of inputs" with scenarios {
+  a2 = each("", "=0", "=1", "=True")
+  b2 = each("", "=0", "=1")
+  heading = each(
+    "a1, b1, *, a2{a2}, c=2, b2{b2}",
+    "a1, b1, c=1, /, a2{if a2 == "" { "=2" } else { a2 }}, *, b2{b2}",
+    "a1=0, b1=0, c=1, *, b2{b2}, a2{a2}",
+  )
+  source = "def f({heading}):\n  x = a1 + a2 - b1 - b2\n  if x: return 'A' if x > 0 else 'B'"
+
+  // A tie returns None, and a call that needs the pair raises an exception.
+  is_even = PlainPython.evaluate(source, ["f(3, 3)"])[0] is not "returns 'A'" | "returns 'B'"
+  expect check(source, "-i a1 b1 -i a2 b2 -o A B").exit_code == if is_even { 0 } else { 2 }
 }
