@@ -19,7 +19,7 @@
 - `True`, `1` and `1.0` are three different outcomes.
 - There's one example for each line and outcome at which an unmatched branch ends. Other branches that end the same way aren't listed.
 - If a function returns neither outcome of a pair, it's refused, as that's likely a misspelling. If it returns only one, it's checked, and the report says so.
-- A parameter with a default is still tried with every count, and a default that isn't a whole number is refused.
+- A parameter with a default is still tried with every count, and a default that isn't a whole number is refused. So is a pair of inputs with two different defaults.
 - A function, constant or builtin that the file may bind again, as by `import *`, is refused. A change that's made by reflection, as through `globals()`, `exec` or `builtins.max = min`, isn't seen.
 - If a float may overflow, no branch counts as matched, so the function is biased or undecided. That's judged from the sizes of the numbers alone, even if a test such as `if a < 100` rules it out.
 - A file is refused if its encoding changes what ASCII characters mean, as UTF-7 does.

@@ -54,6 +54,7 @@ Most of these are tried on random functions, against plain Python running the un
 - Reading and translating the Python, `--by-sign` included. That the model agrees with Python, and has an answer for any function without division or floats.
 - The branches of division and floats, and each branch's line. A quotient or a float is known by its text, and it's only tested that equal texts mean equal numbers.
 - That a function isn't called even if a float could overflow in it, for counts below 2^63.
+- That a pair of inputs can't have different defaults.
 - That code that isn't understood is refused with its line, and so is a name that the file may bind again. That the parts that aren't read are never run: annotations, defaults, an exception's details and the rest of the file.
 - That reordering a sum leaves the branches and the verdict alone.
 - That the search misses nothing within its limit, and that Python's answers are passed on faithfully.

@@ -7,7 +7,7 @@ import ./branches { Branch }
 import ./matching { Versions }
 import ./report { Report }
 import ./roles { RoleError, Roles }
-import ./script { Script, Scripts }
+import ./script { Default, Script, Scripts }
 import ./search
 import ./syntax { Constant, Function, Refusal }
 import ./verdict { Verdict }
@@ -59,6 +59,18 @@ fn note_missing(first: Constant, second: Constant, all: [Branch]) -> Text? {
   "It never returns {try missing.first()}. Check the spelling in --outcomes."
 }
 
+// The branches are those of a call that gives every count, but a script may leave a pair out.
+fn check_defaults(defaults: [Default?], roles: Roles) {
+  partner_names = roles.swap_inputs(roles.parameters)
+  for at, partner in roles.swap_inputs(defaults) {
+    if defaults[at] is some(own) and partner is some(other) and own.count != other.count {
+      pair = "{roles.parameters[at]} and {partner_names[at]}"
+      message = "{pair} have different defaults, which may favor one candidate"
+      fail Refusal { line: own.line, message }
+    }
+  }
+}
+
 // Each test can double the number of branches, so a short function could use up the machine.
 fn find_versions(function: Function, roles: Roles) -> Versions {
   claim if succeeds { result.describes(function, roles) }
@@ -96,6 +108,7 @@ fn examine(source: [u8], options: Options) -> Report {
     options.outcomes.map(((first, second)) => (parse_outcome(first), parse_outcome(second)))
 
   roles = Roles.of(function.parameters, options.inputs, outcomes)
+  check_defaults(script.defaults(), roles)
   versions = find_versions(function, roles)
   var notes =
     outcomes.filter_map(((first, second)) => note_missing(first, second, versions.original))

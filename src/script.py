@@ -15,6 +15,7 @@ from stet import (
     Action,
     Builtin,
     Constant,
+    Default,
     Expression,
     Function,
     Operator,
@@ -57,7 +58,7 @@ class Script:
         module = Module(parse(source))
         self.lines = decode_lines(source)
         definition = module.choose_function(name)
-        check_parameters_are_counts(definition)
+        self.default_counts = defaults_of(definition)
         if by_sign:
             return_signs(definition)
         self.translation = Translator(module, definition).function()
@@ -77,6 +78,9 @@ class Script:
 
     def function(self) -> Function:
         return self.translation
+
+    def defaults(self) -> list[Default | None]:
+        return self.default_counts
 
     def source_lines(self) -> list[str]:
         return [line.expandtabs(4) for line in self.lines]
@@ -198,10 +202,17 @@ def check_unread_parts(definition):
             raise unsupported(node)
 
 
-def check_parameters_are_counts(definition):
-    for default in filter(None, definition.args.defaults + definition.args.kw_defaults):
-        if not (isinstance(default, ast.Constant) and isinstance(default.value, int)):
-            raise Refusal(default.lineno, "parameters are counts, so a default has to be a whole number")
+def defaults_of(definition):
+    """Gives an item for each parameter. Those before the first default have no node."""
+    nodes = definition.args.defaults + definition.args.kw_defaults
+    required = [None] * (len(parameters_of(definition)) - len(nodes))
+    return required + [node and default_count(node) for node in nodes]
+
+
+def default_count(node):
+    if not (isinstance(node, ast.Constant) and isinstance(node.value, int)):
+        raise Refusal(node.lineno, "parameters are counts, so a default has to be a whole number")
+    return Default(node.lineno, int(node.value))
 
 
 def return_signs(definition):

@@ -1,4 +1,5 @@
 // Reads and runs a counting function with Python itself. script.py answers the port.
+import big { Integer }
 import ./branches { Ending, Outcome }
 import ./syntax { Constant, Function, Refusal }
 
@@ -11,12 +12,16 @@ pub type Lines = List<Int> where it.size > 0
 
 pub fn Run.ending(self) -> Ending { Ending { line: @lines[@lines.size - 1], outcome: @outcome } }
 
+// The count that a parameter has if a call leaves it out.
+pub data Default { line: Int, count: Integer }
+
 pub port Scripts {
   // The name may be left out if the file has only one function. With `by_sign`, each number that
   // it returns is replaced by -1, 0 or 1.
   Script.load(source: [u8], name: Str?, by_sign: Bool) readonly -> Script fails Refusal
 
   Script.function(self) readonly -> Function
+  Script.defaults(self) readonly -> List<Default?>  // one for each parameter
   Script.source_lines(self) readonly -> List<Text>
 
   // Calls the function once with each list of arguments. The rest of the file is never run.
