@@ -289,3 +289,12 @@ test "an even function is even in a call that leaves out a pair of inputs" with 
   is_even = PlainPython.evaluate(source, ["f(3, 3)"])[0] is not "returns 'A'" | "returns 'B'"
   expect check(source, "-i a1 b1 -i a2 b2 -o A B").exit_code == if is_even { 0 } else { 2 }
 }
+
+test "a tuple that's built up too deeply is refused" with scenarios {
+  deep = "def f(a, b):\n  x = y = 1\n{"  x = x,; y = y,\n".repeat(1100)}"
+
+  // Python can't compare the two, so this raises an exception for A alone.
+  compares = "{deep}  if a > b and x == y: pass\n  if a != b: return 'A' if a > b else 'B'"
+  returns = "{deep}  return x if a else 'A'"
+  expect check(each(compares, returns)) == refused("count.py:53: this tuple is nested too deeply")
+}
