@@ -298,3 +298,16 @@ test "a tuple that's built up too deeply is refused" with scenarios {
   returns = "{deep}  return x if a else 'A'"
   expect check(each(compares, returns)) == refused("count.py:53: this tuple is nested too deeply")
 }
+
+test "a tuple of any depth is reported whole or refused, however it's built" with scenarios {
+  depth = each(50, 51, 199, 400, 1100)
+  step = each("x = x,", "x = 0, x", "x = wrap(x)", "x = x or 0, 0")
+  source = "def wrap(x): return x,\ndef f(a, b):\n  x = 1\n{"  {step}\n".repeat(depth)}  return x if a else 'A'"
+  answer = check(source, "-f f {a_and_b}")
+  if answer.exit_code == 2 {
+    expect answer.stderr.ends_with("nested too deeply\n") and depth > 50
+  } else {
+    python = PlainPython.evaluate(source, ["f(1, 0)"])[0]
+    expect answer.exit_code == 1 and answer.stdout.contains("f(a=1, b=0) {python}\n")
+  }
+}
