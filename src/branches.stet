@@ -308,6 +308,9 @@ fn evaluate_steps(
   cases
 }
 
+// Python can't compare tuples that are much deeper, or pass them back from a run.
+const max_tuple_depth = 50
+
 // What can be done with two values.
 type Operation = calculate(Operator) | compare(Relation) | index | append
 
@@ -357,6 +360,7 @@ fn Operation.apply(self, left: Value, right: Value, when: Conditions) -> List<Ca
     :calculate(operator) => calculate(left, operator, right, when)
     :compare(relation) => compare(left, relation, right, when)
     :index => only(when, item_of(left, right))
+    :append if right.depth() >= max_tuple_depth => fail refusal("this tuple is nested too deeply")
     :append if left is :tuple(items) and right is not :error => only(when, :tuple(items + [right]))
     :append => only(when, :error)
   }

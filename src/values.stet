@@ -71,6 +71,12 @@ pub fn Value.as_sum(self) -> Sum? {
 
 pub fn Value.is_number(self) -> Bool { self is :whole(_) | :fraction(_) | :truth(_) }
 
+// How many tuples the innermost item is in.
+pub fn Value.depth(self) -> Int {
+  :tuple(items) = self else return 0
+  1 + (items.map(item => item.depth()).max() else 0)
+}
+
 // Python that works a number out, for use as an operand.
 pub fn Value.code(self) -> Text {
   require @is_number()
