@@ -400,3 +400,20 @@ test "in any encoding, a file is refused, or is run and quoted as Python reads i
     expect accepted.has_all(Set.of(["ascii", "cp1252", "shift_jis", "gbk"]))
   }
 }
+
+// Each helper uses the one before as `body` says, with `g` for its name.
+fn chain_of_helpers(body: Str, length: Int) -> Text {
+  var source = "def g0(x): return x\n"
+  for n in 0..length {
+    source.add("def g{n + 1}(x): {body.replace("g(", "g{n}(")}\n")
+  }
+
+  "{source}def f(a, b): return g{length}(a) > b"
+}
+
+test "helpers that make too many calls are refused" {
+  set_time_limit(120s)
+  expect refusal(chain_of_helpers("return g(x) + g(x) + g(x)", 5), "f") == "accepted"
+  expect refusal(chain_of_helpers("return g(x) + g(x) + g(x)", 10), "f")
+    == "0: the function is too large to check, with its helpers written out"
+}
