@@ -417,3 +417,14 @@ test "helpers that make too many calls are refused" {
   expect refusal(chain_of_helpers("return g(x) + g(x) + g(x)", 10), "f")
     == "0: the function is too large to check, with its helpers written out"
 }
+
+test "code that multiplies as it's translated is refused, however large it would get" {
+  set_time_limit(120s)
+  source = each(
+    chain_of_helpers("return max({"g(x), ".repeat(100)})", 8),
+    chain_of_helpers("{"pass; ".repeat(300)}{"x = g(x); ".repeat(9)}return x", 12),
+    // The middle of a chained comparison is translated twice.
+    "def f(a, b): return {"0 < (".repeat(45)}a{") < 2".repeat(45)}",
+  )
+  expect refusal(source, "f").starts_with("0: the function is too large to check")
+}
