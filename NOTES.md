@@ -23,4 +23,5 @@
 - A function, constant or builtin that the file may bind again, as by `import *`, is refused. A change that's made by reflection, as through `globals()`, `exec` or `builtins.max = min`, isn't seen.
 - If a float may overflow, no branch counts as matched, so the function is biased or undecided. That's judged from the sizes of the numbers alone, even if a test such as `if a < 100` rules it out.
 - A file is refused if its encoding changes what ASCII characters mean, as UTF-7 does.
-- Code that's nested more than 50 deep is refused, and so is code that builds a tuple that deep. So is a function whose branches take more than 256 MB or a minute to find, which is about 10,000 of them.
+- Code that's nested more than 50 deep is refused, and so is code that builds a tuple that deep.
+- A function is refused as too large if it has more than 100,000 statements and expressions once its helpers are written out, or if its branches take more than 256 MB or a minute to find, which is about 10,000 of them.

@@ -5,6 +5,7 @@ from __future__ import annotations
 import ast
 import builtins
 import codecs
+import itertools
 import math
 import tokenize
 import warnings
@@ -30,6 +31,9 @@ from stet import (
 
 # A tree that's much deeper can't be passed to Stet.
 MAX_DEPTH = 50
+
+# A helper is translated again at each call, so a short file can have any number of statements and expressions.
+MAX_PIECES = 100_000
 
 # The variable in which a call notes its lines. It isn't an identifier, so no script can name it.
 LINES = "<lines>"
@@ -311,6 +315,11 @@ class Translator:
         self.parameters = parameters_of(definition)
         self.locals = {*self.parameters, *assigned_names(definition)}
         self.depth = caller.depth + 1 if caller else 0
+        self.pieces = caller.pieces if caller else itertools.count(1)
+
+    def count_piece(self):
+        if next(self.pieces) > MAX_PIECES:
+            raise Refusal(None, "the function is too large to check, with its helpers written out")
 
     @contextmanager
     def nested(self, node):
@@ -334,6 +343,7 @@ class Translator:
         return [Statement(node.lineno, self.action(node)) for node in nodes]
 
     def action(self, node):
+        self.count_piece()
         match node:
             case ast.Return(value):
                 return Action.give(self.expression(value) if value else literal(None))
@@ -367,6 +377,7 @@ class Translator:
         raise unsupported(node)
 
     def expression(self, node):
+        self.count_piece()
         with self.nested(node):
             match node:
                 case ast.Constant(value) if constant(value) is not None:
