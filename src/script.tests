@@ -428,3 +428,9 @@ test "code that multiplies as it's translated is refused, however large it would
   )
   expect refusal(source, "f").starts_with("0: the function is too large to check")
 }
+
+test "a literal that Python can't work out isn't a constant" {
+  literal = "1{"0".repeat(400)} + 1j"
+  expect Scripts.parse_literal(literal) is none
+  expect refusal("N = {literal}\ndef f(a, b): return a > N").starts_with("2: `N` isn't a variable")
+}
