@@ -434,3 +434,11 @@ test "a literal that Python can't work out isn't a constant" {
   expect Scripts.parse_literal(literal) is none
   expect refusal("N = {literal}\ndef f(a, b): return a > N").starts_with("2: `N` isn't a variable")
 }
+
+test "any text is either no constant, or the one that Python makes of it" {
+  number = each("1", "-0.5", "1e999", "1{"0".repeat(400)}", "True", "'A'", "[]", "A", "", "\0")
+  form = each("X", "-X", "X + 1j", "X - 1j", "(X,)", "\{X}", "\{X: X}", "X.real", "X // 0")
+  code = form.replace("X", number)
+  constant = Scripts.parse_literal(code) else return
+  expect PlainPython.evaluate("", [code]) == ["returns {constant}"]
+}
