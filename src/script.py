@@ -107,9 +107,10 @@ class Script:
 
 def parse_literal(code: str | ast.expr) -> Constant | None:
     try:
-        return constant(ast.literal_eval(code))
-    except (SyntaxError, ValueError, TypeError, RecursionError, MemoryError):
+        value = ast.literal_eval(code)
+    except Exception:  # It raises more kinds than its manual lists.
         return None
+    return constant(value)
 
 
 def parse(source):
