@@ -15,7 +15,7 @@ Say which parameters and which results belong to each candidate:
         3 |         return "Alice"
     Swapping the candidates leaves these counts the same, so it should also return 'Bob'.
 
-Repeat `--inputs` (`-i`) or `--outcomes` (`-o`) for more pairs. What you don't pair, such as spoiled ballots or "tie", belongs to neither candidate.
+Repeat `--inputs` (`-i`) or `--outcomes` (`-o`) for more pairs. What you don't pair, such as spoiled ballots or "tie", belongs to neither candidate. That goes for a result like "Alice on a tie" too, so pair every result that names one.
 
     $ tmp/main examples/treasurer.py --function winner -i alice_first bob_first -i alice_second bob_second -o Alice Bob
     even: winner treats the two candidates alike, whatever the counts.
@@ -34,14 +34,14 @@ An outcome is a word or a Python literal, such as `-1`, `True` or `"('A', 'B')"`
 Its parameters are whole numbers from 0 up, and it returns fixed values. Anything that isn't listed here is refused, with its line. The rest of the file is never run.
 - `if`, assignments, `return`, `raise` and `assert`
 - `+ - * / // %`, comparisons, `in`, `is None`, `and`, `or`, `not` and `x if c else y`
-- whole numbers, floats, strings, `True`, `False`, `None` and tuples
+- whole numbers, floats, strings, `True`, `False`, `None` and tuples, with `t[0]` for an item
 - `abs`, `min`, `max`, `sum`, `int` and `round`
 - constants and other loop-free functions from the same file
 
 Floats are rounded, so their sums aren't reordered, and they often leave a function undecided. `a > total / 2` does, where `2 * a > total` can be matched.
 
 ## What's proved
-The proofs start from the function as src/script.py translates it, and stop at the findings, before they're worded. They take src/model.stet for what Python does.
+The proofs start from the function as src/script.py translates it, and stop at the findings, before they're worded. They take src/model.stet for what Python does, in a call that gives every argument.
 - **"Even" is true, for whole numbers.** A function is only called even if, for all counts from 0 up, swapping the candidates swaps its outcome. This leaves out counts for which either call uses `/`, `//` or `%`, or calculates with, compares or tests a float.
 - For those counts, less is proved: the matching is right if the branches are, which means that the counts take just one branch each way round. What the checker assumes about a remainder is true of the real quotient.
 - **No difference is dropped.** A branch for which swapping may not swap the outcome is undecided, or there's an example with its line and outcome. The verdict is "biased" exactly when there's an example, and otherwise "undecided" exactly when a branch is listed as undecided.
@@ -51,10 +51,10 @@ The proofs start from the function as src/script.py translates it, and stop at t
 
 ## What's only tested
 Most of these are tried on random functions, against plain Python running the untouched file. Those include `--by-sign`, two pairs of outcomes, and counts up to about 2^62.
-- Reading and translating the Python, `--by-sign` included. That the model agrees with Python, and has an answer for any function without division or floats.
+- Reading and translating the Python, `--by-sign` and the file's encoding included. That the model agrees with Python, and has an answer for any function without division or floats.
 - The branches of division and floats, and each branch's line. A quotient or a float is known by its text, and it's only tested that equal texts mean equal numbers.
 - That a function isn't called even if a float could overflow in it, for counts below 2^63.
-- That a pair of inputs can't have different defaults.
+- That a pair of inputs with different defaults is refused.
 - That code that isn't understood is refused with its line, and so is a name that the file may bind again. That the parts that aren't read are never run: annotations, defaults, an exception's details and the rest of the file.
 - That reordering a sum leaves the branches and the verdict alone.
 - That the search misses nothing within its limit, and that Python's answers are passed on faithfully.
