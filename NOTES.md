@@ -1,13 +1,7 @@
 # Notes
 
 ## Open questions about the spec
-- **Should an outcome that isn't paired be pointed out?** It belongs to neither candidate, and the report doesn't mention it. So with `-o A B`, a function is called even if a tie returns `"A (on a tie)"` or a misspelled `"a"`, or raises `AliceWins`. With `-o 1 -1`, so is one whose tie returns `True`, which Python takes to equal 1. The report could list such outcomes, as it does inputs, or the user could have to name them.
-- **May the script's author be hostile?** The rest of the file isn't run, so a change that it makes by reflection isn't seen. A function is still called even after `globals()["MARGIN"] = 1`, `builtins.abs = …` or `winner.__code__ = …` has made it biased, and an imported module could do the same. The only sure cure is to refuse any file that holds more than functions and constants, which most real scripts do.
-- **How much of the code should an example show?** It quotes the first line of each statement that ran in the function itself. So a `>=` that's in a helper, or on a later line of a long condition, isn't shown.
-- **What may an input be?** The spec speaks of vote counts, so every parameter is taken to be a whole number from 0 up. One that belongs to neither candidate, such as a quorum, is too.
-- **What is an outcome?** Here it's a fixed value, such as `"A"`, `1` or `None`. A function that returns a tally is refused, since nothing says whose tally it is, and a wrong guess would be a false accusation. `--by-sign` covers a result whose sign names the winner.
-- **How small are "small vote counts"?** The spec gives no size. The checker tries the smallest elections first, about 250,000 of them, and says how far it went. That's up to 705 votes in all for two inputs, 47 for four and 20 for six. So a bias that only shows above a large quorum is undecided until `--max-votes` is raised.
-- **How large can a count be?** Any function with floats overflows for some huge count, such as 10^309. So for those functions, "even" covers counts below 2^63, and the rules below are about such counts.
+There are none.
 
 ## Rules that must always hold
 1. A function is never called even if some vote counts would show it to be biased.
@@ -15,8 +9,15 @@
 3. A difference with no such example is reported as undecided: never as a bias, and never as even.
 4. Reordering the terms of a whole-number sum never changes the verdict.
 5. Code that the checker doesn't understand is refused, with its line, and is never run or skipped over.
+6. When a function is called even, every result that any counts can give is either paired or listed.
+7. Apart from docstrings and `def` lines, an example quotes every statement that ran in its call, and no other.
+
+For a function with floats, these are about counts below 2^63.
 
 ## Other rules
+- A parameter that belongs to neither candidate, such as a quorum, is a whole number from 0 up too.
+- A function that returns a tally is refused, since nothing says whose tally it is.
+- By default the search tries the smallest elections, about 250,000 of them. That's up to 705 votes in all for two inputs, 47 for four and 20 for six.
 - Every exception is the same outcome, and belongs to neither candidate. Raising one for only one of them is a bias.
 - Annotations, what a `raise` raises and an `assert`'s message are neither read nor run, so they may hold any code but `yield` and `:=`, which would change the rest of the function.
 - `True`, `1` and `1.0` are three different outcomes.

@@ -38,7 +38,7 @@ Its parameters are whole numbers from 0 up, and it returns fixed values. Anythin
 - `abs`, `min`, `max`, `sum`, `int` and `round`
 - constants and other loop-free functions from the same file
 
-Floats are rounded, so their sums aren't reordered, and they often leave a function undecided. `a > total / 2` does, where `2 * a > total` can be matched.
+Floats are rounded, so their sums aren't reordered, and they often leave a function undecided. `a > total / 2` does, where `2 * a > total` can be matched. For a function with floats, "even" covers counts below 2^63.
 
 ## What's proved
 The proofs start from the function as src/script.py translates it, and stop at the findings, before they're worded. They take src/model.stet for what Python does, in a call that gives every argument.
@@ -62,4 +62,4 @@ Most of these are tried on random functions, against plain Python running the un
 - The report and the exit code. The calls that are printed for random functions are tried in Python.
 - That common even functions are recognized. A checker that called nothing even would pass the proofs.
 
-Nothing checks that the file doesn't change its own names by reflection. "Even" assumes that it doesn't.
+The script's author is taken to be careless at worst, and not hostile. Nothing checks that the file, or a module that it imports, doesn't change its names by reflection, as `globals()["MARGIN"] = 1` does. "Even" assumes that it doesn't.
