@@ -33,6 +33,65 @@ test "an even function" with scenarios {
   }
 }
 
+const unpaired_heading = "These results aren't swapped, so check that they favor neither candidate:"
+
+// The report on an even function named winner.
+fn even_report(entries: [Str], notes: [Str] = []) -> CommandResult {
+  headline = "even: winner treats the two candidates alike, whatever the counts."
+  above = notes.map(note => "{note}\n").join("")
+  list = entries.map(entry => "  {entry}\n").join("")
+  CommandResult { stdout: "{headline}\n{above}{unpaired_heading}\n{list}" }
+}
+
+test "an even report lists a result that may favor one candidate" with scenarios {
+  source = """
+    def winner(alice, bob, spoiled):
+        if alice + bob + spoiled == 0:
+            raise ValueError("no ballots")
+        if alice > bob:
+            return "Alice"
+        if bob > alice:
+            return "Bob"
+        return "Alice (on a tie)"
+    """
+  stdout = """
+    even: winner treats the two candidates alike, whatever the counts.
+    Not swapped, as they belong to neither: spoiled.
+    These results aren't swapped, so check that they favor neither candidate:
+      line 3 raises an exception
+      line 8 returns 'Alice (on a tie)'
+
+    """
+  expect check(source, "-i alice bob -o Alice Bob") == CommandResult { stdout }
+}
+
+test "True is listed, though Python takes it to equal a paired 1" with scenarios {
+  source = even.replace("\"A\"", "1").replace("\"B\"", "-1").replace("\"tie\"", "True")
+  expect check(source, "-i a b -o 1 -1") == even_report(["line 6 returns True"])
+}
+
+test "each line and result is listed once, by line and then by text" with scenarios {
+  source = """
+    def winner(a, b):
+        total = a + b
+        if total < 20:
+            return "void" if total < 5 else "rerun"
+        if total > 900:
+            return "void"
+        lead = a - b
+        if lead > 0:
+            return "A"
+        if lead < 0:
+            return "B"
+    """
+  expect check(source) == even_report([
+    "line 4 returns 'rerun'",
+    "line 4 returns 'void'",
+    "line 6 returns 'void'",
+    "line 10 returns None",
+  ])
+}
+
 test "a tie that favors whoever comes first" with scenarios {
   stdout = """
     biased: winner treats the two candidates differently.
