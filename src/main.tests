@@ -92,6 +92,25 @@ test "each line and result is listed once, by line and then by text" with scenar
   ])
 }
 
+test "any kind of result that isn't paired is listed, and no other" with scenarios {
+  (statement, entries) = each<(Str, List<Str>)>(
+    ("return 'a'", ["line 6 returns 'a'"]),
+    ("raise AliceWins()", ["line 6 raises an exception"]),
+    ("return 'A', 'B'", ["line 6 returns ('A', 'B')"]),
+    ("return (\n      'tie')", ["line 6 returns 'tie'"]),
+    ("return share(a)", ["line 6 raises an exception", "line 6 returns 'tie'"]),
+    ("return 9 if a > 5 else 10", ["line 6 returns 10", "line 6 returns 9"]),
+    ("return 1 if a > 5 else 1.0", ["line 6 returns 1", "line 6 returns 1.0"]),
+    ("return 'é' if a > 5 else 'z'", ["line 6 returns 'z'", "line 6 returns 'é'"]),
+    ("return '\\x1b' if a > 5 else 'z'", ["line 6 returns 'z'", "line 6 returns '\u{fffd}'"]),
+    ("return 'tie' if a == 10000 else 'void'", ["line 6 returns 'tie'", "line 6 returns 'void'"]),
+    ("return 'tie' if a + b >= 0 else 'never'", ["line 6 returns 'tie'"]),
+  )
+  helper = "def share(x):\n  assert x > 0\n  return 'tie'"
+  source = "{even.replace("return \"tie\"", statement)}\n{helper}"
+  expect check(source, "-f winner {a_and_b}") == even_report(entries)
+}
+
 test "a tie that favors whoever comes first" with scenarios {
   stdout = """
     biased: winner treats the two candidates differently.
@@ -310,6 +329,23 @@ test "what's printed about a random function is true in Python" (seed: u64) with
     expect (headline, answer.exit_code) == ("undecided", 3) and examples.is_empty()
   } else {
     expect (headline, answer.exit_code) == ("even", 0) and examples.is_empty()
+  }
+}
+
+test "whatever a random even function gives in Python is paired or listed" (seed: u64)
+    with scenarios {
+  set_time_limit(120s)
+  drawn = programs.program(seed)
+  answer = check_drawn(drawn, 0) else return
+  (_, list) = answer.stdout.cut_text("{unpaired_heading}\n")
+  expect (list is not none) == (answer.exit_code == 0)
+
+  entries = (list else return).lines()
+  all = programs.elections(seed)
+  runs = drawn.script().run(all)
+  for at, given in drawn.results(all) {
+    times = if mirrored_result(given) == given { 1 } else { 0 }
+    expect entries.count(entry => entry == "  line {runs[at].ending().line} {given}") == times
   }
 }
 
