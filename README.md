@@ -15,11 +15,16 @@ Say which parameters and which results belong to each candidate:
         3 |         return "Alice"
     Swapping the candidates leaves these counts the same, so it should also return 'Bob'.
 
-Repeat `--inputs` (`-i`) or `--outcomes` (`-o`) for more pairs. What you don't pair, such as spoiled ballots or "tie", belongs to neither candidate. That goes for a result like "Alice on a tie" too, so pair every result that names one.
+Repeat `--inputs` (`-i`) or `--outcomes` (`-o`) for more pairs. What you don't pair, such as spoiled ballots or "tie", belongs to neither candidate.
 
     $ tmp/main examples/treasurer.py --function winner -i alice_first bob_first -i alice_second bob_second -o Alice Bob
     even: winner treats the two candidates alike, whatever the counts.
     Not swapped, as they belong to neither: spoiled.
+    These results aren't swapped, so check that they favor neither candidate:
+      line 10 returns 'no quorum'
+      line 14 returns 'tie'
+
+**Reading that list is the returning officer's job.** The checker doesn't guess whose a result is, so a function is still called even if its tie returns "Alice (on a tie)" or a misspelled "alice", or raises `AliceWins`. Sign it off only if nothing in the list favors a candidate.
 
 | Exit code | Verdict | Meaning |
 |-|-|-|

@@ -90,6 +90,12 @@ fn examine(source: [u8], options: Options) -> Report {
       and matching.is_even(function, result.roles)
   }
 
+  // **And none of its results goes unmentioned.**
+  claim if succeeds and result.findings.verdict() is :even {
+    last Scripts.function(_) returned function
+      and matching.is_paired_or_listed(function, result.roles, result.unpaired)
+  }
+
   // **Each example is a real one.**
   claim if succeeds {
     every bias in result.findings.biases {
@@ -99,7 +105,7 @@ fn examine(source: [u8], options: Options) -> Report {
     }
   }
 
-  // Both are about the inputs that the command line pairs.
+  // These are about the inputs that the command line pairs.
   claim if succeeds { result.roles.exchanges_just_inputs(options.inputs) }
 
   script = Script.load(source, options.function, options.by_sign)
@@ -131,7 +137,9 @@ fn examine(source: [u8], options: Options) -> Report {
     matching.matched_means_even(versions, function, roles)
   }
 
-  Report { name: function.name, source: script.source_lines(), roles, notes, max_votes, findings }
+  unpaired = if findings.verdict() is :even { versions.unpaired(roles) } else { Set() }
+  source_lines = script.source_lines()
+  Report { name: function.name, source: source_lines, roles, notes, max_votes, findings, unpaired }
 }
 
 fn give_up(message: Str) -> u8 {

@@ -28,9 +28,7 @@ fn refused(message: Str) -> CommandResult {
 }
 
 test "an even function" with scenarios {
-  expect check(even) == CommandResult {
-    stdout: "even: winner treats the two candidates alike, whatever the counts.\n",
-  }
+  expect check(even) == even_report(["line 6 returns 'tie'"])
 }
 
 const unpaired_heading = "These results aren't swapped, so check that they favor neither candidate:"

@@ -1,5 +1,5 @@
 // Matches a function's branches against those that it has when the candidates are swapped.
-import ./branches { Branch, Outcome }
+import ./branches { Branch, Ending, Outcome }
 import ./conditions { Conditions }
 import ./model { Object }
 import ./overflow
@@ -49,6 +49,40 @@ fn Versions.has_match(self, branch: Branch, roles: Roles) -> Bool {
     or @swapped.all(
       other => other.ending.outcome == expected or branch.when.contradict(other.when, @given)
     )
+}
+
+// Returns the original's endings whose outcomes belong to neither candidate. It leaves out a branch
+// that plainly takes a negative count.
+pub fn Versions.unpaired(self, roles: Roles) -> Set<Ending> {
+  claim every values: Values {
+    every branch in @original {
+      if @given.hold(values) and branch.when.hold(values) {
+        result.has(branch.ending)
+          == (roles.swap_outcome(branch.ending.outcome) == branch.ending.outcome)
+      }
+    }
+  }
+
+  var endings = Set<Ending>()
+  for Branch { when, ending } in @original {
+    if endings.has(ending) or roles.swap_outcome(ending.outcome) != ending.outcome { continue }
+    if not when.contradict(Conditions.always(), @given) { endings.add(ending) }
+  }
+
+  endings
+}
+
+// For all counts from 0 up, what the function does in Python is either paired or among the endings.
+// Like `is_even`, this leaves out counts for which it uses division or floats.
+pub spec fn is_paired_or_listed(function: Function, roles: Roles, listed: Set<Ending>) -> Bool {
+  every values: Values {
+    if are_counts(function.parameters, values)
+        and model.call(function, branches.counts(function.parameters, values)) is some(object) {
+      (any outcome: Outcome {
+        outcome.object() == object and roles.swap_outcome(outcome) != outcome
+      }) or any ending in listed { ending.outcome.object() == object }
+    }
+  }
 }
 
 // For all counts from 0 up, swapping the candidates swaps what the function does in Python. This

@@ -13,11 +13,13 @@ pub data Report {
   notes: List<Text>,
   max_votes: Size,
   findings: Findings,
+  unpaired: Set<Ending>,  // empty unless the function is even
 }
 
 pub fn Report.text(self) -> Text {
   var lines: List<Text> = [@headline()]
   lines.extend(@notes)
+  if not @unpaired.is_empty() { lines.append(@unpaired_lines()) }
   for bias in @findings.biases { lines.append([""] + @bias_lines(bias)) }
   for _, group in @findings.undecided.group_by(branch => branch.ending) {
     lines.append([""] + @undecided_lines(group))
@@ -41,6 +43,13 @@ fn Report.headline(self) -> Text {
     :undecided =>
       "undecided: {@name} doesn't match its mirror image, but no example of bias was found."
   }
+}
+
+fn Report.unpaired_lines(self) -> List<Text> {
+  // The entries are sorted as they'll be shown.
+  entries = @unpaired.map(ending => (ending.line, printf.replace_control_chars("{ending.outcome}")))
+  ["These results aren't swapped, so check that they favor neither candidate:"]
+    + entries.sorted().map(((line, outcome)) => "  line {line} {outcome}")
 }
 
 fn Report.bias_lines(self, bias: Bias) -> List<Text> {
