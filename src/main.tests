@@ -139,6 +139,73 @@ test "a bias shows both calls" with scenarios {
   expect check(even.replace("b > a", "b > a + 1")) == CommandResult { exit_code: 1, stdout }
 }
 
+test "an example quotes the helpers that ran" with scenarios {
+  source = """
+    def winner(alice, bob):
+        if beats(alice, bob):
+            return "Alice"
+        return "Bob" if is_quorate(alice + bob) else "void"
+
+    def points(votes):
+        return 2 * votes
+
+    def is_quorate(total):
+        return total > 0
+
+    def beats(x, y):
+        \"""Whether x has won.\"""
+        return points(x) >= points(y)
+    """
+  stdout = """
+    biased: winner treats the two candidates differently.
+
+    winner(alice=0, bob=0) returns 'Alice'
+        2 |     if beats(alice, bob):
+        3 |         return "Alice"
+        6 | def points(votes):
+        7 |     return 2 * votes
+       12 | def beats(x, y):
+       14 |     return points(x) >= points(y)
+    Swapping the candidates leaves these counts the same, so it should also return 'Bob'.
+
+    """
+  expect check(source, "-f winner -i alice bob -o Alice Bob")
+    == CommandResult { exit_code: 1, stdout }
+}
+
+test "an example quotes every line of a statement, and no docstring" with scenarios {
+  source = """
+    def winner(alice, bob):
+        \"""The winner.
+
+        Someone always wins.\"""
+        total = (alice
+                 + bob)
+        if (
+            total >= 0
+            and alice >= bob
+        ):
+            # The first on the ballot.
+            return "Alice"
+        return "Bob"
+    """
+  stdout = """
+    biased: winner treats the two candidates differently.
+
+    winner(alice=0, bob=0) returns 'Alice'
+        5 |     total = (alice
+        6 |              + bob)
+        7 |     if (
+        8 |         total >= 0
+        9 |         and alice >= bob
+       10 |     ):
+       12 |         return "Alice"
+    Swapping the candidates leaves these counts the same, so it should also return 'Bob'.
+
+    """
+  expect check(source, "-i alice bob -o Alice Bob") == CommandResult { exit_code: 1, stdout }
+}
+
 test "a difference with no example is undecided, until the search reaches one" with scenarios {
   source = even.replace("a > b", "a > b or a == b == 80 - a")
   stdout = """
