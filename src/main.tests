@@ -1,4 +1,5 @@
 import server/scenarios { CommandResult, run_command }
+import ./layouts { Layout }
 import ./plain_python { PlainPython }
 import ./programs { Program, mirrored, mirrored_result }
 
@@ -411,6 +412,23 @@ test "whatever a random even function gives in Python is paired or listed" (seed
   for at, given in drawn.results(all) {
     times = if mirrored_result(given) == given { 1 } else { 0 }
     expect entries.count(entry => entry == "  line {runs[at].ending().line} {given}") == times
+  }
+}
+
+test "an example quotes just what ran, however the file is laid out" (seed: u64, by_sign: Bool)
+    with scenarios {
+  set_time_limit(120s)
+  layout = Layout(seed)
+  sign = if by_sign { " --by-sign" } else { "" }
+  answer = check(layout.source, "-f g0 -i a b -o 1 -1 --max-votes 6{sign}")
+  expect answer.exit_code != 2 or answer.stderr.ends_with("it raises an exception\n")
+
+  lines = answer.stdout.lines()
+  for at, line in lines {
+    if not line.starts_with("g0(") { continue }
+    below = lines[at + 1..]
+    end = below.find_where(other => not other.starts_with(" ")) else below.size
+    expect below[..end].join("\n") == layout.quotes("{line.cut(')').0})").join("\n")
   }
 }
 
