@@ -23,6 +23,9 @@ For a function with floats, these are about counts below 2^63.
 - `True`, `1` and `1.0` are three different outcomes.
 - There's one example for each line and outcome at which an unmatched branch ends. Other branches that end the same way aren't listed.
 - An even report has one entry for each line and unpaired outcome, ordered by line and then by the text that's shown. An ending is left out if the checker can tell that no counts reach it, as under `if a < 0`. Other verdicts have no list.
+- An example quotes a statement from its first line to its last, and an `if` or `elif` through the line of its colon. It quotes whole lines, so one may hold a statement that didn't run, as `if a: return 1` can. No line is quoted twice for one call.
+- Helpers are quoted in the file's order, each with the first line of its `def`. One that's only called in an exception's details isn't run, so it isn't quoted.
+- An undecided branch and an entry in the list name the first line of the last statement that ran in the function itself, even if a helper raised the exception.
 - If a function returns neither outcome of a pair, it's refused, as that's likely a misspelling. If it returns only one, it's checked, and the report says so.
 - A parameter with a default is still tried with every count, and a default that isn't a whole number is refused. So is a pair of inputs with two different defaults.
 - A function, constant or builtin that the file may bind again, as by `import *`, is refused.

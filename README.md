@@ -15,6 +15,8 @@ Say which parameters and which results belong to each candidate:
         3 |         return "Alice"
     Swapping the candidates leaves these counts the same, so it should also return 'Bob'.
 
+Each call in an example quotes the statements that ran: the function's own, and then those of each helper that ran, under its `def` line.
+
 Repeat `--inputs` (`-i`) or `--outcomes` (`-o`) for more pairs. What you don't pair, such as spoiled ballots or "tie", belongs to neither candidate.
 
     $ tmp/main examples/treasurer.py --function winner -i alice_first bob_first -i alice_second bob_second -o Alice Bob

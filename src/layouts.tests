@@ -93,6 +93,7 @@ fn Layout.arm(edit self, level: Int, indent: Str) {
     "(X and\n'éééééé:' != '#'):",
     "(X and 'éééééé:'\n):",
     "X and '''a:\n#''':",
+    "X and \\\n'''éé\né:''' != 'é':",
   ])
   condition = "{@number(level)} {@pick([">", ">=", "=="])} {@pick(["b", "1"])}"
   @put_noted(level, heading.replace("X", condition), " or ")
@@ -121,7 +122,11 @@ fn Layout.simple_statements(edit self, level: Int, indent: Str) {
     "assert X != 3, (\n'three')",
   ])
   leaves = indent.size > 2 and @choices.below(2) == 0
-  @put_noted(level, if leaves { @ending(level) } else { statement.replace("X", @number(level)) }, "; ")
+  @put_noted(
+    level,
+    if leaves { @ending(level) } else { statement.replace("X", @number(level)) },
+    "; ",
+  )
   @put("\n")
 }
 

@@ -138,8 +138,16 @@ fn examine(source: [u8], options: Options) -> Report {
   }
 
   unpaired = if findings.verdict() is :even { versions.unpaired(roles) } else { Set() }
-  source_lines = script.source_lines()
-  Report { name: function.name, source: source_lines, roles, notes, max_votes, findings, unpaired }
+  Report {
+    name: function.name,
+    source: script.source_lines(),
+    script,
+    roles,
+    notes,
+    max_votes,
+    findings,
+    unpaired,
+  }
 }
 
 fn give_up(message: Str) -> u8 {

@@ -2,13 +2,14 @@
 import printf
 import ./branches { Branch, Ending }
 import ./roles { Roles }
-import ./script { Run }
+import ./script { Run, Script }
 import ./search { Bias }
 import ./verdict { Findings }
 
 pub data Report {
   name: Text,          // the function's
   source: List<Text>,  // the file's lines
+  script: Script,
   roles: Roles,
   notes: List<Text>,
   max_votes: Size,
@@ -75,8 +76,7 @@ fn Report.run_lines(self, run: Run) -> List<Text> {
   var arguments = List<Text>()
   for at, parameter in @roles.parameters { arguments.push("{parameter}={run.votes[at]}") }
 
-  var numbers = copy run.lines[..]
-  numbers.dedup()
+  numbers = @script.quoted_lines(run.votes)
   ["{@name}({arguments.join(", ")}) {run.outcome}"] + numbers.map(number => @quote(number))
 }
 

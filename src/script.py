@@ -5,6 +5,7 @@ from __future__ import annotations
 import ast
 import builtins
 import codecs
+import copy
 import itertools
 import math
 import tokenize
@@ -35,8 +36,8 @@ MAX_DEPTH = 50
 # A helper is translated again at each call, so a short file can have any number of statements and expressions.
 MAX_PIECES = 100_000
 
-# The variable in which a call notes its lines. It isn't an identifier, so no script can name it.
-LINES = "<lines>"
+# The variable in which a call notes what it runs. It isn't an identifier, so no script can name it.
+NOTES = "<notes>"
 
 OPERATORS = {
     ast.Add: Operator.add,
@@ -69,9 +70,11 @@ class Script:
 
         # This comes second, so that only code that has been understood can be run.
         self.names = {"__builtins__": {name: getattr(builtins, name) for name in BUILTINS}, **module.constants}
-        helpers = [Runnable(notes_lines=False).visit(helper) for helper in module.helpers.values()]
-        tree = ast.Module([*helpers, Runnable(notes_lines=True).visit(definition)], type_ignores=[])
-        self.code = compile(ast.fix_missing_locations(tree), "script", "exec", dont_inherit=True, optimize=0)
+        definitions = [definition, *module.helpers.values()]
+
+        # The search makes many calls, so they note only what it takes to say where they end.
+        self.searching_code = compile_noting(definitions, {node: node.lineno for node in statements_of(definition)})
+        self.quoting_code = compile_noting(definitions, quotes_of(definition, module.helpers.values(), self.lines))
 
     @staticmethod
     def load(source: bytes, name: str | None, by_sign: bool) -> Script:
@@ -90,19 +93,26 @@ class Script:
         return [line.expandtabs(4) for line in self.lines]
 
     def run(self, elections: list[list[int]]) -> list[Run]:
+        return [Run(votes, lines[-1], outcome) for votes, lines, outcome in self.calls(self.searching_code, elections)]
+
+    def quoted_lines(self, votes: list[int]) -> list[int]:
+        [(_, quotes, _)] = self.calls(self.quoting_code, [votes])
+        lines = {(is_helper, line) for is_helper, first, last in set(quotes) for line in range(first, last + 1)}
+        return [line for _, line in sorted(lines)]
+
+    def calls(self, code, elections):
+        """Gives each election, with the notes that its call made and its outcome."""
         names = dict(self.names)
-        exec(self.code, names)
+        exec(code, names)
         function = names[self.translation.name]
-        runs = []
         for votes in elections:
-            lines = names[LINES] = []
+            notes = names[NOTES] = []
             try:
                 result = function(*votes)
             except Exception:
-                runs.append(Run(votes, lines, Outcome.error))
+                yield votes, notes, Outcome.error
             else:
-                runs.append(Run(votes, lines, Outcome.fixed(constant(result, may_overflow=True))))
-        return runs
+                yield votes, notes, Outcome.fixed(constant(result, may_overflow=True))
 
 
 def parse_literal(code: str | ast.expr) -> Constant | None:
@@ -462,30 +472,63 @@ class Translator:
         return Expression.comparison(self.expression(left), RELATIONS[type(relation)], self.expression(right))
 
 
+def statements_of(definition):
+    return [node for node in ast.walk(definition) if isinstance(node, ast.stmt) and node is not definition]
+
+
+def quotes_of(function, helpers, lines):
+    """What to quote for each node that runs: whether it's a helper's, and its first and last lines."""
+    quotes = {helper: (True, helper.lineno, helper.lineno) for helper in helpers}
+    for definition in [function, *helpers]:
+        for node in statements_of(definition):
+            last = colon_line(node.test, lines) if isinstance(node, ast.If) else node.end_lineno
+            quotes[node] = (definition is not function, node.lineno, last)
+        if ast.get_docstring(definition) is not None:
+            del quotes[definition.body[0]]
+    return quotes
+
+
+def colon_line(test, lines):
+    """The ast doesn't have the colon after a test, but there can be no string between the two."""
+    line = test.end_lineno
+    rest = lines[line - 1].encode()[test.end_col_offset :]
+    while b":" not in rest.partition(b"#")[0]:
+        line += 1
+        rest = lines[line - 1].encode()
+    return line
+
+
+def compile_noting(definitions, notes):
+    tree = ast.Module([Runnable(notes).visit(definition) for definition in definitions], type_ignores=[])
+    return compile(ast.fix_missing_locations(tree), "script", "exec", dont_inherit=True, optimize=0)
+
+
 class Runnable(ast.NodeTransformer):
-    """Can make each statement note its line, and removes the parts that Translator doesn't look at.
+    """Copies a function, without the parts that Translator doesn't look at.
 
     Those are annotations, defaults and the details of exceptions, and they could hold any code.
+    Each statement or function that has a constant in `notes` adds it to the call's notes as it starts.
     """
 
-    def __init__(self, notes_lines):
-        self.notes_lines = notes_lines
+    def __init__(self, notes):
+        self.notes = notes
 
     def visit_FunctionDef(self, node):
         parameters = [ast.arg(name) for name in parameters_of(node)]
-        node.args = ast.arguments(posonlyargs=parameters, args=[], kwonlyargs=[], kw_defaults=[], defaults=[])
-        node.returns = None
-        node.body = self.block(node.body)
-        return node
+        function = copy.copy(node)
+        function.args = ast.arguments(posonlyargs=parameters, args=[], kwonlyargs=[], kw_defaults=[], defaults=[])
+        function.returns = None
+        function.body = self.note(node) + self.block(node.body)
+        return function
 
     def block(self, statements):
-        block = []
-        for statement in statements:
-            if self.notes_lines:
-                append = ast.Attribute(ast.Name(LINES, ast.Load()), "append", ast.Load())
-                block.append(ast.Expr(ast.Call(append, [ast.Constant(statement.lineno)], [])))
-            block.append(self.visit(statement))
-        return block
+        return [part for statement in statements for part in [*self.note(statement), self.visit(statement)]]
+
+    def note(self, node):
+        if node not in self.notes:
+            return []
+        append = ast.Attribute(ast.Name(NOTES, ast.Load()), "append", ast.Load())
+        return [ast.Expr(ast.Call(append, [ast.Constant(self.notes[node])], []))]
 
     def generic_visit(self, node):
         return node  # Expressions are run just as they're written.

@@ -6,11 +6,10 @@ import ./syntax { Constant, Function, Refusal }
 // One function of a Python file, which uses only what syntax.stet can express.
 pub foreign type Script
 
-// One call of the function, with the lines of the statements that it ran.
-pub data Run { votes: List<Int>, lines: Lines, outcome: Outcome }
-pub type Lines = List<Int> where it.size > 0
+// One call of the function, with the line of the last of its own statements that ran.
+pub data Run { votes: List<Int>, line: Int, outcome: Outcome }
 
-pub fn Run.ending(self) -> Ending { Ending { line: @lines[@lines.size - 1], outcome: @outcome } }
+pub fn Run.ending(self) -> Ending { Ending { line: @line, outcome: @outcome } }
 
 // The count that a parameter has if a call leaves it out.
 pub data Default { line: Int, count: Integer }
@@ -26,6 +25,10 @@ pub port Scripts {
 
   // Calls the function once with each list of arguments. The rest of the file is never run.
   Script.run(self, elections: [List<Int>]) readonly -> List<Run>
+
+  // Calls it once, and returns each line of the statements that ran. The function's own come first,
+  // and then each helper's, after its `def` line.
+  Script.quoted_lines(self, votes: [Int]) readonly -> List<Int>
 
   // Reads a Python literal, such as `-1`, `None` or `'1'`.
   parse_literal(code: Str) readonly -> Constant?

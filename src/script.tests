@@ -174,10 +174,31 @@ test "a run gives the outcome and the lines that led to it" {
     by_sign: false,
   )
   expect script.run([[1, 0], [0, 1], [2, 2]]) == [
-    Run { votes: [1, 0], lines: [2, 3], outcome: :fixed(:text("A")) },
-    Run { votes: [0, 1], lines: [2, 4], outcome: :error },
-    Run { votes: [2, 2], lines: [2, 4], outcome: :fixed(:nothing) },
+    Run { votes: [1, 0], line: 3, outcome: :fixed(:text("A")) },
+    Run { votes: [0, 1], line: 4, outcome: :error },
+    Run { votes: [2, 2], line: 4, outcome: :fixed(:nothing) },
   ]
+  expect [[1, 0], [0, 1], [2, 2]].map(votes => script.quoted_lines(votes))
+    == [[2, 3], [2, 4], [2, 4]]
+}
+
+test "an `if` is quoted through its colon, in any encoding" {
+  (heading, letter) = each<(Str, List<u8>)>(
+    ("\u{feff}", [0xc3, 0xa9]),
+    ("# coding: latin-1", [0xe9]),
+    ("# coding: shift_jis", [0x83, 0x5c]),
+  )
+  word = concat(List.filled(9, letter))
+  end = each("\n", "\r\n", "\r")
+  source = concat([
+    heading,
+    "{end}def f():{end} if '",
+    word,
+    "':{end}  if ('",
+    word,
+    ":'{end}):{end}   pass",
+  ])
+  expect Script.load(source, none, by_sign: false).quoted_lines([]) == [3, 4, 5, 6]
 }
 
 test "a float that has overflowed can be a run's outcome, but not a literal" {
