@@ -311,6 +311,23 @@ test "a comparison function can be judged by its sign" with scenarios {
     .contains("compare(a=0, b=0) returns 1")
 }
 
+test "a fair function that returns 1.0, -1.0 or 0.0 is even by its sign" with scenarios {
+  source = even.replace("\"A\"", "1.0").replace("\"B\"", "-1.0").replace("\"tie\"", "0.0")
+  expect check(source, "-i a b -o 1 -1 --by-sign") == even_report(["line 6 returns 0"], notes: [
+    "Here 1 stands for any positive result, and -1 for any negative one.",
+  ])
+}
+
+test "fixed floats are compared exactly" with scenarios {
+  source = """
+    def winner(a, b):
+        if a == b:
+            return "A" if 9007199254740993 == 9007199254740992.0 or 0.5 > 0.75 else "tie"
+        return "A" if a > b else "B"
+    """
+  expect check(source) == even_report(["line 3 returns 'tie'"])
+}
+
 test "the search gets past a float that overflows" with scenarios {
   source = "def f(a, b):\n  x = a * 1e308 * 0\n  if x != x: return x\n  if a > 2: return 'A'"
   expect check(source).stdout.contains("f(a=2, b=0) returns nan")
