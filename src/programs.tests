@@ -357,6 +357,70 @@ test "each kind of result has the sign that it has in Python" {
   expect_branches_match_python(Program { body, by_sign: true }, elections(0))
 }
 
+// There's one branch, with no conditions, and it has Python's answer to each kind of comparison.
+fn expect_settled(x: Str, y: Str) {
+  tests = "x < y, x <= y, x == y, x != y, x >= y, x > y, not x, x in (y,), (x, 0) < (y, 0)"
+  drawn = Program { body: "x = {x}\ny = {y}\nreturn {tests}" }
+  function = drawn.script().function()
+  found = branches.find(function, function.parameters)
+  expect found.map(branch => "{branch.when}: {branch.ending.outcome}")
+    == ["True: {drawn.results([[0, 0, 0, 0, 0]])[0]}"]
+}
+
+test "two fixed numbers compare as they do in Python, even where a float would round" {
+  set_time_limit(120s)
+  numbers: List<Text> = [
+    "0",
+    "-0.0",
+    "5e-324",
+    "-5e-324",
+    "True",
+    "1.0",
+    "1.5",
+    "-1",
+    "-1.5",
+    "9007199254740993",
+    "9007199254740992.0",
+    "-9007199254740993",
+    "-9007199254740992.0",
+    "1e23",
+    "1{"0".repeat(23)}",
+    "1.7976931348623157e308",
+    "0x{"f".repeat(5000)}",
+  ]
+  expect_settled(each(numbers), each(numbers))
+}
+
+// A number that's worked out from no counts.
+fn Writer.fixed(edit self, depth: Int) -> Text {
+  if depth <= 0 {
+    return @pick([
+      "0", "-3", "True", "LIMIT", "9007199254740993", "0.0", "0.1", "-2.5", "WEIGHTS[2]",
+    ])
+  }
+
+  inner = @fixed(depth - 1)
+  match @choices.below(6) {
+    0 => "{@pick(["-", "+", "abs", "int", "round", "same"])}({inner})"
+    1 => "round({inner} / 4, {@pick(["1", "0", "-1"])})"
+    2 => "{@pick(["min", "max", "sum"])}(({inner}, {@fixed(0)}, {@fixed(0)}))"
+    else => "({inner} {@pick(["+", "-", "*", "/", "//", "%"])} {@fixed(depth - 1)})"
+  }
+}
+
+test "so do two that are worked out from fixed numbers" (seed: u64) {
+  set_time_limit(120s)
+  var writer = Writer { choices: random.new(seed), order: random.new(0) }
+  for _ in 0..10 {
+    (x, y) = (writer.fixed(2), writer.fixed(1))
+    expect_settled(x, y)
+
+    // Its nearest rival is the number that Python makes of it.
+    answer = Program { body: "return {x}" }.results([[0, 0, 0, 0, 0]])[0]
+    if answer.strip_prefix("returns ") is some(number) { expect_settled(x, number) }
+  }
+}
+
 fn expect_even_in_python(drawn: Program, all: [List<Int>]) {
   expect drawn.results(all.map(votes => mirrored(votes)))
     == drawn.results(all).map(answer => mirrored_result(answer))
