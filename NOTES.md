@@ -26,6 +26,7 @@ For a function with floats, these are about counts below 2^63.
 - An example quotes a statement from its first line to its last, and an `if` or `elif` through the line of its colon. It quotes whole lines, so one may hold a statement that didn't run, as `if a: return 1` can. No line is quoted twice for one call.
 - Helpers are quoted in the file's order, each with the first line of its `def`. One that's only called in an exception's details isn't run, so it isn't quoted.
 - An undecided branch and an entry in the list name the first line of the last statement that ran in the function itself, even if a helper raised the exception.
+- A comparison of two fixed numbers is true or false, exactly as in Python. That includes floats that are worked out from no counts, such as `-WIN` or `0.1 + 0.2`, though returning one of those is refused without `--by-sign`. `int` or `round` of one is a fixed whole number.
 - If a function returns neither outcome of a pair, it's refused, as that's likely a misspelling. If it returns only one, it's checked, and the report says so.
 - A parameter with a default is still tried with every count, and a default that isn't a whole number is refused. So is a pair of inputs with two different defaults.
 - A function, constant or builtin that the file may bind again, as by `import *`, is refused.

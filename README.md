@@ -45,7 +45,7 @@ Its parameters are whole numbers from 0 up, and it returns fixed values. Anythin
 - `abs`, `min`, `max`, `sum`, `int` and `round`
 - constants and other loop-free functions from the same file
 
-Floats are rounded, so their sums aren't reordered, and they often leave a function undecided. `a > total / 2` does, where `2 * a > total` can be matched. For a function with floats, "even" covers counts below 2^63.
+Floats are rounded, so their sums aren't reordered, and they often leave a function undecided. `a > total / 2` does, where `2 * a > total` can be matched. Two fixed numbers are compared exactly, even if they're floats. For a function with floats, "even" covers counts below 2^63.
 
 ## What's proved
 The proofs start from the function as src/script.py translates it, and stop at the findings, before they're worded. They take src/model.stet for what Python does, in a call that gives every argument.

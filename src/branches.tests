@@ -48,6 +48,11 @@ test "a tally isn't an outcome, and text isn't a number" {
   expect listed("return a < None") fails Refusal { line: some(2), .. }
 }
 
+// `-x` is followed as `0 - x`, which would lose the sign of a zero.
+test "a calculated float isn't an outcome, even if it's fixed" {
+  expect listed("x = 0.0\nreturn -x") fails Refusal { line: some(3), .. }
+}
+
 test "division rounds down, and raises an exception for zero" {
   expect listed("return -7 // 2 * 10 + -7 % 2") == ["True: line 2 returns -39"]
   expect listed("return 1 % 0") == ["True: line 2 raises an exception"]

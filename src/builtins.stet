@@ -3,7 +3,9 @@ import ./conditions { Conditions }
 import ./model
 import ./sums { Sum, Values }
 import ./syntax { Builtin, Operator, Relation }
-import ./values { Case, Value, calculate, compare, continues, gives, objects, only, refusal }
+import ./values {
+  Case, Value, calculate, compare, continues, gives, objects, only, refusal, work_out,
+}
 
 // No argument is an error.
 pub fn apply(builtin: Builtin, arguments: [Value], when: Conditions) -> List<Case> {
@@ -20,9 +22,16 @@ pub fn apply(builtin: Builtin, arguments: [Value], when: Conditions) -> List<Cas
     (:max, [:tuple(items)]) => best_of(items, :greater, when)
     (:max, [_, _, ..]) => best_of(arguments, :greater, when)
     (:sum, [:tuple(items)]) => add_up(items, when)
-    (:int | :round, [:fraction(code)]) => only(when, :whole(Sum.unknown("{builtin.name}({code})")))
+    (:int | :round, [:fraction(code, _)]) => {
+      fixed = work_out(arguments, numbers => "{builtin.name}({numbers[0]})")
+      if fixed is some(number) { return only(when, Value.of(number)) }
+      only(when, :whole(Sum.unknown("{builtin.name}({code})")))
+    }
     (:int | :round, [number]) if number.as_sum() is some(sum) => only(when, :whole(sum))
-    (:round, [:fraction(code), :whole(places)]) => only(when, :fraction("round({code}, {places})"))
+    (:round, [:fraction(code, _), :whole(places)]) => {
+      fixed = work_out(arguments, numbers => "round({numbers.join(", ")})")
+      only(when, :fraction("round({code}, {places})", fixed))
+    }
     (:is_in, [item, :tuple(items)]) => is_in(item, items, when)
     (:is_in, _) => fail refusal("`in` is only supported with a tuple")
     (:abs | :min | :max | :sum | :int | :round, _) =>
@@ -107,8 +116,9 @@ fn add_up(items: [Value], when: Conditions) -> List<Case> {
   }
 
   // Since Python 3.12, sum rounds floats differently from `+`.
-  if items.all(item => item.is_number()) and items.any(item => item is :fraction(_)) {
-    return only(when, :fraction("sum([{items.map(item => item.code()).join(", ")}])"))
+  if items.all(item => item.is_number()) and items.any(item => item is :fraction(_, _)) {
+    fixed = work_out(items, numbers => "sum([{numbers.join(", ")}])")
+    return only(when, :fraction("sum([{items.map(item => item.code()).join(", ")}])", fixed))
   }
 
   var cases = only(when, zero())

@@ -6,6 +6,7 @@ import ast
 import builtins
 import codecs
 import copy
+import functools
 import itertools
 import math
 import tokenize
@@ -121,6 +122,14 @@ def parse_literal(code: str | ast.expr) -> Constant | None:
     except Exception:  # It raises more kinds than its manual lists.
         return None
     return constant(value)
+
+
+@functools.lru_cache(maxsize=4096)  # Each branch that gets to an expression asks for it again.
+def work_out(code: str) -> Constant | None:
+    try:
+        return constant(eval(code, {}))
+    except (OverflowError, SyntaxError):  # Python won't read a number of thousands of digits.
+        return None
 
 
 def parse(source):

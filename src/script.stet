@@ -32,4 +32,8 @@ pub port Scripts {
 
   // Reads a Python literal, such as `-1`, `None` or `'1'`.
   parse_literal(code: Str) readonly -> Constant?
+
+  // Works out arithmetic on numbers that the checker has written, such as `round(0.25, 1)`. Returns
+  // none if it overflows.
+  work_out(code: Str) readonly -> Constant?
 }

@@ -1,7 +1,9 @@
 // Python's operators, on values that depend on vote counts that aren't known. Where the answer
 // depends on the counts, an operator returns a case for each possibility.
+import big { Integer }
 import ./conditions { Conditions }
 import ./model { Object }
+import ./script { Scripts }
 import ./sums { Sum, Values }
 import ./syntax { Constant, Operator, Refusal, Relation }
 
@@ -9,7 +11,8 @@ import ./syntax { Constant, Operator, Refusal, Relation }
 // out even after an error, so that a sum has the same cases whichever term comes first.
 pub type Value =
   | whole(Sum)
-  | fraction(Text)  // a float, known only by the Python that works it out
+  // A float has the Python that works it out, and its value if that uses no counts.
+  | fraction(code: Text, fixed: Constant?)
   | truth(Bool)
   | text(Text)
   | nothing
@@ -28,7 +31,7 @@ pub fn Value.of(constant: Constant) -> Value {
 
   match constant {
     :whole(number) => :whole(Sum.of(number))
-    :fraction(code) => :fraction(code)
+    :fraction(code) => :fraction(code, constant)
     :truth(is_true) => :truth(is_true)
     :text(text) => :text(text)
     :nothing => :nothing
@@ -36,7 +39,7 @@ pub fn Value.of(constant: Constant) -> Value {
   }
 }
 
-// Returns none for an error, or a value that depends on the counts.
+// Returns none for an error, a calculated float, or a value that depends on the counts.
 pub fn Value.as_constant(self) -> Constant? {
   claim every values: Values {
     if result is some(constant) { model.object_of(constant) == @object(values) }
@@ -44,7 +47,7 @@ pub fn Value.as_constant(self) -> Constant? {
 
   match self {
     :whole(sum) => :whole(try sum.as_constant())
-    :fraction(code) => if code.to_float() is not none { :fraction(code) } else { none }
+    :fraction(code, _) => if code.to_float() is not none { :fraction(code) } else { none }
     :truth(is_true) => :truth(is_true)
     :text(text) => :text(text)
     :nothing => :nothing
@@ -65,11 +68,11 @@ pub fn Value.as_sum(self) -> Sum? {
   match self {
     :whole(sum) => sum
     :truth(is_true) => Sum.of_int(if is_true { 1 } else { 0 })
-    :fraction(_) | :text(_) | :nothing | :tuple(_) | :error => none
+    :fraction(_, _) | :text(_) | :nothing | :tuple(_) | :error => none
   }
 }
 
-pub fn Value.is_number(self) -> Bool { self is :whole(_) | :fraction(_) | :truth(_) }
+pub fn Value.is_number(self) -> Bool { self is :whole(_) | :fraction(_, _) | :truth(_) }
 
 // How many tuples the innermost item is in.
 pub fn Value.depth(self) -> Int {
@@ -81,8 +84,21 @@ pub fn Value.depth(self) -> Int {
 pub fn Value.code(self) -> Text {
   require @is_number()
 
-  if self is :fraction(code) { return code }
+  if self is :fraction(code, _) { return code }
   (@as_sum() else panic("any other number is whole")).operand_text()
+}
+
+// Returns none for anything but a number that's the same whatever the counts.
+fn Value.fixed_number(self) -> Constant? {
+  if self is :fraction(_, fixed) { fixed } else { :whole(try @as_sum()?.as_constant()) }
+}
+
+// Has Python work out the code that `write` makes of some numbers. Returns none if any of them
+// isn't fixed, or the answer overflows, which overflow.stet sees to.
+pub fn work_out(operands: [Value], write: fn([Text]) -> Text) -> Constant? {
+  var numbers = List<Text>()
+  for operand in operands { numbers.push("{try operand.fixed_number()}") }
+  Scripts.work_out(write(numbers))
 }
 
 // The statement that's being followed fills in the line.
@@ -140,7 +156,8 @@ fn combine(left: Value, operator: Operator, right: Value, when: Conditions) -> L
 fn fraction_of(left: Value, operator: Operator, right: Value) -> Value {
   var operands = [left.code(), right.code()]
   if operator is :add | :multiply { operands.sort() }
-  :fraction("({operands[0]} {operator.symbol} {operands[1]})")
+  fixed = work_out([left, right], numbers => numbers.join(" {operator.symbol} "))
+  :fraction("({operands[0]} {operator.symbol} {operands[1]})", fixed)
 }
 
 fn divide_whole(x: Sum, y: Sum, wants_remainder: Bool, when: Conditions) -> List<Case> {
@@ -204,8 +221,7 @@ pub fn truth_of(value: Value, when: Conditions) -> List<Case> {
   }
 
   match value {
-    :fraction(code) if code.to_float() is some(number) => only(when, :truth(number != 0.0))
-    :whole(_) | :fraction(_) => compare(value, :not_equal, :whole(Sum.of_int(0)), when)
+    :whole(_) | :fraction(_, _) => compare(value, :not_equal, :whole(Sum.of_int(0)), when)
     :truth(_) | :error => only(when, value)
     :text(text) => only(when, :truth(not text.is_empty()))
     :nothing => only(when, :truth(false))
@@ -226,6 +242,10 @@ pub fn compare(left: Value, relation: Relation, right: Value, when: Conditions) 
     return compare_with_zero(x.minus(y), relation, when)
   }
 
+  if left.fixed_number() is some(x) and right.fixed_number() is some(y) {
+    return only(when, :truth(accepts(relation, order_of_numbers(x, y))))
+  }
+
   if left.is_number() and right.is_number() {
     return compare_with_zero(sign_of_difference(left.code(), right.code()), relation, when)
   }
@@ -241,8 +261,29 @@ pub fn compare(left: Value, relation: Relation, right: Value, when: Conditions) 
   only(when, :truth((left == right) == (relation is :equal)))
 }
 
-// How a float compares with another number is an unknown of its own, which is -1, 0 or 1. It has
-// the same name whichever side the float is on.
+// Python compares a whole number with a float exactly, and doesn't round it to a float first.
+fn order_of_numbers(left: Constant, right: Constant) -> Order {
+  (left_whole, left_rest) = split_at_point(left)
+  (right_whole, right_rest) = split_at_point(right)
+  if left_whole == right_whole {
+    order_of(left_rest, right_rest)
+  } else {
+    order_of(left_whole.compare(right_whole), 0)
+  }
+}
+
+// Both parts have the number's sign, and neither is rounded.
+fn split_at_point(number: Constant) -> (Integer, F64) {
+  match number {
+    :whole(whole) => (whole, 0.0)
+    :fraction(code) if code.to_float() is some(float) =>
+      (Integer.from_float(float) else panic("a constant is finite"), float - float.trunc())
+    else => panic("this is a number")
+  }
+}
+
+// Unless both are fixed, how a float compares with another number is an unknown of its own, which
+// is -1, 0 or 1. It has the same name whichever side the float is on.
 fn sign_of_difference(left: Str, right: Str) -> Sum {
   match order_of(left, right) {
     :below => Sum.unknown("cmp({left}, {right})")
@@ -347,7 +388,7 @@ fn compare_with_zero(sum: Sum, relation: Relation, when: Conditions) -> List<Cas
 pub spec fn Value.object(self, values: Values) -> Object {
   match self {
     :whole(sum) => :whole(sum.value(values))
-    :fraction(code) => :fraction(code)
+    :fraction(code, _) => :fraction(code)
     :truth(is_true) => :truth(is_true)
     :text(text) => :text(text)
     :nothing => :nothing

@@ -108,3 +108,14 @@ test "a function isn't even if a float overflows for only one candidate" {
   // This one takes about 1,800 votes, which is past the search.
   expect verdict("a, b", "x = int(a * 1e305)\n{fair}") == :undecided
 }
+
+test "a function isn't even if fixed numbers overflow for only one candidate" {
+  number = each(
+    "1e308 * 10",
+    "round(1.7e308, -308)",
+    "0.5 * 1{"0".repeat(400)}",
+    "0.5 * 0x{"f".repeat(5000)}",
+  )
+  body = "if a > b: return 'A' if int({number}) > 0 else 'A'\nif b > a: return 'B'"
+  expect verdict("a, b", body) == :biased
+}
