@@ -340,6 +340,56 @@ test "a float that may overflow is pointed out" with scenarios {
     == "A float may overflow on line 2, so no branch counts as matched."
 }
 
+test "a float that a helper returns from an inner block can overflow" with scenarios {
+  source = """
+    def weight(n):
+        if n > 0:
+            if n == 1:
+                return 1
+            else:
+                return 1e308
+        return 0
+
+    def winner(a, b):
+        x = int(a * weight(a))
+        if a == b:
+            return "tie"
+        return "A" if a > b else "B"
+    """
+  stdout = """
+    biased: winner treats the two candidates differently.
+    A float may overflow on line 10, so no branch counts as matched.
+
+    winner(a=2, b=0) raises an exception
+       10 |     x = int(a * weight(a))
+        1 | def weight(n):
+        2 |     if n > 0:
+        3 |         if n == 1:
+        6 |             return 1e308
+    With the candidates swapped it should raise one too, but
+    winner(a=0, b=2) returns 'B'
+       10 |     x = int(a * weight(a))
+       11 |     if a == b:
+       13 |     return "A" if a > b else "B"
+        1 | def weight(n):
+        2 |     if n > 0:
+        7 |     return 0
+
+    Undecided: nothing matches the branch that returns 'tie'
+       12 |         return "tie"
+    when a == 1 and a == b, and in 2 more cases.
+
+    Undecided: nothing matches the branch that returns 'A'
+       13 |     return "A" if a > b else "B"
+    when a == 1 and a > b, and in 2 more cases.
+
+    The search covered counts that add up to 4 or less. --max-votes takes it further.
+
+    """
+  expect check(source, "-f winner {a_and_b} --max-votes 4")
+    == CommandResult { exit_code: 1, stdout }
+}
+
 // One call in a report, such as `f(a1=1, a2=0, b1=0, b2=0, c=2) returns 'A'`.
 data PrintedCall { code: Text, votes: List<Int>, answer: Text }
 

@@ -1,4 +1,5 @@
 import ./samples
+import ./script { Script }
 
 // The body starts at line 2.
 fn line_in(body: Str) -> Int? { first_line(samples.load("a, b", body).function()) }
@@ -64,4 +65,30 @@ test "a large number is followed to where it overflows" {
     "x = (0, 1e300)[1]",
   )
   expect line_in("{setting}\nx *= a") == 2 + setting.lines().size
+}
+
+test "a large number is followed out of a helper, from any of its blocks" {
+  // Each of these runs X if n is 2.
+  forms: List<Text> = [
+    "if n > 1:\n  X",
+    "if n > 1:\n  X\nelse: return 1",
+    "if n < 2: return 1\nelse:\n  X",
+    "if n < 2: return 1\nelif n == 2:\n  X\nelse: return 0",
+  ]
+  var block: Text = each("return 1e300", "x = 1e300", "return large()")
+  for _ in 0..each(0, 1, 2) {
+    block = each(forms).replace("X", block.replace("\n", "\n  "))
+  }
+
+  source = """
+    def f(a, b): return a * weight(b)
+    def large(): return 1e300
+    def weight(n):
+      x = 0
+      {block.replace("\n", "\n  ")}
+      return x
+    """
+  script = Script.load(source, "f", by_sign: false)
+  expect "{script.run([[1 << 62, 2]])[0].outcome}" == "returns inf"
+  expect first_line(script.function()) == 1
 }
