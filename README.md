@@ -51,6 +51,7 @@ Floats are rounded, so their sums aren't reordered, and they often leave a funct
 The proofs start from the function as src/script.py translates it, and stop at the findings, before they're worded. They take src/model.stet for what Python does, in a call that gives every argument.
 - **"Even" is true, for whole numbers.** A function is only called even if, for all counts from 0 up, swapping the candidates swaps its outcome. This leaves out counts for which either call uses `/`, `//` or `%`, or calculates with, compares or tests a float.
 - For those counts, less is proved: the matching is right if the branches are, which means that the counts take just one branch each way round. What the checker assumes about a remainder is true of the real quotient.
+- **No result goes unmentioned, for whole numbers.** If a function is called even, whatever it gives for any counts from 0 up is either paired or listed. This leaves out counts that use division or floats, as above.
 - **No difference is dropped.** A branch for which swapping may not swap the outcome is undecided, or there's an example with its line and outcome. The verdict is "biased" exactly when there's an example, and otherwise "undecided" exactly when a branch is listed as undecided.
 - **Every example is real.** Each is checked as it's found, and it's proved that none gets past that check: both calls are answers from Python, the second has the swapped counts, and it doesn't have the swapped outcome.
 - The swap exchanges the inputs that you named and no others. It does the same for the pairs of outcomes that it's given. Swapping twice changes nothing.
@@ -60,6 +61,9 @@ The proofs start from the function as src/script.py translates it, and stop at t
 Most of these are tried on random functions, against plain Python running the untouched file. Those include `--by-sign`, two pairs of outcomes, and counts up to about 2^62.
 - Reading and translating the Python, `--by-sign` and the file's encoding included. That the model agrees with Python, and has an answer for any function without division or floats.
 - The branches of division and floats, and each branch's line. A quotient or a float is known by its text, and it's only tested that equal texts mean equal numbers.
+- That two fixed numbers compare as they do in Python, where either is a float.
+- That the list has the results of counts that use division or floats, and has no paired result. Its lines and its order.
+- That an example quotes the statements that ran, and no others. That's tried on random files with many layouts.
 - That a function isn't called even if a float could overflow in it, for counts below 2^63.
 - That a pair of inputs with different defaults is refused.
 - That code that isn't understood is refused with its line, and so is a name that the file may bind again. That the parts that aren't read are never run: annotations, defaults, an exception's details and the rest of the file.

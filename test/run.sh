@@ -39,8 +39,17 @@ districts() {
 
 districts 8
 expect 0 'even: f' $pairs -o 1 -1 --by-sign
+grep -qxF '  line 11 returns 0' report
 districts 25
 expect 2 'too large to check' $pairs -o 1 -1 --by-sign
+
+# A helper of nearly the largest size is quoted to its end.
+{
+  echo 'def beats(x, y):'
+  yes '  z = x' | head -n 49000
+  printf '  return z >= y\ndef f(a, b): return "A" if beats(a, b) else "B"\n'
+} > count.py
+expect 1 '49002 |   return z >= y' -f f -i a b -o A B --max-votes 2
 
 rm count.py
 expect 2 'no such file' -i a b -o A B
