@@ -4,30 +4,36 @@
 There are none.
 
 ## Rules that must always hold
-1. A function is never called even if some vote counts would show it to be biased.
+1. A function is never called even if some vote counts would show it to be biased, in a name or in a number.
 2. Every reported bias comes with vote counts for which swapping the candidates fails to swap the result.
 3. A difference with no such example is reported as undecided: never as a bias, and never as even.
-4. Reordering the terms of a whole-number sum never changes the verdict.
+4. Reordering the terms of a whole-number sum never changes the verdict, even inside a result.
 5. Code that the checker doesn't understand is refused, with its line, and is never run or skipped over.
-6. When a function is called even, every result that any counts can give is either paired or listed.
+6. When a function is called even, every result that any counts can give is either paired or listed. With `--names` or `--tallies`, "paired" means that it has a name, or is a tuple of nothing but tallies.
 7. Apart from docstrings and `def` lines, an example quotes every statement that ran in its call, and no other.
+8. Swapping a result changes only its names and the places of its tallies, and swapping it twice gives it back.
 
-For a function with floats, these are about counts below 2^63.
+For a function that has floats or writes a calculated number as text, these are about counts below 2^63.
 
 ## Other rules
 - A parameter that belongs to neither candidate, such as a quorum, is a whole number from 0 up too.
-- A function that returns a tally is refused, since nothing says whose tally it is.
+- Without `--names` or `--tallies`, a calculated result is refused, since nothing says whose number it is. With them, a calculated whole number that isn't a tally has to stay the same after the swap. A calculated float is refused either way.
+- `--names` and `--tallies` can't be given with `--outcomes` or `--by-sign`.
+- A name is a whole run of letters, and case matters. It's refused if it isn't one word, or is given twice.
+- A parameter that `--names` fills gets its name in every call, whatever its default, and isn't a count. It's refused if it doesn't exist, is named again there or in `--inputs`, or if the pair's other name has none.
+- `--tallies` does nothing to a result that lacks either item. A position that's negative, or given twice, is refused.
+- Text is built from text and whole numbers, by f-strings, `+` and `str`. A format is refused, and so is comparing or testing text that holds a calculated number.
 - By default the search tries the smallest elections, about 250,000 of them. That's up to 705 votes in all for two inputs, 47 for four and 20 for six.
 - Every exception is the same outcome, and belongs to neither candidate. Raising one for only one of them is a bias.
 - Annotations, what a `raise` raises and an `assert`'s message are neither read nor run, so they may hold any code but `yield` and `:=`, which would change the rest of the function.
 - `True`, `1` and `1.0` are three different outcomes.
-- There's one example for each line and outcome at which an unmatched branch ends. Other branches that end the same way aren't listed.
+- There's one example for each line and outcome at which an unmatched branch ends. Other branches that end the same way aren't listed. Outside an example a calculated number is shown as `<n>`, and outcomes that are shown alike count as one.
 - An even report has one entry for each line and unpaired outcome, ordered by line and then by the text that's shown. An ending is left out if the checker can tell that no counts reach it, as under `if a < 0`. Other verdicts have no list.
 - An example quotes a statement from its first line to its last, and an `if` or `elif` through the line of its colon. It quotes whole lines, so one may hold a statement that didn't run, as `if a: return 1` can. No line is quoted twice for one call.
 - Helpers are quoted in the file's order, each with the first line of its `def`. One that's only called in an exception's details isn't run, so it isn't quoted.
 - An undecided branch and an entry in the list name the first line of the last statement that ran in the function itself, even if a helper raised the exception.
 - A comparison of two fixed numbers is true or false, exactly as in Python. That includes floats that are worked out from no counts, such as `-WIN` or `0.1 + 0.2`, though returning one of those is refused without `--by-sign`. `int` or `round` of one is a fixed whole number.
-- If a function returns neither outcome of a pair, it's refused, as that's likely a misspelling. If it returns only one, it's checked, and the report says so.
+- If a function returns neither outcome of a pair, it's refused, as that's likely a misspelling. If it returns only one, it's checked, and the report says so. The same goes for a pair of names. It's also refused if no result has both items of a `--tallies`.
 - A parameter with a default is still tried with every count, and a default that isn't a whole number is refused. So is a pair of inputs with two different defaults.
 - A function, constant or builtin that the file may bind again, as by `import *`, is refused.
 - If a float may overflow, no branch counts as matched, so the function is biased or undecided. That's judged from the sizes of the numbers alone, even if a test such as `if a < 100` rules it out.
