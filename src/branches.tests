@@ -85,8 +85,47 @@ test "an operation that isn't understood is refused, with its line" {
     "x = sum((a,), b)",
     "x = (a,) + (b,)",
     "x = 'AB'[0]",
+    "x = 'A' + a",
+    "x = +'A'",
+    "x = 'A' - 'B'",
+    "x = '%d' % a",
+    "x = sum(('A', 'B'))",
+    "x = str()",
+    "x = str(a / 2)",
+    "x = f'\{0.5}'",
+    "x = f'\{a > 1}'",
+    "x = f'\{None}'",
+    "x = f'\{a, b}'",
   )
   expect listed("if a > b:\n  {statement}\nreturn 'A'") fails Refusal { line: some(3), .. }
+}
+
+test "text is built from text and whole numbers" {
+  expect listed("x = 'A' if a else 'B'\nx += f' by \{LIMIT - 5}' + str(a - a)\nreturn f'\{x}!'")
+    .has("a == 0: line 4 returns 'B by -20!'")
+  expect listed("x = f'A by \{a - b}'\nreturn (x, 'A')[1]") == ["True: line 3 returns 'A'"]
+  expect listed("return f'A by \{a - b}'") fails Refusal { line: some(2), .. }
+}
+
+test "text that holds a calculated number can't be compared or tested" {
+  statement = each(
+    "if x: pass",
+    "assert x",
+    "y = not x",
+    "y = x or 'A'",
+    "y = x == x",
+    "y = 'A' < x",
+    "y = x != 1",
+    "y = x is None",
+    "y = x in ('A', 'B')",
+    "y = 'A' in (x,)",
+    "y = (a, x) > (b, 'A')",
+    "y = max('A', x)",
+  )
+  expect listed("x = 'by ' + str(a)\n{statement}") fails Refusal {
+    line: some(3),
+    message: "text that holds a calculated number can't be compared or tested",
+  }
 }
 
 test "a helper with a builtin's name is followed in its place" {

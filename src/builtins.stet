@@ -3,6 +3,7 @@ import ./conditions { Conditions }
 import ./model
 import ./sums { Sum, Values }
 import ./syntax { Builtin, Operator, Relation }
+import ./templates { Template }
 import ./values {
   Case, Value, calculate, compare, continues, gives, objects, only, refusal, work_out,
 }
@@ -32,6 +33,9 @@ pub fn apply(builtin: Builtin, arguments: [Value], when: Conditions) -> List<Cas
       fixed = work_out(arguments, numbers => "round({numbers.join(", ")})")
       only(when, :fraction("round({code}, {places})", fixed))
     }
+    (:str, [:text(text)]) => only(when, :text(text))
+    (:str, [:whole(number)]) => only(when, :text(Template.of_number(number)))
+    (:str, _) => fail refusal("text can only be built from text and whole numbers")
     (:is_in, [item, :tuple(items)]) => is_in(item, items, when)
     (:is_in, _) => fail refusal("`in` is only supported with a tuple")
     (:abs | :min | :max | :sum | :int | :round, _) =>

@@ -9,7 +9,7 @@ pub spec type Object =
   | whole(Int)
   | fraction(Text)
   | truth(Bool)
-  | text(Text)
+  | text(List<u8>)
   | nothing
   | tuple(List<Object>)
   | error
@@ -19,7 +19,7 @@ pub spec fn object_of(constant: Constant) -> Object {
     :whole(number) => :whole(number.value())
     :fraction(code) => :fraction(code)
     :truth(is_true) => :truth(is_true)
-    :text(text) => :text(text)
+    :text(text) => :text(text.bytes)
     :nothing => :nothing
     :tuple(items) => :tuple(items.map(item => object_of(item)))
   }
@@ -35,6 +35,9 @@ pub spec fn Object.number(self) -> Int? {
 
 pub spec fn calculate(left: Object, operator: Operator, right: Object) -> Object? {
   if left is :error or right is :error { return :error }
+  if left is :text(front) and operator is :add and right is :text(back) {
+    return :text(front + back)
+  }
 
   x = try left.number()
   y = try right.number()
@@ -126,6 +129,8 @@ pub spec fn apply(builtin: Builtin, arguments: [Object]) -> Object? {
     (:max, [:tuple(items)]) => best_of(items, :greater)
     (:max, [_, _, ..]) => best_of(arguments, :greater)
     (:sum, [:tuple(items)]) => add_up(items)
+    (:str, [:text(text)]) => :text(text)
+    (:str, [:whole(number)]) => :text(signed_decimal(number))
     (:is_in, [item, :tuple(items)]) => is_in(item, items)
     else => none
   }

@@ -106,6 +106,7 @@ fn apply(builtin: Builtin, arguments: [Bound], line: Int) -> Bound {
     (:int | :round, _) => Bound.whole(total(arguments).largest)
     (:sum, _) => checked(total(arguments), line)
     (:abs | :min | :max, _) => any_of(arguments)
+    (:str, _) => Bound.zero()
     (:is_in, _) => Bound.truth()
   }
 }

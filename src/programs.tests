@@ -340,6 +340,8 @@ test "each kind of statement means what it does in Python" {
     "return ('A', 'B')[(a1 > b1) * 2 - (a2 > b2) * 3]",
     "return max(a1 > b1, 1), min(0, a2 > b2)",
     "return WEIGHTS",
+    "x = 'é' if a1 else ''\nx += f'\{\{\{x}}}\{cmp(a2, b2)}' 'z' + str(LIMIT)\nreturn x, f'', str(x)",
+    "return f'\{cmp(a1, b1)}' < '0', not str('')",
     "return a1 < b1, a1 <= b1, a1 == b1, a1 != b1, a1 >= b1, a1 > b1",
     "return abs(a1 - b1) > 1, sum([a1, True, -b1]) > sum(())",
   )

@@ -56,7 +56,7 @@ RELATIONS = {
     ast.GtE: Relation.at_least,
     ast.Gt: Relation.greater,
 }
-BUILTINS = {name: getattr(Builtin, name) for name in ["abs", "min", "max", "sum", "int", "round"]}
+BUILTINS = {name: getattr(Builtin, name) for name in ["abs", "min", "max", "sum", "int", "round", "str"]}
 
 
 class Script:
@@ -406,6 +406,12 @@ class Translator:
                     return self.variable(node, name)
                 case ast.Tuple(items):
                     return Expression.tuple(self.expressions(items))
+                case ast.JoinedStr(parts):
+                    return Expression.arithmetic(literal(""), [self.step(ast.Add(), part) for part in parts])
+                case ast.FormattedValue(value, conversion=-1, format_spec=None):
+                    return Expression.builtin(Builtin.str, [self.expression(value)])
+                case ast.FormattedValue(value):  # Before Python 3.12, its own line is where the whole string starts.
+                    raise Refusal(value.lineno, "a format, such as `{x:.1f}` or `{x!r}`, isn't supported")
                 case ast.Subscript(items, position):
                     return Expression.item(self.expression(items), self.expression(position))
                 case ast.Call(ast.Name(name), arguments, keywords=[]) if name not in self.locals:

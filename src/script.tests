@@ -83,7 +83,11 @@ test "each kind of expression that isn't understood is refused, wherever it is" 
     "1j",
     "b'A'",
     "...",
-    "f'\{a}'",
+    "f'\{a:.1f}'",
+    "f'\{a:}'",
+    "f'\{a!r}'",
+    "f'\{a=}'",
+    "f'\{a ** b}'",
     "[a]",
     "\{a}",
     "\{a: b}",
@@ -119,6 +123,17 @@ test "each kind of expression that isn't understood is refused, wherever it is" 
   source = "def g(x): pass\ndef f(a, b):\n  {statement.replace("X", "({expression})")}"
   answer = refusal(source, "f")
   expect answer.starts_with("3: ") and not answer.contains("valid Python")
+}
+
+test "a format is refused with its own line, in text of several lines" {
+  expect refusal("def f(a, b):\n  return (f'\{a} to '\n    f'\{b:.1f}')")
+    == "3: a format, such as `\{x:.1f}` or `\{x!r}`, isn't supported"
+}
+
+test "`str` may be replaced, but that doesn't change an f-string" {
+  expect refusal("str = repr\ndef f(a, b): return str(1)").starts_with("1: `str` may be changed")
+  script = Script.load("str = repr\ndef f(a, b): return f'\{1}'", none, by_sign: false)
+  expect script.run([[0, 0]])[0].outcome == :fixed(:text("1"))
 }
 
 test "a heading that isn't understood is refused" {

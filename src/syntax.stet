@@ -34,7 +34,7 @@ pub table Operator | symbol: Str | divides: Bool {
 }
 
 pub type Relation = less | at_most | equal | not_equal | at_least | greater
-pub type Builtin = abs | min | max | sum | int | round | is_in
+pub type Builtin = abs | min | max | sum | int | round | str | is_in
 
 pub data Step { operator: Operator, operand: Expression }
 

@@ -6,6 +6,7 @@ import ./model { Object }
 import ./script { Scripts }
 import ./sums { Sum, Values }
 import ./syntax { Constant, Operator, Refusal, Relation }
+import ./templates { Template }
 
 // An exception is the value `error`, which spreads to whatever uses it. Both operands are worked
 // out even after an error, so that a sum has the same cases whichever term comes first.
@@ -14,7 +15,7 @@ pub type Value =
   // A float has the Python that works it out, and its value if that uses no counts.
   | fraction(code: Text, fixed: Constant?)
   | truth(Bool)
-  | text(Text)
+  | text(Template)
   | nothing
   | tuple(List<Value>)
   | error
@@ -33,7 +34,7 @@ pub fn Value.of(constant: Constant) -> Value {
     :whole(number) => :whole(Sum.of(number))
     :fraction(code) => :fraction(code, constant)
     :truth(is_true) => :truth(is_true)
-    :text(text) => :text(text)
+    :text(text) => :text(Template { start: text })
     :nothing => :nothing
     :tuple(items) => :tuple(items.map(item => Value.of(item)))
   }
@@ -49,7 +50,7 @@ pub fn Value.as_constant(self) -> Constant? {
     :whole(sum) => :whole(try sum.as_constant())
     :fraction(code, _) => if code.to_float() is not none { :fraction(code) } else { none }
     :truth(is_true) => :truth(is_true)
-    :text(text) => :text(text)
+    :text(text) => :text(try text.as_fixed())
     :nothing => :nothing
     :tuple(items) => {
       var constants = List<Constant>()
@@ -111,8 +112,12 @@ pub fn calculate(left: Value, operator: Operator, right: Value, when: Conditions
   }
 
   if left is :error or right is :error { return only(when, :error) }
+  if left is :text(front) and operator is :add and right is :text(back) {
+    return only(when, :text(front.plus(back)))
+  }
+
   if not (left.is_number() and right.is_number()) {
-    fail refusal("arithmetic is only supported on numbers")
+    fail refusal("arithmetic is only supported on numbers, apart from `+` of two texts")
   }
 
   if not operator.divides { return combine(left, operator, right, when) }
@@ -212,6 +217,12 @@ fn quotient_of(x: Sum, y: Sum) -> Sum {
   }
 }
 
+fn check_testable(value: Value) {
+  if value is :text(text) and text.as_fixed() is none {
+    fail refusal("text that holds a calculated number can't be compared or tested")
+  }
+}
+
 // Each case is true, false or an error, as `if value:` would find it.
 pub fn truth_of(value: Value, when: Conditions) -> List<Case> {
   claim every values: Values {
@@ -220,10 +231,11 @@ pub fn truth_of(value: Value, when: Conditions) -> List<Case> {
     }
   }
 
+  check_testable(value)
   match value {
     :whole(_) | :fraction(_, _) => compare(value, :not_equal, :whole(Sum.of_int(0)), when)
     :truth(_) | :error => only(when, value)
-    :text(text) => only(when, :truth(not text.is_empty()))
+    :text(text) => only(when, :truth(not text.start.is_empty()))
     :nothing => only(when, :truth(false))
     :tuple(items) => only(when, :truth(not items.is_empty()))
   }
@@ -250,8 +262,10 @@ pub fn compare(left: Value, relation: Relation, right: Value, when: Conditions) 
     return compare_with_zero(sign_of_difference(left.code(), right.code()), relation, when)
   }
 
+  check_testable(left)
+  check_testable(right)
   if left is :text(x) and right is :text(y) {
-    return only(when, :truth(accepts(relation, order_of(x, y))))
+    return only(when, :truth(accepts(relation, order_of(x.start, y.start))))
   }
 
   if left is :tuple(x) and right is :tuple(y) { return compare_tuples(x, relation, y, when) }
@@ -390,7 +404,7 @@ pub spec fn Value.object(self, values: Values) -> Object {
     :whole(sum) => :whole(sum.value(values))
     :fraction(code, _) => :fraction(code)
     :truth(is_true) => :truth(is_true)
-    :text(text) => :text(text)
+    :text(text) => :text(text.filled(values))
     :nothing => :nothing
     :tuple(items) => :tuple(items.map(item => item.object(values)))
     :error => :error
