@@ -22,7 +22,7 @@ For a function that has floats or writes a calculated number as text, these are 
 - A name is a whole run of letters, and case matters. It's refused if it isn't one word, or is given twice.
 - A parameter that `--names` fills gets its name in every call, whatever its default, and isn't a count. It's refused if it doesn't exist, is named again there or in `--inputs`, or if the pair's other name has none.
 - `--tallies` does nothing to a result that lacks either item. A position that's negative, or given twice, is refused.
-- Text is built from text and whole numbers, by f-strings, `+` and `str`. A format is refused, and so is comparing or testing text that holds a calculated number.
+- Text is built from text and whole numbers, by f-strings, `+` and `str`. `True`, `None`, a float or a tuple in it is refused. So is any format, even `{x:d}`, `{x!r}` or `{x=}`, and so is comparing or testing text that holds a calculated number.
 - By default the search tries the smallest elections, about 250,000 of them. That's up to 705 votes in all for two inputs, 47 for four and 20 for six.
 - Every exception is the same outcome, and belongs to neither candidate. Raising one for only one of them is a bias.
 - Annotations, what a `raise` raises and an `assert`'s message are neither read nor run, so they may hold any code but `yield` and `:=`, which would change the rest of the function.
@@ -36,7 +36,7 @@ For a function that has floats or writes a calculated number as text, these are 
 - If a function returns neither outcome of a pair, it's refused, as that's likely a misspelling. If it returns only one, it's checked, and the report says so. The same goes for a pair of names. It's also refused if no result has both items of a `--tallies`.
 - A parameter with a default is still tried with every count, and a default that isn't a whole number is refused. So is a pair of inputs with two different defaults.
 - A function, constant or builtin that the file may bind again, as by `import *`, is refused.
-- If a float may overflow, no branch counts as matched, so the function is biased or undecided. That's judged from the sizes of the numbers alone, even if a test such as `if a < 100` rules it out.
+- If a float may overflow, no branch counts as matched, so the function is biased or undecided. That's judged from the sizes of the numbers alone, even if a test such as `if a < 100` rules it out. The same goes for a number that's written as text and may have more than 4,300 digits, as Python then raises an exception.
 - A file is refused if its encoding changes what ASCII characters mean, as UTF-7 does.
 - Code that's nested more than 50 deep is refused, and so is code that builds a tuple that deep.
 - A function is refused as too large if it has more than 100,000 statements and expressions once its helpers are written out, or if its branches take more than 256 MB or a minute to find, which is about 10,000 of them.

@@ -122,8 +122,8 @@ fn examine(source: [u8], options: Options) -> Report {
     notes.push("Here 1 stands for any positive result, and -1 for any negative one.")
   }
 
-  if versions.overflow_line is some(line) {
-    notes.push("A float may overflow on line {line}, so no branch counts as matched.")
+  if versions.overflow is some(risk) {
+    notes.push("{risk.danger.warning} on line {risk.line}, so no branch counts as matched.")
   }
 
   shared = roles.shared_inputs()

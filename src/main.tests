@@ -340,6 +340,15 @@ test "a float that may overflow is pointed out" with scenarios {
     == "A float may overflow on line 2, so no branch counts as matched."
 }
 
+// Python raises an exception for A's count from 100 up, and never for B's.
+test "a number that may be too long to write is pointed out" with scenarios {
+  source = even.replace("b):", "b):\n    x = str(a * 1{"0".repeat(4298)})")
+  answer = check(source, "{a_and_b} --max-votes 9")
+  expect answer.exit_code == 3
+  expect answer.stdout.lines()[1]
+    == "A number may be too long to write as text on line 2, so no branch counts as matched."
+}
+
 test "a float that a helper returns from an inner block can overflow" with scenarios {
   source = """
     def weight(n):

@@ -2,7 +2,7 @@
 import ./branches { Branch, Ending, Outcome }
 import ./conditions { Conditions }
 import ./model { Object }
-import ./overflow
+import ./overflow { Overflow }
 import ./roles { Roles }
 import ./sums { Sum, Values }
 import ./syntax { Constant, Function }
@@ -11,7 +11,7 @@ pub data Versions {
   original: List<Branch>,
   swapped: List<Branch>,  // with each candidate given the other's inputs
   given: Conditions,      // what's true of any vote counts
-  overflow_line: Int?,    // where a float may overflow, which the branches don't show
+  overflow: Overflow?,    // where a number may overflow, which the branches don't show
 }
 
 pub fn Versions.of(function: Function, roles: Roles) -> Versions {
@@ -27,7 +27,7 @@ pub fn Versions.of(function: Function, roles: Roles) -> Versions {
     original: branches.find(function, function.parameters),
     swapped: branches.find(function, swapped_names),
     given: Conditions.always().assuming_all(counts) else panic("every count can be zero"),
-    overflow_line: overflow.first_line(function),
+    overflow: overflow.find(function),
   }
 }
 
@@ -35,7 +35,7 @@ pub fn Versions.of(function: Function, roles: Roles) -> Versions {
 pub fn Versions.unmatched(self, roles: Roles) -> List<Branch> {
   claim every branch in @original { result.has(branch) or @swaps_outcome(branch, roles) }
 
-  @original.filter(branch => @overflow_line is not none or not @has_match(branch, roles))
+  @original.filter(branch => @overflow is not none or not @has_match(branch, roles))
 }
 
 // A branch is matched by one with the same conditions and the swapped outcome. The two versions may

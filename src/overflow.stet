@@ -1,20 +1,29 @@
 // Looks for a float that may overflow. The branches take every float for an ordinary number, but
-// one that's too large raises an exception, or becomes an inf and then perhaps a nan.
+// one that's too large raises an exception, or becomes an inf and then perhaps a nan. A whole
+// number that's too long to write as text raises an exception too.
 import big { Integer, Nat }
 import ./syntax { Builtin, Constant, Expression, Function, Operator, Statement, Target }
 
-// Returns the first line on which a float may overflow, for counts below 2^63. This ignores the
+// Returns the first place where a number may overflow, for counts below 2^63. This ignores the
 // function's tests, so it may name a line that's safe.
-pub fn first_line(function: Function) -> Int? {
+pub fn find(function: Function) -> Overflow? {
   count = Bound.whole(Nat.from_u64(1).shl(63))
-  _ = call(function, List.filled(function.parameters.size, count)) catch e { return e.line }
+  _ = call(function, List.filled(function.parameters.size, count)) catch e { return e }
   none
 }
 
-type Overflow { line: Int }
+pub data Overflow { line: Int, danger: Danger }
+
+pub table Danger | warning: Str {
+  float          | "A float may overflow"
+  text           | "A number may be too long to write as text"
+}
 
 // Floats go up to twice 2^1023, which leaves room for any rounding on the way.
 const safe_bits = 1023
+
+// Python writes a number of up to 4,300 digits.
+const too_long = Nat.from_u64(10).pow(4300)
 
 // A float has 53 binary digits, and none more than 1,074 places after the point.
 const float_digits = 53
@@ -27,9 +36,9 @@ data Bound {
   may_be_float: Bool,
 }
 
-// Numbers that are past the safe size are all alike, so they're kept from growing.
+// Numbers that are too large for a float and for text are all alike, so they're kept from growing.
 fn Bound.new(take largest: Nat, places: Size, may_be_float: Bool) -> Bound {
-  if largest.bit_length() > safe_bits { largest = Nat.from_u64(1).shl(safe_bits) }
+  if largest.compare(too_long) > 0 { largest = too_long }
   Bound { largest, places: min(places, max_places), may_be_float }
 }
 
@@ -94,7 +103,7 @@ fn calculate(x: Bound, operator: Operator, y: Bound, line: Int) -> Bound {
 }
 
 fn checked(take bound: Bound, line: Int) -> Bound {
-  if bound.may_be_float and bound.is_too_large() { fail Overflow { line } }
+  if bound.may_be_float and bound.is_too_large() { fail Overflow { line, danger: :float } }
   bound
 }
 
@@ -106,6 +115,7 @@ fn apply(builtin: Builtin, arguments: [Bound], line: Int) -> Bound {
     (:int | :round, _) => Bound.whole(total(arguments).largest)
     (:sum, _) => checked(total(arguments), line)
     (:abs | :min | :max, _) => any_of(arguments)
+    (:str, [x]) if x.largest == too_long => fail Overflow { line, danger: :text }
     (:str, _) => Bound.zero()
     (:is_in, _) => Bound.truth()
   }

@@ -2,7 +2,7 @@ import ./samples
 import ./script { Script }
 
 // The body starts at line 2.
-fn line_in(body: Str) -> Int? { first_line(samples.load("a, b", body).function()) }
+fn line_in(body: Str) -> Int? { find(samples.load("a, b", body).function())?.line }
 
 test "the floats of an ordinary count can't overflow" {
   body = each(
@@ -90,5 +90,13 @@ test "a large number is followed out of a helper, from any of its blocks" {
     """
   script = Script.load(source, "f", by_sign: false)
   expect "{script.run([[1 << 62, 2]])[0].outcome}" == "returns inf"
-  expect first_line(script.function()) == 1
+  expect find(script.function())?.line == 1
+}
+
+test "a number that may be too long to write is found, and no shorter one" {
+  zeros = each(0, 400, 4281, 4282)
+  script = samples.load("a, b", "x = a * 1{"0".repeat(zeros)}\nreturn {each("str(x)", "f'\{-x}'")}")
+  raises = script.run([[Int.max_value(), 0]])[0].outcome is :error
+  expect raises == (zeros == 4282)
+  expect find(script.function()) == if raises { Overflow { line: 3, danger: :text } } else { none }
 }
