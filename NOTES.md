@@ -19,7 +19,7 @@ For a function that has floats or writes a calculated number as text, these are 
 - A parameter that belongs to neither candidate, such as a quorum, is a whole number from 0 up too.
 - Without `--names` or `--tallies`, a calculated result is refused, since nothing says whose number it is. With them, a calculated whole number that isn't a tally has to stay the same after the swap. A calculated float is refused either way.
 - `--names` and `--tallies` can't be given with `--outcomes` or `--by-sign`.
-- A name is a whole run of letters, and case matters. It's refused if it isn't one word, or is given twice.
+- A name is a whole run of letters, and case matters. An accent or a vowel sign belongs to the letter before it, and two ways to encode one, as in Zoë, are two names. A name is refused if it isn't one word, or is given twice.
 - A parameter that `--names` fills gets its name in every call, whatever its default, and isn't a count. It's refused if it doesn't exist, is named again there or in `--inputs`, or if the pair's other name has none.
 - `--tallies` does nothing to a result that lacks either item. A position that's negative, or given twice, is refused.
 - Text is built from text and whole numbers, by f-strings, `+` and `str`. `True`, `None`, a float or a tuple in it is refused. So is any format, even `{x:d}`, `{x!r}` or `{x=}`, and so is comparing or testing text that holds a calculated number.

@@ -23,6 +23,13 @@ Outcome is Shown {
   }
 }
 
+pub fn Outcome.value(self) -> Value {
+  match self {
+    :fixed(constant) => Value.of(constant)
+    :error => :error
+  }
+}
+
 pub spec fn Outcome.object(self) -> Object {
   match self {
     :fixed(constant) => model.object_of(constant)

@@ -1,10 +1,11 @@
-// even-treatment FILE --inputs FIRST SECOND --outcomes FIRST SECOND
+// even-treatment FILE --inputs FIRST SECOND (--outcomes | --names) FIRST SECOND
 import cli
 import io
 import printf
 import tasks
 import ./branches { Branch }
 import ./matching { Versions }
+import ./parts { Parts }
 import ./report { Report }
 import ./roles { RoleError, Roles }
 import ./script { Default, Script, Scripts }
@@ -20,15 +21,21 @@ data Options {
   function: Text?,               // the function to check, if the file has several
   inputs: List<(Text, Text)>,    // a parameter of each candidate's
   outcomes: List<(Text, Text)>,  // a result for each candidate
+  names: List<(Text, Text)>,     // a name to exchange throughout a result
   by_sign: Bool,                 // treat a positive result as 1, and a negative one as -1
   max_votes: Size?,              // try elections of up to N votes in all
-} where inputs.size > 0 and outcomes.size > 0, "give both --inputs and --outcomes"
+}
+  where inputs.size > 0 and outcomes.size + names.size > 0,
+    "give --inputs, and either --outcomes or --names",
+    names.size == 0 or (outcomes.size == 0 and not by_sign),
+    "--names can't be given with --outcomes or --by-sign"
 
 Options is cli.Cli {
   file as "FILE",
   function as "-f --function NAME",
   inputs as "-i --inputs FIRST SECOND",
   outcomes as "-o --outcomes FIRST SECOND",
+  names as "--names FIRST SECOND",
   max_votes as "--max-votes N"
 }
 
@@ -43,20 +50,29 @@ table exit_code(verdict: Verdict) -> u8 {
 // A word that isn't a Python literal is a string, so that `A` needs no quotes.
 fn parse_outcome(word: Str) -> Constant { Scripts.parse_literal(word) else :text(word) }
 
-// A misspelled outcome would look like a bias. If the function gives neither of a pair, that's
-// surely the cause. If it gives only one, it may really never let the other candidate win.
+// A misspelled outcome or name would look like a bias. If the function gives neither of a pair,
+// that's surely the cause. If it gives only one, it may really never let the other candidate win.
 fn note_missing(first: Constant, second: Constant, all: [Branch]) -> Text? {
   given = Set.of(all.map(branch => branch.ending.outcome))
   missing = [first, second].filter(constant => not given.has(:fixed(constant)))
-  if missing.size == 2 {
-    others = given.map(outcome => "{outcome}").join(", or ")
-    fail Refusal {
-      line: none,
-      message: "the function never returns {first} or {second}: it {others}",
-    }
-  }
+  if missing.size == 2 { fail never_does("returns {first} or {second}", all) }
 
   "It never returns {try missing.first()}. Check the spelling in --outcomes."
+}
+
+fn note_unnamed(first: Str, second: Str, parts: Parts, all: [Branch]) -> Text? {
+  missing = [first, second].filter(name => {
+    not all.any(branch => parts.names_in(branch.ending.outcome.value()).has(name))
+  })
+
+  if missing.size == 2 { fail never_does("names {first} or {second}", all) }
+
+  "It never names {try missing.first()}. Check the spelling in --names."
+}
+
+fn never_does(what: Str, all: [Branch]) -> Refusal {
+  others = Set.of(all.map(branch => "{branch.ending.outcome}")).keys().join(", or ")
+  Refusal { line: none, message: "the function never {what}: it {others}" }
 }
 
 // The branches are those of a call that gives every count, but a script may leave a pair out.
@@ -108,16 +124,23 @@ fn examine(source: [u8], options: Options) -> Report {
   // These are about the inputs that the command line pairs.
   claim if succeeds { result.roles.exchanges_just_inputs(options.inputs) }
 
+  parts = if options.outcomes.is_empty() { Parts.of(options.names) } else { none }
   script = Script.load(source, options.function, options.by_sign)
   function = script.function()
   outcomes =
     options.outcomes.map(((first, second)) => (parse_outcome(first), parse_outcome(second)))
 
-  roles = Roles.of(function.parameters, options.inputs, outcomes)
+  roles = Roles.of(function.parameters, options.inputs, outcomes, parts)
   check_defaults(script.defaults(), roles)
   versions = find_versions(function, roles)
   var notes =
     outcomes.filter_map(((first, second)) => note_missing(first, second, versions.original))
+  if parts is some(named) {
+    for (first, second) in options.names {
+      if note_unnamed(first, second, named, versions.original) is some(note) { notes.push(note) }
+    }
+  }
+
   if options.by_sign {
     notes.push("Here 1 stands for any positive result, and -1 for any negative one.")
   }

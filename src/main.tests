@@ -399,6 +399,59 @@ test "a float that a helper returns from an inner block can overflow" with scena
     == CommandResult { exit_code: 1, stdout }
 }
 
+const alice_and_bob = "-i a b --names Alice Bob"
+
+test "a tie that names one candidate first is a bias" with scenarios {
+  source = """
+    def winner(alice, bob):
+        if alice > bob:
+            return "Alice wins"
+        if bob > alice:
+            return "Bob wins"
+        return "Alice wins (on a tie with Bob)"
+    """
+  stdout = """
+    biased: winner treats the two candidates differently.
+
+    winner(alice=0, bob=0) returns 'Alice wins (on a tie with Bob)'
+        2 |     if alice > bob:
+        4 |     if bob > alice:
+        6 |     return "Alice wins (on a tie with Bob)"
+    Swapping the candidates leaves these counts the same, so it should also return 'Bob wins (on a tie with Alice)'.
+
+    """
+  expect check(source, "-i alice bob --names Alice Bob") == CommandResult { exit_code: 1, stdout }
+}
+
+test "names are exchanged at any depth, and a result with none is listed" with scenarios {
+  source = """
+    def winner(a, b):
+        assert a + b
+        if a == b:
+            return 0.5, ("alice", None)
+        return 1, ((True, "Al" + "ice's") if a > b else (True, "Bob's"),)
+    """
+  expect check(source, alice_and_bob)
+    == even_report(["line 2 raises an exception", "line 4 returns (0.5, ('alice', None))"])
+}
+
+test "names that may be misspelled are pointed out or refused" with scenarios {
+  expect check(even, "-i a b --names A b").stdout.lines()[1]
+    == "It never names b. Check the spelling in --names."
+  expect check(even, "-i a b --names A B --names a b") == refused(
+    "count.py: the function never names a or b: it returns 'A', or returns 'B', or returns 'tie'"
+  )
+  expect check(even, "-i a b --names A B2")
+    == refused("a name has to be one word, of letters alone, and 'B2' isn't")
+  expect check(even, "-i a b --names A B --names B C") == refused("--names B C gives a name again")
+}
+
+test "--names takes the place of --outcomes and --by-sign" with scenarios {
+  answer = check(even, "-i a b --names A B {each("-o A B", "--by-sign")}")
+  expect (answer.exit_code, answer.stdout) == (2, "")
+  expect answer.stderr.contains("can't be given with --outcomes or --by-sign")
+}
+
 // One call in a report, such as `f(a1=1, a2=0, b1=0, b2=0, c=2) returns 'A'`.
 data PrintedCall { code: Text, votes: List<Int>, answer: Text }
 

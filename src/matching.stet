@@ -57,15 +57,14 @@ pub fn Versions.unpaired(self, roles: Roles) -> Set<Ending> {
   claim every values: Values {
     every branch in @original {
       if @given.hold(values) and branch.when.hold(values) {
-        result.has(branch.ending)
-          == (roles.swap_outcome(branch.ending.outcome) == branch.ending.outcome)
+        result.has(branch.ending) != roles.is_paired(branch.ending.outcome)
       }
     }
   }
 
   var endings = Set<Ending>()
   for Branch { when, ending } in @original {
-    if endings.has(ending) or roles.swap_outcome(ending.outcome) != ending.outcome { continue }
+    if endings.has(ending) or roles.is_paired(ending.outcome) { continue }
     if not when.contradict(Conditions.always(), @given) { endings.add(ending) }
   }
 
@@ -78,9 +77,8 @@ pub spec fn is_paired_or_listed(function: Function, roles: Roles, listed: Set<En
   every values: Values {
     if are_counts(function.parameters, values)
         and model.call(function, branches.counts(function.parameters, values)) is some(object) {
-      (any outcome: Outcome {
-        outcome.object() == object and roles.swap_outcome(outcome) != outcome
-      }) or any ending in listed { ending.outcome.object() == object }
+      (any outcome: Outcome { outcome.object() == object and roles.is_paired(outcome) })
+        or any ending in listed { ending.outcome.object() == object }
     }
   }
 }

@@ -1,26 +1,14 @@
 // Which inputs and outcomes belong to each candidate, and how to exchange them.
 import ./branches { Outcome }
+import ./pairing { Pairing }
+import ./parts { Parts }
 import ./syntax { Constant }
-
-// Things in twos. Whatever isn't in a pair is its own partner.
-type Pairing<T: Key + Copy + Owned> { partners: Map<T, T> = Map() }
-  claim every item, partner in @partners { @partners.get(partner) == item }
-
-fn Pairing.partner(self, item: T) -> T { @partners.get(item) else item }
-
-// Returns false if the two are the same, or either already has a partner.
-fn Pairing.add(edit self, first: T, second: T) -> Bool {
-  if first == second or @partners.has(first) or @partners.has(second) { return false }
-
-  @partners[first] = second
-  @partners[second] = first
-  true
-}
 
 pub type Roles {
   pub readonly parameters: List<Text>,
   inputs: Pairing<Int>,  // positions in `parameters`
   outcomes: Pairing<Constant>,
+  pub readonly parts: Parts?,  // if there are any, they take the place of `outcomes`
 }
   claim every _, partner in @inputs.partners { 0 <= partner < @parameters.size }
 
@@ -28,6 +16,8 @@ pub type RoleError =
   | no_such_input(Text)
   | input_repeated(Text, Text)
   | outcome_repeated(Constant, Constant)
+  | not_one_word(Text)
+  | name_repeated(Text, Text)
 
 RoleError is Shown {
   fn text(self) -> Text {
@@ -35,43 +25,48 @@ RoleError is Shown {
       :no_such_input(name) => "the function has no parameter named {name}"
       :input_repeated(first, second) => "--inputs {first} {second} names a parameter again"
       :outcome_repeated(first, second) => "--outcomes {first} {second} names an outcome again"
+      :not_one_word(name) => "a name has to be one word, of letters alone, and '{name}' isn't"
+      :name_repeated(first, second) => "--names {first} {second} gives a name again"
     }
   }
 }
 
-// The roles that --inputs and --outcomes describe.
+// The roles that the command line describes.
 pub fn Roles.of(
   parameters: [Text],
   inputs: [(Text, Text)],
   outcomes: [(Constant, Constant)],
+  take parts: Parts?,
 ) -> Roles {
   // **The swap exchanges what was named, and nothing else.**
   claim if succeeds {
     result.parameters == parameters
       and result.exchanges_just_inputs(inputs)
-      and result.exchanges_just_outcomes(outcomes)
+      and identical(result.parts, old parts)
+      and if result.parts is none { result.exchanges_just_outcomes(outcomes) }
   }
 
   var roles = Roles.new(parameters)
   for at, (first, second) in inputs {
-    invariant roles.parameters == parameters
+    invariant roles.parameters == parameters and roles.parts is none
     invariant roles.exchanges_just_inputs(inputs[..at]) and roles.exchanges_just_outcomes([])
 
     roles.pair_inputs(first, second)
   }
 
   for at, (first, second) in outcomes {
-    invariant roles.parameters == parameters
+    invariant roles.parameters == parameters and roles.parts is none
     invariant roles.exchanges_just_inputs(inputs) and roles.exchanges_just_outcomes(outcomes[..at])
 
     roles.pair_outcomes(first, second)
   }
 
+  roles.parts = parts
   roles
 }
 
 pub fn Roles.new(take parameters: List<Text>) -> Roles {
-  Roles { parameters, inputs: Pairing {}, outcomes: Pairing {} }
+  Roles { parameters, inputs: Pairing(), outcomes: Pairing(), parts: none }
 }
 
 pub fn Roles.pair_inputs(edit self, first: Str, second: Str) {
@@ -81,7 +76,7 @@ pub fn Roles.pair_inputs(edit self, first: Str, second: Str) {
 }
 
 pub fn Roles.pair_outcomes(edit self, first: Constant, second: Constant) {
-  claim if succeeds {
+  claim if succeeds and @parts is none {
     @swap_outcome(:fixed(first)) == :fixed(second)
       and @swap_outcome(:fixed(second)) == :fixed(first)
   }
@@ -101,9 +96,16 @@ pub fn Roles.swap_outcome(self, outcome: Outcome) -> Outcome {
   claim (result is :error) == (outcome is :error)
 
   match outcome {
+    :fixed(constant) if @parts is some(parts) => :fixed(parts.swap(constant))
     :fixed(constant) => :fixed(@outcomes.partner(constant))
     :error => :error
   }
+}
+
+// An even report lists every outcome but these.
+pub fn Roles.is_paired(self, outcome: Outcome) -> Bool {
+  if @parts is some(parts) { return parts.is_paired(outcome.value()) }
+  @swap_outcome(outcome) != outcome
 }
 
 // The parameters that belong to neither candidate, such as a quorum.
