@@ -130,6 +130,6 @@ test "text that holds a calculated number can't be compared or tested" {
 
 test "a helper with a builtin's name is followed in its place" {
   source = "def max(x, y): return x\ndef f(): return max(1, 2)"
-  found = find(Script.load(source, "f", by_sign: false).function(), [])
+  found = find(Script.load(source, "f", by_sign: false, passed: []).function(), [])
   expect found.map(branch => "{branch.ending.outcome}") == ["returns 1"]
 }

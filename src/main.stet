@@ -5,6 +5,7 @@ import printf
 import tasks
 import ./branches { Branch }
 import ./matching { Versions }
+import ./names
 import ./parts { Parts }
 import ./report { Report }
 import ./roles { RoleError, Roles }
@@ -21,7 +22,7 @@ data Options {
   function: Text?,               // the function to check, if the file has several
   inputs: List<(Text, Text)>,    // a parameter of each candidate's
   outcomes: List<(Text, Text)>,  // a result for each candidate
-  names: List<(Text, Text)>,     // a name to exchange throughout a result
+  names: List<(Text, Text)>,     // a name to exchange throughout a result, or PARAMETER=NAME
   by_sign: Bool,                 // treat a positive result as 1, and a negative one as -1
   max_votes: Size?,              // try elections of up to N votes in all
 }
@@ -124,8 +125,9 @@ fn examine(source: [u8], options: Options) -> Report {
   // These are about the inputs that the command line pairs.
   claim if succeeds { result.roles.exchanges_just_inputs(options.inputs) }
 
-  parts = if options.outcomes.is_empty() { Parts.of(options.names) } else { none }
-  script = Script.load(source, options.function, options.by_sign)
+  (name_pairs, passed) = names.read_pairs(options.names, options.inputs)
+  parts = if options.outcomes.is_empty() { Parts.of(name_pairs) } else { none }
+  script = Script.load(source, options.function, options.by_sign, passed)
   function = script.function()
   outcomes =
     options.outcomes.map(((first, second)) => (parse_outcome(first), parse_outcome(second)))
@@ -136,7 +138,7 @@ fn examine(source: [u8], options: Options) -> Report {
   var notes =
     outcomes.filter_map(((first, second)) => note_missing(first, second, versions.original))
   if parts is some(named) {
-    for (first, second) in options.names {
+    for (first, second) in name_pairs {
       if note_unnamed(first, second, named, versions.original) is some(note) { notes.push(note) }
     }
   }

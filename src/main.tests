@@ -452,6 +452,62 @@ test "--names takes the place of --outcomes and --by-sign" with scenarios {
   expect answer.stderr.contains("can't be given with --outcomes or --by-sign")
 }
 
+const passing_names = "-i a b --names first=Alice second=Bob"
+
+test "the names stay where they're passed, so an alphabetical tie-break is a bias" with scenarios {
+  source = """
+    def winner(second, a, /, b, *, first="Zed"):
+        if a == b:
+            return min(first, second)
+        return first if a > b else second
+    """
+  stdout = """
+    biased: winner treats the two candidates differently.
+
+    winner(second='Bob', a=0, b=0, first='Alice') returns 'Alice'
+        2 |     if a == b:
+        3 |         return min(first, second)
+    Swapping the candidates leaves these counts the same, so it should also return 'Bob'.
+
+    """
+  expect check(source, passing_names) == CommandResult { exit_code: 1, stdout }
+}
+
+test "a parameter that's passed a name isn't a count, whatever its default" with scenarios {
+  source = """
+    def winner(a, b, first={each("None", "1", "'First'", "1 // 0")}, quorum=0, second=2):
+        if a == b > 5000 + quorum:
+            return first + " wins"
+        if a != b:
+            return (first if a > b else second) + " wins"
+    """
+  expect check(source.replace("first + ", ""), passing_names)
+    == even_report(["line 3 returns ' wins'", "line 4 returns None"], notes: [
+      "Not swapped, as they belong to neither: quorum.",
+    ])
+  expect check(source, "{passing_names} --max-votes 9").exit_code == 3
+}
+
+test "a name has to be passed as a parameter of its own, and so does its partner" with scenarios {
+  (names, message) = each(
+    ("first=A third=B", "count.py: the function has no parameter named third"),
+    ("first=A first=B", "the parameter first is named again in --names or --inputs"),
+    (
+      "first=A second=B --names x=C first=D",
+      "the parameter first is named again in --names or --inputs",
+    ),
+    ("first=A b=B", "the parameter b is named again in --names or --inputs"),
+    ("a=A second=B", "the parameter a is named again in --names or --inputs"),
+    ("first=A B", "--names first=A B passes only one of the two names"),
+    ("A second=B", "--names A second=B passes only one of the two names"),
+    ("first=A second=A", "--names A A gives a name again"),
+    ("first= second=B", "a name has to be one word, of letters alone, and '' isn't"),
+    ("first=A=C second=B", "a name has to be one word, of letters alone, and 'A=C' isn't"),
+  )
+  source = even.replace("(a, b)", "(a, b, x, first='', second='')")
+  expect check(source, "-i a b --names {names}") == refused(message)
+}
+
 // One call in a report, such as `f(a1=1, a2=0, b1=0, b2=0, c=2) returns 'A'`.
 data PrintedCall { code: Text, votes: List<Int>, answer: Text }
 

@@ -2,6 +2,40 @@
 import unicode
 import ./pairing { Pairing }
 import ./roles { RoleError }
+import ./script { PassedName }
+
+// Reads pairs such as `Alice Bob` and `first=Alice second=Bob`. Returns the pairs of names, and the
+// parameters that they're passed as.
+pub fn read_pairs(
+  pairs: [(Text, Text)],
+  inputs: [(Text, Text)],
+) -> (List<(Text, Text)>, List<PassedName>) {
+  var names = List<(Text, Text)>(), passed = List<PassedName>()
+  for (first, second) in pairs {
+    match (read_passed(first), read_passed(second)) {
+      (none, none) => names.push((first, second))
+      (some(left), some(right)) => {
+        names.push((left.name, right.name))
+        passed.append([left, right])
+      }
+      else => fail RoleError.one_parameter(first, second)
+    }
+  }
+
+  for at, PassedName { parameter, .. } in passed {
+    if passed[..at].any(earlier => earlier.parameter == parameter)
+        or inputs.any(((first, second)) => first == parameter or second == parameter) {
+      fail RoleError.parameter_repeated(parameter)
+    }
+  }
+
+  (names, passed)
+}
+
+fn read_passed(argument: Str) -> PassedName? {
+  (parameter, name) = argument.cut('=')
+  PassedName { parameter, name: try name }
+}
 
 // Unicode's numbers for some characters, which is how the proofs see text.
 type Codes = List<Int>

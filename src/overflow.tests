@@ -88,7 +88,7 @@ test "a large number is followed out of a helper, from any of its blocks" {
       {block.replace("\n", "\n  ")}
       return x
     """
-  script = Script.load(source, "f", by_sign: false)
+  script = Script.load(source, "f", by_sign: false, passed: [])
   expect "{script.run([[1 << 62, 2]])[0].outcome}" == "returns inf"
   expect find(script.function())?.line == 1
 }

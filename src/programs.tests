@@ -182,7 +182,7 @@ pub fn program(seed: u64, order: u64 = 0) -> Program {
 
 pub fn Program.source(self) -> Text { samples.source(parameters, @body) }
 
-pub fn Program.script(self) -> Script { Script.load(@source(), "f", @by_sign) }
+pub fn Program.script(self) -> Script { Script.load(@source(), "f", @by_sign, passed: []) }
 
 fn call_with(votes: [Int]) -> Text { "f({votes.map(count => "{count}").join(", ")})" }
 

@@ -73,11 +73,8 @@ fn Report.bias_lines(self, bias: Bias) -> List<Text> {
 }
 
 fn Report.run_lines(self, run: Run) -> List<Text> {
-  var arguments = List<Text>()
-  for at, parameter in @roles.parameters { arguments.push("{parameter}={run.votes[at]}") }
-
   numbers = @script.quoted_lines(run.votes)
-  ["{@name}({arguments.join(", ")}) {run.outcome}"] + numbers.map(number => @quote(number))
+  ["{@script.call_text(run.votes)} {run.outcome}"] + numbers.map(number => @quote(number))
 }
 
 // The branches all have the same ending.

@@ -18,6 +18,8 @@ pub type RoleError =
   | outcome_repeated(Constant, Constant)
   | not_one_word(Text)
   | name_repeated(Text, Text)
+  | one_parameter(Text, Text)
+  | parameter_repeated(Text)
 
 RoleError is Shown {
   fn text(self) -> Text {
@@ -27,6 +29,8 @@ RoleError is Shown {
       :outcome_repeated(first, second) => "--outcomes {first} {second} names an outcome again"
       :not_one_word(name) => "a name has to be one word, of letters alone, and '{name}' isn't"
       :name_repeated(first, second) => "--names {first} {second} gives a name again"
+      :one_parameter(first, second) => "--names {first} {second} passes only one of the two names"
+      :parameter_repeated(name) => "the parameter {name} is named again in --names or --inputs"
     }
   }
 }

@@ -21,7 +21,7 @@ pub fn source(parameters: Str, body: Str) -> Text {
 }
 
 pub fn load(parameters: Str, body: Str) -> Script {
-  Script.load(source(parameters, body), "f", by_sign: false)
+  Script.load(source(parameters, body), "f", by_sign: false, passed: [])
 }
 
 pub fn roles_of(script: Script) -> Roles {

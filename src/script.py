@@ -23,6 +23,7 @@ from stet import (
     Function,
     Operator,
     Outcome,
+    PassedName,
     Refusal,
     Relation,
     Run,
@@ -60,14 +61,19 @@ BUILTINS = {name: getattr(Builtin, name) for name in ["abs", "min", "max", "sum"
 
 
 class Script:
-    def __init__(self, source: bytes, name: str | None, by_sign: bool):
+    def __init__(self, source: bytes, name: str | None, by_sign: bool, passed: dict[str, str]):
         module = Module(parse(source))
         self.lines = decode_lines(source)
         definition = module.choose_function(name)
-        self.default_counts = defaults_of(definition)
+        self.parameters = parameters_of(definition)
+        for parameter in passed:
+            if parameter not in self.parameters:
+                raise Refusal(None, f"the function has no parameter named {parameter}")
+        self.passed_at = sorted((self.parameters.index(parameter), text) for parameter, text in passed.items())
+        self.default_counts = defaults_of(definition, passed)
         if by_sign:
             return_signs(definition)
-        self.translation = Translator(module, definition).function()
+        self.translation = with_names(Translator(module, definition).function(), passed, definition.lineno)
 
         # This comes second, so that only code that has been understood can be run.
         self.names = {"__builtins__": {name: getattr(builtins, name) for name in BUILTINS}, **module.constants}
@@ -78,9 +84,9 @@ class Script:
         self.quoting_code = compile_noting(definitions, quotes_of(definition, module.helpers.values(), self.lines))
 
     @staticmethod
-    def load(source: bytes, name: str | None, by_sign: bool) -> Script:
+    def load(source: bytes, name: str | None, by_sign: bool, passed: list[PassedName]) -> Script:
         try:
-            return Script(source, name, by_sign)
+            return Script(source, name, by_sign, {each.parameter: each.name for each in passed})
         except (RecursionError, MemoryError):
             raise Refusal(None, "the code is nested too deeply") from None
 
@@ -101,6 +107,16 @@ class Script:
         lines = {(is_helper, line) for is_helper, first, last in set(quotes) for line in range(first, last + 1)}
         return [line for _, line in sorted(lines)]
 
+    def call_text(self, votes: list[int]) -> str:
+        arguments = (f"{parameter}={value!r}" for parameter, value in zip(self.parameters, self.arguments(votes)))
+        return f"{self.translation.name}({', '.join(arguments)})"
+
+    def arguments(self, votes):
+        arguments = list(votes)
+        for at, name in self.passed_at:
+            arguments.insert(at, name)
+        return arguments
+
     def calls(self, code, elections):
         """Gives each election, with the notes that its call made and its outcome."""
         names = dict(self.names)
@@ -108,8 +124,9 @@ class Script:
         function = names[self.translation.name]
         for votes in elections:
             notes = names[NOTES] = []
+            arguments = self.arguments(votes)
             try:
-                result = function(*votes)
+                result = function(*arguments)
             except Exception:
                 yield votes, notes, Outcome.error
             else:
@@ -226,17 +243,25 @@ def check_unread_parts(definition):
             raise unsupported(node)
 
 
-def defaults_of(definition):
-    """Gives an item for each parameter. Those before the first default have no node."""
+def defaults_of(definition, passed):
+    """Gives an item for each count. Parameters before the first default have no node."""
+    parameters = parameters_of(definition)
     nodes = definition.args.defaults + definition.args.kw_defaults
-    required = [None] * (len(parameters_of(definition)) - len(nodes))
-    return required + [node and default_count(node) for node in nodes]
+    nodes = [None] * (len(parameters) - len(nodes)) + nodes
+    return [node and default_count(node) for parameter, node in zip(parameters, nodes) if parameter not in passed]
 
 
 def default_count(node):
     if not (isinstance(node, ast.Constant) and isinstance(node.value, int)):
         raise Refusal(node.lineno, "parameters are counts, so a default has to be a whole number")
     return Default(node.lineno, int(node.value))
+
+
+def with_names(function, passed, line):
+    """Turns each parameter that's passed a name into a variable that starts with it."""
+    counts = [parameter for parameter in function.parameters if parameter not in passed]
+    actions = [Action.assign([Target.variable(parameter)], literal(name)) for parameter, name in passed.items()]
+    return Function(function.name, counts, [Statement(line, action) for action in actions] + function.body)
 
 
 def return_signs(definition):

@@ -14,21 +14,28 @@ pub fn Run.ending(self) -> Ending { Ending { line: @line, outcome: @outcome } }
 // The count that a parameter has if a call leaves it out.
 pub data Default { line: Int, count: Integer }
 
+pub data PassedName { parameter: Text, name: Text }
+
 pub port Scripts {
   // The name may be left out if the file has only one function. With `by_sign`, each number that
-  // it returns is replaced by -1, 0 or 1.
-  Script.load(source: [u8], name: Str?, by_sign: Bool) readonly -> Script fails Refusal
+  // it returns is replaced by -1, 0 or 1. `passed` has the parameters that get a name in each call.
+  Script.load(source: [u8], name: Str?, by_sign: Bool, passed: [PassedName]) readonly -> Script
+    fails Refusal
 
+  // Its parameters are just the counts. It starts by assigning the names to the others.
   Script.function(self) readonly -> Function
-  Script.defaults(self) readonly -> List<Default?>  // one for each parameter
+  Script.defaults(self) readonly -> List<Default?>  // one for each count
   Script.source_lines(self) readonly -> List<Text>
 
-  // Calls the function once with each list of arguments. The rest of the file is never run.
+  // Calls the function once with each list of counts. The rest of the file is never run.
   Script.run(self, elections: [List<Int>]) readonly -> List<Run>
 
   // Calls it once, and returns each line of the statements that ran. The function's own come first,
   // and then each helper's, after its `def` line.
   Script.quoted_lines(self, votes: [Int]) readonly -> List<Int>
+
+  // Writes a call, such as `winner(first='Alice', a=1, second='Bob', b=0)`.
+  Script.call_text(self, votes: [Int]) readonly -> Text
 
   // Reads a Python literal, such as `-1`, `None` or `'1'`.
   parse_literal(code: Str) readonly -> Constant?

@@ -1,13 +1,16 @@
 import ./plain_python { PlainPython }
 
+fn load(source: [u8], name: Str? = none) -> Script {
+  Script.load(source, name, by_sign: false, passed: [])
+}
+
 fn refusal(source: Str, name: Str? = none) -> Text {
-  _ = Script.load(source, name, by_sign: false) catch e { return "{e.line else 0}: {e.message}" }
+  _ = load(source, name) catch e { return "{e.line else 0}: {e.message}" }
   "accepted"
 }
 
 test "a function is translated" {
-  function =
-    Script.load("def f(a, /, b, *, c=1):\n  'Counts.'\n  return a", none, by_sign: false).function()
+  function = load("def f(a, /, b, *, c=1):\n  'Counts.'\n  return a").function()
   expect function.name == "f" and function.parameters == ["a", "b", "c"]
   expect function.body.map(statement => statement.line) == [2, 3]
   expect function.body.map(statement => statement.action) == [:skip, :give(:variable("a"))]
@@ -15,7 +18,7 @@ test "a function is translated" {
 
 test "the function has to be named if there are several" {
   source = "def f(a, b): pass\ndef g(a, b): pass"
-  expect Script.load(source, "g", by_sign: false).function().name == "g"
+  expect load(source, "g").function().name == "g"
   expect refusal(source) == "0: name one of these with --function: f, g"
   expect refusal(source, "h") == "0: name one of these with --function: f, g"
   expect refusal("") == "0: there's no function at the top level of this file"
@@ -132,7 +135,7 @@ test "a format is refused with its own line, in text of several lines" {
 
 test "`str` may be replaced, but that doesn't change an f-string" {
   expect refusal("str = repr\ndef f(a, b): return str(1)").starts_with("1: `str` may be changed")
-  script = Script.load("str = repr\ndef f(a, b): return f'\{1}'", none, by_sign: false)
+  script = load("str = repr\ndef f(a, b): return f'\{1}'")
   expect script.run([[0, 0]])[0].outcome == :fixed(:text("1"))
 }
 
@@ -156,7 +159,7 @@ test "code that Python can't print is still refused, with its line" {
 test "invalid Python is refused" {
   expect refusal("def f(a, b)") == "1: this isn't valid Python: expected ':'"
   expect refusal("def f(a, a): pass").starts_with("1: this isn't valid Python")
-  expect Script.load([0xff, 0], none, by_sign: false) fails Refusal { .. }
+  expect load([0xff, 0]) fails Refusal { .. }
 }
 
 test "a function that may be replaced is refused" {
@@ -170,24 +173,18 @@ test "code of any depth is passed whole or refused" {
   piece = each("not ", "-", "a if b else ")
   outcome = refusal("def f(a, b): return {piece.repeat(depth)}a")
   if outcome == "accepted" {
-    _ = Script.load("def f(a, b): return {piece.repeat(depth)}a", none, by_sign: false).function()
+    _ = load("def f(a, b): return {piece.repeat(depth)}a").function()
   }
 
   expect if depth < 50 { outcome == "accepted" } else { outcome.ends_with("nested too deeply") }
 }
 
 test "a long sum isn't deep" {
-  expect Script.load("def f(a, b): return a{" + b".repeat(300)}", none, by_sign: false)
-      .function().body.size
-    == 1
+  expect load("def f(a, b): return a{" + b".repeat(300)}").function().body.size == 1
 }
 
 test "a run gives the outcome and the lines that led to it" {
-  script = Script.load(
-    "def f(a, *, b):\n  if a > b:\n    return 'A'\n  assert a == b",
-    none,
-    by_sign: false,
-  )
+  script = load("def f(a, *, b):\n  if a > b:\n    return 'A'\n  assert a == b")
   expect script.run([[1, 0], [0, 1], [2, 2]]) == [
     Run { votes: [1, 0], line: 3, outcome: :fixed(:text("A")) },
     Run { votes: [0, 1], line: 4, outcome: :error },
@@ -213,11 +210,11 @@ test "an `if` is quoted through its colon, in any encoding" {
     word,
     ":'{end}):{end}   pass",
   ])
-  expect Script.load(source, none, by_sign: false).quoted_lines([]) == [3, 4, 5, 6]
+  expect load(source).quoted_lines([]) == [3, 4, 5, 6]
 }
 
 test "a float that has overflowed can be a run's outcome, but not a literal" {
-  script = Script.load("def f(a, b): return a * 1e308, (a * 1e308 * 0,)", none, by_sign: false)
+  script = load("def f(a, b): return a * 1e308, (a * 1e308 * 0,)")
   expect "{script.run([[2, 0]])[0].outcome}" == "returns (inf, (nan,))"
   expect refusal("def f(a, b): return a > 1e999") == "1: `1e309` isn't supported"
   expect refusal("def f(a, b): return N\nN = (1e999,)").starts_with("1: `N` isn't a variable")
@@ -233,7 +230,7 @@ test "code that wasn't translated is never run" {
       assert c, {forever}
       raise SystemExit({forever})
     """
-  runs = Script.load(source, none, by_sign: false).run([[0, 0], [1, 0]])
+  runs = load(source).run([[0, 0], [1, 0]])
   expect runs.map(run => run.ending())
     == [Ending { line: 4, outcome: :error }, Ending { line: 5, outcome: :error }]
 }
@@ -254,7 +251,7 @@ test "a spy is never run, wherever it's put" {
     "def f(a, b):\n  if not a: return MARK\n  {statement}",
     "def f(a, b): return g(a) if a else MARK\ndef g(a): {statement}",
   )
-  runs = Script.load("{source}\nMARK = 'clean'", "f", by_sign: false).run([[1, 0], [0, 0]])
+  runs = load("{source}\nMARK = 'clean'", "f").run([[1, 0], [0, 0]])
   expect runs[1].outcome == :fixed(:text("clean"))
 }
 
@@ -266,7 +263,7 @@ test "annotations, defaults and the rest of the file are never run" {
     "def f(a, b, c): return N\nN: 1 // 0 = 7",
     "def f(a, b, c): return a\n@(1 // 0)\ndef unused(): pass\n1 // 0",
   )
-  expect "{Script.load(source, "f", by_sign: false).run([[7, 0, 0]])[0].outcome}" == "returns 7"
+  expect "{load(source, "f").run([[7, 0, 0]])[0].outcome}" == "returns 7"
 }
 
 test "a part that's never run is refused if it changes what the rest means" {
@@ -277,11 +274,7 @@ test "a part that's never run is refused if it changes what the rest means" {
 }
 
 test "a comprehension's variable doesn't hide a constant" {
-  script = Script.load(
-    "N = 0\ndef f(a, b):\n  assert a >= 0, [N for N in b]\n  return N",
-    none,
-    by_sign: false,
-  )
+  script = load("N = 0\ndef f(a, b):\n  assert a >= 0, [N for N in b]\n  return N")
   expect script.function().body[1].action is :give(:constant(_))
   expect "{script.run([[0, 0]])[0].outcome}" == "returns 0"
 }
@@ -366,7 +359,7 @@ test "a long chain of helpers is passed whole or refused" {
   length = each(10, 15, 16, 17, 24, 25, 200)
   var source = "def f0(a, b): pass\n"
   for n in 0..length { source.add("def f{n + 1}(a, b): return f{n}(a, b)\n") }
-  script = Script.load(source, "f{length}", by_sign: false) catch e {
+  script = load(source, "f{length}") catch e {
     expect length >= 25 and e.message.ends_with("nested too deeply")
     return
   }
@@ -376,8 +369,7 @@ test "a long chain of helpers is passed whole or refused" {
 
 test "a comment that isn't UTF-8 can be shown" {
   source = concat(["# Zo", [0xeb], "\rdef f(a, b): pass"])
-  expect Script.load(source, none, by_sign: false).source_lines()
-    == ["# Zo\u{fffd}", "def f(a, b): pass"]
+  expect load(source).source_lines() == ["# Zo\u{fffd}", "def f(a, b): pass"]
 }
 
 // What `f()` does when Python reads these bytes as a file: it decodes them, and then finds the
@@ -423,7 +415,7 @@ test "in any encoding, a file is refused, or is run and quoted as Python reads i
   var accepted = Set<Text>()
   for encoding in every_encoding() {
     source = "# coding: {encoding}\ndef f():\n  pass # {gap}  return 'A'\n  return 'B'\n"
-    script = Script.load(source, none, by_sign: false) catch _ { continue }
+    script = load(source) catch _ { continue }
     ending = script.run([[]])[0].ending()
     expect "{ending.outcome}" == result_as_file(source)
     expect script.source_lines()[ending.line - 1]
