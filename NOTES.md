@@ -21,7 +21,7 @@ For a function that has floats or writes a calculated number as text, these are 
 - `--names` and `--tallies` can't be given with `--outcomes` or `--by-sign`.
 - A name is a whole run of letters, and case matters. An accent or a vowel sign belongs to the letter before it, and two ways to encode one, as in Zoë, are two names. A name is refused if it isn't one word, or is given twice.
 - A parameter that `--names` fills gets its name in every call, whatever its default, and isn't a count. It's refused if it doesn't exist, is named again there or in `--inputs`, or if the pair's other name has none.
-- `--tallies` does nothing to a result that lacks either item. A position that's negative, or given twice, is refused.
+- `--tallies` does nothing to a result that lacks either item, and nothing to a tuple inside a result. An empty tuple is listed. A position that's negative, or given twice, is refused.
 - Text is built from text and whole numbers, by f-strings, `+` and `str`. `True`, `None`, a float or a tuple in it is refused. So is any format, even `{x:d}`, `{x!r}` or `{x=}`, and so is comparing or testing text that holds a calculated number.
 - By default the search tries the smallest elections, about 250,000 of them. That's up to 705 votes in all for two inputs, 47 for four and 20 for six.
 - Every exception is the same outcome, and belongs to neither candidate. Raising one for only one of them is a bias.

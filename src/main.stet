@@ -1,4 +1,4 @@
-// even-treatment FILE --inputs FIRST SECOND (--outcomes | --names) FIRST SECOND
+// even-treatment FILE --inputs FIRST SECOND (--outcomes | --names | --tallies) FIRST SECOND
 import cli
 import io
 import printf
@@ -23,13 +23,14 @@ data Options {
   inputs: List<(Text, Text)>,    // a parameter of each candidate's
   outcomes: List<(Text, Text)>,  // a result for each candidate
   names: List<(Text, Text)>,     // a name to exchange throughout a result, or PARAMETER=NAME
+  tallies: List<(Size, Size)>,   // each candidate's own item of a returned tuple, counting from 0
   by_sign: Bool,                 // treat a positive result as 1, and a negative one as -1
   max_votes: Size?,              // try elections of up to N votes in all
 }
-  where inputs.size > 0 and outcomes.size + names.size > 0,
-    "give --inputs, and either --outcomes or --names",
-    names.size == 0 or (outcomes.size == 0 and not by_sign),
-    "--names can't be given with --outcomes or --by-sign"
+  where inputs.size > 0 and outcomes.size + names.size + tallies.size > 0,
+    "give --inputs, and either --outcomes, or --names or --tallies",
+    names.size + tallies.size == 0 or (outcomes.size == 0 and not by_sign),
+    "--names and --tallies can't be given with --outcomes or --by-sign"
 
 Options is cli.Cli {
   file as "FILE",
@@ -37,6 +38,7 @@ Options is cli.Cli {
   inputs as "-i --inputs FIRST SECOND",
   outcomes as "-o --outcomes FIRST SECOND",
   names as "--names FIRST SECOND",
+  tallies as "--tallies FIRST SECOND",
   max_votes as "--max-votes N"
 }
 
@@ -69,6 +71,13 @@ fn note_unnamed(first: Str, second: Str, parts: Parts, all: [Branch]) -> Text? {
   if missing.size == 2 { fail never_does("names {first} or {second}", all) }
 
   "It never names {try missing.first()}. Check the spelling in --names."
+}
+
+fn check_tallies(first: Size, second: Size, all: [Branch]) {
+  last = max(first, second)
+  if not all.any(branch => branch.ending.outcome.value() is :tuple(items) and last < items.size) {
+    fail never_does("returns a tuple with items {first} and {second}, counting from 0", all)
+  }
 }
 
 fn never_does(what: Str, all: [Branch]) -> Refusal {
@@ -126,7 +135,7 @@ fn examine(source: [u8], options: Options) -> Report {
   claim if succeeds { result.roles.exchanges_just_inputs(options.inputs) }
 
   (name_pairs, passed) = names.read_pairs(options.names, options.inputs)
-  parts = if options.outcomes.is_empty() { Parts.of(name_pairs) } else { none }
+  parts = if options.outcomes.is_empty() { Parts.of(name_pairs, options.tallies) } else { none }
   script = Script.load(source, options.function, options.by_sign, passed)
   function = script.function()
   outcomes =
@@ -143,6 +152,7 @@ fn examine(source: [u8], options: Options) -> Report {
     }
   }
 
+  for (first, second) in options.tallies { check_tallies(first, second, versions.original) }
   if options.by_sign {
     notes.push("Here 1 stands for any positive result, and -1 for any negative one.")
   }

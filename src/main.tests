@@ -446,8 +446,9 @@ test "names that may be misspelled are pointed out or refused" with scenarios {
   expect check(even, "-i a b --names A B --names B C") == refused("--names B C gives a name again")
 }
 
-test "--names takes the place of --outcomes and --by-sign" with scenarios {
-  answer = check(even, "-i a b --names A B {each("-o A B", "--by-sign")}")
+test "--names and --tallies take the place of --outcomes and --by-sign" with scenarios {
+  answer =
+    check(even, "-i a b {each("--names A B", "--tallies 0 1")} {each("-o A B", "--by-sign")}")
   expect (answer.exit_code, answer.stdout) == (2, "")
   expect answer.stderr.contains("can't be given with --outcomes or --by-sign")
 }
@@ -506,6 +507,31 @@ test "a name has to be passed as a parameter of its own, and so does its partner
   )
   source = even.replace("(a, b)", "(a, b, x, first='', second='')")
   expect check(source, "-i a b --names {names}") == refused(message)
+}
+
+const seats = """
+  def winner(a, b):
+      if a == b:
+          return (1, 1) if a else (0, 0, "void")
+      return (2, 0) if a > b else (0, 2)
+  """
+
+test "a tuple of nothing but tallies isn't listed" with scenarios {
+  expect check(seats, "-i a b --tallies 0 1") == even_report(["line 3 returns (0, 0, 'void')"])
+  expect check(seats.replace("(1, 1)", "(2, 0)"), "-i a b --tallies 1 0").stdout
+    .ends_with("so it should also return (0, 2).\n")
+}
+
+test "a tally's position has to be in some result, and given once" with scenarios {
+  expect check(seats, "-i a b --tallies 0 1 --tallies 3 2").stderr.contains(
+    "count.py: the function never returns a tuple with items 3 and 2, counting from 0: it returns"
+  )
+  expect check(seats, "-i a b --tallies 1 1") == refused("--tallies 1 1 gives a position again")
+  expect check(seats, "-i a b --tallies 0 1 --tallies 2 0")
+    == refused("--tallies 2 0 gives a position again")
+
+  answer = check(seats, "-i a b --tallies {each("0 -1", "-2 1", "0 x", "0 {"9".repeat(30)}")}")
+  expect (answer.exit_code, answer.stdout) == (2, "") and answer.stderr.contains("--tallies")
 }
 
 // One call in a report, such as `f(a1=1, a2=0, b1=0, b2=0, c=2) returns 'A'`.

@@ -20,6 +20,7 @@ pub type RoleError =
   | name_repeated(Text, Text)
   | one_parameter(Text, Text)
   | parameter_repeated(Text)
+  | tally_repeated(Int, Int)
 
 RoleError is Shown {
   fn text(self) -> Text {
@@ -31,6 +32,7 @@ RoleError is Shown {
       :name_repeated(first, second) => "--names {first} {second} gives a name again"
       :one_parameter(first, second) => "--names {first} {second} passes only one of the two names"
       :parameter_repeated(name) => "the parameter {name} is named again in --names or --inputs"
+      :tally_repeated(first, second) => "--tallies {first} {second} gives a position again"
     }
   }
 }
