@@ -38,7 +38,12 @@ pub spec fn Outcome.object(self) -> Object {
 }
 
 // How a call ends. `line` is that of the last statement that ran.
-pub data Ending { line: Int, outcome: Outcome }
+pub data Ending { line: Int, value: Value }
+
+// Such as "returns ('tie', <n>)".
+pub fn Ending.summary(self) -> Text {
+  if @value is :error { "{Outcome.error}" } else { "returns {@value.summary()}" }
+}
 
 pub data Branch { when: Conditions, ending: Ending }
 
@@ -52,7 +57,7 @@ pub fn find(function: Function, unknowns: [Text]) -> List<Branch> {
 
   arguments: List<Value> = unknowns.map(name => :whole(Sum.unknown(name)))
   call(function, arguments, Conditions.always()).map(exit => {
-    Branch { when: exit.when, ending: Ending { line: exit.line, outcome: exit.outcome() } }
+    Branch { when: exit.when, ending: Ending { line: exit.line, value: exit.result_value() } }
   })
 }
 
@@ -78,15 +83,13 @@ fn Progress.add(edit self, take other: Progress) {
   @exits.append(take other.exits)
 }
 
-fn Exit.outcome(self) -> Outcome {
-  claim every values: Values {
-    if succeeds { result.object() == @value.object(values) }
+fn Exit.result_value(self) -> Value {
+  if @value is not :error and @value.as_constant() is none {
+    message = "this returns a calculated number; if its sign is the outcome, use --by-sign"
+    fail Refusal { line: @line, message }
   }
 
-  if @value is :error { return :error }
-
-  message = "this returns a calculated number; if its sign is the outcome, use --by-sign"
-  :fixed(@value.as_constant() else fail Refusal { line: @line, message })
+  @value
 }
 
 fn call(function: Function, arguments: [Value], when: Conditions) -> List<Exit> {
@@ -533,7 +536,7 @@ pub spec fn counts(unknowns: [Text], values: Values) -> [Object] {
 // The counts take a branch, and any that they take has this outcome.
 pub spec fn end_with(all: [Branch], values: Values, object: Object) -> Bool {
   (any branch in all { branch.when.hold(values) }) and every branch in all {
-    if branch.when.hold(values) { branch.ending.outcome.object() == object }
+    if branch.when.hold(values) { branch.ending.value.object(values) == object }
   }
 }
 

@@ -5,7 +5,7 @@ import ./script { Script }
 fn listed(body: Str) -> List<Text> {
   function = samples.load("a, b", body).function()
   find(function, function.parameters).map(branch => {
-    "{branch.when}: line {branch.ending.line} {branch.ending.outcome}"
+    "{branch.when}: line {branch.ending.line} {branch.ending.summary()}"
   })
 }
 
@@ -131,5 +131,5 @@ test "text that holds a calculated number can't be compared or tested" {
 test "a helper with a builtin's name is followed in its place" {
   source = "def max(x, y): return x\ndef f(): return max(1, 2)"
   found = find(Script.load(source, "f", by_sign: false, passed: []).function(), [])
-  expect found.map(branch => "{branch.ending.outcome}") == ["returns 1"]
+  expect found.map(branch => branch.ending.summary()) == ["returns 1"]
 }

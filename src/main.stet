@@ -12,6 +12,7 @@ import ./roles { RoleError, Roles }
 import ./script { Default, Script, Scripts }
 import ./search
 import ./syntax { Constant, Function, Refusal }
+import ./values { Value }
 import ./verdict { Verdict }
 
 // Swaps two candidates' roles in a Python counting function, and shows where it treats them
@@ -56,8 +57,8 @@ fn parse_outcome(word: Str) -> Constant { Scripts.parse_literal(word) else :text
 // A misspelled outcome or name would look like a bias. If the function gives neither of a pair,
 // that's surely the cause. If it gives only one, it may really never let the other candidate win.
 fn note_missing(first: Constant, second: Constant, all: [Branch]) -> Text? {
-  given = Set.of(all.map(branch => branch.ending.outcome))
-  missing = [first, second].filter(constant => not given.has(:fixed(constant)))
+  given = Set.of(all.map(branch => branch.ending.value))
+  missing = [first, second].filter(constant => not given.has(Value.of(constant)))
   if missing.size == 2 { fail never_does("returns {first} or {second}", all) }
 
   "It never returns {try missing.first()}. Check the spelling in --outcomes."
@@ -65,7 +66,7 @@ fn note_missing(first: Constant, second: Constant, all: [Branch]) -> Text? {
 
 fn note_unnamed(first: Str, second: Str, parts: Parts, all: [Branch]) -> Text? {
   missing = [first, second].filter(name => {
-    not all.any(branch => parts.names_in(branch.ending.outcome.value()).has(name))
+    not all.any(branch => parts.names_in(branch.ending.value).has(name))
   })
 
   if missing.size == 2 { fail never_does("names {first} or {second}", all) }
@@ -75,13 +76,13 @@ fn note_unnamed(first: Str, second: Str, parts: Parts, all: [Branch]) -> Text? {
 
 fn check_tallies(first: Size, second: Size, all: [Branch]) {
   last = max(first, second)
-  if not all.any(branch => branch.ending.outcome.value() is :tuple(items) and last < items.size) {
+  if not all.any(branch => branch.ending.value is :tuple(items) and last < items.size) {
     fail never_does("returns a tuple with items {first} and {second}, counting from 0", all)
   }
 }
 
 fn never_does(what: Str, all: [Branch]) -> Refusal {
-  others = Set.of(all.map(branch => "{branch.ending.outcome}")).keys().join(", or ")
+  others = Set.of(all.map(branch => branch.ending.summary())).keys().join(", or ")
   Refusal { line: none, message: "the function never {what}: it {others}" }
 }
 

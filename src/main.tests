@@ -581,7 +581,7 @@ fn elections_up_to(max_votes: Int) -> List<List<Int>> {
 fn check_drawn(drawn: Program, max_votes: Int) -> CommandResult? {
   script = drawn.script()
   given = branches.find(script.function(), script.function().parameters)
-    .map(branch => "{branch.ending.outcome}".replace("returns ", ""))
+    .map(branch => branch.ending.summary().replace("returns ", ""))
   pairs = [("'A'", "'B'"), ("'a wins big'", "'b wins big'"), ("1", "-1")]
     .filter(((first, second)) => given.has(first) or given.has(second))
     .map(((first, second)) => "-o \"{first}\" \"{second}\"")

@@ -1,11 +1,11 @@
 // Matches a function's branches against those that it has when the candidates are swapped.
-import ./branches { Branch, Ending, Outcome }
+import ./branches { Branch, Ending }
 import ./conditions { Conditions }
 import ./model { Object }
 import ./overflow { Overflow }
 import ./roles { Roles }
 import ./sums { Sum, Values }
-import ./syntax { Constant, Function }
+import ./syntax { Function }
 
 pub data Versions {
   original: List<Branch>,
@@ -44,10 +44,10 @@ pub fn Versions.unmatched(self, roles: Roles) -> List<Branch> {
 fn Versions.has_match(self, branch: Branch, roles: Roles) -> Bool {
   claim if result { @swaps_outcome(branch, roles) }
 
-  expected = roles.swap_outcome(branch.ending.outcome)
-  @swapped.any(other => other.ending.outcome == expected and other.when == branch.when)
+  expected = roles.swap_value(branch.ending.value)
+  @swapped.any(other => other.ending.value == expected and other.when == branch.when)
     or @swapped.all(
-      other => other.ending.outcome == expected or branch.when.contradict(other.when, @given)
+      other => other.ending.value == expected or branch.when.contradict(other.when, @given)
     )
 }
 
@@ -57,14 +57,14 @@ pub fn Versions.unpaired(self, roles: Roles) -> Set<Ending> {
   claim every values: Values {
     every branch in @original {
       if @given.hold(values) and branch.when.hold(values) {
-        result.has(branch.ending) != roles.is_paired(branch.ending.outcome)
+        result.has(branch.ending) != roles.is_paired(branch.ending.value)
       }
     }
   }
 
   var endings = Set<Ending>()
   for Branch { when, ending } in @original {
-    if endings.has(ending) or roles.is_paired(ending.outcome) { continue }
+    if endings.has(ending) or roles.is_paired(ending.value) { continue }
     if not when.contradict(Conditions.always(), @given) { endings.add(ending) }
   }
 
@@ -77,8 +77,7 @@ pub spec fn is_paired_or_listed(function: Function, roles: Roles, listed: Set<En
   every values: Values {
     if are_counts(function.parameters, values)
         and model.call(function, branches.counts(function.parameters, values)) is some(object) {
-      (any outcome: Outcome { outcome.object() == object and roles.is_paired(outcome) })
-        or any ending in listed { ending.outcome.object() == object }
+      roles.pairs(object) or any ending in listed { ending.value.object(values) == object }
     }
   }
 }
@@ -94,9 +93,7 @@ spec fn is_even_for(function: Function, roles: Roles, values: Values) -> Bool {
 
   first = model.call(function, branches.counts(function.parameters, values)) else return true
   second = model.call(function, swapped_counts(function, roles, values)) else return true
-  any outcome: Outcome {
-    outcome.object() == first and roles.swap_outcome(outcome).object() == second
-  }
+  second == roles.swapped(first)
 }
 
 spec fn are_counts(names: [Text], values: Values) -> Bool {
@@ -125,7 +122,7 @@ pub spec fn Versions.swaps_outcome(self, branch: Branch, roles: Roles) -> Bool {
     if @given.hold(values) and branch.when.hold(values) and has_one_outcome(@swapped, values) {
       every other in @swapped {
         if other.when.hold(values) {
-          other.ending.outcome == roles.swap_outcome(branch.ending.outcome)
+          other.ending.value.object(values) == roles.swapped(branch.ending.value.object(values))
         }
       }
     }
@@ -136,7 +133,9 @@ pub spec fn Versions.swaps_outcome(self, branch: Branch, roles: Roles) -> Bool {
 spec fn has_one_outcome(all: [Branch], values: Values) -> Bool {
   every x in all {
     every y in all {
-      if x.when.hold(values) and y.when.hold(values) { x.ending.outcome == y.ending.outcome }
+      if x.when.hold(values) and y.when.hold(values) {
+        x.ending.value.object(values) == y.ending.value.object(values)
+      }
     }
   }
 }
@@ -147,40 +146,4 @@ pub proof fn matched_means_even(versions: Versions, function: Function, roles: R
   require versions.describes(function, roles)
   require every branch in versions.original { versions.swaps_outcome(branch, roles) }
   claim is_even(function, roles)
-
-  prove every values: Values { is_even_for(function, roles, values) } by {
-    if model.call(function, swapped_counts(function, roles, values)) is some(second) {
-      one_outcome(versions.swapped, values, second)
-    }
-  }
-}
-
-proof fn one_outcome(all: [Branch], values: Values, object: Object) {
-  require branches.end_with(all, values, object)
-  claim has_one_outcome(all, values)
-
-  prove every x in all {
-    every y in all {
-      if x.ending.outcome.object() == y.ending.outcome.object() {
-        x.ending.outcome == y.ending.outcome
-      }
-    }
-  } by {
-    if x.ending.outcome is :fixed(left) and y.ending.outcome is :fixed(right) {
-      same_constant(left, right)
-    }
-  }
-}
-
-proof fn same_constant(x: Constant, y: Constant) {
-  claim if model.object_of(x) == model.object_of(y) { x == y }
-
-  if x is :whole(left) and y is :whole(right) { left.equals_by_value(right) }
-  if x is :tuple(left) and y is :tuple(right) and left.size == right.size {
-    prove every at in 0..left.size {
-      if model.object_of(left[at]) == model.object_of(right[at]) { left[at] == right[at] }
-    } by {
-      same_constant(left[at], right[at])
-    }
-  }
 }

@@ -25,6 +25,19 @@ pub spec fn object_of(constant: Constant) -> Object {
   }
 }
 
+pub proof fn same_constant(x: Constant, y: Constant) {
+  claim if object_of(x) == object_of(y) { x == y }
+
+  if x is :whole(left) and y is :whole(right) { left.equals_by_value(right) }
+  if x is :tuple(left) and y is :tuple(right) and left.size == right.size {
+    prove every at in 0..left.size {
+      if object_of(left[at]) == object_of(right[at]) { left[at] == right[at] }
+    } by {
+      same_constant(left[at], right[at])
+    }
+  }
+}
+
 pub spec fn Object.number(self) -> Int? {
   match self {
     :whole(number) => number

@@ -3,6 +3,8 @@ import unicode
 import ./pairing { Pairing }
 import ./roles { RoleError }
 import ./script { PassedName }
+import ./sums { Values }
+import ./templates { Slot, Template }
 
 // Reads pairs such as `Alice Bob` and `first=Alice second=Bob`. Returns the pairs of names, and the
 // parameters that they're passed as.
@@ -60,7 +62,16 @@ fn read_word(name: Str) -> Codes {
 }
 
 pub fn Names.swap(self, text: Str) -> Text {
+  claim result.bytes == @swapped(text)
+
   text_of(split(text).flat_map(piece => @words.partner(piece)))
+}
+
+pub fn Names.swap_template(self, text: Template) -> Template {
+  claim every values: Values { result.filled(values) == @swapped(text.filled(values)) }
+
+  slots = text.slots.map(slot => Slot { number: slot.number, after: @swap(slot.after) })
+  Template { start: @swap(text.start), slots }
 }
 
 pub fn Names.found_in(self, text: Str) -> List<Text> {
@@ -69,6 +80,8 @@ pub fn Names.found_in(self, text: Str) -> List<Text> {
 
 // Each piece is a whole word, or one character that's in no word.
 fn split(text: Str) -> List<Codes> {
+  claim result == pieces(utf8_chars(text))
+
   var all = List<Codes>()
   for code in text.char_list().map(char => Int(char)) {
     if all.last() is some(last) and is_letter(last[0]) and (is_letter(code) or is_mark(code)) {
@@ -94,6 +107,27 @@ fn is_mark(code: Int) -> Bool {
 fn char_of(code: Int) -> Char { Char.of(u32(code)) else panic("this came from a character") }
 
 fn text_of(codes: [Int]) -> Text { Text.from_chars(codes.map(code => char_of(code))) }
+
+// The text with each word that's a name replaced by its partner.
+pub spec fn Names.swapped(self, text: [u8]) -> [u8] {
+  pieces(utf8_chars(text)).flat_map(piece => @partner(piece)).flat_map(code => utf8_of(code))
+}
+
+pub spec fn Names.are_in(self, text: [u8]) -> Bool {
+  any piece in pieces(utf8_chars(text)) { @words.partners.has(piece) }
+}
+
+spec fn Names.partner(self, piece: [Int]) -> [Int] { @words.partners.get(piece) else piece }
+
+spec fn pieces(codes: [Int]) -> [List<Int>] {
+  code = codes.last() else return []
+  before = pieces(codes[..codes.size - 1])
+  if before.last() is some(last) and is_word(last + [code]) {
+    before[..before.size - 1] + [last + [code]]
+  } else {
+    before + [[code]]
+  }
+}
 
 spec fn is_word(codes: [Int]) -> Bool {
   codes.size > 0

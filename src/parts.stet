@@ -1,7 +1,9 @@
 // The parts of a result that belong to each candidate, and how to exchange them.
+import ./model { Object }
 import ./names { Names }
 import ./pairing { Pairing }
 import ./roles { RoleError }
+import ./sums { Values }
 import ./syntax { Constant }
 import ./values { Value }
 
@@ -22,15 +24,37 @@ pub fn Parts.of(names: [(Text, Text)], tallies: [(Size, Size)]) -> Parts {
 }
 
 pub fn Parts.swap(self, constant: Constant) -> Constant {
+  claim model.object_of(result) == @swapped(model.object_of(constant))
+
   renamed = @swap_names(constant)
   if renamed is :tuple(items) { :tuple(@swap_tallies(items)) } else { renamed }
 }
 
 fn Parts.swap_names(self, constant: Constant) -> Constant {
+  claim model.object_of(result) == @renamed(model.object_of(constant))
+
   match constant {
     :text(text) => :text(@names.swap(text))
     :tuple(items) => :tuple(items.map(item => @swap_names(item)))
     :whole(_) | :fraction(_) | :truth(_) | :nothing => constant
+  }
+}
+
+// The same swap, of a result that may hold calculated numbers.
+pub fn Parts.swap_value(self, value: Value) -> Value {
+  claim every values: Values { result.object(values) == @swapped(value.object(values)) }
+
+  renamed = @swap_value_names(value)
+  if renamed is :tuple(items) { :tuple(@swap_tallies(items)) } else { renamed }
+}
+
+fn Parts.swap_value_names(self, value: Value) -> Value {
+  claim every values: Values { result.object(values) == @renamed(value.object(values)) }
+
+  match value {
+    :text(text) => :text(@names.swap_template(text))
+    :tuple(items) => :tuple(items.map(item => @swap_value_names(item)))
+    :whole(_) | :fraction(_, _) | :truth(_) | :nothing | :error => value
   }
 }
 
@@ -66,4 +90,39 @@ fn Parts.is_all_tallies(self, value: Value) -> Bool {
   }
 
   not items.is_empty()
+}
+
+// What the swap makes of a real result.
+pub spec fn Parts.swapped(self, object: Object) -> Object {
+  :tuple(items) = object else return @renamed(object)
+  :tuple(range_list(0, items.size).map(at => @renamed(items[@source(at, items.size)])))
+}
+
+// The position that an item of the swapped tuple comes from.
+spec fn Parts.source(self, at: Int, size: Int) -> Int {
+  if @tallies.partners.get(at) is some(partner) and partner < size { partner } else { at }
+}
+
+spec fn Parts.renamed(self, object: Object) -> Object {
+  match object {
+    :text(text) => :text(@names.swapped(text))
+    :tuple(items) => :tuple(items.map(item => @renamed(item)))
+    else => object
+  }
+}
+
+// The result has a name, or is a tuple of nothing but tallies.
+pub spec fn Parts.pairs(self, object: Object) -> Bool {
+  @has_name(object)
+    or (object is :tuple(items)
+      and items.size > 0
+      and every at in 0..items.size { @source(at, items.size) != at })
+}
+
+spec fn Parts.has_name(self, object: Object) -> Bool {
+  match object {
+    :text(text) => @names.are_in(text)
+    :tuple(items) => items.any(item => @has_name(item))
+    else => false
+  }
 }

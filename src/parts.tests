@@ -17,6 +17,7 @@ test "tallies change places if the result has both, and names are exchanged in t
   )
   expect sample().swap(literal(original)) == literal(swapped)
   expect sample().swap(literal(swapped)) == literal(original)
+  expect sample().swap_value(Value.of(literal(original))) == Value.of(literal(swapped))
 }
 
 test "a result is paired if it has a name, or is nothing but tallies" {

@@ -365,7 +365,7 @@ fn expect_settled(x: Str, y: Str) {
   drawn = Program { body: "x = {x}\ny = {y}\nreturn {tests}" }
   function = drawn.script().function()
   found = branches.find(function, function.parameters)
-  expect found.map(branch => "{branch.when}: {branch.ending.outcome}")
+  expect found.map(branch => "{branch.when}: {branch.ending.summary()}")
     == ["True: {drawn.results([[0, 0, 0, 0, 0]])[0]}"]
 }
 

@@ -48,7 +48,7 @@ fn Report.headline(self) -> Text {
 
 fn Report.unpaired_lines(self) -> List<Text> {
   // The entries are sorted as they'll be shown.
-  entries = @unpaired.map(ending => (ending.line, printf.replace_control_chars("{ending.outcome}")))
+  entries = @unpaired.map(ending => (ending.line, printf.replace_control_chars(ending.summary())))
   ["These results aren't swapped, so check that they favor neither candidate:"]
     + entries.sorted().map(((line, outcome)) => "  line {line} {outcome}")
 }
@@ -81,7 +81,7 @@ fn Report.run_lines(self, run: Run) -> List<Text> {
 fn Report.undecided_lines(self, group: [Branch]) -> List<Text> {
   require group.size > 0
 
-  Ending { line, outcome } = group[0].ending
+  ending = group[0].ending
   others = if group.size > 1 {
     ", and in {(group.size - 1).with_noun("more case", "more cases")}"
   } else {
@@ -89,8 +89,8 @@ fn Report.undecided_lines(self, group: [Branch]) -> List<Text> {
   }
 
   [
-    "Undecided: nothing matches the branch that {outcome}",
-    @quote(line),
+    "Undecided: nothing matches the branch that {ending.summary()}",
+    @quote(ending.line),
     "when {group[0].when}{others}.",
   ]
 }

@@ -1,8 +1,11 @@
 // Which inputs and outcomes belong to each candidate, and how to exchange them.
 import ./branches { Outcome }
+import ./model { Object }
 import ./pairing { Pairing }
 import ./parts { Parts }
+import ./sums { Values }
 import ./syntax { Constant }
+import ./values { Value }
 
 pub type Roles {
   pub readonly parameters: List<Text>,
@@ -100,6 +103,7 @@ pub fn Roles.swap_inputs<T: Copy>(self, inputs: [T]) -> List<T> {
 
 pub fn Roles.swap_outcome(self, outcome: Outcome) -> Outcome {
   claim (result is :error) == (outcome is :error)
+  claim result.object() == @swapped(outcome.object())
 
   match outcome {
     :fixed(constant) if @parts is some(parts) => :fixed(parts.swap(constant))
@@ -108,10 +112,22 @@ pub fn Roles.swap_outcome(self, outcome: Outcome) -> Outcome {
   }
 }
 
-// An even report lists every outcome but these.
-pub fn Roles.is_paired(self, outcome: Outcome) -> Bool {
-  if @parts is some(parts) { return parts.is_paired(outcome.value()) }
-  @swap_outcome(outcome) != outcome
+// The same swap, of a branch's result.
+pub fn Roles.swap_value(self, value: Value) -> Value {
+  claim every values: Values { result.object(values) == @swapped(value.object(values)) }
+
+  if @parts is some(parts) { return parts.swap_value(value) }
+  if value is :error { return :error }
+  Value.of(@outcomes.partner(value.as_constant() else panic("a calculated result was refused")))
+}
+
+// An even report lists every result but these.
+pub fn Roles.is_paired(self, value: Value) -> Bool {
+  claim every values: Values {
+    if result { @pairs(value.object(values)) }
+  }
+
+  if @parts is some(parts) { parts.is_paired(value) } else { @swap_value(value) != value }
 }
 
 // The parameters that belong to neither candidate, such as a quorum.
@@ -122,6 +138,18 @@ pub fn Roles.shared_inputs(self) -> List<Text> {
   }
 
   shared
+}
+
+// What a call should give with the candidates swapped, if it gave this before.
+pub spec fn Roles.swapped(self, object: Object) -> Object {
+  if @parts is some(parts) { return parts.swapped(object) }
+
+  pair = @outcomes.partners.entry_list().first_where(entry => model.object_of(entry.key) == object)
+  if pair is some(entry) { model.object_of(entry.value) } else { object }
+}
+
+pub spec fn Roles.pairs(self, object: Object) -> Bool {
+  if @parts is some(parts) { parts.pairs(object) } else { @swapped(object) != object }
 }
 
 // The position of the parameter that this one is exchanged with.

@@ -9,7 +9,7 @@ pub foreign type Script
 // One call of the function, with the line of the last of its own statements that ran.
 pub data Run { votes: List<Int>, line: Int, outcome: Outcome }
 
-pub fn Run.ending(self) -> Ending { Ending { line: @line, outcome: @outcome } }
+pub fn Run.ending(self) -> Ending { Ending { line: @line, value: @outcome.value() } }
 
 // The count that a parameter has if a call leaves it out.
 pub data Default { line: Int, count: Integer }

@@ -232,7 +232,7 @@ test "code that wasn't translated is never run" {
     """
   runs = load(source).run([[0, 0], [1, 0]])
   expect runs.map(run => run.ending())
-    == [Ending { line: 4, outcome: :error }, Ending { line: 5, outcome: :error }]
+    == [Ending { line: 4, value: :error }, Ending { line: 5, value: :error }]
 }
 
 // An exception hides what its details did, so the spy leaves a mark for the next call to return.
@@ -417,9 +417,9 @@ test "in any encoding, a file is refused, or is run and quoted as Python reads i
     source = "# coding: {encoding}\ndef f():\n  pass # {gap}  return 'A'\n  return 'B'\n"
     script = load(source) catch _ { continue }
     ending = script.run([[]])[0].ending()
-    expect "{ending.outcome}" == result_as_file(source)
+    expect ending.summary() == result_as_file(source)
     expect script.source_lines()[ending.line - 1]
-      == "  {ending.outcome}".replace("returns", "return")
+      == "  {ending.summary()}".replace("returns", "return")
     accepted.add(encoding)
   }
 

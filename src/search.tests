@@ -1,7 +1,7 @@
 import ./samples
 
 // No call ends this way, so a search for it goes to the end.
-const unreachable = Ending { line: 0, outcome: :error }
+const unreachable = Ending { line: 0, value: :error }
 
 fn examples(parameters: Str, body: Str, max_votes: Size) -> List<List<Int>> {
   script = samples.load(parameters, body)

@@ -18,10 +18,13 @@ Constant is Shown {
       :truth(is_true) => if is_true { "True" } else { "False" }
       :text(text) => "'{text.replace("\\", "\\\\").replace("'", "\\'")}'"
       :nothing => "None"
-      :tuple(items) =>
-        "({items.map(item => "{item}").join(", ")}{if items.size == 1 { "," } else { "" }})"
+      :tuple(items) => tuple_text(items.map(item => "{item}"))
     }
   }
+}
+
+pub fn tuple_text(items: [Text]) -> Text {
+  "({items.join(", ")}{if items.size == 1 { "," } else { "" }})"
 }
 
 pub table Operator | symbol: Str | divides: Bool {

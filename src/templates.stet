@@ -31,6 +31,11 @@ pub fn Template.plus(self, other: Template) -> Template {
   Template { start: @start, slots: @slots[..@slots.size - 1] + [joint] + other.slots }
 }
 
+// The text, with `mark` in place of each calculated number.
+pub fn Template.marked(self, mark: Str) -> Text {
+  @start + @slots.map(slot => mark + slot.after).join("")
+}
+
 // What the text is, for these counts.
 pub spec fn Template.filled(self, values: Values) -> [u8] {
   @start.bytes + @slots.flat_map(slot => slot.filled(values))

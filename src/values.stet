@@ -5,7 +5,7 @@ import ./conditions { Conditions }
 import ./model { Object }
 import ./script { Scripts }
 import ./sums { Sum, Values }
-import ./syntax { Constant, Operator, Refusal, Relation }
+import ./syntax { Constant, Operator, Refusal, Relation, tuple_text }
 import ./templates { Template }
 
 // An exception is the value `error`, which spreads to whatever uses it. Both operands are worked
@@ -59,6 +59,18 @@ pub fn Value.as_constant(self) -> Constant? {
       :tuple(constants)
     }
     :error => none
+  }
+}
+
+// What a report shows for a calculated number, outside an example.
+pub const number_mark = "<n>"
+
+// A result as Python would write it, apart from its calculated numbers.
+pub fn Value.summary(self) -> Text {
+  match self {
+    :text(text) => "{Constant.text(text.marked(number_mark))}"
+    :tuple(items) => tuple_text(items.map(item => item.summary()))
+    else => if @as_constant() is some(constant) { "{constant}" } else { number_mark }
   }
 }
 
