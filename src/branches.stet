@@ -48,8 +48,8 @@ pub fn Ending.summary(self) -> Text {
 pub data Branch { when: Conditions, ending: Ending }
 
 // Returns the branches of a call whose arguments are these unknowns. Any vote counts take exactly
-// one of them.
-pub fn find(function: Function, unknowns: [Text]) -> List<Branch> {
+// one of them. Unless `may_calculate`, a result that depends on the counts is refused.
+pub fn find(function: Function, unknowns: [Text], may_calculate: Bool = false) -> List<Branch> {
   claim every values: Values {
     expected = model.call(function, counts(unknowns, values))
     if succeeds and expected is some(object) { end_with(result, values, object) }
@@ -57,7 +57,8 @@ pub fn find(function: Function, unknowns: [Text]) -> List<Branch> {
 
   arguments: List<Value> = unknowns.map(name => :whole(Sum.unknown(name)))
   call(function, arguments, Conditions.always()).map(exit => {
-    Branch { when: exit.when, ending: Ending { line: exit.line, value: exit.result_value() } }
+    exit.check(may_calculate)
+    Branch { when: exit.when, ending: Ending { line: exit.line, value: exit.value } }
   })
 }
 
@@ -83,13 +84,19 @@ fn Progress.add(edit self, take other: Progress) {
   @exits.append(take other.exits)
 }
 
-fn Exit.result_value(self) -> Value {
-  if @value is not :error and @value.as_constant() is none {
-    message = "this returns a calculated number; if its sign is the outcome, use --by-sign"
+fn Exit.check(self, may_calculate: Bool) {
+  if not @value.is_calculated() { return }
+
+  if not may_calculate {
+    message = "this returns a calculated number; if its sign is the outcome, use --by-sign, and if "
+      + "it's a margin or a tally, use --names or --tallies"
     fail Refusal { line: @line, message }
   }
 
-  @value
+  if @value.has_calculated_float() {
+    message = "this returns a calculated float, and only whole numbers can be matched"
+    fail Refusal { line: @line, message }
+  }
 }
 
 fn call(function: Function, arguments: [Value], when: Conditions) -> List<Exit> {

@@ -73,6 +73,26 @@ pub fn Conditions.contradict(self, other: Conditions, given: Conditions) -> Bool
   all.are_impossible()
 }
 
+// True if the conditions and what's `given` plainly make the two sums equal.
+pub fn Conditions.make_equal(self, x: Sum, y: Sum, given: Conditions) -> Bool {
+  claim every values: Values {
+    if result and @hold(values) and given.hold(values) { x.value(values) == y.value(values) }
+  }
+
+  gap = x.minus(y)
+  if gap.as_constant() is some(number) { return number.is_zero() }
+  @rule_out_positive(gap, given) and @rule_out_positive(gap.negated(), given)
+}
+
+fn Conditions.rule_out_positive(self, sum: Sum, given: Conditions) -> Bool {
+  claim every values: Values {
+    if result and @hold(values) and given.hold(values) { sum.value(values) <= 0 }
+  }
+
+  positive = Conditions.always().assuming(sum.minus(Sum.of_int(1))) else return true
+  @contradict(positive, given)
+}
+
 // Elimination can square the number of bounds each time. Past this many new ones it gives up, which
 // can only leave a branch unmatched.
 const max_combinations = 400

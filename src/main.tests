@@ -304,7 +304,7 @@ test "outcomes may be tuples" with scenarios {
 test "a comparison function can be judged by its sign" with scenarios {
   source = "def compare(a, b):\n  return 3 * a - 3 * b"
   expect check(source, "-i a b -o 1 -1") == refused(
-    "count.py:2: this returns a calculated number; if its sign is the outcome, use --by-sign"
+    "count.py:2: this returns a calculated number; if its sign is the outcome, use --by-sign, and if it's a margin or a tally, use --names or --tallies"
   )
   expect check(source, "-i a b -o 1 -1 --by-sign").exit_code == 0
   expect check("{source} or 7", "-i a b -o 1 -1 --by-sign").stdout
@@ -532,6 +532,73 @@ test "a tally's position has to be in some result, and given once" with scenario
 
   answer = check(seats, "-i a b --tallies {each("0 -1", "-2 1", "0 x", "0 {"9".repeat(30)}")}")
   expect (answer.exit_code, answer.stdout) == (2, "") and answer.stderr.contains("--tallies")
+}
+
+test "text may hold a margin, which is the same after the swap" with scenarios {
+  source = """
+    def winner(a, b, spoiled, first="First", second="Second"):
+        turnout = a + spoiled + b
+        if turnout < 50:
+            return "Void: only " + str(turnout) + " voted"
+        if a == b:
+            return f"Tie on \{a} votes each"
+        name = first if a > b else second
+        return f"\{name} wins by \{abs(a - b)}, with \{max(a, b)} of \{turnout}"
+    """
+  expect check(source, passing_names)
+    == even_report(
+      ["line 4 returns 'Void: only <n> voted'", "line 6 returns 'Tie on <n> votes each'"],
+      notes: ["Not swapped, as they belong to neither: spoiled."],
+    )
+}
+
+test "a result with tallies and no name is listed" with scenarios {
+  source = """
+    def winner(a, b):
+        if a + b == 0:
+            raise ValueError("no ballots")
+        if a + b < 10:
+            return "void", a + b
+        if a == b:
+            return "tie", a, b
+        return "Alice" if a > b else "Bob", a, b
+    """
+  expect check(source, "{alice_and_bob} --tallies 1 2") == even_report([
+    "line 3 raises an exception",
+    "line 5 returns ('void', <n>)",
+    "line 7 returns ('tie', <n>, <n>)",
+  ])
+}
+
+test "there may be several pairs of names" with scenarios {
+  source = """
+    def winner(a, b):
+        if a > b:
+            return "ANN_ELECTED", ("Annual vote", f"Ann beat Zoë \{a}-\{b}")
+        if b > a:
+            return "ZOE_ELECTED", ("Annual vote", f"Zoë beat Ann \{b}-\{a}")
+        return "TIE", ("Annual vote", "ann stays on")
+    """
+  expect check(source, "-i a b --names Ann Zoë --names ANN ZOE")
+    == even_report(["line 6 returns ('TIE', ('Annual vote', 'ann stays on'))"])
+}
+
+test "results that are shown alike share an entry" with scenarios {
+  source = even.replace("b):", "b):\n    if a + b < 50: return min(max(a, b), 9),")
+  expect check(source, "-i a b --names A B")
+    == even_report(["line 2 returns (9,)", "line 2 returns (<n>,)", "line 7 returns 'tie'"])
+}
+
+test "a calculated float in a result is refused" with scenarios {
+  source = """
+    def winner(a, b):
+        if a == b:
+            return "tie"
+        name = "Alice" if a > b else "Bob"
+        return name, {each("max(a, b) / (a + b)", "(a, (0.5 * b,))", "0.1 + 0.2")}
+    """
+  expect check(source, each(alice_and_bob, "-i a b --tallies 0 1"))
+    == refused("count.py:5: this returns a calculated float, and only whole numbers can be matched")
 }
 
 // One call in a report, such as `f(a1=1, a2=0, b1=0, b2=0, c=2) returns 'A'`.

@@ -1,11 +1,13 @@
 // Matches a function's branches against those that it has when the candidates are swapped.
 import ./branches { Branch, Ending }
 import ./conditions { Conditions }
+import ./equality { are_equal }
 import ./model { Object }
 import ./overflow { Overflow }
 import ./roles { Roles }
 import ./sums { Sum, Values }
 import ./syntax { Function }
+import ./values { Value }
 
 pub data Versions {
   original: List<Branch>,
@@ -23,9 +25,10 @@ pub fn Versions.of(function: Function, roles: Roles) -> Versions {
   }
 
   counts = function.parameters.map(name => Sum.unknown(name))
+  may_calculate = roles.parts is not none
   Versions {
-    original: branches.find(function, function.parameters),
-    swapped: branches.find(function, swapped_names),
+    original: branches.find(function, function.parameters, may_calculate),
+    swapped: branches.find(function, swapped_names, may_calculate),
     given: Conditions.always().assuming_all(counts) else panic("every count can be zero"),
     overflow: overflow.find(function),
   }
@@ -45,10 +48,23 @@ fn Versions.has_match(self, branch: Branch, roles: Roles) -> Bool {
   claim if result { @swaps_outcome(branch, roles) }
 
   expected = roles.swap_value(branch.ending.value)
-  @swapped.any(other => other.ending.value == expected and other.when == branch.when)
-    or @swapped.all(
-      other => other.ending.value == expected or branch.when.contradict(other.when, @given)
-    )
+  @swapped.any(other => {
+    other.when == branch.when and are_equal(other.ending.value, expected, branch.when, @given)
+  }) or @swapped.all(other => @agrees(other, expected, branch.when))
+}
+
+// True if the branch has the expected result for any counts that take it and meet `when`.
+fn Versions.agrees(self, branch: Branch, expected: Value, when: Conditions) -> Bool {
+  claim every values: Values {
+    if result and @given.hold(values) and when.hold(values) and branch.when.hold(values) {
+      branch.ending.value.object(values) == expected.object(values)
+    }
+  }
+
+  if branch.ending.value == expected or when.contradict(branch.when, @given) { return true }
+
+  both = when.assuming_all(branch.when.bounds) else return true
+  are_equal(branch.ending.value, expected, both, @given)
 }
 
 // Returns the original's endings whose outcomes belong to neither candidate. It leaves out a branch

@@ -47,8 +47,10 @@ fn Report.headline(self) -> Text {
 }
 
 fn Report.unpaired_lines(self) -> List<Text> {
-  // The entries are sorted as they'll be shown.
-  entries = @unpaired.map(ending => (ending.line, printf.replace_control_chars(ending.summary())))
+  // Results that differ only in their calculated numbers share an entry. The entries are sorted as
+  // they'll be shown.
+  entries = Set.of(@unpaired.map(ending => (ending.line, ending.summary())))
+    .map(((line, summary)) => (line, printf.replace_control_chars(summary)))
   ["These results aren't swapped, so check that they favor neither candidate:"]
     + entries.sorted().map(((line, outcome)) => "  line {line} {outcome}")
 }

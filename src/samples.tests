@@ -1,5 +1,6 @@
 // Helpers for tests about a function `f`, whose inputs that start with a or b belong to A or B.
 import big { Integer }
+import ./parts { Parts }
 import ./roles { Roles }
 import ./script { Script }
 
@@ -26,13 +27,19 @@ pub fn load(parameters: Str, body: Str) -> Script {
 
 pub fn roles_of(script: Script) -> Roles {
   parameters = script.function().parameters
-  var roles = Roles.new(parameters)
-  for name in parameters {
-    if name.strip_prefix("a") is some(rest) { roles.pair_inputs(name, "b{rest}") }
-  }
-
+  var roles = Roles.of(parameters, input_pairs(parameters), [], none)
   roles.pair_outcomes(:text("A"), :text("B"))
   roles.pair_outcomes(:text("a wins big"), :text("b wins big"))
   roles.pair_outcomes(:whole(Integer.from_int(1)), :whole(Integer.from_int(-1)))
   roles
+}
+
+// The roles with `--names A B`, and these tallies.
+pub fn named_roles_of(script: Script, tallies: [(Size, Size)] = []) -> Roles {
+  parameters = script.function().parameters
+  Roles.of(parameters, input_pairs(parameters), [], Parts.of([("A", "B")], tallies))
+}
+
+fn input_pairs(parameters: [Text]) -> List<(Text, Text)> {
+  parameters.filter_map(name => (copy name, "b{try name.strip_prefix("a")}"))
 }

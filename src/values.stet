@@ -62,6 +62,13 @@ pub fn Value.as_constant(self) -> Constant? {
   }
 }
 
+pub fn Value.is_calculated(self) -> Bool { self is not :error and @as_constant() is none }
+
+pub fn Value.has_calculated_float(self) -> Bool {
+  if self is :tuple(items) { return items.any(item => item.has_calculated_float()) }
+  self is :fraction(_, _) and @is_calculated()
+}
+
 // What a report shows for a calculated number, outside an example.
 pub const number_mark = "<n>"
 
