@@ -18,6 +18,7 @@ For a function that has floats or writes a calculated number as text, these are 
 ## Other rules
 - A parameter that belongs to neither candidate, such as a quorum, is a whole number from 0 up too.
 - Without `--names` or `--tallies`, a calculated result is refused, since nothing says whose number it is. With them, a calculated whole number that isn't a tally has to stay the same after the swap. A calculated float is refused either way.
+- Two calculated numbers match if their sums are the same, or the conditions make them equal without multiplying. So in a tie `a` matches `b` and `a // 2` matches `b // 2`, but `a * c` and `b * c` leave the function undecided. A calculated number can match a fixed one, or digits in a text.
 - `--names` and `--tallies` can't be given with `--outcomes` or `--by-sign`.
 - A name is a whole run of letters, and case matters. An accent or a vowel sign belongs to the letter before it, and two ways to encode one, as in Zoë, are two names. A name is refused if it isn't one word, or is given twice.
 - A parameter that `--names` fills gets its name in every call, whatever its default, and isn't a count. It's refused if it doesn't exist, is named again there or in `--inputs`, or if the pair's other name has none.
@@ -27,7 +28,7 @@ For a function that has floats or writes a calculated number as text, these are 
 - Every exception is the same outcome, and belongs to neither candidate. Raising one for only one of them is a bias.
 - Annotations, what a `raise` raises and an `assert`'s message are neither read nor run, so they may hold any code but `yield` and `:=`, which would change the rest of the function.
 - `True`, `1` and `1.0` are three different outcomes.
-- There's one example for each line and outcome at which an unmatched branch ends. Other branches that end the same way aren't listed. Outside an example a calculated number is shown as `<n>`, and outcomes that are shown alike count as one.
+- There's one example for each line and outcome at which an unmatched branch ends. Other branches that end the same way aren't listed. Outside an example a calculated number is shown as `<n>`, and outcomes that are shown alike count as one. If a call's result fits two outcomes of its line, such as `0` and `<n>`, it's an example for the one whose branch it took. Where only division or floats tell the two apart, it's taken for the one with fewer calculated numbers.
 - An even report has one entry for each line and unpaired outcome, ordered by line and then by the text that's shown. An ending is left out if the checker can tell that no counts reach it, as under `if a < 0`. Other verdicts have no list.
 - An example quotes a statement from its first line to its last, and an `if` or `elif` through the line of its colon. It quotes whole lines, so one may hold a statement that didn't run, as `if a: return 1` can. No line is quoted twice for one call.
 - Helpers are quoted in the file's order, each with the first line of its `def`. One that's only called in an exception's details isn't run, so it isn't quoted.

@@ -15,6 +15,11 @@ pub spec fn all_hold(bounds: [Sum], values: Values) -> Bool {
 
 pub fn Conditions.always() -> Conditions { Conditions { bounds: [] } }
 
+// Tries the conditions on real counts, apart from any that use a quotient or a float.
+pub fn Conditions.may_hold(self, counts: Values) -> Bool {
+  not @bounds.any(bound => bound.evaluate(counts) is some(number) and number.negative)
+}
+
 // Adds the condition `sum >= 0`. Returns none if that plainly contradicts one of the others.
 pub fn Conditions.assuming(take self, sum: Sum) -> Conditions? {
   claim every values: Values {

@@ -601,6 +601,144 @@ test "a calculated float in a result is refused" with scenarios {
     == refused("count.py:5: this returns a calculated float, and only whole numbers can be matched")
 }
 
+test "a wrong margin is reported once, with the real results" with scenarios {
+  source = """
+    def winner(first, a, second, b):
+        if a == b:
+            return None, 0
+        if a > b:
+            return first, a - b
+        return second, a - b
+    """
+  stdout = """
+    biased: winner treats the two candidates differently.
+
+    winner(first='Alice', a=1, second='Bob', b=0) returns ('Alice', 1)
+        2 |     if a == b:
+        4 |     if a > b:
+        5 |         return first, a - b
+    With the candidates swapped it should return ('Bob', 1), but
+    winner(first='Alice', a=0, second='Bob', b=1) returns ('Bob', -1)
+        2 |     if a == b:
+        4 |     if a > b:
+        6 |     return second, a - b
+
+    """
+  expect check(source, passing_names) == CommandResult { exit_code: 1, stdout }
+}
+
+test "an odd seat that goes to whoever comes first" with scenarios {
+  source = """
+    def share_out(a, b, seats):
+        half = seats // 2
+        if a >= b:
+            return seats - half, half
+        return half, seats - half
+    """
+  stdout = """
+    biased: share_out treats the two candidates differently.
+    Not swapped, as they belong to neither: seats.
+
+    share_out(a=0, b=0, seats=1) returns (1, 0)
+        2 |     half = seats // 2
+        3 |     if a >= b:
+        4 |         return seats - half, half
+    Swapping the candidates leaves these counts the same, so it should also return (0, 1).
+
+    """
+  expect check(source, "-i a b --tallies 0 1") == CommandResult { exit_code: 1, stdout }
+}
+
+test "a name that the script misspells is a bias" with scenarios {
+  source = """
+    def winner(a, b):
+        if a == b:
+            return "tie"
+        if a > b:
+            return f"Alice wins by \{a - b}"
+        return f"bob wins by \{b - a}"
+    """
+  stdout = """
+    biased: winner treats the two candidates differently.
+    It never names Bob. Check the spelling in --names.
+
+    winner(a=1, b=0) returns 'Alice wins by 1'
+        2 |     if a == b:
+        4 |     if a > b:
+        5 |         return f"Alice wins by \{a - b}"
+    With the candidates swapped it should return 'Bob wins by 1', but
+    winner(a=0, b=1) returns 'bob wins by 1'
+        2 |     if a == b:
+        4 |     if a > b:
+        6 |     return f"bob wins by \{b - a}"
+
+    """
+  expect check(source, alice_and_bob) == CommandResult { exit_code: 1, stdout }
+}
+
+test "undecided branches that are shown alike share an entry" with scenarios {
+  source = """
+    def f(a, b):
+      if a == b > 5000: return f'Alice on \{a if a > 6000 else a + b}'
+    """
+  stdout = """
+    undecided: f doesn't match its mirror image, but no example of bias was found.
+    It never names Bob. Check the spelling in --names.
+
+    Undecided: nothing matches the branch that returns 'Alice on <n>'
+        2 |   if a == b > 5000: return f'Alice on \{a if a > 6000 else a + b}'
+    when a == b and 6000 >= a and b >= 5001, and in 1 more case.
+
+    The search covered counts that add up to 9 or less. --max-votes takes it further.
+
+    """
+  expect check(source, "{alice_and_bob} --max-votes 9") == CommandResult { exit_code: 3, stdout }
+}
+
+// The first line of each example and each undecided entry, for a tie that does this.
+fn tie_findings(statement: Str) -> List<Text> {
+  source = "def f(a, b):\n  if a != b: return\n  {statement}"
+  paragraphs = check(source, "{alice_and_bob} --max-votes 30").stdout.split_text("\n\n").list()
+  paragraphs[1..]
+    .filter(paragraph => not paragraph.starts_with("The search"))
+    .map(paragraph => "{paragraph.cut('\n').0}")
+}
+
+test "an example is for the branch that it took, though its result fits another" with scenarios {
+  (statement, findings) = each<(Str, List<Text>)>(
+    ("return f'Alice \{a}\{b}00'", ["f(a=0, b=0) returns 'Alice 0000'"]),
+    ("return 'Alice', a if a < 4 else 2 * a", ["f(a=0, b=0) returns ('Alice', 0)"]),
+    (
+      "return 'Alice', min(a, 3)",
+      ["f(a=0, b=0) returns ('Alice', 0)", "f(a=4, b=4) returns ('Alice', 3)"],
+    ),
+    (
+      "return 'Alice', a - b if a < 5000 else 0",
+      [
+        "f(a=0, b=0) returns ('Alice', 0)",
+        "Undecided: nothing matches the branch that returns ('Alice', 0)",
+      ],
+    ),
+    (
+      "return 'Alice', 0 if a * b < 5000 else a",
+      [
+        "f(a=0, b=0) returns ('Alice', 0)",
+        "Undecided: nothing matches the branch that returns ('Alice', <n>)",
+      ],
+    ),
+    (
+      "return 'Alice', 0 if a / 2 < 3 else a",
+      ["f(a=0, b=0) returns ('Alice', 0)", "f(a=6, b=6) returns ('Alice', 6)"],
+    ),
+  )
+  expect tie_findings(statement) == findings
+}
+
+test "a line that only an overflow reaches has one example" with scenarios {
+  findings = tie_findings("x = a * 1e308 * 0\n  if x != x: return 'Bob', a\n  return 'Alice'")
+  expect findings.filter(line => line.contains("Bob")) == ["f(a=2, b=2) returns ('Bob', 2)"]
+}
+
 // One call in a report, such as `f(a1=1, a2=0, b1=0, b2=0, c=2) returns 'A'`.
 data PrintedCall { code: Text, votes: List<Int>, answer: Text }
 

@@ -4,6 +4,7 @@ import ./branches { Branch, Ending }
 import ./roles { Roles }
 import ./script { Run, Script }
 import ./search { Bias }
+import ./shapes { Shape }
 import ./verdict { Findings }
 
 pub data Report {
@@ -22,7 +23,7 @@ pub fn Report.text(self) -> Text {
   lines.extend(@notes)
   if not @unpaired.is_empty() { lines.append(@unpaired_lines()) }
   for bias in @findings.biases { lines.append([""] + @bias_lines(bias)) }
-  for _, group in @findings.undecided.group_by(branch => branch.ending) {
+  for _, group in @findings.undecided.group_by(branch => Shape.of(branch.ending)) {
     lines.append([""] + @undecided_lines(group))
   }
 
@@ -79,7 +80,7 @@ fn Report.run_lines(self, run: Run) -> List<Text> {
   ["{@script.call_text(run.votes)} {run.outcome}"] + numbers.map(number => @quote(number))
 }
 
-// The branches all have the same ending.
+// The branches all have the same shape.
 fn Report.undecided_lines(self, group: [Branch]) -> List<Text> {
   require group.size > 0
 

@@ -1,10 +1,11 @@
 // Tries small elections in Python, to find ones in which the candidates are treated unequally.
-import ./branches { Ending }
+import ./branches { Branch, Ending }
 import ./roles { Roles }
 import ./script { Run, Script, Scripts }
+import ./shapes { Shape, Suspects }
 
-// Two real calls of the function.
-pub data Bias { original: Run, swapped: Run }
+// Two real calls of the function, and the shapes of the branches that they took.
+pub data Bias { original: Run, swapped: Run, shapes: (Shape, Shape) }
 
 // The candidates were swapped, and the outcome wasn't. The claims use this and the search uses
 // `is_genuine`, so that one slip can't change both.
@@ -13,15 +14,9 @@ pub spec fn Bias.is_unequal_treatment(self, roles: Roles) -> Bool {
     and @swapped.outcome != roles.swap_outcome(@original.outcome)
 }
 
-fn Bias.is_genuine(self, roles: Roles) -> Bool {
-  claim result == @is_unequal_treatment(roles)
-
-  @swapped.votes == roles.swap_inputs(@original.votes)
-    and @swapped.outcome != roles.swap_outcome(@original.outcome)
-}
-
-pub fn Bias.explains(self, ending: Ending) -> Bool {
-  @original.ending() == ending or @swapped.ending() == ending
+fn is_genuine(original: Run, swapped: Run, roles: Roles) -> Bool {
+  swapped.votes == roles.swap_inputs(original.votes)
+    and swapped.outcome != roles.swap_outcome(original.outcome)
 }
 
 // By default, the search is a few seconds' work.
@@ -42,11 +37,11 @@ pub fn default_max_votes(inputs: Size) -> Size {
 }
 
 // Tries each election whose counts add up to `max_votes` or less, from the smallest up. Returns the
-// first example for each ending, and stops once there's one for every suspect.
+// first example for each shape, and stops once there's one for every unmatched branch.
 pub fn find_biases(
   script: Script,
   roles: Roles,
-  suspects: [Ending],
+  unmatched: [Branch],
   max_votes: Size,
 ) -> List<Bias> {
   claim every bias in result { bias.is_unequal_treatment(roles) }
@@ -54,21 +49,31 @@ pub fn find_biases(
   // Both of an example's calls were really made.
   claim every bias in result { was_run(bias.original) and was_run(bias.swapped) }
 
-  var biases = List<Bias>(), votes = List.filled(roles.parameters.size, 0)
-  while votes.sum() <= max_votes and not suspects.all(ending => is_explained(ending, biases)) {
+  claim every bias in result {
+    bias.shapes.0.fits(bias.original) and bias.shapes.1.fits(bias.swapped)
+  }
+
+  suspects = Suspects.of(unmatched, roles)
+  var biases = List<Bias>(), shown = Set<Shape>(), votes = List.filled(roles.parameters.size, 0)
+  while votes.sum() <= max_votes and not suspects.are_among(shown) {
     invariant every bias in biases { bias.is_unequal_treatment(roles) }
 
     elections = next_batch(edit votes, roles, max_votes)
     originals = script.run(elections)
-    swapped = script.run(elections.map(election => roles.swap_inputs(election)))
+    mirrors = script.run(elections.map(election => roles.swap_inputs(election)))
     for at, original in originals {
-      bias = Bias { original, swapped: swapped[at] }
-      if not bias.is_genuine(roles) { continue }
-      if is_explained(original.ending(), biases) and is_explained(bias.swapped.ending(), biases) {
-        continue
-      }
+      swapped = mirrors[at]
+      if not is_genuine(original, swapped, roles) { continue }
 
-      biases.push(bias)
+      // This is much quicker than finding the branches that the calls took.
+      possible = suspects.possible_shapes(original) + suspects.possible_shapes(swapped)
+      if possible.all(shape => shown.has(shape)) { continue }
+
+      shapes = (suspects.shape_of(original), suspects.shape_of(swapped))
+      if shown.has(shapes.0) and shown.has(shapes.1) { continue }
+
+      shown.extend([shapes.0, shapes.1])
+      biases.push(Bias { original, swapped, shapes })
     }
   }
 
@@ -80,7 +85,8 @@ pub spec fn was_run(run: Run) -> Bool {
 }
 
 pub fn is_explained(ending: Ending, biases: [Bias]) -> Bool {
-  biases.any(bias => bias.explains(ending))
+  shape = Shape.of(ending)
+  biases.any(bias => bias.shapes.0 == shape or bias.shapes.1 == shape)
 }
 
 // An election is tried together with its mirror image, so this lists only one of the two.

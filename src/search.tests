@@ -1,7 +1,8 @@
+import ./conditions { Conditions }
 import ./samples
 
 // No call ends this way, so a search for it goes to the end.
-const unreachable = Ending { line: 0, value: :error }
+const unreachable = Branch { when: Conditions.always(), ending: Ending { line: 0, value: :error } }
 
 fn examples(parameters: Str, body: Str, max_votes: Size) -> List<List<Int>> {
   script = samples.load(parameters, body)

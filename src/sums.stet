@@ -26,6 +26,18 @@ pub fn Sum.as_constant(self) -> Integer? {
   if @terms.is_empty() { @constant } else { none }
 }
 
+// Returns none if the sum has an unknown that isn't among these.
+pub fn Sum.evaluate(self, known: Values) -> Integer? {
+  var answer = @constant
+  for term in @terms {
+    var amount = term.coefficient
+    for name in term.product { amount = amount.mul(try known.get(name)) }
+    answer = answer.add(amount)
+  }
+
+  answer
+}
+
 // Returns none if the sum has no such term.
 pub fn Sum.coefficient(self, product: Product) -> Integer? {
   @terms.first_where(term => term.product == product)?.coefficient

@@ -4,6 +4,7 @@ import ./matching { Versions }
 import ./roles { Roles }
 import ./script { Script }
 import ./search { Bias }
+import ./shapes { Shape }
 
 pub type Verdict = even | biased | undecided
 
@@ -37,14 +38,14 @@ pub fn judge(script: Script, versions: Versions, roles: Roles, max_votes: Size) 
   // **No difference goes unreported.**
   claim every branch in versions.original {
     versions.swaps_outcome(branch, roles)
-      or result.biases.any(
-        bias => bias.original.ending() == branch.ending or bias.swapped.ending() == branch.ending
-      )
+      or result.biases.any(bias => {
+        Shape.of(branch.ending).fits(bias.original) or Shape.of(branch.ending).fits(bias.swapped)
+      })
       or result.undecided.has(branch)
   }
 
   unmatched = versions.unmatched(roles)
-  biases = search.find_biases(script, roles, unmatched.map(branch => branch.ending), max_votes)
+  biases = search.find_biases(script, roles, unmatched, max_votes)
   undecided = unmatched.filter(branch => not search.is_explained(branch.ending, biases))
   Findings { biases, undecided }
 }
