@@ -1,7 +1,7 @@
 import server/scenarios { CommandResult, run_command }
 import ./layouts { Layout }
 import ./plain_python { PlainPython }
-import ./programs { Program, mirrored, mirrored_result }
+import ./programs { Program, call_with, mirrored, mirrored_result }
 
 const a_and_b = "--inputs a b --outcomes A B"
 
@@ -828,6 +828,76 @@ test "whatever a random even function gives in Python is paired or listed" (seed
   for at, given in drawn.results(all) {
     times = if mirrored_result(given) == given { 1 } else { 0 }
     expect entries.count(entry => entry == "  line {runs[at].ending().line} {given}") == times
+  }
+}
+
+// The ticket's rules for `--names A B`, with `--tallies 2 3` if TALLIES is true.
+const named_rules = """
+  import re
+  def rename(x):
+    if type(x) is tuple: return tuple(map(rename, x))
+    if type(x) is not str: return x
+    return re.sub('[A-Za-zé]+', lambda word: \{'A': 'B', 'B': 'A'}.get(word[0], word[0]), x)
+  def swap(x):
+    x = rename(x)
+    return x[:2] + (x[3], x[2]) + x[4:] if TALLIES and type(x) is tuple and len(x) > 3 else x
+  """
+
+// Works out each expression beside the function and the rules.
+fn by_named_rules(drawn: Program, has_tallies: Bool, expressions: [Text]) -> List<Text> {
+  tallies = "TALLIES = {Int(has_tallies)}"
+  PlainPython.evaluate("{drawn.source()}\n{named_rules}\n{tallies}", expressions)
+}
+
+fn is_unequal_by_name(drawn: Program, has_tallies: Bool, all: [List<Int>]) -> Bool {
+  drawn.results(all.map(votes => mirrored(votes)))
+    != by_named_rules(drawn, has_tallies, all.map(votes => "swap({call_with(votes)})"))
+}
+
+// Numbers are left out of this comparison, as an entry doesn't show those that are calculated.
+fn without_numbers(entry: Str) -> List<u8> {
+  entry.replace("<n>", "").bytes.filter(byte => not byte.is_digit() and byte != '-')
+}
+
+fn expect_named_or_listed(drawn: Program, report: Str, all: [List<Int>]) {
+  listed = report.lines().filter_map(line => line.strip_prefix("  line ")?.cut(' ').1)
+  renamed = by_named_rules(drawn, false, all.map(votes => "rename({call_with(votes)})"))
+  for at, given in drawn.results(all) {
+    is_listed = listed.any(entry => without_numbers(entry) == without_numbers(given))
+    expect is_listed == (renamed[at] == given)
+  }
+}
+
+test "what's printed about a random function with names and numbers is true in Python" (seed: u64)
+    with scenarios {
+  set_time_limit(120s)
+  drawn = programs.named_program(seed)
+  has_tallies = drawn.body.contains("x, y")
+  tallies = if has_tallies { " --tallies 2 3" } else { "" }
+  answer = check(drawn.source(), "-f f -i a1 b1 -i a2 b2 --names A B --max-votes 4{tallies}")
+  if answer.stderr.contains("the function never ") { return }
+
+  examples = answer.stdout.split_text("\n\n").filter(paragraph => paragraph.starts_with("f("))
+  for example in examples {
+    calls = printed_calls(example)
+    expect calls.map(call => call.answer) == drawn.results_of(calls.map(call => call.code))
+    expect calls[calls.size - 1].votes == mirrored(calls[0].votes)
+    expect is_unequal_by_name(drawn, has_tallies, [copy calls[0].votes])
+
+    should = by_named_rules(drawn, has_tallies, ["swap({calls[0].code})"])[0]
+      .replace("returns", "return")
+      .replace("raises an exception", "raise one too")
+    expect example.contains("should {should}, but") or example.contains("should also {should}.")
+  }
+
+  if is_unequal_by_name(drawn, has_tallies, elections_up_to(4)) {
+    expect answer.exit_code == 1 and examples.size > 0
+  } else if answer.stdout.contains("\nUndecided: ")
+      or is_unequal_by_name(drawn, has_tallies, programs.elections(seed)) {
+    expect answer.exit_code == 3 and examples.is_empty()
+  } else {
+    expect answer.exit_code == 0 and examples.is_empty()
+    expect_named_or_listed(drawn, answer.stdout, programs.elections(seed))
   }
 }
 

@@ -138,6 +138,41 @@ fn Writer.scores(edit self) -> Text {
   "x = {for_a(score)}\ny = {for_b(score)}"
 }
 
+// Its results are for `--names A B --tallies 2 3`. In them, W is the winner's name, V is the
+// other, and # is a number.
+fn Writer.named_body(edit self) -> Text {
+  scores = @scores()
+  win = @named_result(["W + ' wins'", "f'\{W} by \{#}'", "f'\{#}\{V}_\{#}0é' + W", "(W, #)"])
+  tie = @named_result([
+    "'tie'",
+    "f'tie on \{+x}'",
+    "f'\{#} Ab'",
+    "(x, #)",
+    "'A' if c > 20 else None",
+  ])
+  for_second = match @choices.below(8) {
+    0 => for_a(win)
+    1 => for_b(win).replace("x, y", "y, x")
+    2 => for_b(win).replace("x + y", "x + y - (b1 > 999)").replace("x, y", "x, y + (b1 > 999)")
+    else => for_b(win)
+  }
+
+  """
+    {scores}
+    W, V = ('A', 'B') if x > y else ('B', 'A')
+    if x > y: return {for_a(win)}
+    if y > x: return {for_second}
+    return {for_a(tie)}
+    """
+}
+
+fn Writer.named_result(edit self, firsts: [Str]) -> Text {
+  first = @pick(firsts)
+  form = @pick(["F", "F, #", "F, #, x", "F, 0, x, y", "(F,), #, x, y, c"]).replace("F", first)
+  number = if @choices.below(2) == 0 { @sum(1) } else { @pick(["abs(x - y)", "min(x + y, 2)"]) }
+  form.replace("#", "({number})")
+}
+
 // A number that may be too large for a float, for some counts.
 fn Writer.extreme(edit self, depth: Int) -> Text {
   if depth <= 0 { return @pick(["P1", "P1", "x", @extreme_constant()]) }
@@ -180,11 +215,16 @@ pub fn program(seed: u64, order: u64 = 0) -> Program {
   Program { body: if by_sign { writer.signed_body() } else { writer.body() }, by_sign }
 }
 
+pub fn named_program(seed: u64, order: u64 = 0) -> Program {
+  var writer = Writer { choices: random.new(seed), order: random.new(order) }
+  Program { body: writer.named_body() }
+}
+
 pub fn Program.source(self) -> Text { samples.source(parameters, @body) }
 
 pub fn Program.script(self) -> Script { Script.load(@source(), "f", @by_sign, passed: []) }
 
-fn call_with(votes: [Int]) -> Text { "f({votes.map(count => "{count}").join(", ")})" }
+pub fn call_with(votes: [Int]) -> Text { "f({votes.map(count => "{count}").join(", ")})" }
 
 // What Python does with the untouched source.
 pub fn Program.results(self, all: [List<Int>]) -> List<Text> {
@@ -250,14 +290,16 @@ fn run_beside_model(script: Script, votes: [Int], has_only_whole_numbers: Bool) 
   (script.function(), script.run([copy votes])[0])
 }
 
+fn Program.is_whole(self) -> Bool {
+  ["/", "%", "0.", ".0", "WEIGHTS"].all(mark => not @body.contains(mark))
+}
+
 // Each election takes exactly one branch of each version, which ends as Python does.
 fn expect_branches_match_python(drawn: Program, all: [List<Int>]) {
   script = drawn.script()
   versions = Versions.of(script.function(), samples.roles_of(script))
   expect meet(versions.given, all).all(is_met => is_met)
-  has_only_whole_numbers =
-    ["/", "%", "0.", ".0", "WEIGHTS"].all(mark => not drawn.body.contains(mark))
-  for votes in all { _ = run_beside_model(script, votes, has_only_whole_numbers) }
+  for votes in all { _ = run_beside_model(script, votes, drawn.is_whole()) }
 
   for is_swapped in [false, true] {
     arguments = all.map(votes => if is_swapped { mirrored(votes) } else { copy votes })
@@ -453,9 +495,36 @@ test "reordering the terms of sums leaves the very same branches" (seed: u64, or
   expect branches_of(program(seed, order)) == branches_of(program(seed))
 }
 
+fn named_verdict_on(drawn: Program) -> Verdict {
+  script = drawn.script()
+  roles = samples.named_roles_of(script, [(2, 3)])
+  verdict.judge(script, Versions.of(script.function(), roles), roles, 3).verdict()
+}
+
+test "reordering the terms of sums inside results changes nothing either" (seed: u64, order: u64) {
+  set_time_limit(120s)
+  expect named_verdict_on(named_program(seed, order)) == named_verdict_on(named_program(seed))
+  expect branches_of(named_program(seed, order)) == branches_of(named_program(seed))
+}
+
+test "random functions with names and numbers get every verdict" {
+  set_time_limit(120s)
+  verdicts = List.filled_by(200, seed => named_verdict_on(named_program(u64(seed))))
+  for kind in Verdict.all { expect verdicts.count(found => found == kind) >= 5 }
+}
+
+test "the model builds the text that Python does" (seed: u64) {
+  set_time_limit(120s)
+  drawn = named_program(seed)
+  script = drawn.script()
+  for votes in elections(seed) { _ = run_beside_model(script, votes, drawn.is_whole()) }
+}
+
 fn branches_of(drawn: Program) -> Set<Text> {
   function = drawn.script().function()
-  Set.of(branches.find(function, function.parameters).map(branch => "{branch}"))
+  Set.of(
+    branches.find(function, function.parameters, may_calculate: true).map(branch => "{branch}")
+  )
 }
 
 test "each kind of random function gets every verdict" {
