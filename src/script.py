@@ -124,7 +124,7 @@ class Script:
         function = names[self.translation.name]
         for votes in elections:
             notes = names[NOTES] = []
-            arguments = self.arguments(votes)
+            arguments = self.arguments(votes) if self.passed_at else votes
             try:
                 result = function(*arguments)
             except Exception:

@@ -24,14 +24,21 @@ pub fn Shape.of(ending: Ending) -> Shape {
 pub fn Shape.fits(self, run: Run) -> Bool {
   match self {
     :fixed(ending) => ending == run.ending()
-    :calculated(line, summary) => line == run.line and is_instance("{run.outcome}", summary)
+    :calculated(_, _) => @fits_text(run.line, "{run.outcome}")
     :unforeseen(line) => line == run.line
   }
+}
+
+fn Shape.fits_text(self, line: Int, text: Str) -> Bool {
+  self is :calculated(own_line, summary) and own_line == line and is_instance(text, summary)
 }
 
 // Whether the text is the summary, with a number for each mark. Numbers may run together, as in
 // f"{a}{b}", so this follows every way to read them.
 fn is_instance(text: Str, summary: Str) -> Bool {
+  // A line can have thousands of shapes, and most are told apart here, with nothing allocated.
+  if not summary.split_text(number_mark).all(part => text.contains(part)) { return false }
+
   var rests: List<Str> = [text]
   for at, part in summary.split_text(number_mark).list() {
     if at > 0 { rests = rests.flat_map(rest => after_number(rest)) }
@@ -83,7 +90,8 @@ pub fn Suspects.possible_shapes(self, run: Run) -> List<Shape> {
   own = Shape.fixed(run.ending())
   if @roles.parts is none { return [own] }
 
-  var shapes = @calculated.filter(shape => shape.fits(run))
+  text = "{run.outcome}"
+  var shapes = @calculated.filter(shape => shape.fits_text(run.line, text))
   if @cases.has(own) { shapes.insert(0, own) }
   if shapes.is_empty() { [:unforeseen(run.line)] } else { shapes }
 }
