@@ -1,6 +1,6 @@
 // The parts of a result that belong to each candidate, and how to exchange them.
 import ./model { Object }
-import ./names { Names }
+import ./names { Names, only_names_change }
 import ./pairing { Pairing }
 import ./roles { RoleError }
 import ./sums { Values }
@@ -14,9 +14,13 @@ pub type Parts {
 
 // The parts that --names and --tallies describe.
 pub fn Parts.of(names: [(Text, Text)], tallies: [(Size, Size)]) -> Parts {
-  var parts = Parts { names: Names(), tallies: Pairing() }
-  for (first, second) in names { parts.names.pair(first, second) }
-  for (first, second) in tallies {
+  // **The swap exchanges what was named, and nothing else.**
+  claim if succeeds { result.exchange_just(names, tallies) }
+
+  var parts = Parts { names: Names.of(names), tallies: Pairing() }
+  for at, (first, second) in tallies {
+    invariant parts.exchange_just(names, tallies[..at])
+
     if not parts.tallies.add(first, second) { fail RoleError.tally_repeated(first, second) }
   }
 
@@ -70,9 +74,12 @@ fn Parts.is_tally(self, at: Size, tuple_size: Size) -> Bool {
 }
 
 pub fn Parts.names_in(self, value: Value) -> List<Text> {
+  claim every values: Values {
+    if result.size > 0 { @has_name(value.object(values)) }
+  }
+
   match value {
-    :text(text) =>
-      @names.found_in(text.start) + text.slots.flat_map(slot => @names.found_in(slot.after))
+    :text(text) => @names.found_in(text)
     :tuple(items) => items.flat_map(item => @names_in(item))
     :whole(_) | :fraction(_, _) | :truth(_) | :nothing | :error => []
   }
@@ -90,6 +97,14 @@ fn Parts.is_all_tallies(self, value: Value) -> Bool {
   }
 
   not items.is_empty()
+}
+
+pub spec fn Parts.exchange_just(self, names: [(Text, Text)], tallies: [(Size, Size)]) -> Bool {
+  @names.exchange_just(names)
+    and (every pair in tallies { @tallies.partners.get(pair.0) == pair.1 })
+    and every at, _ in @tallies.partners {
+      any pair in tallies { pair.0 == at or pair.1 == at }
+    }
 }
 
 // What the swap makes of a real result.
@@ -124,5 +139,31 @@ spec fn Parts.has_name(self, object: Object) -> Bool {
     :text(text) => @names.are_in(text)
     :tuple(items) => items.any(item => @has_name(item))
     else => false
+  }
+}
+
+pub proof fn swapped_twice(parts: Parts, constant: Constant) {
+  claim parts.swapped(parts.swapped(model.object_of(constant))) == model.object_of(constant)
+
+  renamed_twice(parts, constant)
+  if constant is :tuple(items) {
+    prove every item in items {
+      parts.renamed(parts.renamed(model.object_of(item))) == model.object_of(item)
+    } by {
+      renamed_twice(parts, item)
+    }
+  }
+}
+
+proof fn renamed_twice(parts: Parts, constant: Constant) {
+  claim parts.renamed(parts.renamed(model.object_of(constant))) == model.object_of(constant)
+
+  if constant is :text(text) { only_names_change(parts.names, text) }
+  if constant is :tuple(items) {
+    prove every item in items {
+      parts.renamed(parts.renamed(model.object_of(item))) == model.object_of(item)
+    } by {
+      renamed_twice(parts, item)
+    }
   }
 }

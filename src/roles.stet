@@ -2,7 +2,7 @@
 import ./branches { Outcome }
 import ./model { Object }
 import ./pairing { Pairing }
-import ./parts { Parts }
+import ./parts { Parts, swapped_twice }
 import ./sums { Values }
 import ./syntax { Constant }
 import ./values { Value }
@@ -107,7 +107,7 @@ pub fn Roles.swap_outcome(self, outcome: Outcome) -> Outcome {
 
   match outcome {
     :fixed(constant) if @parts is some(parts) => :fixed(parts.swap(constant))
-    :fixed(constant) => :fixed(@outcomes.partner(constant))
+    :fixed(constant) => :fixed(@partner_outcome(constant))
     :error => :error
   }
 }
@@ -118,7 +118,21 @@ pub fn Roles.swap_value(self, value: Value) -> Value {
 
   if @parts is some(parts) { return parts.swap_value(value) }
   if value is :error { return :error }
-  Value.of(@outcomes.partner(value.as_constant() else panic("a calculated result was refused")))
+  Value.of(@partner_outcome(value.as_constant() else panic("a calculated result was refused")))
+}
+
+fn Roles.partner_outcome(self, constant: Constant) -> Constant {
+  claim if @parts is none {
+    model.object_of(result) == @swapped(model.object_of(constant))
+  }
+
+  prove every entry in @outcomes.partners.entry_list() {
+    if model.object_of(entry.key) == model.object_of(constant) { entry.key == constant }
+  } by {
+    model.same_constant(entry.key, constant)
+  }
+
+  @outcomes.partner(constant)
 }
 
 // An even report lists every result but these.
@@ -127,7 +141,12 @@ pub fn Roles.is_paired(self, value: Value) -> Bool {
     if result { @pairs(value.object(values)) }
   }
 
-  if @parts is some(parts) { parts.is_paired(value) } else { @swap_value(value) != value }
+  if @parts is some(parts) { return parts.is_paired(value) }
+
+  constant = value.as_constant() else return false
+  partner = @partner_outcome(constant)
+  proof model.same_constant(partner, constant)
+  partner != constant
 }
 
 // The parameters that belong to neither candidate, such as a quorum.
@@ -190,5 +209,19 @@ pub spec fn Roles.exchanges_just_outcomes(self, pairs: [(Constant, Constant)]) -
 pub proof fn swapping_twice_changes_nothing(roles: Roles, votes: [Int], outcome: Outcome) {
   require votes.size == roles.parameters.size
   claim roles.swap_inputs(roles.swap_inputs(votes)) == votes
-  claim roles.swap_outcome(roles.swap_outcome(outcome)) == outcome
+  claim if roles.parts is none { roles.swap_outcome(roles.swap_outcome(outcome)) == outcome }
+
+  // Exchanging names builds text, so this is about the calls that don't run out of memory.
+  claim if roles.swap_outcome(outcome) returns once and roles.swap_outcome(once) returns twice {
+    twice == outcome
+  }
+
+  if outcome is :fixed(constant) and roles.parts is some(parts) {
+    swapped_twice(parts, constant)
+    prove every twice: Constant {
+      if model.object_of(twice) == model.object_of(constant) { twice == constant }
+    } by {
+      model.same_constant(twice, constant)
+    }
+  }
 }

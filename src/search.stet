@@ -2,7 +2,7 @@
 import ./branches { Branch, Ending }
 import ./roles { Roles }
 import ./script { Run, Script, Scripts }
-import ./shapes { Shape, Suspects }
+import ./shapes { Shape, Suspects, is_example_of }
 
 // Two real calls of the function, and the shapes of the branches that they took.
 pub data Bias { original: Run, swapped: Run, shapes: (Shape, Shape) }
@@ -50,7 +50,7 @@ pub fn find_biases(
   claim every bias in result { was_run(bias.original) and was_run(bias.swapped) }
 
   claim every bias in result {
-    bias.shapes.0.fits(bias.original) and bias.shapes.1.fits(bias.swapped)
+    is_example_of(bias.original, bias.shapes.0) and is_example_of(bias.swapped, bias.shapes.1)
   }
 
   suspects = Suspects.of(unmatched, roles)

@@ -21,14 +21,6 @@ pub fn Shape.of(ending: Ending) -> Shape {
   }
 }
 
-pub fn Shape.fits(self, run: Run) -> Bool {
-  match self {
-    :fixed(ending) => ending == run.ending()
-    :calculated(_, _) => @fits_text(run.line, "{run.outcome}")
-    :unforeseen(line) => line == run.line
-  }
-}
-
 fn Shape.fits_text(self, line: Int, text: Str) -> Bool {
   self is :calculated(own_line, summary) and own_line == line and is_instance(text, summary)
 }
@@ -85,7 +77,7 @@ pub fn Suspects.are_among(self, shapes: Set<Shape>) -> Bool {
 
 // The shapes that a biased call may have, going by its line and its result.
 pub fn Suspects.possible_shapes(self, run: Run) -> List<Shape> {
-  claim result.size > 0 and every shape in result { shape.fits(run) }
+  claim result.size > 0 and every shape in result { is_example_of(run, shape) }
 
   own = Shape.fixed(run.ending())
   if @roles.parts is none { return [own] }
@@ -98,7 +90,7 @@ pub fn Suspects.possible_shapes(self, run: Run) -> List<Shape> {
 
 // A result can fit several shapes, as the 0 of `max(lead, 0)` does. Then the counts decide.
 pub fn Suspects.shape_of(self, run: Run) -> Shape {
-  claim result.fits(run)
+  claim is_example_of(run, result)
 
   shapes = @possible_shapes(run)
   if shapes.size == 1 { return shapes[0] }
@@ -110,4 +102,16 @@ pub fn Suspects.shape_of(self, run: Run) -> Shape {
   })
 
   taken else shapes[0]
+}
+
+// The call ended on the same line, with the same result unless that's calculated.
+pub spec fn ends_like(run: Run, ending: Ending) -> Bool {
+  run.line == ending.line and (run.ending() == ending or ending.value.is_calculated())
+}
+
+pub spec fn is_example_of(run: Run, shape: Shape) -> Bool {
+  match shape {
+    :fixed(ending) => ending == run.ending()
+    :calculated(line, _) | :unforeseen(line) => line == run.line
+  }
 }

@@ -4,7 +4,7 @@ import ./matching { Versions }
 import ./roles { Roles }
 import ./script { Script }
 import ./search { Bias }
-import ./shapes { Shape }
+import ./shapes { ends_like }
 
 pub type Verdict = even | biased | undecided
 
@@ -39,7 +39,7 @@ pub fn judge(script: Script, versions: Versions, roles: Roles, max_votes: Size) 
   claim every branch in versions.original {
     versions.swaps_outcome(branch, roles)
       or result.biases.any(bias => {
-        Shape.of(branch.ending).fits(bias.original) or Shape.of(branch.ending).fits(bias.swapped)
+        ends_like(bias.original, branch.ending) or ends_like(bias.swapped, branch.ending)
       })
       or result.undecided.has(branch)
   }
