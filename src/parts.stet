@@ -145,7 +145,6 @@ spec fn Parts.has_name(self, object: Object) -> Bool {
 pub proof fn swapped_twice(parts: Parts, constant: Constant) {
   claim parts.swapped(parts.swapped(model.object_of(constant))) == model.object_of(constant)
 
-  renamed_twice(parts, constant)
   if constant is :tuple(items) {
     prove every item in items {
       parts.renamed(parts.renamed(model.object_of(item))) == model.object_of(item)

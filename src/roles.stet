@@ -57,14 +57,12 @@ pub fn Roles.of(
 
   var roles = Roles.new(parameters)
   for at, (first, second) in inputs {
-    invariant roles.parameters == parameters and roles.parts is none
     invariant roles.exchanges_just_inputs(inputs[..at]) and roles.exchanges_just_outcomes([])
 
     roles.pair_inputs(first, second)
   }
 
   for at, (first, second) in outcomes {
-    invariant roles.parameters == parameters and roles.parts is none
     invariant roles.exchanges_just_inputs(inputs) and roles.exchanges_just_outcomes(outcomes[..at])
 
     roles.pair_outcomes(first, second)

@@ -56,8 +56,6 @@ pub fn find_biases(
   suspects = Suspects.of(unmatched, roles)
   var biases = List<Bias>(), shown = Set<Shape>(), votes = List.filled(roles.parameters.size, 0)
   while votes.sum() <= max_votes and not suspects.are_among(shown) {
-    invariant every bias in biases { bias.is_unequal_treatment(roles) }
-
     elections = next_batch(edit votes, roles, max_votes)
     originals = script.run(elections)
     mirrors = script.run(elections.map(election => roles.swap_inputs(election)))

@@ -12,10 +12,7 @@ proof fn word_is_one_piece(front: [Int], word: [Int]) {
   claim pieces(front + word) == pieces(front) + [word]
   decreases word.size
 
-  if word.size > 1 {
-    word_is_one_piece(front, word[..word.size - 1])
-    prove (front + word)[..front.size + word.size - 1] == front + word[..word.size - 1]
-  }
+  if word.size > 1 { word_is_one_piece(front, word[..word.size - 1]) }
 }
 
 proof fn pieces_are_found_again(all: [List<Int>]) {
@@ -26,7 +23,6 @@ proof fn pieces_are_found_again(all: [List<Int>]) {
   if all.last() is some(last) {
     spec before = all[..all.size - 1]
     pieces_are_found_again(before)
-    prove all.flat_map(piece => piece) == before.flat_map(piece => piece) + last
     if is_word(last) { word_is_one_piece(before.flat_map(piece => piece), last) }
   }
 }
@@ -74,10 +70,7 @@ proof fn encoded_in_turn(front: [Int], back: [Int]) {
     == unicode.utf8_of_chars(front) + unicode.utf8_of_chars(back)
   decreases back.size
 
-  if back.size > 0 {
-    encoded_in_turn(front, back[..back.size - 1])
-    prove (front + back)[..front.size + back.size - 1] == front + back[..back.size - 1]
-  }
+  if back.size > 0 { encoded_in_turn(front, back[..back.size - 1]) }
 }
 
 // `gap` is a digit or a minus sign.
@@ -87,17 +80,13 @@ proof fn gap_divides_text(names: Names, front: [u8], gap: u8, back: [u8]) {
   claim if names.are_in(front) or names.are_in(back) { names.are_in(front + [gap] + back) }
 
   utf8_push(front, gap)
-  utf8_chars_join(front + [gap], back)
   spec code = Int(gap)
-  prove utf8_chars(front + [gap] + back) == utf8_chars(front) + [code] + utf8_chars(back)
   gap_divides_pieces(utf8_chars(front), code, utf8_chars(back))
   spec left = names.renamed(utf8_chars(front))
   spec right = names.renamed(utf8_chars(back))
   prove names.partner([code]) == [code]
   prove names.renamed(utf8_chars(front + [gap] + back)) == left + [code] + right
-  encoded_in_turn(left, [code])
   encoded_in_turn(left + [code], right)
-  prove unicode.utf8_of_chars([code]) == [gap]
 }
 
 proof fn gaps_divide_text(names: Names, front: [u8], gaps: [u8], back: [u8]) {
@@ -109,10 +98,6 @@ proof fn gaps_divide_text(names: Names, front: [u8], gaps: [u8], back: [u8]) {
   gap_divides_text(names, front, gaps[0], gaps[1..] + back)
   prove front + gaps + back == front + [gaps[0]] + (gaps[1..] + back)
   if gaps.size > 1 { gaps_divide_text(names, [], gaps[1..], back) }
-}
-
-proof fn number_has_no_letter(number: Int) {
-  claim signed_decimal(number).size > 0 and every byte in signed_decimal(number) { byte < 'A' }
 }
 
 proof fn numbers_keep_words_apart(
@@ -135,7 +120,6 @@ proof fn numbers_keep_words_apart(
     spec number = signed_decimal(first.number.value(values))
     spec rest = first.after.bytes + slots[1..].flat_map(slot => slot.filled(values))
     numbers_keep_words_apart(names, first.after, slots[1..], swapped[1..], values)
-    number_has_no_letter(first.number.value(values))
     gaps_divide_text(names, start, number, rest)
     prove start.bytes + slots.flat_map(slot => slot.filled(values)) == start.bytes + number + rest
   }
@@ -152,7 +136,6 @@ proof fn numbers_hide_no_name(names: Names, start: Str, slots: [Slot], values: V
     spec number = signed_decimal(first.number.value(values))
     spec rest = first.after.bytes + slots[1..].flat_map(slot => slot.filled(values))
     numbers_hide_no_name(names, first.after, slots[1..], values)
-    number_has_no_letter(first.number.value(values))
     gaps_divide_text(names, start, number, rest)
     prove start.bytes + slots.flat_map(slot => slot.filled(values)) == start.bytes + number + rest
   }
