@@ -10,11 +10,17 @@ pub data Bias { original: Run, swapped: Run, shapes: (Shape, Shape) }
 // The candidates were swapped, and the outcome wasn't. The claims use this and the search uses
 // `is_genuine`, so that one slip can't change both.
 pub spec fn Bias.is_unequal_treatment(self, roles: Roles) -> Bool {
-  roles.is_swap(@original.votes, @swapped.votes)
-    and @swapped.outcome != roles.swap_outcome(@original.outcome)
+  are_unequal(@original, @swapped, roles)
+}
+
+spec fn are_unequal(original: Run, swapped: Run, roles: Roles) -> Bool {
+  roles.is_swap(original.votes, swapped.votes)
+    and swapped.outcome != roles.swap_outcome(original.outcome)
 }
 
 fn is_genuine(original: Run, swapped: Run, roles: Roles) -> Bool {
+  claim result == are_unequal(original, swapped, roles)
+
   swapped.votes == roles.swap_inputs(original.votes)
     and swapped.outcome != roles.swap_outcome(original.outcome)
 }
