@@ -35,7 +35,7 @@ For a function that has floats or writes a calculated number as text, these are 
 - An undecided branch and an entry in the list name the first line of the last statement that ran in the function itself, even if a helper raised the exception.
 - A comparison of two fixed numbers is true or false, exactly as in Python. That includes floats that are worked out from no counts, such as `-WIN` or `0.1 + 0.2`, though returning one of those is refused without `--by-sign`. `int` or `round` of one is a fixed whole number.
 - If a function returns neither outcome of a pair, it's refused, as that's likely a misspelling. If it returns only one, it's checked, and the report says so. The same goes for a pair of names. It's also refused if no result has both items of a `--tallies`.
-- A parameter with a default is still tried with every count, and a default that isn't a whole number is refused. So is a pair of inputs with two different defaults.
+- Unless it's passed a name, a parameter with a default is still tried with every count, and a default that isn't a whole number is refused. So is a pair of inputs with two different defaults.
 - A function, constant or builtin that the file may bind again, as by `import *`, is refused.
 - If a float may overflow, no branch counts as matched, so the function is biased or undecided. That's judged from the sizes of the numbers alone, even if a test such as `if a < 100` rules it out. The same goes for a number that's written as text and may have more than 4,300 digits, as Python then raises an exception.
 - A file is refused if its encoding changes what ASCII characters mean, as UTF-7 does.

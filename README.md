@@ -26,7 +26,7 @@ Repeat `--inputs` (`-i`) or `--outcomes` (`-o`) for more pairs. What you don't p
       line 10 returns 'no quorum'
       line 14 returns 'tie'
 
-**Reading that list is the returning officer's job.** The checker doesn't guess whose a result is, so a function is still called even if its tie returns "Alice (on a tie)" or a misspelled "alice", or raises `AliceWins`. Sign it off only if nothing in the list favors a candidate.
+**Reading that list is the returning officer's job.** With `--outcomes` the checker doesn't guess whose a result is, so a function is still called even if its tie returns "Alice (on a tie)" or a misspelled "alice", or raises `AliceWins`. Sign it off only if nothing in the list favors a candidate.
 
 | Exit code | Verdict | Meaning |
 |-|-|-|
@@ -37,39 +37,68 @@ Repeat `--inputs` (`-i`) or `--outcomes` (`-o`) for more pairs. What you don't p
 
 An outcome is a word or a Python literal, such as `-1`, `True` or `"('A', 'B')"`. For a function like `return a - b`, use `--by-sign -o 1 -1`.
 
+## Results with names and numbers
+For results such as "Alice wins by 12" or `("Alice", margin)`, give `--names`, `--tallies` or both in place of `--outcomes`. Each can be repeated. A result may then hold whole numbers that are calculated from the counts, which are shown as `<n>` outside an example. Apart from tallies, they have to be the same after the swap.
+
+`--names Alice Bob` exchanges those names in any text, at any depth of a tuple. A name is a whole run of letters, and case matters, so Ann is found in "Ann's" and "Ann_2", but not in "Annual" or "ann". Written as `first=Alice`, it's also passed as that parameter in every call. Only the counts move.
+
+    $ tmp/main examples/margin.py --inputs a b --names first=Alice second=Bob
+    even: winner treats the two candidates alike, whatever the counts.
+    These results aren't swapped, so check that they favor neither candidate:
+      line 3 returns 'Tie on <n> votes each'
+
+`--tallies 0 1` says that those items of a returned tuple, counting from 0, are each candidate's own, so they change places.
+
+    $ tmp/main examples/seats.py --inputs a b --tallies 0 1
+    biased: share_out treats the two candidates differently.
+    Not swapped, as they belong to neither: seats.
+
+    share_out(a=0, b=0, seats=1) returns (1, 0)
+        2 |     half = seats // 2
+        3 |     if a >= b:
+        4 |         return seats - half, half
+    Swapping the candidates leaves these counts the same, so it should also return (0, 1).
+
+An even report lists each exception, and each result that has no name, unless it's a tuple of nothing but tallies.
+
+**The checker can't tell a harmless order from an unfair one,** so "Tie between Alice and Bob" is a bias.
+
 ## What a function may use
-Its parameters are whole numbers from 0 up, and it returns fixed values. Anything that isn't listed here is refused, with its line. The rest of the file is never run.
+Its parameters are whole numbers from 0 up, apart from any that are passed a name. Without `--names` or `--tallies` it returns fixed values, and even with them it can't return a calculated float. Anything that isn't listed here is refused, with its line. The rest of the file is never run.
 - `if`, assignments, `return`, `raise` and `assert`
 - `+ - * / // %`, comparisons, `in`, `is None`, `and`, `or`, `not` and `x if c else y`
 - whole numbers, floats, strings, `True`, `False`, `None` and tuples, with `t[0]` for an item
 - `abs`, `min`, `max`, `sum`, `int` and `round`
+- f-strings, `+` and `str`, to build text from text and whole numbers. There can be no format such as `{x:.1f}`, and text that holds a calculated number can't be compared or tested
 - constants and other loop-free functions from the same file
 
-Floats are rounded, so their sums aren't reordered, and they often leave a function undecided. `a > total / 2` does, where `2 * a > total` can be matched. Two fixed numbers are compared exactly, even if they're floats. For a function with floats, "even" covers counts below 2^63.
+Floats are rounded, so their sums aren't reordered, and they often leave a function undecided. `a > total / 2` does, where `2 * a > total` can be matched. Two fixed numbers are compared exactly, even if they're floats. For a function that has floats or writes a calculated number as text, "even" covers counts below 2^63.
 
 ## What's proved
-The proofs start from the function as src/script.py translates it, and stop at the findings, before they're worded. They take src/model.stet for what Python does, in a call that gives every argument.
-- **"Even" is true, for whole numbers.** A function is only called even if, for all counts from 0 up, swapping the candidates swaps its outcome. This leaves out counts for which either call uses `/`, `//` or `%`, or calculates with, compares or tests a float.
+The proofs start from the function as src/script.py translates it, and stop at the findings, before they're worded. They take src/model.stet for what Python does, in a call that gives every argument, and with no limit on the digits of a number in text.
+- **"Even" is true, for whole numbers.** A function is only called even if, for all counts from 0 up, swapping the candidates swaps its outcome, with its names, tallies and other numbers. This leaves out counts for which either call uses `/`, `//` or `%`, or calculates with, compares or tests a float.
 - For those counts, less is proved: the matching is right if the branches are, which means that the counts take just one branch each way round. What the checker assumes about a remainder is true of the real quotient.
-- **No result goes unmentioned, for whole numbers.** If a function is called even, whatever it gives for any counts from 0 up is either paired or listed. This leaves out counts that use division or floats, as above.
-- **No difference is dropped.** A branch for which swapping may not swap the outcome is undecided, or there's an example with its line and outcome. The verdict is "biased" exactly when there's an example, and otherwise "undecided" exactly when a branch is listed as undecided.
+- **No result goes unmentioned, for whole numbers.** If a function is called even, whatever it gives for any counts from 0 up is either paired or listed. With `--names` or `--tallies`, "paired" means that it has a name or is nothing but tallies. This leaves out counts that use division or floats, as above.
+- **No difference is dropped.** A branch for which swapping may not swap the outcome is undecided, or there's an example with its line and outcome. For a calculated outcome, just the line is proved. The verdict is "biased" exactly when there's an example, and otherwise "undecided" exactly when a branch is listed as undecided.
 - **Every example is real.** Each is checked as it's found, and it's proved that none gets past that check: both calls are answers from Python, the second has the swapped counts, and it doesn't have the swapped outcome.
-- The swap exchanges the inputs that you named and no others. It does the same for the pairs of outcomes that it's given. Swapping twice changes nothing.
+- The swap exchanges the inputs that you named and no others. It does the same for the pairs of outcomes, names and tallies that it's given. Swapping twice changes nothing.
+- **Swapping a result changes only its names and the places of its tallies.** Its text has the same words and other characters in the same order, apart from whole words that are names. Which characters are letters is only tested.
 - Adding and subtracting whole-number sums gives the same standard form in any order and with any brackets. Adding, subtracting and multiplying them gives the right value.
 
 ## What's only tested
-Most of these are tried on random functions, against plain Python running the untouched file. Those include `--by-sign`, two pairs of outcomes, and counts up to about 2^62.
+Most of these are tried on random functions, against plain Python running the untouched file. Those include `--by-sign`, two pairs of outcomes, names, tallies, and counts up to about 2^62.
 - Reading and translating the Python, `--by-sign` and the file's encoding included. That the model agrees with Python, and has an answer for any function without division or floats.
 - The branches of division and floats, and each branch's line. A quotient or a float is known by its text, and it's only tested that equal texts mean equal numbers.
 - That two fixed numbers compare as they do in Python, where either is a float.
 - That the list has the results of counts that use division or floats, and has no paired result. Its lines and its order.
 - That an example quotes the statements that ran, and no others. That's tried on random files with many layouts.
-- That a function isn't called even if a float could overflow in it, for counts below 2^63.
+- That a function isn't called even if a float could overflow in it, or a number could be too long for Python to write as text, for counts below 2^63.
 - That a pair of inputs with different defaults is refused.
 - That code that isn't understood is refused with its line, and so is a name that the file may bind again. That the parts that aren't read are never run: annotations, defaults, an exception's details and the rest of the file.
-- That reordering a sum leaves the branches and the verdict alone.
+- That reordering a sum leaves the branches and the verdict alone, even inside a result.
+- That results which are shown alike share one entry or example, and that an example with a calculated number goes with the right branch.
 - That the search misses nothing within its limit, and that Python's answers are passed on faithfully.
-- Reading the pairs of outcomes from the command line.
+- Reading the pairs of outcomes, names and tallies from the command line, refusing wrong ones, and passing names as parameters.
 - The report and the exit code. The calls that are printed for random functions are tried in Python.
 - That common even functions are recognized. A checker that called nothing even would pass the proofs.
 

@@ -26,6 +26,11 @@ expect 1 '3 |   return "Zoë" if a >= b else "Al"' -i a b -o Zoë Al
 printf 'def f(a, b):\n  if a > b + 5000: return "A"\n' > count.py
 expect 3 'add up to 705 or less' -i a b -o A B
 
+# So does this, and every election has a wrong margin, which is reported once.
+printf 'def f(a, b):\n  if a > 5000: return "B"\n  return f"A by {a - b}"\n' > count.py
+expect 1 'add up to 705 or less' -i a b --names A B
+[ "$(grep -c '^f(' report)" = 1 ]
+
 # Whoever wins more districts wins. Each district triples the number of branches.
 districts() {
   parameters= pairs= body=
@@ -40,6 +45,15 @@ districts() {
 districts 8
 expect 0 'even: f' $pairs -o 1 -1 --by-sign
 grep -qxF '  line 11 returns 0' report
+
+# The same, with a name and a calculated number in the result.
+sed -i '$d' count.py
+cat >> count.py <<'END'
+  if not lead: return f"Tie, with {a1 + b1} votes in the capital"
+  return f"{'Zoë' if lead > 0 else 'Al'} wins by {abs(lead)}", a1, b1
+END
+expect 0 "line 11 returns 'Tie, with <n> votes in the capital'" $pairs --names Zoë Al --tallies 1 2
+
 districts 25
 expect 2 'too large to check' $pairs -o 1 -1 --by-sign
 
