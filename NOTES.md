@@ -12,8 +12,10 @@ There are none.
 6. When a function is called even, every result that any counts can give is either paired or listed. With `--names` or `--tallies`, "paired" means that it has a name, or is a tuple of nothing but tallies.
 7. Apart from docstrings and `def` lines, an example quotes every statement that ran in its call, and no other.
 8. Swapping a result changes only its names and the places of its tallies, and swapping it twice gives it back.
+9. Apart from quoted lines of code, nothing that a script prints appears in the checker's output.
+10. Changing the fixed words that a script prints never changes the verdict.
 
-For a function that has floats or writes a calculated number as text, these are about counts below 2^63.
+For a function that has floats, or that prints a calculated number or writes one as text, these are about counts below 2^63.
 
 ## Other rules
 - A parameter that belongs to neither candidate, such as a quorum, is a whole number from 0 up too.
@@ -24,6 +26,10 @@ For a function that has floats or writes a calculated number as text, these are 
 - A parameter that `--names` fills gets its name in every call, whatever its default, and isn't a count. It's refused if it doesn't exist, is named again there or in `--inputs`, or if the pair's other name has none.
 - `--tallies` does nothing to a result that lacks either item, and nothing to a tuple inside a result. An empty tuple is listed. A position that's negative, or given twice, is refused.
 - Text is built from text and whole numbers, by f-strings, `+` and `str`. `True`, `None`, a float or a tuple in it is refused. So is any format, even `{x:d}`, `{x!r}` or `{x=}`, and so is comparing or testing text that holds a calculated number.
+- An f-string that's passed straight to `print` may hold any value, and a number in it may have a format from `.0f` to `.9f` or from `.0%` to `.9%`. `True` and `False` count as numbers, and a format on any other value is refused. An f-string that's joined by `+`, chosen by `if` or nested in another isn't passed straight. `{x=:.1f}` is taken as `x={x:.1f}`.
+- What a print shows is ignored, but its values are still worked out, and an exception there is the call's outcome. So `print(a / b)` can be a bias. The writing itself is taken to succeed, whatever the terminal's encoding.
+- `sep=` and `end=` take only quoted text, so not a constant, an f-string or `None`. A keyword that's refused is given its own line. `print(*values)` is refused, and so is a helper's call as a statement of its own, even if the helper only prints.
+- The note on what's printed leaves out a print in an annotation or an exception's details, and in a helper that's only called there, as those aren't read.
 - By default the search tries the smallest elections, about 250,000 of them. That's up to 705 votes in all for two inputs, 47 for four and 20 for six.
 - Every exception is the same outcome, and belongs to neither candidate. Raising one for only one of them is a bias.
 - Annotations, what a `raise` raises and an `assert`'s message are neither read nor run, so they may hold any code but `yield` and `:=`, which would change the rest of the function.
@@ -37,7 +43,7 @@ For a function that has floats or writes a calculated number as text, these are 
 - If a function returns neither outcome of a pair, it's refused, as that's likely a misspelling. If it returns only one, it's checked, and the report says so. The same goes for a pair of names. It's also refused if no result has both items of a `--tallies`.
 - Unless it's passed a name, a parameter with a default is still tried with every count, and a default that isn't a whole number is refused. So is a pair of inputs with two different defaults.
 - A function, constant or builtin that the file may bind again, as by `import *`, is refused.
-- If a float may overflow, no branch counts as matched, so the function is biased or undecided. That's judged from the sizes of the numbers alone, even if a test such as `if a < 100` rules it out. The same goes for a number that's written as text and may have more than 4,300 digits, as Python then raises an exception.
+- If a float may overflow, no branch counts as matched, so the function is biased or undecided. That's judged from the sizes of the numbers alone, even if a test such as `if a < 100` rules it out. The same goes for a number that's printed or written as text and may have more than 4,300 digits, as Python then raises an exception. A number that's printed with a format counts as a float.
 - A file is refused if its encoding changes what ASCII characters mean, as UTF-7 does.
 - Code that's nested more than 50 deep is refused, and so is code that builds a tuple that deep.
 - A function is refused as too large if it has more than 100,000 statements and expressions once its helpers are written out, or if its branches take more than 256 MB or a minute to find, which is about 10,000 of them.
