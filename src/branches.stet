@@ -162,7 +162,8 @@ fn perform(statement: Statement, route: Route) -> Progress {
   cases = match statement.action {
     :skip => return Progress.onward(Route { ..route, line })
     :throw => return Progress.out(route.when, :error, line)
-    :give(expression) | :assign(_, expression) => evaluate(expression, route.variables, route.when)
+    :give(expression) | :assign(_, expression) | :print(expression) =>
+      evaluate(expression, route.variables, route.when)
     :fork(condition, _, _) => decide(condition, route.variables, route.when)
   }
 
@@ -201,6 +202,8 @@ fn complete(statement: Statement, case: Case, variables: Variables) -> Progress 
       follow(if is_true { yes } else { no }, Route { when: case.when, variables, line })
     }
     :give(_) => Progress.out(case.when, case.value, line)
+    :print(_) if case.value is :error => Progress.out(case.when, :error, line)
+    :print(_) => Progress.onward(Route { when: case.when, variables, line })
     :skip | :throw => panic("this statement has no expression")
   }
 }
@@ -605,7 +608,8 @@ spec fn completed(statement: Statement, object: Object, known: [Variable]) -> St
     (:assign(targets, _), _) => model.assign_each(known, targets, targets.map(_ => object))
     (:fork(_, yes, _), :truth(true)) => model.follow(yes, known)
     (:fork(_, _, no), :truth(false)) => model.follow(no, known)
-    (:fork(_, _, _), _) => :ended(:error)
+    (:fork(_, _, _), _) | (:print(_), :error) => :ended(:error)
+    (:print(_), _) => :running(known)
     else => :ended(object)
   }
 }

@@ -288,6 +288,11 @@ pub spec fn perform(statement: Statement, scope: [Variable]) -> State? {
       :truth(false) => follow(no, scope)
       else => :ended(:error)
     }
+    :print(expression) => if (try evaluate(expression, scope)) is :error {
+      :ended(:error)
+    } else {
+      :running(scope)
+    }
   }
 }
 

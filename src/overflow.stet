@@ -152,6 +152,7 @@ fn follow(block: [Statement], edit variables: Variables) -> Bound {
         for name, bound in otherwise { variables[name] = look_up(variables, name).either(bound) }
       }
       :give(value) => returned.push(evaluate(value, variables, statement.line))
+      :print(value) => _ = apply(:str, [evaluate(value, variables, statement.line)], statement.line)
       :throw | :skip => {}
     }
   }

@@ -45,6 +45,7 @@ test "a float that can overflow is found, with its line" {
     "x = (0, 1)[X > 0]",
     "x = 0 if X else 1",
     "x = same(X)",
+    "print('x', 0, X)",
   )
   expect line_in("pass\n{statement.replace("X", "({expression})")}") == 3
 }
@@ -95,7 +96,8 @@ test "a large number is followed out of a helper, from any of its blocks" {
 
 test "a number that may be too long to write is found, and no shorter one" {
   zeros = each(0, 400, 4281, 4282)
-  script = samples.load("a, b", "x = a * 1{"0".repeat(zeros)}\nreturn {each("str(x)", "f'\{-x}'")}")
+  writes = each("return str(x)", "return f'\{-x}'", "print(b, x)", "print((0, (-x,)))")
+  script = samples.load("a, b", "x = a * 1{"0".repeat(zeros)}\n{writes}")
   raises = script.run([[Int.max_value(), 0]])[0].outcome is :error
   expect raises == (zeros == 4282)
   expect find(script.function()) == if raises { Overflow { line: 3, danger: :text } } else { none }

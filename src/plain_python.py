@@ -1,5 +1,8 @@
 """The Python side of plain_python.stet. It judges script.py, so it must share no code with it."""
 
+import contextlib
+import io
+
 
 def evaluate(source: str, expressions: list[str]) -> list[str]:
     names = {}
@@ -9,6 +12,7 @@ def evaluate(source: str, expressions: list[str]) -> list[str]:
 
 def answer(code, names):
     try:
-        return f"returns {eval(code, names)!r}"
+        with contextlib.redirect_stdout(io.StringIO()):
+            return f"returns {eval(code, names)!r}"
     except Exception:
         return "raises an exception"

@@ -76,7 +76,8 @@ class Script:
         self.translation = with_names(Translator(module, definition).function(), passed, definition.lineno)
 
         # This comes second, so that only code that has been understood can be run.
-        self.names = {"__builtins__": {name: getattr(builtins, name) for name in BUILTINS}, **module.constants}
+        allowed = {name: getattr(builtins, name) for name in BUILTINS}
+        self.names = {"__builtins__": {**allowed, "print": print_nothing}, **module.constants}
         definitions = [definition, *module.helpers.values()]
 
         # The search makes many calls, so they note only what it takes to say where they end.
@@ -131,6 +132,12 @@ class Script:
                 yield votes, notes, Outcome.error
             else:
                 yield votes, notes, Outcome.fixed(constant(result, may_overflow=True))
+
+
+def print_nothing(*values, sep=" ", end="\n"):
+    """Stands in for print. It still makes the text, as that raises an exception for a number that's too long."""
+    for value in values:
+        str(value)
 
 
 def parse_literal(code: str | ast.expr) -> Constant | None:
@@ -214,6 +221,10 @@ def literal(value):
 
 def negation(expression):
     return Expression.choice(expression, literal(False), literal(True))
+
+
+def is_quoted_text(node):
+    return isinstance(node, ast.Constant) and isinstance(node.value, str) and constant(node.value) is not None
 
 
 def as_tuple(node):
@@ -385,10 +396,27 @@ class Translator:
         return Function(definition.name, self.parameters, body)
 
     def block(self, nodes):
-        return [Statement(node.lineno, self.action(node)) for node in nodes]
+        return [Statement(node.lineno, action) for node in nodes for action in self.actions(node)]
+
+    def actions(self, node):
+        self.count_piece()
+        match node:
+            case ast.Expr(ast.Call(ast.Name("print"), values, keywords)) if not self.defines("print"):
+                return self.printing(values, keywords)
+        return [self.action(node)]
+
+    def defines(self, name):
+        return name in self.locals or name in self.module.functions
+
+    def printing(self, values, keywords):
+        """Gives an action for each value. The fixed words are left out, so that they can't affect the verdict."""
+        self.module.check_unchanged("print", None)
+        for keyword in keywords:
+            if keyword.arg not in ("sep", "end") or not is_quoted_text(keyword.value):
+                raise Refusal(keyword.lineno, "print's only keywords are `sep=` and `end=`, with quoted text")
+        return [Action.print(self.expression(value)) for value in values if not is_quoted_text(value)] or [Action.skip]
 
     def action(self, node):
-        self.count_piece()
         match node:
             case ast.Return(value):
                 return Action.give(self.expression(value) if value else literal(None))
@@ -439,6 +467,8 @@ class Translator:
                     raise Refusal(value.lineno, "a format, such as `{x:.1f}` or `{x!r}`, isn't supported")
                 case ast.Subscript(items, position):
                     return Expression.item(self.expression(items), self.expression(position))
+                case ast.Call(ast.Name("print")) if not self.defines("print"):
+                    raise Refusal(node.lineno, "print has to be a statement of its own, as its value can't be used")
                 case ast.Call(ast.Name(name), arguments, keywords=[]) if name not in self.locals:
                     return self.call(node, name, arguments)
                 case ast.BinOp(op=operator) if type(operator) in OPERATORS:

@@ -26,7 +26,7 @@ test "the function has to be named if there are several" {
 
 test "what isn't understood is refused, with its line" {
   expect refusal("def f(a, b):\n  while a: a -= 1") == "2: the function has a loop"
-  expect refusal("def f(a, b):\n  return 1\n  print(a)") == "3: `print(a)` isn't supported"
+  expect refusal("def f(a, b):\n  return 1\n  input(a)") == "3: `input(a)` isn't supported"
   expect refusal("def f(a, b):\n  return a is b") == "2: `a is b` isn't supported"
   expect refusal("def f(a, b):\n  a.x = 1") == "2: `a.x` isn't supported"
   expect refusal("def f(a, b):\n  return '\\ud800'") == "2: `'\\ud800'` isn't supported"
@@ -39,6 +39,10 @@ test "what isn't understood is refused, with its line" {
 test "each kind of statement that isn't understood is refused, wherever it is" {
   statement = each(
     "a + b",
+    "f(a, b)",
+    "print",
+    "print(*a)",
+    "print(a), print(b)",
     "a: int",
     "a **= 2",
     "a[0] = 1",
@@ -105,6 +109,7 @@ test "each kind of expression that isn't understood is refused, wherever it is" 
     "x := a",
     "yield",
     "len(a)",
+    "print(a)",
     "a(b)",
     "a.x()",
     "max(*a)",
@@ -122,6 +127,7 @@ test "each kind of expression that isn't understood is refused, wherever it is" 
     "return 1 if a else (a, b)[X]",
     "return a < b < max([1, X])",
     "return a in [g(X)]",
+    "print('A', a, (X, b))",
   )
   source = "def g(x): pass\ndef f(a, b):\n  {statement.replace("X", "({expression})")}"
   answer = refusal(source, "f")
@@ -137,6 +143,44 @@ test "`str` may be replaced, but that doesn't change an f-string" {
   expect refusal("str = repr\ndef f(a, b): return str(1)").starts_with("1: `str` may be changed")
   script = load("str = repr\ndef f(a, b): return f'\{1}'")
   expect script.run([[0, 0]])[0].outcome == :fixed(:text("1"))
+}
+
+test "print takes no keyword but `sep=` and `end=`, with quoted text" {
+  expect refusal("def f(a, b): print(a, b, end='', sep=', ' \"and \")") == "accepted"
+
+  keyword = each(
+    "flush=True",
+    "file='log'",
+    "**a",
+    "sep=None",
+    "sep=1",
+    "sep=b''",
+    "sep=GAP",
+    "end=a",
+    "end=f'\{a}'",
+    "end='.' + '.'",
+    "end='\\ud800'",
+  )
+  expect refusal("def f(a, b):\n  print(a,\n    {keyword})\nGAP = ' '")
+    == "3: print's only keywords are `sep=` and `end=`, with quoted text"
+}
+
+test "text that Python can't write is refused in a print too" {
+  expect refusal("def f(a, b):\n  print('\\ud800')") == "2: `'\\ud800'` isn't supported"
+}
+
+test "a print that may not be Python's own is refused" {
+  line = each("print = max", "from rich import print", "from other import *", "__builtins__ = 0")
+  expect refusal("{line}\ndef f(a, b): print(a)").starts_with("1: `print` may be changed")
+  expect refusal("def f(a, print): print(a)") == "1: `print(a)` isn't supported"
+  expect refusal("def f(a, b):\n  print(a)\n  print = 1") == "2: `print(a)` isn't supported"
+}
+
+test "a helper that's named print is like any other" {
+  helper = "def print(x): return x + 1"
+  expect refusal("def f(a, b): print(a)\n{helper}", "f") == "1: `print(a)` isn't supported"
+  script = load("def f(a, b): return print(a)\n{helper}", "f")
+  expect "{script.run([[1, 0]])[0].outcome}" == "returns 2"
 }
 
 test "a heading that isn't understood is refused" {
@@ -349,7 +393,7 @@ test "a name that's bound inside another function or a class isn't changed" {
 
 test "a helper is checked like the function itself" {
   function = "def f(a, b): return g(a)"
-  expect refusal("def g(x): print(x)\n{function}", "f") == "1: `print(x)` isn't supported"
+  expect refusal("def g(x): input(x)\n{function}", "f") == "1: `input(x)` isn't supported"
   expect refusal("def g(x): return f(x, x)\n{function}", "f")
     == "1: `f` calls itself, which is a loop"
   expect refusal("def g(x, y=1): pass\n{function}", "f").starts_with("2: each of the arguments")

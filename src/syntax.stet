@@ -60,9 +60,10 @@ pub type Target = variable(Text) | tuple(List<Target>)
 pub type Action =
   | assign(targets: List<Target>, value: Expression)
   | fork(condition: Expression, yes: List<Statement>, no: List<Statement>)
-  | give(Expression)  // `return`
-  | throw             // `raise`
-  | skip              // `pass`
+  | give(Expression)   // `return`
+  | throw              // `raise`
+  | skip               // `pass`
+  | print(Expression)  // one of a print's values, which matters only if it raises an exception
 
 pub data Statement { line: Int, action: Action }
 

@@ -36,6 +36,17 @@ test "an exception for only one candidate is a bias" {
   expect findings("a, b", body).biases.map(bias => bias.swapped.outcome) == [:error]
 }
 
+test "what's printed may favor a candidate, but an exception while printing may not" {
+  fair = "if a != b: return 'A' if a > b else 'B'"
+  expect verdict("a, b", "print('A', a, a >= b, a / 2)\nif a > b: print('Hurray')\n{fair}") == :even
+  expect verdict("a, b", "print(a / (a + b))\n{fair}") == :even
+  expect verdict("a, b", "print(a / b)\n{fair}") == :biased
+  expect verdict("a, b", "print(capped(a - 1))\n{fair}") == :biased
+  expect verdict("a, b", "if a: x = a\nprint(x)\n{fair}") == :biased
+  expect verdict("a, b", "print(a * 1{"0".repeat(4299)})\n{fair}") == :biased
+  expect verdict("a, b", "print(1 / (a - 5000))\n{fair}") == :undecided
+}
+
 test "max gives a tie to one side" {
   expect verdict("a, b", "return max((a, 'A'), (b, 'B'))[1]") == :biased
   expect verdict("a, b", "return 'A' if max([a, b]) == a else 'B'") == :biased
