@@ -118,6 +118,8 @@ fn Layout.simple_statements(edit self, level: Int, indent: Str) {
     "x: int = (\n\nX  # c\n)",
     "x += 1 + \\\nX",
     "pass",
+    "print('x:', X)",
+    "print(\n'''a\nb:''', X,\nend='')",
     "'''Not a\ndocstring.'''",
     "assert X != 3, (\n'three')",
   ])

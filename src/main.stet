@@ -74,6 +74,13 @@ fn note_unnamed(first: Str, second: Str, parts: Parts, all: [Branch]) -> Text? {
   "It never names {try missing.first()}. Check the spelling in --names."
 }
 
+fn note_prints(lines: [Int]) -> Text? {
+  if lines.is_empty() { return none }
+
+  noun = if lines.size == 1 { "line" } else { "lines" }
+  "What it prints isn't compared: {noun} {lines.map(line => "{line}").join(", ")}."
+}
+
 fn check_tallies(first: Size, second: Size, all: [Branch]) {
   last = max(first, second)
   if not all.any(branch => branch.ending.value is :tuple(items) and last < items.size) {
@@ -166,6 +173,8 @@ fn examine(source: [u8], options: Options) -> Report {
   if not shared.is_empty() {
     notes.push("Not swapped, as they belong to neither: {shared.join(", ")}.")
   }
+
+  if note_prints(script.print_lines()) is some(note) { notes.push(note) }
 
   max_votes = options.max_votes else search.default_max_votes(function.parameters.size)
   findings = verdict.judge(script, versions, roles, max_votes)

@@ -74,6 +74,7 @@ class Script:
         if by_sign:
             return_signs(definition)
         self.translation = with_names(Translator(module, definition).function(), passed, definition.lineno)
+        self.lines_with_prints = sorted(module.print_lines)
 
         # This comes second, so that only code that has been understood can be run.
         allowed = {name: getattr(builtins, name) for name in BUILTINS}
@@ -96,6 +97,9 @@ class Script:
 
     def defaults(self) -> list[Default | None]:
         return self.default_counts
+
+    def print_lines(self) -> list[int]:
+        return self.lines_with_prints
 
     def source_lines(self) -> list[str]:
         return [line.expandtabs(4) for line in self.lines]
@@ -294,9 +298,10 @@ class Module:
         self.tree = tree
         self.functions = {node.name: node for node in tree.body if isinstance(node, ast.FunctionDef)}
 
-        # These two hold only what the function has been found to use.
+        # These three hold only what the function has been found to use.
         self.constants = {}
         self.helpers = {}
+        self.print_lines = set()
 
         self.bindings = defaultdict(list)
         self.note_bindings(tree)
@@ -350,6 +355,10 @@ class Module:
         self.helpers[name] = self.functions[name]
         return self.functions[name]
 
+    def use_print(self, statement):
+        self.check_unchanged("print", None)
+        self.print_lines.add(statement.lineno)
+
     def use_constant(self, use):
         for statement in self.tree.body:
             match statement:
@@ -402,6 +411,7 @@ class Translator:
         self.count_piece()
         match node:
             case ast.Expr(ast.Call(ast.Name("print"), values, keywords)) if not self.defines("print"):
+                self.module.use_print(node)
                 return self.printing(values, keywords)
         return [self.action(node)]
 
@@ -410,7 +420,6 @@ class Translator:
 
     def printing(self, values, keywords):
         """Gives an action for each value. The fixed words are left out, so that they can't affect the verdict."""
-        self.module.check_unchanged("print", None)
         for keyword in keywords:
             if keyword.arg not in ("sep", "end") or not is_quoted_text(keyword.value):
                 raise Refusal(keyword.lineno, "print's only keywords are `sep=` and `end=`, with quoted text")

@@ -27,6 +27,9 @@ pub port Scripts {
   Script.defaults(self) readonly -> List<Default?>  // one for each count
   Script.source_lines(self) readonly -> List<Text>
 
+  // The first line of each print in the function and the helpers that it calls, once and in order.
+  Script.print_lines(self) readonly -> List<Int>
+
   // Calls the function once with each list of counts. The rest of the file is never run.
   Script.run(self, elections: [List<Int>]) readonly -> List<Run>
 
