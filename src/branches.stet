@@ -162,9 +162,9 @@ fn perform(statement: Statement, route: Route) -> Progress {
   cases = match statement.action {
     :skip => return Progress.onward(Route { ..route, line })
     :throw => return Progress.out(route.when, :error, line)
-    :give(expression) | :assign(_, expression) | :print(expression) =>
-      evaluate(expression, route.variables, route.when)
+    :give(expression) | :assign(_, expression) => evaluate(expression, route.variables, route.when)
     :fork(condition, _, _) => decide(condition, route.variables, route.when)
+    :print(expression, has_format) => print(expression, has_format, route.variables, route.when)
   }
 
   var progress = Progress {}
@@ -202,8 +202,8 @@ fn complete(statement: Statement, case: Case, variables: Variables) -> Progress 
       follow(if is_true { yes } else { no }, Route { when: case.when, variables, line })
     }
     :give(_) => Progress.out(case.when, case.value, line)
-    :print(_) if case.value is :error => Progress.out(case.when, :error, line)
-    :print(_) => Progress.onward(Route { when: case.when, variables, line })
+    :print(_, _) if case.value is :error => Progress.out(case.when, :error, line)
+    :print(_, _) => Progress.onward(Route { when: case.when, variables, line })
     :skip | :throw => panic("this statement has no expression")
   }
 }
@@ -285,6 +285,29 @@ fn decide(condition: Expression, variables: Variables, when: Conditions) -> List
   }
 
   cases
+}
+
+// Each case is None or an error.
+fn print(
+  expression: Expression,
+  has_format: Bool,
+  variables: Variables,
+  when: Conditions,
+) -> List<Case> {
+  claim every values: Values {
+    expected = printing(expression, has_format, scope(variables, values))
+    if succeeds { gives(result, when, values, expected) }
+  }
+
+  cases = evaluate(expression, variables, when)
+  if has_format and cases.any(case => case.value is not :error and not case.value.is_number()) {
+    fail refusal("only a number can be printed with a format")
+  }
+
+  cases.map(case => Case {
+    when: case.when,
+    value: if case.value is :error { :error } else { :nothing },
+  })
 }
 
 fn evaluate(expression: Expression, variables: Variables, when: Conditions) -> List<Case> {
@@ -603,13 +626,17 @@ spec fn decision(condition: Expression, known: [Variable]) -> Object? {
   model.truth_of(try model.evaluate(condition, known))
 }
 
+spec fn printing(expression: Expression, has_format: Bool, known: [Variable]) -> Object? {
+  model.print(try model.evaluate(expression, known), has_format)
+}
+
 spec fn completed(statement: Statement, object: Object, known: [Variable]) -> State? {
   match (statement.action, object) {
     (:assign(targets, _), _) => model.assign_each(known, targets, targets.map(_ => object))
     (:fork(_, yes, _), :truth(true)) => model.follow(yes, known)
     (:fork(_, _, no), :truth(false)) => model.follow(no, known)
-    (:fork(_, _, _), _) | (:print(_), :error) => :ended(:error)
-    (:print(_), _) => :running(known)
+    (:fork(_, _, _), _) | (:print(_, _), :error) => :ended(:error)
+    (:print(_, _), _) => :running(known)
     else => :ended(object)
   }
 }

@@ -96,6 +96,12 @@ test "an operation that isn't understood is refused, with its line" {
     "x = f'\{a > 1}'",
     "x = f'\{None}'",
     "x = f'\{a, b}'",
+    "print(str(0.5))",
+    "print('A' + f'\{None}')",
+    "print(f'\{None:.1f}')",
+    "print(f'\{(a, b):.1%}')",
+    "print(f'\{str(a):.1f}')",
+    "print(f'\{a if b else None:.1f}')",
   )
   expect listed("if a > b:\n  {statement}\nreturn 'A'") fails Refusal { line: some(3), .. }
 }

@@ -877,6 +877,46 @@ test "any other keyword of print's is refused" with scenarios {
     == refused("count.py:3: print's only keywords are `sep=` and `end=`, with quoted text")
 }
 
+test "a printed f-string may hold any value, and format a number" with scenarios {
+  source = """
+    def winner(a, b):
+        total = a + b
+        if total == 0:
+            return "no votes"
+        print(f"Alice \{a / total:.1%}, Bob \{100 * b / total:.2f}%, tied: \{a == b}")
+        if a == b:
+            return f"Tie on \{a} votes each"
+        return f"Alice wins by \{a - b}" if a > b else f"Bob wins by \{b - a}"
+    """
+  expect check(source, alice_and_bob) == even_report(
+    ["line 4 returns 'no votes'", "line 7 returns 'Tie on <n> votes each'"],
+    ["What it prints isn't compared: line 5."],
+  )
+}
+
+test "any other format is refused in a print" with scenarios {
+  source = """
+    def winner(a, b):
+        print(f"\{a:.0f}")
+        print(f"\{b:>5}")
+        return "Alice" if a > b else "Bob" if b > a else "tie"
+    """
+  expect check(source, "-i a b -o Alice Bob")
+    == refused("count.py:3: print's only formats are `\{x:.1f}` and `\{x:.1%}`, with any one digit")
+}
+
+test "a format is refused in text that's printed later" with scenarios {
+  source = """
+    def winner(a, b):
+        print(f"\{a:.1f}")
+        line = f"\{b:.1f}"
+        print(line)
+        return "Alice" if a > b else "Bob" if b > a else "tie"
+    """
+  expect check(source, "-i a b -o Alice Bob")
+    == refused("count.py:3: a format, such as `\{x:.1f}` or `\{x!r}`, isn't supported")
+}
+
 // One call in a report, such as `f(a1=1, a2=0, b1=0, b2=0, c=2) returns 'A'`.
 data PrintedCall { code: Text, votes: List<Int>, answer: Text }
 

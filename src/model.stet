@@ -288,11 +288,19 @@ pub spec fn perform(statement: Statement, scope: [Variable]) -> State? {
       :truth(false) => follow(no, scope)
       else => :ended(:error)
     }
-    :print(expression) => if (try evaluate(expression, scope)) is :error {
-      :ended(:error)
-    } else {
-      :running(scope)
+    :print(expression, has_format) => match print(try evaluate(expression, scope), has_format) {
+      :error => :ended(:error)
+      else => :running(scope)
     }
+  }
+}
+
+// Gives None, or an exception. Only a number can have a format.
+pub spec fn print(object: Object, has_format: Bool) -> Object {
+  match object {
+    :whole(_) | :fraction(_) | :truth(_) => :nothing
+    :text(_) | :nothing | :tuple(_) => if has_format { :error } else { :nothing }
+    :error => :error
   }
 }
 

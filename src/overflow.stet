@@ -121,6 +121,12 @@ fn apply(builtin: Builtin, arguments: [Bound], line: Int) -> Bound {
   }
 }
 
+// A percentage that's too large is printed as "inf%", so only making the float can raise.
+fn print(bound: Bound, has_format: Bool, line: Int) {
+  if has_format { _ = checked(Bound { ..bound, may_be_float: true }, line) }
+  _ = apply(:str, [copy bound], line)
+}
+
 fn any_of(bounds: [Bound]) -> Bound {
   var widest = Bound.zero()
   for bound in bounds { widest = widest.either(bound) }
@@ -152,7 +158,8 @@ fn follow(block: [Statement], edit variables: Variables) -> Bound {
         for name, bound in otherwise { variables[name] = look_up(variables, name).either(bound) }
       }
       :give(value) => returned.push(evaluate(value, variables, statement.line))
-      :print(value) => _ = apply(:str, [evaluate(value, variables, statement.line)], statement.line)
+      :print(value, has_format) =>
+        print(evaluate(value, variables, statement.line), has_format, statement.line)
       :throw | :skip => {}
     }
   }

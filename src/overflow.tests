@@ -46,6 +46,7 @@ test "a float that can overflow is found, with its line" {
     "x = 0 if X else 1",
     "x = same(X)",
     "print('x', 0, X)",
+    "print(f'\{X:.1f}')",
   )
   expect line_in("pass\n{statement.replace("X", "({expression})")}") == 3
 }
@@ -96,9 +97,24 @@ test "a large number is followed out of a helper, from any of its blocks" {
 
 test "a number that may be too long to write is found, and no shorter one" {
   zeros = each(0, 400, 4281, 4282)
-  writes = each("return str(x)", "return f'\{-x}'", "print(b, x)", "print((0, (-x,)))")
+  writes = each(
+    "return str(x)",
+    "return f'\{-x}'",
+    "print(b, x)",
+    "print((0, (-x,)))",
+    "print(f'\{x, 0}')",
+  )
   script = samples.load("a, b", "x = a * 1{"0".repeat(zeros)}\n{writes}")
   raises = script.run([[Int.max_value(), 0]])[0].outcome is :error
   expect raises == (zeros == 4282)
   expect find(script.function()) == if raises { Overflow { line: 3, danger: :text } } else { none }
+}
+
+test "a whole number that may be too large to print with a format is found" {
+  zeros = each(0, 288, 290, 4282)
+  format = each(".0f", ".1%")
+  script = samples.load("a, b", "x = a * 1{"0".repeat(zeros)}\nprint(f'\{x:{format}}')")
+  raises = script.run([[Int.max_value(), 0]])[0].outcome is :error
+  expect raises == (zeros >= 290)
+  expect find(script.function()) == if raises { Overflow { line: 3, danger: :float } } else { none }
 }

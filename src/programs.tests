@@ -388,6 +388,8 @@ test "each kind of statement means what it does in Python" {
     "return abs(a1 - b1) > 1, sum([a1, True, -b1]) > sum(())",
     "print()\nif a1: print('A', a1 > b1, (c, None), 'by ' + str(a1), sep='', end='.')",
     "if a1: x = 1\nprint('x:', x, capped(c - 1), (0, 1)[2 * (a2 > b2)])\nreturn 'A'",
+    "print(f'\{a1 > b1} \{None} \{c, ()} \{a1:.2f} \{a2 > b2:.0%} \{capped(c - 1):.9f}')",
+    "print(f'\{0.5} \{a1 / (a1 + b1):.1%}', f'\{1 // c}')\nreturn a1 > b1",
     "print(0.5, a1 / b1, a2 % (c - 1))\nreturn a1 > b1",
   )
   expect_branches_match_python(Program { body }, elections(0))

@@ -9,6 +9,7 @@ import copy
 import functools
 import itertools
 import math
+import re
 import tokenize
 import warnings
 from collections import defaultdict
@@ -231,6 +232,13 @@ def is_quoted_text(node):
     return isinstance(node, ast.Constant) and isinstance(node.value, str) and constant(node.value) is not None
 
 
+def is_printable_format(spec):
+    match spec:
+        case ast.JoinedStr([ast.Constant(text)]):
+            return re.fullmatch(r"\.[0-9][f%]", text) is not None
+    return False
+
+
 def as_tuple(node):
     """A list that's only looked through, as in `max([a, b])`, acts just like a tuple."""
     return ast.copy_location(ast.Tuple(node.elts, ast.Load()), node) if isinstance(node, ast.List) else node
@@ -423,7 +431,18 @@ class Translator:
         for keyword in keywords:
             if keyword.arg not in ("sep", "end") or not is_quoted_text(keyword.value):
                 raise Refusal(keyword.lineno, "print's only keywords are `sep=` and `end=`, with quoted text")
-        return [Action.print(self.expression(value)) for value in values if not is_quoted_text(value)] or [Action.skip]
+        parts = [part for value in values for part in (value.values if isinstance(value, ast.JoinedStr) else [value])]
+        return [self.printed(part) for part in parts if not is_quoted_text(part)] or [Action.skip]
+
+    def printed(self, node):
+        match node:
+            case ast.FormattedValue(value, conversion=-1, format_spec=None):
+                return Action.print(self.expression(value), False)
+            case ast.FormattedValue(value, conversion=-1, format_spec=spec) if is_printable_format(spec):
+                return Action.print(self.expression(value), True)
+            case ast.FormattedValue(value):
+                raise Refusal(value.lineno, "print's only formats are `{x:.1f}` and `{x:.1%}`, with any one digit")
+        return Action.print(self.expression(node), False)
 
     def action(self, node):
         match node:

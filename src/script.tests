@@ -128,6 +128,8 @@ test "each kind of expression that isn't understood is refused, wherever it is" 
     "return a < b < max([1, X])",
     "return a in [g(X)]",
     "print('A', a, (X, b))",
+    "print(f\"A \{X}\")",
+    "print(f\"A \{X:.1f}\")",
   )
   source = "def g(x): pass\ndef f(a, b):\n  {statement.replace("X", "({expression})")}"
   answer = refusal(source, "f")
@@ -165,8 +167,52 @@ test "print takes no keyword but `sep=` and `end=`, with quoted text" {
     == "3: print's only keywords are `sep=` and `end=`, with quoted text"
 }
 
+test "a print's formats are `.1f` and `.1%`, with any one digit" {
+  expect refusal("def f(a, b): print('A ' f'\{a:.{each(0..10)}{each("f", "%")}}')") == "accepted"
+}
+
+test "any other format in a print is refused, with its own line" {
+  format = each(
+    ":",
+    ":d",
+    ":f",
+    ":%",
+    ":.f",
+    ":.10f",
+    ":.1F",
+    ":.1e",
+    ":5.1f",
+    ":,.1f",
+    ":.1f ",
+    ":.1f%",
+    ":.1f\\n",
+    ":.٣f",
+    ":.\{1}f",
+    ":.1f\{''}",
+    "!r",
+    "!s",
+    "!s:.1f",
+    "=",
+  )
+  expect refusal("def f(a, b):\n  print(a,\n    f\"\{b{format}}\")")
+    .starts_with("3: print's only formats are")
+}
+
+test "a format is refused in an f-string that isn't passed straight to print" {
+  value = each("X + '.'", "(X,)", "X if a else ''", "str(X)", "g(X)", "f\"\{X}\"")
+  source = "def g(x): return x\ndef f(a, b): print({value.replace("X", "f'\{a:.1f}'")})"
+  expect refusal(source, "f").starts_with("2: a format, such as")
+}
+
+test "the translation has none of a print's fixed words" {
+  form = "def f(a, b):\n  print('W')\n  print(f'W\{a}W\{b:.1f}W', 'W', b, sep='W', end='W')"
+  words = each("Alice wins", "\\x1b[2J", "é".repeat(100_000))
+  expect load(form.replace("W", words)).function() == load(form.replace("W", "")).function()
+}
+
 test "text that Python can't write is refused in a print too" {
-  expect refusal("def f(a, b):\n  print('\\ud800')") == "2: `'\\ud800'` isn't supported"
+  expect refusal("def f(a, b):\n  print({each("", "f")}'\\ud800')")
+    == "2: `'\\ud800'` isn't supported"
 }
 
 test "a print that may not be Python's own is refused" {

@@ -60,10 +60,12 @@ pub type Target = variable(Text) | tuple(List<Target>)
 pub type Action =
   | assign(targets: List<Target>, value: Expression)
   | fork(condition: Expression, yes: List<Statement>, no: List<Statement>)
-  | give(Expression)   // `return`
-  | throw              // `raise`
-  | skip               // `pass`
-  | print(Expression)  // one of a print's values, which matters only if it raises an exception
+  | give(Expression)  // `return`
+  | throw             // `raise`
+  | skip              // `pass`
+  // One of a print's values, which matters only if it raises an exception. A format, such as `.1f`,
+  // turns a number into a float.
+  | print(value: Expression, has_format: Bool)
 
 pub data Statement { line: Int, action: Action }
 
