@@ -304,6 +304,9 @@ fn print(
     fail refusal("only a number can be printed with a format")
   }
 
+  // What's printed mustn't multiply the branches, or change how they're matched.
+  if cases.all(case => case.value is not :error) { return only(when, :nothing) }
+
   cases.map(case => Case {
     when: case.when,
     value: if case.value is :error { :error } else { :nothing },

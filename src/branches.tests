@@ -59,6 +59,16 @@ test "division rounds down, and raises an exception for zero" {
   expect listed("x = a // b").has("b == 0: line 2 raises an exception")
 }
 
+test "a print divides a branch only if it may raise an exception" {
+  values = "a > b, 'A' if a else 'B', max(a, b) // 2, f'\{abs(a - b) / 3:.1f} \{cmp(a, 7)}'"
+  expect listed("print({values})\nreturn 'tie'") == ["True: line 3 returns 'tie'"]
+  expect listed("print({values}, capped(a))\nreturn 'tie'") == [
+    "0 > a: line 2 raises an exception",
+    "a >= 4: line 3 returns 'tie'",
+    "a >= 0 and 3 >= a: line 3 returns 'tie'",
+  ]
+}
+
 test "tuples are compared item by item" {
   expect listed("return (a, 'A') > (b, 'B')")
     == ["b > a: line 2 returns False", "a == b: line 2 returns False", "a > b: line 2 returns True"]

@@ -57,6 +57,10 @@ expect 0 "line 11 returns 'Tie, with <n> votes in the capital'" $pairs --names Z
 districts 25
 expect 2 'too large to check' $pairs -o 1 -1 --by-sign
 
+# Printing who leads in each of those adds no branches.
+sed -i 's/lead += \(.*\)/print("Lead:", \1)/; s/return lead/return a1 - b1/' count.py
+expect 0 "isn't compared: lines $(seq -s ', ' 3 27)." $pairs -o 1 -1 --by-sign
+
 # A helper of nearly the largest size is quoted to its end.
 {
   echo 'def beats(x, y):'
