@@ -976,7 +976,28 @@ fn check_drawn(drawn: Program, max_votes: Int) -> CommandResult? {
 
 test "what's printed about a random function is true in Python" (seed: u64) with scenarios {
   set_time_limit(120s)
-  drawn = programs.program(seed)
+  expect_true_report(programs.program(seed), seed)
+}
+
+test "so is the report on one that prints" (seed: u64) with scenarios {
+  set_time_limit(120s)
+  expect_true_report(programs.program(seed).with_prints(seed), seed)
+}
+
+test "a random function's printed words change only the lines that are quoted" (seed: u64)
+    with scenarios {
+  set_time_limit(120s)
+  drawn = programs.program(seed).with_prints(seed)
+  answer = check_drawn(drawn, 2) else return
+  expect answer.exit_code != 2 and answer.stderr == ""
+  expect answer.stdout.lines().all(line => not line.contains("WORDS") or line[5..8] == " | ")
+
+  words = ["A", "B wins", "even: f", "\\n\\x1b[2J", ""][Int(seed % 5)]
+  expect check_drawn(Program { ..drawn, body: drawn.body.replace("WORDS", words) }, 2)
+    == CommandResult { ..answer, stdout: answer.stdout.replace("WORDS", words) }
+}
+
+fn expect_true_report(drawn: Program, seed: u64) {
   answer = check_drawn(drawn, 4) else return
   examples = answer.stdout.split_text("\n\n").filter(paragraph => paragraph.starts_with("f("))
   for example in examples { expect_real_bias(drawn, example) }

@@ -220,6 +220,37 @@ pub fn named_program(seed: u64, order: u64 = 0) -> Program {
   Program { body: writer.named_body() }
 }
 
+// Any words may replace its WORDS. None are in a field, where Python 3.11 allows no backslash.
+fn Writer.print(edit self) -> Text {
+  value = match @choices.below(6) {
+    0 => @tuple(0)
+    1 => "'WORDS' if {@condition(0)} else None"
+    2 => @fraction(0)
+    else => @number(1)
+  }
+
+  field = "\{({@number(1)}){@pick(["", ":.1f", ":.0%"])}}"
+  for_a(@pick([
+    "print('WORDS')",
+    "print('WORDS', {value}, sep='WORDS', end='WORDS')",
+    "print(f\"WORDS \{({value.replace("WORDS", "A")})} WORDS\")",
+    "print(f'WORDS {field}', {value})",
+  ]))
+}
+
+// The same function, with prints before one or two of its statements.
+pub fn Program.with_prints(self, seed: u64) -> Program {
+  var writer = Writer { choices: random.new(~seed), order: random.new(0) }
+  var lines = @body.lines().map(line => "{line}")
+  for _ in 0..1 + writer.choices.below(2) {
+    at = writer.choices.below(lines.size)
+    indent = " ".repeat(lines[at].size - lines[at].trim_start().size)
+    lines.insert(at, "{indent}{writer.print()}")
+  }
+
+  Program { ..self, body: lines.join("\n") }
+}
+
 pub fn Program.source(self) -> Text { samples.source(parameters, @body) }
 
 pub fn Program.script(self) -> Script { Script.load(@source(), "f", @by_sign, passed: []) }
@@ -322,6 +353,11 @@ fn expect_branches_match_python(drawn: Program, all: [List<Int>]) {
 test "any counts take exactly one branch, which ends as Python does" (seed: u64) {
   set_time_limit(120s)
   expect_branches_match_python(program(seed), elections(seed))
+}
+
+test "so do those of a function that prints" (seed: u64) {
+  set_time_limit(120s)
+  expect_branches_match_python(program(seed).with_prints(seed), elections(seed))
 }
 
 // A random function may not use a piece of syntax where it matters, so each is also tried here.
@@ -498,6 +534,17 @@ test "reordering the terms of sums never changes the verdict" (seed: u64, order:
 test "reordering the terms of sums leaves the very same branches" (seed: u64, order: u64) {
   set_time_limit(120s)
   expect branches_of(program(seed, order)) == branches_of(program(seed))
+}
+
+test "prints that can't raise an exception leave the very same branches" (seed: u64) {
+  set_time_limit(120s)
+  drawn = program(seed).with_prints(seed)
+  prints = drawn.body.lines().map(line => line.trim()).filter(line => line.starts_with("print("))
+  if prints.any(line => ["/", "%", "[", "capped"].any(mark => line.contains(mark))) { return }
+
+  var body = copy drawn.body
+  for line in prints { body = body.replace(line, "pass") }
+  expect branches_of(drawn) == branches_of(Program { ..drawn, body })
 }
 
 fn named_verdict_on(drawn: Program) -> Verdict {

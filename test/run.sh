@@ -31,6 +31,16 @@ printf 'def f(a, b):\n  if a > 5000: return "B"\n  return f"A by {a - b}"\n' > c
 expect 1 'add up to 705 or less' -i a b --names A B
 [ "$(grep -c '^f(' report)" = 1 ]
 
+# Nothing that a script prints gets out, on either stream, in a whole search or in an example.
+cat > count.py <<'END'
+def f(a, b):
+  print("SECRET", (a, None), f"{a / (a + b + 1):.1%} SECRET", sep="SECRET", end="SECRET\n")
+  if a > 5000: return "recount"
+  return "A" if a >= b else "B"
+END
+expect 1 'add up to 705 or less' -i a b -o A B
+[ "$(grep SECRET report | sort -u)" = "    2 | $(sed -n 2p count.py)" ]
+
 # Whoever wins more districts wins. Each district triples the number of branches.
 districts() {
   parameters= pairs= body=
@@ -68,6 +78,12 @@ expect 0 "isn't compared: lines $(seq -s ', ' 3 27)." $pairs -o 1 -1 --by-sign
   printf '  return z >= y\ndef f(a, b): return "A" if beats(a, b) else "B"\n'
 } > count.py
 expect 1 '49002 |   return z >= y' -f f -i a b -o A B --max-votes 2
+
+# So is one that does nothing but print, and the note has each of its lines.
+sed -i 's/z = x/print(f"x: {x:.1f}")/; s/return z/return x/' count.py
+expect 1 '49002 |   return x >= y' -f f -i a b -o A B --max-votes 2
+seq -s ', ' 2 49001 | sed "s/.*/What it prints isn't compared: lines &./" > note
+sed -n 2p report | cmp - note
 
 rm count.py
 expect 2 'no such file' -i a b -o A B
