@@ -63,20 +63,35 @@ An even report lists each exception, and each result that has no name, unless it
 
 **The checker can't tell a harmless order from an unfair one,** so "Tie between Alice and Bob" is a bias.
 
+## Scripts that print
+A function or a helper may print its working. What's printed isn't part of the result, so it's never swapped or compared, and the checker shows it only in quoted lines of code. The report's last note says where the prints are.
+
+    $ tmp/main examples/working.py --inputs a b --outcomes Alice Bob
+    even: winner treats the two candidates alike, whatever the counts.
+    What it prints isn't compared: line 5.
+    These results aren't swapped, so check that they favor neither candidate:
+      line 4 returns 'no votes'
+      line 7 returns 'tie'
+
+**Reading the printed words for fairness is the returning officer's job.** A function is still called even if it prints "Alice wins" when Bob has won.
+
+A print's values are still worked out, since one may stop the count. `print(a / b)` is a bias, because it raises an exception when only the second candidate has no votes.
+
 ## What a function may use
 Its parameters are whole numbers from 0 up, apart from any that are passed a name. Without `--names` or `--tallies` it returns fixed values, and even with them it can't return a calculated float. Anything that isn't listed here is refused, with its line. The rest of the file is never run.
 - `if`, assignments, `return`, `raise` and `assert`
 - `+ - * / // %`, comparisons, `in`, `is None`, `and`, `or`, `not` and `x if c else y`
 - whole numbers, floats, strings, `True`, `False`, `None` and tuples, with `t[0]` for an item
 - `abs`, `min`, `max`, `sum`, `int` and `round`
-- f-strings, `+` and `str`, to build text from text and whole numbers. There can be no format such as `{x:.1f}`, and text that holds a calculated number can't be compared or tested
+- f-strings, `+` and `str`, to build text from text and whole numbers. Outside a print there can be no format such as `{x:.1f}`, and text that holds a calculated number can't be compared or tested
+- `print(...)` as a statement of its own, with any of these values, and with quoted text for `sep=` and `end=`. An f-string that's passed straight to it may hold any value too, and a number there may have the format `.1f` or `.1%`, with any one digit
 - constants and other loop-free functions from the same file
 
-Floats are rounded, so their sums aren't reordered, and they often leave a function undecided. `a > total / 2` does, where `2 * a > total` can be matched. Two fixed numbers are compared exactly, even if they're floats. For a function that has floats or writes a calculated number as text, "even" covers counts below 2^63.
+Floats are rounded, so their sums aren't reordered, and they often leave a function undecided. `a > total / 2` does, where `2 * a > total` can be matched. Two fixed numbers are compared exactly, even if they're floats. For a function that has floats, or that prints a calculated number or writes one as text, "even" covers counts below 2^63.
 
 ## What's proved
-The proofs start from the function as src/script.py translates it, and stop at the findings, before they're worded. They take src/model.stet for what Python does, in a call that gives every argument, and with no limit on the digits of a number in text.
-- **"Even" is true, for whole numbers.** A function is only called even if, for all counts from 0 up, swapping the candidates swaps its outcome, with its names, tallies and other numbers. This leaves out counts for which either call uses `/`, `//` or `%`, or calculates with, compares or tests a float.
+The proofs start from the function as src/script.py translates it, and stop at the findings, before they're worded. They take src/model.stet for what Python does, in a call that gives every argument, and with no limit on the size of a number that's printed or put in text.
+- **"Even" is true, for whole numbers.** A function is only called even if, for all counts from 0 up, swapping the candidates swaps its outcome, with its names, tallies and other numbers. This leaves out counts for which either call uses `/`, `//` or `%`, or calculates with, compares or tests a float, even in a print. An exception in working out a printed value counts as the outcome.
 - For those counts, less is proved: the matching is right if the branches are, which means that the counts take just one branch each way round. What the checker assumes about a remainder is true of the real quotient.
 - **No result goes unmentioned, for whole numbers.** If a function is called even, whatever it gives for any counts from 0 up is either paired or listed. With `--names` or `--tallies`, "paired" means that it has a name or is nothing but tallies. This leaves out counts that use division or floats, as above.
 - **No difference is dropped.** A branch for which swapping may not swap the outcome is undecided, or there's an example with its line and outcome. For a calculated outcome, just the line is proved. The verdict is "biased" exactly when there's an example, and otherwise "undecided" exactly when a branch is listed as undecided.
@@ -86,13 +101,14 @@ The proofs start from the function as src/script.py translates it, and stop at t
 - Adding and subtracting whole-number sums gives the same standard form in any order and with any brackets. Adding, subtracting and multiplying them gives the right value.
 
 ## What's only tested
-Most of these are tried on random functions, against plain Python running the untouched file. Those include `--by-sign`, two pairs of outcomes, names, tallies, and counts up to about 2^62.
+Most of these are tried on random functions, against plain Python running the untouched file. Those include `--by-sign`, two pairs of outcomes, names, tallies, prints, and counts up to about 2^62.
 - Reading and translating the Python, `--by-sign` and the file's encoding included. That the model agrees with Python, and has an answer for any function without division or floats.
 - The branches of division and floats, and each branch's line. A quotient or a float is known by its text, and it's only tested that equal texts mean equal numbers.
 - That two fixed numbers compare as they do in Python, where either is a float.
 - That the list has the results of counts that use division or floats, and has no paired result. Its lines and its order.
 - That an example quotes the statements that ran, and no others. That's tried on random files with many layouts.
-- That a function isn't called even if a float could overflow in it, or a number could be too long for Python to write as text, for counts below 2^63.
+- That a function isn't called even if a float could overflow in it, or a number could be too large for Python to print or write as text, for counts below 2^63.
+- That nothing a script prints appears outside a quoted line, that changing its fixed words never changes the verdict, and that the note has each print's line.
 - That a pair of inputs with different defaults is refused.
 - That code that isn't understood is refused with its line, and so is a name that the file may bind again. That the parts that aren't read are never run: annotations, defaults, an exception's details and the rest of the file.
 - That reordering a sum leaves the branches and the verdict alone, even inside a result.
