@@ -90,15 +90,19 @@ Its parameters are whole numbers from 0 up, apart from any that are passed a nam
 Floats are rounded, so their sums aren't reordered, and they often leave a function undecided. `a > total / 2` does, where `2 * a > total` can be matched. Two fixed numbers are compared exactly, even if they're floats. For a function that has floats, or that prints a calculated number or writes one as text, "even" covers counts below 2^63.
 
 ## What's proved
-The proofs start from the function as src/script.py translates it, and stop at the findings, before they're worded. They take src/model.stet for what Python does, in a call that gives every argument, and with no limit on the size of a number that's printed or put in text.
-- **"Even" is true, for whole numbers.** A function is only called even if, for all counts from 0 up, swapping the candidates swaps its outcome, with its names, tallies and other numbers. This leaves out counts for which either call uses `/`, `//` or `%`, or calculates with, compares or tests a float, even in a print. An exception in working out a printed value counts as the outcome.
-- For those counts, less is proved: the matching is right if the branches are, which means that the counts take just one branch each way round. What the checker assumes about a remainder is true of the real quotient.
-- **No result goes unmentioned, for whole numbers.** If a function is called even, whatever it gives for any counts from 0 up is either paired or listed. With `--names` or `--tallies`, "paired" means that it has a name or is nothing but tallies. This leaves out counts that use division or floats, as above.
-- **No difference is dropped.** A branch for which swapping may not swap the outcome is undecided, or there's an example with its line and outcome. For a calculated outcome, just the line is proved. The verdict is "biased" exactly when there's an example, and otherwise "undecided" exactly when a branch is listed as undecided.
-- **Every example is real.** Each is checked as it's found, and it's proved that none gets past that check: both calls are answers from Python, the second has the swapped counts, and it doesn't have the swapped outcome.
-- The swap exchanges the inputs that you named and no others. It does the same for the pairs of outcomes, names and tallies that it's given. Swapping twice changes nothing.
+The proofs cover the checker's reasoning. Reading the Python (src/script.py), the account of what Python does (src/model.stet) and the wording of the report are only tested. The proofs take it that a call gives every argument, and that no number is too large to print or put in text.
+
+The first three rules are proved **only for counts that use no division or floats.** That leaves out any counts for which the call, or the swapped call, uses `/`, `//` or `%`, or calculates with, compares or tests a float, even in a print. For those, the matching of branches is proved, but finding the right branches is only tested.
+- **"Even" is true.** A function is only called even if, for all counts from 0 up, swapping the candidates swaps its outcome, with its names, tallies and other numbers. Every exception is the same outcome, even one in working out a printed value. So an exception's kind and message aren't compared, even with `--names`.
+- **No result goes unmentioned.** If a function is called even, whatever it gives for any counts from 0 up is either paired or listed. With `--names` or `--tallies`, "paired" means that it has a name or is nothing but tallies, so a result with a name isn't listed, whatever else it says.
+- **No difference is dropped.** If a branch treats the candidates differently, either it's undecided, or an example ends on its line with its outcome. If that outcome holds a calculated number, only the line is proved.
+
+The rest hold for any counts.
+- **The verdict follows from what was found.** It's "biased" exactly when there's an example, and otherwise "undecided" exactly when a branch is undecided.
+- **Every example is real.** Each is checked as it's found, and it's proved that only those that pass are reported: Python ran both calls, the second has the swapped counts, and it doesn't have the swapped outcome. Python runs a copy of the function, and it's only tested that the copy acts like the file.
+- **The swap exchanges the pairs that it's given, and no others,** whether they're inputs, outcomes, names or tallies. Swapping twice changes nothing.
 - **Swapping a result changes only its names and the places of its tallies.** Its text has the same words and other characters in the same order, apart from whole words that are names. Which characters are letters is only tested.
-- Adding and subtracting whole-number sums gives the same standard form in any order and with any brackets. Adding, subtracting and multiplying them gives the right value.
+- **Whole-number sums are put in one standard order,** however their terms are ordered or bracketed, and adding, subtracting and multiplying them gives the right value. That reordering a sum never changes the verdict is only tested.
 
 ## What's only tested
 Most of these are tried on random functions, against plain Python running the untouched file. Those include `--by-sign`, two pairs of outcomes, names, tallies, prints, and counts up to about 2^62.
