@@ -1174,3 +1174,35 @@ test "a tuple of any depth is reported whole or refused, however it's built" wit
     expect answer.exit_code == 1 and answer.stdout.contains("f(a=1, b=0) {python}\n")
   }
 }
+
+fn taken_for_a_number(line: Int, parameter: Str) -> CommandResult {
+  refused(
+    "count.py:{line}: `{parameter}` is taken for a whole number, so it can't be compared with text or None"
+  )
+}
+
+test "a tie that's settled by a parameter of text is refused" with scenarios {
+  source = """
+    def winner(a, b, rule):
+        if a == b:
+            return "Alice" if rule == "first" else "tie"
+        return "Alice" if a > b else "Bob"
+    """
+  expect check(source, "-i a b -o Alice Bob") == taken_for_a_number(3, "rule")
+}
+
+test "so is one that's settled by None, through a variable and a helper" with scenarios {
+  source = """
+    def settle(vote):
+        if vote is None:
+            return "Alice"
+        return "recount"
+
+    def winner(a, b, casting_vote):
+        chair = casting_vote
+        if a == b:
+            return settle(chair)
+        return "Alice" if a > b else "Bob"
+    """
+  expect check(source, "-f winner -i a b -o Alice Bob") == taken_for_a_number(2, "casting_vote")
+}
