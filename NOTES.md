@@ -18,7 +18,8 @@ There are none.
 For a function that has floats, or that prints a calculated number or writes one as text, these are about counts below 2^63.
 
 ## Other rules
-- A parameter that belongs to neither candidate, such as a quorum, is a whole number from 0 up too.
+- A parameter that belongs to neither candidate, such as a quorum, is a whole number from 0 up too. The function is refused if that parameter can get to a comparison with text or `None`, even as an item of two tuples that are compared. A comparison that no branch reaches, as under `if False`, doesn't count.
+- Any arithmetic or builtin makes such a parameter a calculated value, even `quorum + 0` or `max(quorum, 10)`. But `min` and `max` hand it on if it's an item of a tuple that they choose, or is only compared with others like it.
 - Without `--names` or `--tallies`, a calculated result is refused, since nothing says whose number it is. With them, a calculated whole number that isn't a tally has to stay the same after the swap. A calculated float is refused either way.
 - Two calculated numbers match if their sums are the same, or the conditions make them equal without multiplying. So in a tie `a` matches `b` and `a // 2` matches `b // 2`, but `a * c` and `b * c` leave the function undecided. A calculated number can match a fixed one, or digits in a text.
 - `--names` and `--tallies` can't be given with `--outcomes` or `--by-sign`.

@@ -87,6 +87,8 @@ Its parameters are whole numbers from 0 up, apart from any that are passed a nam
 - `print(...)` as a statement of its own, with any of these values, and with quoted text for `sep=` and `end=`. An f-string that's passed straight to it may hold any value too, and a number there may have the format `.1f` or `.1%`, with any one digit
 - constants and other loop-free functions from the same file
 
+**A parameter that belongs to neither candidate is taken for a whole number,** unless it's passed a name. So a function is refused if it compares one with text or `None`, as `rule == "first"` and `casting_vote is None` do, even through a variable or a helper. A candidate's own count, or a calculated value, may be compared so. The limit that remains is that "even" says nothing of a call that passes anything but whole numbers from 0 up. A function is still called even if it favors Alice when `rule == ("first",)`, when `bonus < 0`, or when her own count is `None`.
+
 Floats are rounded, so their sums aren't reordered, and they often leave a function undecided. `a > total / 2` does, where `2 * a > total` can be matched. Two fixed numbers are compared exactly, even if they're floats. For a function that has floats, or that prints a calculated number or writes one as text, "even" covers counts below 2^63.
 
 ## What's proved
@@ -113,7 +115,7 @@ Most of these are tried on random functions, against plain Python running the un
 - That an example quotes the statements that ran, and no others. That's tried on random files with many layouts.
 - That a function isn't called even if a float could overflow in it, or a number could be too large for Python to print or write as text, for counts below 2^63.
 - That nothing a script prints appears outside a quoted line, that changing its fixed words never changes the verdict, and that the note has each print's line.
-- That a pair of inputs with different defaults is refused.
+- That a pair of inputs with different defaults is refused, and so is comparing a parameter of neither candidate's with text or `None`.
 - That code that isn't understood is refused with its line, and so is a name that the file may bind again. That the parts that aren't read are never run: annotations, defaults, an exception's details and the rest of the file.
 - That reordering a sum leaves the branches and the verdict alone, even inside a result.
 - That results which are shown alike share one entry or example, and that an example with a calculated number goes with the right branch.

@@ -2,6 +2,7 @@
 import ./builtins
 import ./conditions { Conditions }
 import ./model { Object, State, Variable }
+import ./shared_inputs { check_equality, check_membership }
 import ./sums { Sum, Values }
 import ./syntax {
   Builtin, Constant, Expression, Function, Operator, Refusal, Relation, Statement, Step, Target,
@@ -48,14 +49,21 @@ pub fn Ending.summary(self) -> Text {
 pub data Branch { when: Conditions, ending: Ending }
 
 // Returns the branches of a call whose arguments are these unknowns. Any vote counts take exactly
-// one of them. Unless `may_calculate`, a result that depends on the counts is refused.
-pub fn find(function: Function, unknowns: [Text], may_calculate: Bool = false) -> List<Branch> {
+// one of them. Unless `may_calculate`, a result that depends on the counts is refused. `shared` has
+// the unknowns that belong to neither candidate.
+pub fn find(
+  function: Function,
+  unknowns: [Text],
+  may_calculate: Bool = false,
+  shared: [Text] = [],
+) -> List<Branch> {
   claim every values: Values {
     expected = model.call(function, counts(unknowns, values))
     if succeeds and expected is some(object) { end_with(result, values, object) }
   }
 
-  arguments: List<Value> = unknowns.map(name => :whole(Sum.unknown(name)))
+  arguments: List<Value> =
+    unknowns.map(name => if shared.has(name) { :shared(name) } else { :whole(Sum.unknown(name)) })
   call(function, arguments, Conditions.always()).map(exit => {
     exit.check(may_calculate)
     Branch { when: exit.when, ending: Ending { line: exit.line, value: exit.value } }
@@ -325,9 +333,10 @@ fn evaluate(expression: Expression, variables: Variables, when: Conditions) -> L
     :tuple(items) => evaluate_tuple(items, variables, when)
     :item(tuple, position) => operate(evaluate(tuple, variables, when), :index, position, variables)
     :arithmetic(first, steps) => evaluate_steps(first, steps, variables, when)
-    :comparison(left, relation, right) =>
-      operate(evaluate(left, variables, when), :compare(relation), right, variables)
-    :builtin(builtin, arguments) => evaluate_builtin(builtin, arguments, variables, when)
+    :comparison(left, relation, right, line) =>
+      operate(evaluate(left, variables, when), :compare(relation, line), right, variables)
+    :builtin(builtin, arguments, line) =>
+      evaluate_builtin(builtin, arguments, line, variables, when)
     :call(helper, arguments) => evaluate_call(helper, arguments, variables, when)
     :all_of(operands) => short_circuit(operands, false, variables, when)
     :any_of(operands) => short_circuit(operands, true, variables, when)
@@ -358,7 +367,7 @@ fn evaluate_steps(
 const max_tuple_depth = 50
 
 // What can be done with two values.
-type Operation = calculate(Operator) | compare(Relation) | index | append
+type Operation = calculate(Operator) | compare(Relation, line: Int) | index | append
 
 // Works out the operand in each of the cases, and joins it to the case's value.
 fn operate(
@@ -404,7 +413,10 @@ fn Operation.apply(self, left: Value, right: Value, when: Conditions) -> List<Ca
 
   match self {
     :calculate(operator) => calculate(left, operator, right, when)
-    :compare(relation) => compare(left, relation, right, when)
+    :compare(relation, line) => {
+      if relation is :equal | :not_equal { check_equality(left, right, line) }
+      compare(left, relation, right, when)
+    }
     :index => only(when, item_of(left, right))
     :append if right.depth() >= max_tuple_depth => fail refusal("this tuple is nested too deeply")
     :append if left is :tuple(items) and right is not :error => only(when, :tuple(items + [right]))
@@ -435,11 +447,12 @@ fn evaluate_tuple(items: [Expression], variables: Variables, when: Conditions) -
 fn evaluate_builtin(
   builtin: Builtin,
   arguments: [Expression],
+  line: Int,
   variables: Variables,
   when: Conditions,
 ) -> List<Case> {
   claim every values: Values {
-    expected = model.evaluate(:builtin(builtin, arguments), scope(variables, values))
+    expected = model.evaluate(:builtin(builtin, arguments, line), scope(variables, values))
     if succeeds { gives(result, when, values, expected) }
   }
 
@@ -447,8 +460,12 @@ fn evaluate_builtin(
   var cases = List<Case>()
   for at, case in tuples {
     invariant every values: Values {
-      expected = model.evaluate(:builtin(builtin, arguments), scope(variables, values))
+      expected = model.evaluate(:builtin(builtin, arguments, line), scope(variables, values))
       continues(cases, tuples[..at], values, expected)
+    }
+
+    if builtin is :is_in and case.value is :tuple([item, group]) {
+      check_membership(item, group, line)
     }
 
     cases.append(match case.value {
@@ -595,7 +612,7 @@ spec fn object_in(cases: [Case], values: Values) -> Object? {
 spec fn Operation.of(self, left: Object?, right: Object?) -> Object? {
   match self {
     :calculate(operator) => model.calculate(try left, operator, try right)
-    :compare(relation) => model.compare(try left, relation, try right)
+    :compare(relation, _) => model.compare(try left, relation, try right)
     :index => model.item_of(try left, try right)
     :append => model.append(try left, try right)
   }

@@ -29,12 +29,12 @@ pub fn apply(builtin: Builtin, arguments: [Value], when: Conditions) -> List<Cas
       only(when, :whole(Sum.unknown("{builtin.name}({code})")))
     }
     (:int | :round, [number]) if number.as_sum() is some(sum) => only(when, :whole(sum))
-    (:round, [:fraction(code, _), :whole(places)]) => {
+    (:round, [:fraction(code, _), count]) if count.as_whole() is some(places) => {
       fixed = work_out(arguments, numbers => "round({numbers.join(", ")})")
       only(when, :fraction("round({code}, {places})", fixed))
     }
     (:str, [:text(text)]) => only(when, :text(text))
-    (:str, [:whole(number)]) => only(when, :text(Template.of_number(number)))
+    (:str, [number]) if number.as_whole() is some(sum) => only(when, :text(Template.of_number(sum)))
     (:str, _) => fail refusal("text can only be built from text and whole numbers")
     (:is_in, [item, :tuple(items)]) => is_in(item, items, when)
     (:is_in, _) => fail refusal("`in` is only supported with a tuple")
@@ -108,8 +108,13 @@ fn better_of(earlier: Value, later: Value, beats: Relation, when: Conditions) ->
 
   compare(later, beats, earlier, when).map(is_better => Case {
     when: is_better.when,
-    value: if is_better.is_true() { copy later } else { copy earlier },
+    value: if is_better.is_true() { chosen(later, earlier) } else { chosen(earlier, later) },
   })
+}
+
+// `max(quorum, 10)` is a calculated number, but of two shared parameters, both might be text.
+fn chosen(best: Value, rival: Value) -> Value {
+  if best is :shared(name) and rival is not :shared(_) { :whole(Sum.unknown(name)) } else { best }
 }
 
 fn add_up(items: [Value], when: Conditions) -> List<Case> {

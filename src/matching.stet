@@ -26,9 +26,10 @@ pub fn Versions.of(function: Function, roles: Roles) -> Versions {
 
   counts = function.parameters.map(name => Sum.unknown(name))
   may_calculate = roles.parts is not none
+  shared = roles.shared_inputs()
   Versions {
-    original: branches.find(function, function.parameters, may_calculate),
-    swapped: branches.find(function, swapped_names, may_calculate),
+    original: branches.find(function, function.parameters, may_calculate, shared),
+    swapped: branches.find(function, swapped_names, may_calculate, shared),
     given: Conditions.always().assuming_all(counts) else panic("every count can be zero"),
     overflow: overflow.find(function),
   }

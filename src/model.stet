@@ -195,9 +195,9 @@ pub spec fn evaluate(expression: Expression, scope: [Variable]) -> Object? {
     :tuple(items) => evaluate_tuple(items, scope)
     :item(tuple, position) => item_of(try evaluate(tuple, scope), try evaluate(position, scope))
     :arithmetic(first, steps) => take_steps(try evaluate(first, scope), steps, scope)
-    :comparison(left, relation, right) =>
+    :comparison(left, relation, right, _) =>
       compare(try evaluate(left, scope), relation, try evaluate(right, scope))
-    :builtin(builtin, arguments) => {
+    :builtin(builtin, arguments, _) => {
       :tuple(items) = try evaluate_tuple(arguments, scope) else return :error
       apply(builtin, items)
     }

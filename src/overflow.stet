@@ -194,12 +194,13 @@ fn evaluate(expression: Expression, variables: Variables, line: Int) -> Bound {
 
       bound
     }
-    :comparison(left, _, right) => {
+    :comparison(left, _, right, _) => {
       _ = evaluate(left, variables, line)
       _ = evaluate(right, variables, line)
       Bound.truth()
     }
-    :builtin(builtin, arguments) => apply(builtin, evaluate_each(arguments, variables, line), line)
+    :builtin(builtin, arguments, _) =>
+      apply(builtin, evaluate_each(arguments, variables, line), line)
     :call(helper, arguments) => call(helper, evaluate_each(arguments, variables, line))
     :all_of(operands) | :any_of(operands) => any_of(evaluate_each(operands, variables, line))
     :choice(condition, yes, no) => {

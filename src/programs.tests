@@ -77,7 +77,7 @@ fn Writer.condition(edit self, depth: Int) -> Text {
     5 => "{@number(0)} {@pick(["in", "not in"])} {@tuple(depth - 1)}"
     6 => "{@fraction(depth - 1)} {@relation()} {@number(0)}"
     7 => "{@fraction(0)} {@relation()} {@fraction(0)}"
-    8 => "({@number(0)} or None) {@pick(["is", "is not"])} None"
+    8 => "(+{@number(0)} or None) {@pick(["is", "is not"])} None"
     9 => "{@number(depth - 1)} {@relation()} {@pick(["20", "1000", "9007199254740992"])}"
     else => "{@number(depth)} {@relation()} {@number(0)}"
   }

@@ -490,7 +490,7 @@ class Translator:
                 case ast.JoinedStr(parts):
                     return Expression.arithmetic(literal(""), [self.step(ast.Add(), part) for part in parts])
                 case ast.FormattedValue(value, conversion=-1, format_spec=None):
-                    return Expression.builtin(Builtin.str, [self.expression(value)])
+                    return Expression.builtin(Builtin.str, [self.expression(value)], value.lineno)
                 case ast.FormattedValue(value):  # Before Python 3.12, its own line is where the whole string starts.
                     raise Refusal(value.lineno, "a format, such as `{x:.1f}` or `{x!r}`, isn't supported")
                 case ast.Subscript(items, position):
@@ -541,7 +541,7 @@ class Translator:
             self.module.check_unchanged(name, None)
             if len(arguments) == 1:
                 arguments = [as_tuple(arguments[0])]
-            return Expression.builtin(BUILTINS[name], self.expressions(arguments))
+            return Expression.builtin(BUILTINS[name], self.expressions(arguments), node.lineno)
         raise unsupported(node)
 
     def step(self, operator, operand):
@@ -563,11 +563,12 @@ class Translator:
                 relation = ast.NotEq()
             case ast.In() | ast.NotIn(), _:
                 with self.nested(node):
-                    is_in = Expression.builtin(Builtin.is_in, self.expressions([left, as_tuple(right)]))
+                    is_in = Expression.builtin(Builtin.is_in, self.expressions([left, as_tuple(right)]), node.lineno)
                 return is_in if isinstance(relation, ast.In) else negation(is_in)
         if type(relation) not in RELATIONS:
             raise unsupported(node)
-        return Expression.comparison(self.expression(left), RELATIONS[type(relation)], self.expression(right))
+        left, right = self.expressions([left, right])
+        return Expression.comparison(left, RELATIONS[type(relation)], right, node.lineno)
 
 
 def statements_of(definition):

@@ -47,8 +47,8 @@ pub type Expression =
   | tuple(List<Expression>)
   | item(tuple: Expression, position: Expression)
   | arithmetic(first: Expression, steps: List<Step>)  // worked out from left to right
-  | comparison(left: Expression, relation: Relation, right: Expression)
-  | builtin(function: Builtin, arguments: List<Expression>)
+  | comparison(left: Expression, relation: Relation, right: Expression, line: Int)
+  | builtin(function: Builtin, arguments: List<Expression>, line: Int)
   | call(helper: Function, arguments: List<Expression>)
   | all_of(List<Expression>)  // `and`
   | any_of(List<Expression>)  // `or`

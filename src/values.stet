@@ -12,6 +12,8 @@ import ./templates { Template }
 // out even after an error, so that a sum has the same cases whichever term comes first.
 pub type Value =
   | whole(Sum)
+  // A parameter that belongs to neither candidate, as it was passed. It's a whole number too.
+  | shared(name: Text)
   // A float has the Python that works it out, and its value if that uses no counts.
   | fraction(code: Text, fixed: Constant?)
   | truth(Bool)
@@ -58,7 +60,7 @@ pub fn Value.as_constant(self) -> Constant? {
 
       :tuple(constants)
     }
-    :error => none
+    :shared(_) | :error => none
   }
 }
 
@@ -87,12 +89,20 @@ pub fn Value.as_sum(self) -> Sum? {
 
   match self {
     :whole(sum) => sum
+    :shared(name) => Sum.unknown(name)
     :truth(is_true) => Sum.of_int(if is_true { 1 } else { 0 })
     :fraction(_, _) | :text(_) | :nothing | :tuple(_) | :error => none
   }
 }
 
-pub fn Value.is_number(self) -> Bool { self is :whole(_) | :fraction(_, _) | :truth(_) }
+// The same, without True and False.
+pub fn Value.as_whole(self) -> Sum? {
+  if self is :truth(_) { none } else { @as_sum() }
+}
+
+pub fn Value.is_number(self) -> Bool {
+  self is :whole(_) | :shared(_) | :fraction(_, _) | :truth(_)
+}
 
 // How many tuples the innermost item is in.
 pub fn Value.depth(self) -> Int {
@@ -252,7 +262,8 @@ pub fn truth_of(value: Value, when: Conditions) -> List<Case> {
 
   check_testable(value)
   match value {
-    :whole(_) | :fraction(_, _) => compare(value, :not_equal, :whole(Sum.of_int(0)), when)
+    :whole(_) | :shared(_) | :fraction(_, _) =>
+      compare(value, :not_equal, :whole(Sum.of_int(0)), when)
     :truth(_) | :error => only(when, value)
     :text(text) => only(when, :truth(not text.start.is_empty()))
     :nothing => only(when, :truth(false))
@@ -421,6 +432,7 @@ fn compare_with_zero(sum: Sum, relation: Relation, when: Conditions) -> List<Cas
 pub spec fn Value.object(self, values: Values) -> Object {
   match self {
     :whole(sum) => :whole(sum.value(values))
+    :shared(name) => :whole(sums.number_named(name, values))
     :fraction(code, _) => :fraction(code)
     :truth(is_true) => :truth(is_true)
     :text(text) => :text(text.filled(values))
