@@ -1306,3 +1306,47 @@ test "any text counts, wherever it's compared, and a name isn't taken for a numb
     passing_names,
   ).exit_code == 0
 }
+
+test "an example shows how a line break and a tab differ" with scenarios {
+  source = """
+    def winner(a, b):
+        if a > b:
+            return f"Winner:\\nAlice\\nMargin: \{a - b}"
+        if b > a:
+            return f"Winner:\\nBob\\tMargin: \{b - a}"
+        return "Tie\\nRecount"
+    """
+  stdout = """
+    biased: winner treats the two candidates differently.
+
+    winner(a=1, b=0) returns 'Winner:\\nAlice\\nMargin: 1'
+        2 |     if a > b:
+        3 |         return f"Winner:\\nAlice\\nMargin: \{a - b}"
+    With the candidates swapped it should return 'Winner:\\nBob\\nMargin: 1', but
+    winner(a=0, b=1) returns 'Winner:\\nBob\\tMargin: 1'
+        2 |     if a > b:
+        4 |     if b > a:
+        5 |         return f"Winner:\\nBob\\tMargin: \{b - a}"
+
+    """
+  expect check(source, alice_and_bob) == CommandResult { exit_code: 1, stdout }
+}
+
+test "the list writes out invisible characters, and is ordered by what it shows" with scenarios {
+  source = """
+    def winner(a, b):
+        if a + b == 0:
+            return "\\x1b[2JVoid\\r", "é\\u00a0\\u200b"
+        if a + b < 5:
+            return f"Only\\t\{a + b}"
+        if a == b:
+            return "Tie\\nRecount" if a > 9 else "Tie\\\\nRecount"
+        return "Alice" if a > b else "Bob"
+    """
+  expect check(source, alice_and_bob) == even_report([
+    `line 3 returns ('\x1b[2JVoid\r', 'é\xa0\u200b')`,
+    `line 5 returns 'Only\t<n>'`,
+    `line 7 returns 'Tie\\nRecount'`,
+    `line 7 returns 'Tie\nRecount'`,
+  ])
+}
