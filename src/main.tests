@@ -1350,3 +1350,20 @@ test "the list writes out invisible characters, and is ordered by what it shows"
     `line 7 returns 'Tie\nRecount'`,
   ])
 }
+
+test "a result is written out wherever it's shown" with scenarios {
+  code = `'\t\x00\x7f\x85\xad\u2028\u202e\U000e0001'`
+  (body, arguments) = each(
+    ("return X if a > b else 'A'", a_and_b),
+    ("return 'A' if a > b else X", a_and_b),
+    ("return X if a == b else 'A' if a > b else 'B'", a_and_b),
+    ("return X if a > 5000 else 'A'", "{a_and_b} --max-votes 2"),
+    ("return X", a_and_b),
+    ("return 'A'", "-i a b -o A \"X\""),
+    ("return 'A'", "-i a b -o \"X\" \"X\""),
+  )
+  source = "def f(a, b): {body}\nX = {code}"
+  answer = check(source, arguments.replace("X", code.replace("\\", "\\\\")))
+  output = answer.stdout + answer.stderr
+  expect output.contains(code) and not output.contains("\u{fffd}")
+}
