@@ -14,6 +14,8 @@ There are none.
 8. Swapping a result changes only its names and the places of its tallies, and swapping it twice gives it back.
 9. Apart from quoted lines of code, nothing that a script prints appears in the checker's output.
 10. Changing the fixed words that a script prints never changes the verdict.
+11. An example never shows the same text for what a call should return and what it does return.
+12. No control character in a script reaches the terminal.
 
 For a function that has floats, or that prints a calculated number or writes one as text, these are about counts below 2^63.
 
@@ -34,6 +36,7 @@ For a function that has floats, or that prints a calculated number or writes one
 - By default the search tries the smallest elections, about 250,000 of them. That's up to 705 votes in all for two inputs, 47 for four and 20 for six.
 - Every exception is the same outcome, and belongs to neither candidate. Raising one for only one of them is a bias.
 - Annotations, what a `raise` raises and an `assert`'s message are neither read nor run, so they may hold any code but `yield` and `:=`, which would change the rest of the function.
+- Text in a result is always shown in single quotes. A character that Unicode 17 calls printable stays as it is, even if it's newer than the Python that's in use, or is an accent or a variation selector. In a quoted line of code, a tab is shown as spaces and any other control character as U+FFFD.
 - `True`, `1` and `1.0` are three different outcomes.
 - There's one example for each line and outcome at which an unmatched branch ends. Other branches that end the same way aren't listed. Outside an example a calculated number is shown as `<n>`, and outcomes that are shown alike count as one. If a call's result fits two outcomes of its line, such as `0` and `<n>`, it's an example for the one whose branch it took. Where only division or floats tell the two apart, it's taken for the one with fewer calculated numbers.
 - An even report has one entry for each line and unpaired outcome, ordered by line and then by the text that's shown. An ending is left out if the checker can tell that no counts reach it, as under `if a < 0`. Other verdicts have no list.

@@ -15,7 +15,7 @@ Say which parameters and which results belong to each candidate:
         3 |         return "Alice"
     Swapping the candidates leaves these counts the same, so it should also return 'Bob'.
 
-Each call in an example quotes the statements that ran: the function's own, and then those of each helper that ran, under its `def` line.
+Each call in an example quotes the statements that ran: the function's own, and then those of each helper that ran, under its `def` line. A control or invisible character in a result is written as Python's `repr` has it, such as `\n` or `\u200b`.
 
 Repeat `--inputs` (`-i`) or `--outcomes` (`-o`) for more pairs. What you don't pair, such as spoiled ballots or "tie", belongs to neither candidate.
 
@@ -121,6 +121,7 @@ Most of these are tried on random functions, against plain Python running the un
 - That results which are shown alike share one entry or example, and that an example with a calculated number goes with the right branch.
 - That the search misses nothing within its limit, and that Python's answers are passed on faithfully.
 - Reading the pairs of outcomes, names and tallies from the command line, refusing wrong ones, and passing names as parameters.
+- That no two results of real calls are shown alike, and that no control character is shown. Every character is compared with Python's `repr`.
 - The report and the exit code. The calls that are printed for random functions are tried in Python.
 - That common even functions are recognized. A checker that called nothing even would pass the proofs.
 

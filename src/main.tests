@@ -101,7 +101,7 @@ test "any kind of result that isn't paired is listed, and no other" with scenari
     ("return 9 if a > 5 else 10", ["line 6 returns 10", "line 6 returns 9"]),
     ("return 1 if a > 5 else 1.0", ["line 6 returns 1", "line 6 returns 1.0"]),
     ("return 'é' if a > 5 else 'z'", ["line 6 returns 'z'", "line 6 returns 'é'"]),
-    ("return '\\x1b' if a > 5 else 'z'", ["line 6 returns 'z'", "line 6 returns '\u{fffd}'"]),
+    ("return '\\x1b' if a > 5 else 'z'", ["line 6 returns '\\x1b'", "line 6 returns 'z'"]),
     ("return 'tie' if a == 10000 else 'void'", ["line 6 returns 'tie'", "line 6 returns 'void'"]),
     ("return 'tie' if a + b >= 0 else 'never'", ["line 6 returns 'tie'"]),
   )

@@ -34,7 +34,7 @@ pub fn Report.text(self) -> Text {
     )
   }
 
-  // A script's own text mustn't be able to redraw the verdict on a terminal.
+  // A quoted line mustn't be able to redraw the verdict on a terminal.
   lines.map(line => "{printf.replace_control_chars(line)}\n").join("")
 }
 
@@ -48,10 +48,8 @@ fn Report.headline(self) -> Text {
 }
 
 fn Report.unpaired_lines(self) -> List<Text> {
-  // Results that differ only in their calculated numbers share an entry. The entries are sorted as
-  // they'll be shown.
-  entries = Set.of(@unpaired.map(ending => (ending.line, ending.summary())))
-    .map(((line, summary)) => (line, printf.replace_control_chars(summary)))
+  // Results that differ only in their calculated numbers share an entry.
+  entries = Set.of(@unpaired.map(ending => (ending.line, ending.summary()))).keys()
   ["These results aren't swapped, so check that they favor neither candidate:"]
     + entries.sorted().map(((line, outcome)) => "  line {line} {outcome}")
 }

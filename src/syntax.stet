@@ -1,5 +1,6 @@
 // The part of Python that the checker understands. script.py builds these from Python's ast.
 import big { Integer }
+import unicode
 
 pub type Constant =
   | whole(Integer)
@@ -16,10 +17,25 @@ Constant is Shown {
       :whole(number) => number.decimal()
       :fraction(code) => code
       :truth(is_true) => if is_true { "True" } else { "False" }
-      :text(text) => "'{text.replace("\\", "\\\\").replace("'", "\\'")}'"
+      :text(text) => "'{text.char_list().map(char => escaped(char)).join("")}'"
       :nothing => "None"
       :tuple(items) => tuple_text(items.map(item => "{item}"))
     }
+  }
+}
+
+// A character between single quotes, as Python's repr writes it.
+fn escaped(char: Char) -> Text {
+  code = Int(char)
+  match char {
+    '\\' | '\'' => "\\{char}"
+    '\n' => `\n`
+    '\r' => `\r`
+    '\t' => `\t`
+    _ if unicode.is_printable(char) => "{char}"
+    _ if code <= 0xff => "\\x{code.hex(2)}"
+    _ if code <= 0xffff => "\\u{code.hex(4)}"
+    else => "\\U{code.hex(8)}"
   }
 }
 
