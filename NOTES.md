@@ -50,4 +50,4 @@ For a function that has floats, or that prints a calculated number or writes one
 - If a float may overflow, no branch counts as matched, so the function is biased or undecided. That's judged from the sizes of the numbers alone, even if a test such as `if a < 100` rules it out. The same goes for a number that's printed or written as text and may have more than 4,300 digits, as Python then raises an exception. A number that's printed with a format counts as a float.
 - A file is refused if its encoding changes what ASCII characters mean, as UTF-7 does.
 - Code that's nested more than 50 deep is refused, and so is code that builds a tuple that deep.
-- A function is refused as too large if it has more than 100,000 statements and expressions once its helpers are written out, or if its branches take more than 256 MB or a minute to find, which is about 10,000 of them. A printed value adds branches only if it may raise an exception.
+- A function is refused as too large if it has more than 100,000 statements and expressions once its helpers are written out, or if its branches take more than 256 MB or a minute to find, which is about 10,000 of them. So is one whose branches take more than a minute to match. Each minute is of the processor's time. A printed value adds branches only if it may raise an exception.

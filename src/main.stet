@@ -111,8 +111,7 @@ fn find_versions(function: Function, roles: Roles) -> Versions {
 
   limits = tasks.Limits { cpu: :total(60s), memory: 256 << 20 }
   tasks.isolated(limits: limits, () => Versions.of(function, roles)) catch tasks.StopReport(stop) {
-    if stop.reason is not :memory | :cpu { panic("finding the branches was stopped by a bug") }
-    fail Refusal { line: none, message: "the function is too large to check: {stop}" }
+    fail verdict.too_large(stop)
   }
 }
 

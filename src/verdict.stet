@@ -1,10 +1,12 @@
 // Decides whether a function is even, biased or undecided.
+import tasks
 import ./branches { Branch }
 import ./matching { Versions }
 import ./roles { Roles }
 import ./script { Script }
 import ./search { Bias }
 import ./shapes { ends_like }
+import ./syntax { Refusal }
 
 pub type Verdict = even | biased | undecided
 
@@ -26,26 +28,49 @@ pub fn Findings.verdict(self) -> Verdict {
   }
 }
 
-pub fn judge(script: Script, versions: Versions, roles: Roles, max_votes: Size) -> Findings {
+pub fn judge(
+  script: Script,
+  versions: Versions,
+  roles: Roles,
+  max_votes: Size,
+  time_to_match: Duration = 60s,
+) -> Findings {
   // **Nobody is wrongly cleared.**
-  claim if result.verdict() is :even {
+  claim if succeeds and result.verdict() is :even {
     every branch in versions.original { versions.swaps_outcome(branch, roles) }
   }
 
   // **Nobody is accused without an example.**
-  claim every bias in result.biases { bias.is_unequal_treatment(roles) }
-
-  // **No difference goes unreported.**
-  claim every branch in versions.original {
-    versions.swaps_outcome(branch, roles)
-      or result.biases.any(bias => {
-        ends_like(bias.original, branch.ending) or ends_like(bias.swapped, branch.ending)
-      })
-      or result.undecided.has(branch)
+  claim if succeeds {
+    every bias in result.biases { bias.is_unequal_treatment(roles) }
   }
 
-  unmatched = versions.unmatched(roles)
+  // **No difference goes unreported.**
+  claim if succeeds {
+    every branch in versions.original {
+      versions.swaps_outcome(branch, roles)
+        or result.biases.any(bias => {
+          ends_like(bias.original, branch.ending) or ends_like(bias.swapped, branch.ending)
+        })
+        or result.undecided.has(branch)
+    }
+  }
+
+  // Each branch may have to be tried against every branch of the other version.
+  limits = tasks.Limits { cpu: :total(time_to_match) }
+  unmatched = tasks.isolated(
+    limits: limits,
+    () => versions.unmatched(roles),
+  ) catch tasks.StopReport(stop) {
+    fail too_large(stop)
+  }
+
   biases = search.find_biases(script, roles, unmatched, max_votes)
   undecided = unmatched.filter(branch => not search.is_explained(branch.ending, biases))
   Findings { biases, undecided }
+}
+
+pub fn too_large(stop: tasks.StopReport) -> Refusal {
+  if stop.reason is not :memory | :cpu { panic("the work on the branches was stopped by a bug") }
+  Refusal { line: none, message: "the function is too large to check: {stop}" }
 }

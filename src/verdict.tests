@@ -1,3 +1,4 @@
+import sim
 import ./samples
 
 fn findings(parameters: Str, body: Str) -> Findings {
@@ -129,4 +130,20 @@ test "a function isn't even if fixed numbers overflow for only one candidate" {
   )
   body = "if a > b: return 'A' if int({number}) > 0 else 'A'\nif b > a: return 'B'"
   expect verdict("a, b", body) == :biased
+}
+
+test "a function whose branches take too long to match is refused" {
+  set_time_limit(120s)
+  sim.allow_panics(1)
+  parameters = List.filled_by(9, n => "a{n}, b{n}").join(", ")
+  gaps = List.filled_by(9, n => "(a{n} - b{n} if a{n} > b{n} else b{n} - a{n})").join(" + ")
+  script = samples.load(parameters, "return {gaps} < 10")
+  roles = samples.roles_of(script)
+  versions = Versions.of(script.function(), roles)
+  _ = judge(script, versions, roles, 0, time_to_match: 50ms) catch e {
+    expect e.line is none and e.message.starts_with("the function is too large to check")
+    return
+  }
+
+  panic("it was matched in time")
 }
