@@ -39,19 +39,36 @@ pub fn Versions.of(function: Function, roles: Roles) -> Versions {
 pub fn Versions.unmatched(self, roles: Roles) -> List<Branch> {
   claim every branch in @original { result.has(branch) or @swaps_outcome(branch, roles) }
 
-  @original.filter(branch => @overflow is not none or not @has_match(branch, roles))
+  if @overflow is not none { return @original }
+
+  // A branch is matched by one with the same conditions and the swapped outcome.
+  var twins = Map<Conditions, Int>()
+  for at, other in @swapped { twins[other.when] = at }
+  rest = @original.filter(branch => {
+    not (twins.get(branch.when) is some(at) and @is_mirrored_by(branch, @swapped[at], roles))
+  })
+
+  if rest.is_empty() { return [] }
+
+  // The two versions may divide the cases up differently, so it's also matched if it overlaps no
+  // branch with another outcome. Most branches can be impossible, as when seats are shared out one
+  // at a time, so those are left out before each is tried against each.
+  others = @swapped.filter(other => @may_be_taken(other.when))
+  rest.filter(branch => {
+    expected = roles.swap_value(branch.ending.value)
+    @may_be_taken(branch.when) and not others.all(other => @agrees(other, expected, branch.when))
+  })
 }
 
-// A branch is matched by one with the same conditions and the swapped outcome. The two versions may
-// divide the cases up differently, so it's also matched if it overlaps no branch with another
-// outcome.
-fn Versions.has_match(self, branch: Branch, roles: Roles) -> Bool {
-  claim if result { @swaps_outcome(branch, roles) }
+fn Versions.is_mirrored_by(self, branch: Branch, other: Branch, roles: Roles) -> Bool {
+  claim if result and @swapped.has(other) { @swaps_outcome(branch, roles) }
 
   expected = roles.swap_value(branch.ending.value)
-  @swapped.any(other => {
-    other.when == branch.when and are_equal(other.ending.value, expected, branch.when, @given)
-  }) or @swapped.all(other => @agrees(other, expected, branch.when))
+  other.when == branch.when and are_equal(other.ending.value, expected, branch.when, @given)
+}
+
+fn Versions.may_be_taken(self, when: Conditions) -> Bool {
+  not when.contradict(Conditions.always(), @given)
 }
 
 // True if the branch has the expected result for any counts that take it and meet `when`.
@@ -82,7 +99,7 @@ pub fn Versions.unpaired(self, roles: Roles) -> Set<Ending> {
   var endings = Set<Ending>()
   for Branch { when, ending } in @original {
     if endings.has(ending) or roles.is_paired(ending.value) { continue }
-    if not when.contradict(Conditions.always(), @given) { endings.add(ending) }
+    if @may_be_taken(when) { endings.add(ending) }
   }
 
   endings
