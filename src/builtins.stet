@@ -52,7 +52,14 @@ fn absolute(number: Value, when: Conditions) -> List<Case> {
     }
   }
 
-  signs = compare(number, :less, zero(), when)
+  // Zero can go either way. `abs(b - a)` puts it on the same side as `abs(a - b)`, so that a
+  // function and its mirror image have the same branches. With n of them, 3^n pairs would overlap
+  // otherwise.
+  var signs = compare(number, :less, zero(), when)
+  if signs.size > 1 and number is :whole(sum) and sum.starts_with_minus() {
+    signs = compare(number, :at_most, zero(), when)
+  }
+
   var cases = List<Case>()
   for at, is_negative in signs {
     invariant every values: Values {

@@ -125,3 +125,10 @@ test "tallies change places, and other numbers don't" {
   expect not is_matched("return 0, 0, a, b + (a > 5000)")
   expect not is_matched("return 0, 0, a")
 }
+
+test "a gap has the same branches whichever count comes first" {
+  script =
+    samples.load("a, b", "return {each("abs(a - b)", "abs(b - a)", "abs(2 * b - 2 * a)")} < 10")
+  versions = Versions.of(script.function(), samples.roles_of(script))
+  expect Set.of(versions.original) == Set.of(versions.swapped)
+}

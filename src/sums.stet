@@ -26,6 +26,11 @@ pub fn Sum.as_constant(self) -> Integer? {
   if @terms.is_empty() { @constant } else { none }
 }
 
+// Of a sum with unknowns and its negation, this is true of just one.
+pub fn Sum.starts_with_minus(self) -> Bool {
+  @terms.first() is some(term) and term.coefficient.negative
+}
+
 // Returns none if the sum has an unknown that isn't among these.
 pub fn Sum.evaluate(self, known: Values) -> Integer? {
   var answer = @constant

@@ -16,3 +16,6 @@ grep -qxF 'f(a=0, b=0) returns (16, 0)' report
 
 districts 'abs(a& - b&)' "$fair" > count.py
 expect 0 $pairs -o A B
+
+districts 'abs(b& - a&)' "'tie' if x == y else 'A' if x >= y else 'B'" > count.py
+expect 0 $pairs -o A B
