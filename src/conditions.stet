@@ -137,9 +137,9 @@ fn Conditions.easiest_to_eliminate(self) -> Product? {
 }
 
 // Returns what the conditions imply about the other unknowns, or none if that's a contradiction.
-fn Conditions.without(self, product: Product) -> Conditions? {
+fn Conditions.without(take self, product: Product) -> Conditions? {
   claim every values: Values {
-    if @hold(values) { result is some(rest) and rest.hold(values) }
+    if old @hold(values) { result is some(rest) and rest.hold(values) }
   }
 
   var implied = List<Sum>()
@@ -148,11 +148,7 @@ fn Conditions.without(self, product: Product) -> Conditions? {
       if @hold(values) { all_hold(implied, values) }
     }
 
-    rising = lower.coefficient(product) else {
-      implied.push(lower)
-      continue
-    }
-
+    rising = lower.coefficient(product) else continue
     if rising.sign() < 0 { continue }
 
     for upper in @bounds {
@@ -162,7 +158,9 @@ fn Conditions.without(self, product: Product) -> Conditions? {
     }
   }
 
-  Conditions.always().assuming_all(implied)
+  var bounds = take @bounds
+  bounds.retain(bound => not bound.terms.any(term => term.product == product))
+  Conditions { bounds }.assuming_all(implied)
 }
 
 fn blend(x: Sum, x_factor: Integer, y: Sum, y_factor: Integer) -> Sum {
