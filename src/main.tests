@@ -1367,3 +1367,64 @@ test "a result is written out wherever it's shown" with scenarios {
   output = answer.stdout + answer.stderr
   expect output.contains(code) and not output.contains("\u{fffd}")
 }
+
+test "a constant may be worked out from earlier ones, or unpacked" with scenarios {
+  source = """
+    MEMBERS = 400
+    QUORUM = MEMBERS // 100
+    ALICE, BOB = "Alice", "Bob"
+    SUPER = 2 / 3
+
+    def winner(a, b):
+        if a + b < QUORUM:
+            return "no quorum"
+        if a >= b and SUPER > 0.5:
+            return ALICE
+        return BOB
+    """
+  stdout = """
+    biased: winner treats the two candidates differently.
+
+    winner(a=2, b=2) returns 'Alice'
+        7 |     if a + b < QUORUM:
+        9 |     if a >= b and SUPER > 0.5:
+       10 |         return ALICE
+    Swapping the candidates leaves these counts the same, so it should also return 'Bob'.
+
+    """
+  expect check(source, "-i a b -o Alice Bob") == CommandResult { exit_code: 1, stdout }
+}
+
+test "a default may be a constant" with scenarios {
+  source = """
+    MEMBERS = 400
+    QUORUM = MEMBERS // 10
+    VOID = "no " + "quorum"
+
+    def winner(a, b, quorum=QUORUM):
+        if a is None or b is None:
+            return "missing"
+        if a + b < quorum:
+            return VOID
+        return "Alice" if a > b else "Bob" if b > a else "tie"
+    """
+  expect check(source, "-i a b -o Alice Bob") == even_report(
+    ["line 9 returns 'no quorum'", "line 10 returns 'tie'"],
+    ["Not swapped, as they belong to neither: quorum."],
+  )
+}
+
+test "a constant that rests on a name that may change is refused" with scenarios {
+  source = """
+    MEMBERS = 400
+    if input("By-election? "):
+        MEMBERS = 40
+    HEAD_START = 400 - MEMBERS
+
+    def winner(a, b):
+        lead = a + HEAD_START - b
+        return "Alice" if lead > 0 else "Bob" if lead < 0 else "tie"
+    """
+  expect check(source, "-i a b -o Alice Bob")
+    == refused("count.py:3: `MEMBERS` may be changed here, so its meaning isn't certain")
+}
