@@ -1428,3 +1428,46 @@ test "a constant that rests on a name that may change is refused" with scenarios
   expect check(source, "-i a b -o Alice Bob")
     == refused("count.py:3: `MEMBERS` may be changed here, so its meaning isn't certain")
 }
+
+// The exit code and the report, apart from its quoted lines.
+fn findings_on(source: Str, arguments: Str) -> (Int, List<Text>) {
+  answer = check(source, "-f f {arguments} --max-votes 6")
+  lines = answer.stdout.lines().filter(line => not line.contains(" | "))
+  (Int(answer.exit_code), lines.map(line => "{line}"))
+}
+
+test "a constant acts just as its value would, wherever it's used" with scenarios {
+  set_time_limit(120s)
+  code = each("7 // 2", "1 - 2", "True", "2 / 4", "0.0 * -1", "None", "'A' + 'B'", "(1 + 1, 'A')")
+  value = PlainPython.evaluate("", [code])[0].trim_prefix("returns ")
+  (function, arguments) = each(
+    ("def f(a, b): return X if a == b else 'A' if a > b else 'B'", a_and_b),
+    ("def f(a, b): return -X if a == b else 'A' if a > b else 'B'", a_and_b),
+    ("def f(a, b): return a - b if a > X else 0", "-i a b -o 1 -1 --by-sign"),
+    ("def f(a, b):\n  if a == b: return X\n  return a - b", "-i a b -o 1 -1 --by-sign"),
+    ("def f(a, b): return 'A' if (a or None) is X else 'B'", a_and_b),
+    ("def f(a, b): return 'A' if (a or None) is not X else 'B'", a_and_b),
+    ("def f(a, b, c): return 'A' if c == X else 'B'", a_and_b),
+    ("def f(a, b): return 'A' if a in X else 'B'", a_and_b),
+    ("def f(a, b): return ('A', 'B', 'B', 'A')[X]", a_and_b),
+    ("def f(a, b): return 'A' if round(a / 7, X) > b else 'B'", a_and_b),
+    ("def f(a, b): return f\"A \{X}\"", "-i a b --names A B"),
+    ("def f(a, b):\n  print(X, a, sep=X, end=X)\n  return 'A'", a_and_b),
+    ("def f(a, b, c=X): return 'A'", a_and_b),
+    ("def f(a=X, *, b=3): return 'A'", a_and_b),
+    ("def g(x): return x * X\ndef f(a, b): return 'A' if g(a) > b else 'B'", a_and_b),
+  )
+  expect findings_on("X = {code}\n{function}", arguments)
+    == findings_on("\n{function.replace("X", "({value})")}", arguments)
+}
+
+test "a value may be named for one candidate, and written out for the other" with scenarios {
+  code = each("2 / 3", "-0.5", "1 - 0.1 * 3", "7 // 2")
+  source = """
+    X = {code}
+    def winner(a, b):
+        x, y = a * {each("X", "({code})")}, b * {each("X", "({code})")}
+        if x != y: return "A" if x > y else "B"
+    """
+  expect check(source) == even_report(["line 4 returns None"])
+}

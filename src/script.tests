@@ -1,3 +1,4 @@
+import random { Rng }
 import ./plain_python { PlainPython }
 
 fn load(source: [u8], name: Str? = none) -> Script {
@@ -559,4 +560,113 @@ test "any text is either no constant, or the one that Python makes of it" {
   code = form.replace("X", number)
   constant = Scripts.parse_literal(code) else return
   expect PlainPython.evaluate("", [code]) == ["returns {constant}"]
+}
+
+// Arithmetic on literals and these constants, which may raise an exception.
+fn drawn_number(edit rng: Rng, names: [Text], depth: Int) -> Text {
+  literals: List<Text> = ["0", "3", "-7", "True", "0.1", "-0.0", "2.5", "9007199254740993"]
+  if depth == 0 {
+    return (literals + names)[rng.below(literals.size + names.size)]
+  }
+
+  left = drawn_number(edit rng, names, rng.below(depth))
+  right = drawn_number(edit rng, names, depth - 1)
+  "({left} {["+", "-", "*", "/", "//", "%", "* -", "- +"][rng.below(8)]} {right})"
+}
+
+test "a constant has the value that Python gives it, or is refused if it has none" (seed: u64) {
+  var rng = random.new(seed), file = "", names = List<Text>()
+  for n in 0..4 {
+    form = [
+      "N = X",
+      "N: int = X",
+      "N = MN = X",
+      "MN, [N] = 'A' + 'B', (X,)",
+      "MN = X, 0; N, _N = MN",
+    ][rng.below(5)]
+    statement = form.replace("N", "N{n}").replace("X", drawn_number(edit rng, names, 2))
+    file.add("{statement}\n")
+    names.push("N{n}")
+
+    source = "{file}def f(): return N{n}"
+    runner = "def run(source): exec(source, names := \{}); return names['f']()"
+    python = PlainPython.evaluate(runner, ["run({Constant.text(source)})"])[0]
+    if python == "raises an exception" {
+      expect refusal(source) == "{n + 1}: working out this constant raises an exception"
+      return
+    }
+
+    // Neither can be written out.
+    if python.ends_with("inf") or python.ends_with("nan") {
+      expect load(source) fails Refusal { line: some(_), .. }
+      return
+    }
+
+    script = load(source)
+    expect script.function().body[0].action is :give(:constant(value))
+      and "returns {value}" == python
+    expect "{script.run([[]])[0].outcome}" == python
+  }
+}
+
+test "a constant that rests on anything else is refused with a line, as a default too" {
+  setting = each(
+    "N = M + input()",
+    "N = abs(M)",
+    "N = M ** 2",
+    "N = M if M else 0",
+    "N = M > 0",
+    "N = (M, 1)[0]",
+    "N = f'\{M}'",
+    "N = '-' * M",
+    "N = '%d' % M",
+    "N = (M,) + (M,)",
+    "N = [M]",
+    "N = M * 1e308",
+    "N = M + 1j",
+    "N = 'A' + M",
+    "N = -'A'",
+    "N = M // 0",
+    "N = N + 1",
+    "N = L + 1; L = 1",
+    "N, L = 1, N",
+    "N = f",
+    "N, L = 'AB'",
+    "N, L = [1, 2]",
+    "N, L = 1, 2, 3",
+    "N, *L = 1, 2",
+    "N, L.x = 1, 2",
+    "N, L = 1, 1 // 0",
+    "N, N = 1, 2",
+    "N: int",
+    "L = input(); N = L",
+    "N = M; M += 1",
+    "L = M; N = L * 2; del M",
+    "N = M + 1; from other import *",
+    "N = M + 1\ndef g(): global M",
+    "if M: N = M",
+  )
+  function = each("def f(a, b): return N", "def f(a, b, c=N): pass")
+  expect load("M = 4\n{setting}\n{function}", "f") fails Refusal { line: some(_), .. }
+}
+
+test "a default is the file's constant, which has to be set above it" {
+  expect load("N = 2 + 2\ndef f(N=N): pass").defaults()[0]?.count.to_int() == 4
+  expect refusal("def f(a=N): pass\nN = 4").starts_with("1: `N` isn't a constant")
+}
+
+test "a variable hides a constant of the same name" {
+  expect refusal("N = None\ndef f(a, N): return a is N") == "2: `a is N` isn't supported"
+}
+
+test "a constant that grows without limit is refused, and only if it's used" {
+  (first, step) = each(("3", "P * P"), ("'A'", "P + P"), ("1", "P, P"), ("1", "P,"))
+  steps = List.filled_by(2000, n => "N{n + 1} = {step.replace("P", "N{n}")}\n").join("")
+  expect load("N0 = {first}\n{steps}def f(): return N2000") fails Refusal { line: some(_), .. }
+  expect refusal("N0 = {first}\n{steps}def f(): return N9") == "accepted"
+}
+
+test "a constant may rest on a long chain of others" {
+  steps = List.filled_by(2000, n => "N{n + 1} = N{n} + N{n} - N{n} + 1\n").join("")
+  expect "{load("N0 = 0\n{steps}def f(): return N2000").run([[]])[0].outcome}" == "returns 2000"
 }
