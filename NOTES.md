@@ -16,6 +16,7 @@ There are none.
 10. Changing the fixed words that a script prints never changes the verdict.
 11. An example never shows the same text for what a call should return and what it does return.
 12. No control character in a script reaches the terminal.
+13. Naming a value as a constant never changes the verdict.
 
 For a function that has floats, or that prints a calculated number or writes one as text, these are about counts below 2^63.
 
@@ -31,7 +32,7 @@ For a function that has floats, or that prints a calculated number or writes one
 - Text is built from text and whole numbers, by f-strings, `+` and `str`. `True`, `None`, a float or a tuple in it is refused. So is any format, even `{x:d}`, `{x!r}` or `{x=}`, and so is comparing or testing text that holds a calculated number.
 - An f-string that's passed straight to `print` may hold any value, and a number in it may have a format from `.0f` to `.9f` or from `.0%` to `.9%`. `True` and `False` count as numbers, and a format on any other value is refused. An f-string that's joined by `+`, chosen by `if` or nested in another isn't passed straight. `{x=:.1f}` is taken as `x={x:.1f}`.
 - What a print shows is ignored, but its values are still worked out, and an exception there is the call's outcome. So `print(a / b)` can be a bias. The writing itself is taken to succeed, whatever the terminal's encoding.
-- `sep=` and `end=` take only quoted text, so not a constant, an f-string or `None`. A keyword that's refused is given its own line. `print(*values)` is refused, and so is a helper's call as a statement of its own, even if the helper only prints.
+- `sep=` and `end=` take only quoted text, or a constant that holds text, so not an f-string or `None`. A keyword that's refused is given its own line. `print(*values)` is refused, and so is a helper's call as a statement of its own, even if the helper only prints.
 - The note on what's printed leaves out a print in an annotation or an exception's details, and in a helper that's only called there, as those aren't read.
 - By default the search tries the smallest elections, about 250,000 of them. That's up to 705 votes in all for two inputs, 47 for four and 20 for six.
 - Every exception is the same outcome, and belongs to neither candidate. Raising one for only one of them is a bias.
@@ -43,11 +44,12 @@ For a function that has floats, or that prints a calculated number or writes one
 - An example quotes a statement from its first line to its last, and an `if` or `elif` through the line of its colon. It quotes whole lines, so one may hold a statement that didn't run, as `if a: return 1` can. No line is quoted twice for one call.
 - Helpers are quoted in the file's order, each with the first line of its `def`. One that's only called in an exception's details isn't run, so it isn't quoted.
 - An undecided branch and an entry in the list name the first line of the last statement that ran in the function itself, even if a helper raised the exception.
-- A comparison of two fixed numbers is true or false, exactly as in Python. That includes floats that are worked out from no counts, such as `-WIN` or `0.1 + 0.2`, though returning one of those is refused without `--by-sign`. `int` or `round` of one is a fixed whole number.
+- A comparison of two fixed numbers is true or false, exactly as in Python. That includes floats that are worked out from no counts, such as `0.1 + 0.2`. One of those is the same number as its value written out, though returning it is refused without `--by-sign`, unless it's worked out in a constant. `int` or `round` of one is a fixed whole number.
 - If a function returns neither outcome of a pair, it's refused, as that's likely a misspelling. If it returns only one, it's checked, and the report says so. The same goes for a pair of names. It's also refused if no result has both items of a `--tallies`.
-- Unless it's passed a name, a parameter with a default is still tried with every count, and a default that isn't a whole number is refused. So is a pair of inputs with two different defaults.
+- Unless it's passed a name, a parameter with a default is still tried with every count, and its default is refused unless it's a whole number from 0 up, written out or as a constant that's set above the `def`. So is a pair of inputs with two different defaults.
+- A constant's arithmetic may have signs and brackets, and one line may set several, as `A = B = 1` does. If any part of that line is refused, so is each of its names, but only where one is used. `*` on text, `+` on tuples, `*REST` and a value that's `inf` or `nan` are refused. So is one that's worked out to more than about 100,000 digits, characters or items, as each line could double it.
 - A function, constant or builtin that the file may bind again, as by `import *`, is refused.
-- If a float may overflow, no branch counts as matched, so the function is biased or undecided. That's judged from the sizes of the numbers alone, even if a test such as `if a < 100` rules it out. The same goes for a number that's printed or written as text and may have more than 4,300 digits, as Python then raises an exception. A number that's printed with a format counts as a float.
+- If a float may overflow, no branch counts as matched, so the function is biased or undecided. That's judged from the sizes of the numbers alone, even if a test such as `if a < 100` rules it out. Arithmetic in the function is judged step by step, and a constant by its value. The same goes for a number that's printed or written as text and may have more than 4,300 digits, as Python then raises an exception. A number that's printed with a format counts as a float.
 - A file is refused if its encoding changes what ASCII characters mean, as UTF-7 does.
 - Code that's nested more than 50 deep is refused, and so is code that builds a tuple that deep.
 - A function is refused as too large if it has more than 100,000 statements and expressions once its helpers are written out, or if its branches take more than 256 MB or a minute to find, which is about 10,000 of them. So is one whose branches take more than a minute to match. Each minute is of the processor's time. A printed value adds branches only if it may raise an exception.

@@ -78,14 +78,15 @@ A function or a helper may print its working. What's printed isn't part of the r
 A print's values are still worked out, since one may stop the count. `print(a / b)` is a bias, because it raises an exception when only the second candidate has no votes.
 
 ## What a function may use
-Its parameters are whole numbers from 0 up, apart from any that are passed a name. Without `--names` or `--tallies` it returns fixed values, and even with them it can't return a calculated float. Anything that isn't listed here is refused, with its line. The rest of the file is never run.
+Its parameters are whole numbers from 0 up, apart from any that are passed a name. Without `--names` or `--tallies` it returns fixed values, and even with them it can't return a calculated float. Anything that isn't listed here is refused, with its line. Apart from working out its constants, the rest of the file is never run.
 - `if`, assignments, `return`, `raise` and `assert`
 - `+ - * / // %`, comparisons, `in`, `is None`, `and`, `or`, `not` and `x if c else y`
 - whole numbers, floats, strings, `True`, `False`, `None` and tuples, with `t[0]` for an item
 - `abs`, `min`, `max`, `sum`, `int` and `round`
 - f-strings, `+` and `str`, to build text from text and whole numbers. Outside a print there can be no format such as `{x:.1f}`, and text that holds a calculated number can't be compared or tested
 - `print(...)` as a statement of its own, with any of these values, and with quoted text for `sep=` and `end=`. An f-string that's passed straight to it may hold any value too, and a number there may have the format `.1f` or `.1%`, with any one digit
-- constants and other loop-free functions from the same file
+- other loop-free functions from the same file
+- the file's constants, even as a default. One may be worked out from literals and earlier constants by `+ - * / // %`, with `+` joining texts too, or be unpacked from a tuple of those. It's refused if it rests on any other code or on a name that the file may bind again, or if working it out raises an exception
 
 **A parameter that belongs to neither candidate is taken for a whole number,** unless it's passed a name. So a function is refused if it compares one with text or `None`, as `rule == "first"` and `casting_vote is None` do, even through a variable or a helper. A candidate's own count, or a calculated value, may be compared so. The limit that remains is that "even" says nothing of a call that passes anything but whole numbers from 0 up. A function is still called even if it favors Alice when `rule == ("first",)`, when `bonus < 0`, or when her own count is `None`.
 
@@ -117,6 +118,7 @@ Most of these are tried on random functions, against plain Python running the un
 - That nothing a script prints appears outside a quoted line, that changing its fixed words never changes the verdict, and that the note has each print's line.
 - That a pair of inputs with different defaults is refused, and so is comparing a parameter of neither candidate's with text or `None`.
 - That code that isn't understood is refused with its line, and so is a name that the file may bind again. That the parts that aren't read are never run: annotations, defaults, an exception's details and the rest of the file.
+- That a constant has the value that Python gives it, and acts as that value would if it were written out.
 - That reordering a sum leaves the branches and the verdict alone, even inside a result.
 - That results which are shown alike share one entry or example, and that an example with a calculated number goes with the right branch.
 - That the search misses nothing within its limit, and that Python's answers are passed on faithfully.

@@ -29,9 +29,9 @@ pub fn apply(builtin: Builtin, arguments: [Value], when: Conditions) -> List<Cas
       only(when, :whole(Sum.unknown("{builtin.name}({code})")))
     }
     (:int | :round, [number]) if number.as_sum() is some(sum) => only(when, :whole(sum))
-    (:round, [:fraction(code, _), count]) if count.as_whole() is some(places) => {
+    (:round, [:fraction(_, _), count]) if count.as_whole() is some(places) => {
       fixed = work_out(arguments, numbers => "round({numbers.join(", ")})")
-      only(when, :fraction("round({code}, {places})", fixed))
+      only(when, :fraction("round({arguments[0].code()}, {places})", fixed))
     }
     (:str, [:text(text)]) => only(when, :text(text))
     (:str, [number]) if number.as_whole() is some(sum) => only(when, :text(Template.of_number(sum)))

@@ -14,6 +14,7 @@ import tokenize
 import warnings
 from collections import defaultdict
 from contextlib import contextmanager
+from operator import add, floordiv, mod, mul, neg, pos, sub, truediv
 
 from stet import (
     Action,
@@ -50,6 +51,16 @@ OPERATORS = {
     ast.FloorDiv: Operator.floor_divide,
     ast.Mod: Operator.remainder,
 }
+ARITHMETIC = {
+    ast.Add: add,
+    ast.Sub: sub,
+    ast.Mult: mul,
+    ast.Div: truediv,
+    ast.FloorDiv: floordiv,
+    ast.Mod: mod,
+    ast.UAdd: pos,
+    ast.USub: neg,
+}
 RELATIONS = {
     ast.Lt: Relation.less,
     ast.LtE: Relation.at_most,
@@ -71,10 +82,11 @@ class Script:
             if parameter not in self.parameters:
                 raise Refusal(None, f"the function has no parameter named {parameter}")
         self.passed_at = sorted((self.parameters.index(parameter), text) for parameter, text in passed.items())
-        self.default_counts = defaults_of(definition, passed)
+        self.default_counts = defaults_of(module, definition, passed)
+        translator = Translator(module, definition)
         if by_sign:
-            return_signs(definition)
-        self.translation = with_names(Translator(module, definition).function(), passed, definition.lineno)
+            return_signs(definition, translator.written_out)
+        self.translation = with_names(translator.function(), passed, definition.lineno)
         self.lines_with_prints = sorted(module.print_lines)
 
         # This comes second, so that only code that has been understood can be run.
@@ -228,6 +240,10 @@ def negation(expression):
     return Expression.choice(expression, literal(False), literal(True))
 
 
+def is_none(node):
+    return isinstance(node, ast.Constant) and node.value is None
+
+
 def is_quoted_text(node):
     return isinstance(node, ast.Constant) and isinstance(node.value, str) and constant(node.value) is not None
 
@@ -266,18 +282,19 @@ def check_unread_parts(definition):
             raise unsupported(node)
 
 
-def defaults_of(definition, passed):
+def defaults_of(module, definition, passed):
     """Gives an item for each count. Parameters before the first default have no node."""
     parameters = parameters_of(definition)
     nodes = definition.args.defaults + definition.args.kw_defaults
     nodes = [None] * (len(parameters) - len(nodes)) + nodes
-    return [node and default_count(node) for parameter, node in zip(parameters, nodes) if parameter not in passed]
+    return [node and default_count(module, node) for name, node in zip(parameters, nodes) if name not in passed]
 
 
-def default_count(node):
-    if not (isinstance(node, ast.Constant) and isinstance(node.value, int)):
-        raise Refusal(node.lineno, "parameters are counts, so a default has to be a whole number")
-    return Default(node.lineno, int(node.value))
+def default_count(module, node):
+    match ast.Constant(module.earlier_constant(node)) if isinstance(node, ast.Name) else node:
+        case ast.Constant(int(count)) if count >= 0:
+            return Default(node.lineno, int(count))
+    raise Refusal(node.lineno, "parameters are counts, so a default has to be a whole number")
 
 
 def with_names(function, passed, line):
@@ -287,13 +304,11 @@ def with_names(function, passed, line):
     return Function(function.name, counts, [Statement(line, action) for action in actions] + function.body)
 
 
-def return_signs(definition):
+def return_signs(definition, written_out):
     """Changes each `return x` to `return (x > 0) - (x < 0)`."""
     for node in list(ast.walk(definition)):
         match node:
-            case ast.Return(None | ast.Constant(None)):
-                pass
-            case ast.Return(value):
+            case ast.Return(value) if value and not is_none(written_out(value)):
                 above, below = (ast.Compare(value, [test], [ast.Constant(0)]) for test in [ast.Gt(), ast.Lt()])
                 node.value = ast.BinOp(above, ast.Sub(), below)
                 ast.fix_missing_locations(node)
@@ -303,7 +318,6 @@ class Module:
     """What the names at the top of a file stand for."""
 
     def __init__(self, tree):
-        self.tree = tree
         self.functions = {node.name: node for node in tree.body if isinstance(node, ast.FunctionDef)}
 
         # These three hold only what the function has been found to use.
@@ -317,6 +331,17 @@ class Module:
             if isinstance(node, ast.Global):
                 for name in node.names:
                     self.bindings[name].append(node)
+
+        # Where each name is first assigned at the top level, and its value or why that's refused.
+        self.targets = {}
+        self.values = {}
+        self.refusals = {}
+        for statement in tree.body:
+            match statement:
+                case ast.Assign(targets, value):
+                    self.note_constants(statement.lineno, targets, value)
+                case ast.AnnAssign(target, value=value):
+                    self.note_constants(statement.lineno, [target], value)
 
     def note_bindings(self, node):
         match node:
@@ -368,14 +393,98 @@ class Module:
         self.print_lines.add(statement.lineno)
 
     def use_constant(self, use):
-        for statement in self.tree.body:
-            match statement:
-                case ast.Assign([ast.Name(use.id) as target]) | ast.AnnAssign(ast.Name(use.id) as target):
-                    self.check_unchanged(use.id, target)
-                    if parse_literal(statement.value) is not None:
-                        self.constants[use.id] = ast.literal_eval(statement.value)
-                        return self.constants[use.id]
-        raise Refusal(use.lineno, f"`{use.id}` isn't a variable of the function's, or a plain constant of the file's")
+        if not self.has_constant(use.id):
+            message = f"`{use.id}` isn't a variable of the function's, or a plain constant of the file's"
+            raise Refusal(use.lineno, message)
+        self.constants[use.id] = self.values[use.id]
+        return self.values[use.id]
+
+    def earlier_constant(self, use):
+        """For a name that's looked up as the file is run: in another constant, or in a default."""
+        if not self.has_constant(use.id) or self.targets[use.id].lineno > use.lineno:
+            raise Refusal(use.lineno, f"`{use.id}` isn't a constant that's been set by this point")
+        return self.values[use.id]
+
+    def has_constant(self, name):
+        if name in self.targets:
+            self.check_unchanged(name, self.targets[name])
+        if name in self.refusals:
+            raise self.refusals[name]
+        return name in self.values
+
+    def note_constants(self, line, targets, node):
+        """What's wrong with an assignment is kept until one of its names is used."""
+        names = [part for target in targets for part in ast.walk(target) if is_assigned_name(part)]
+        try:
+            value = self.fixed_value(node)
+            self.values.update([pair for target in targets for pair in unpacked(target, value)])
+        except OtherCode:
+            pass
+        except Refusal as refusal:
+            self.refusals.update((name.id, refusal) for name in names)
+        except (ArithmeticError, TypeError, ValueError):
+            refusal = Refusal(line, "working out this constant raises an exception")
+            self.refusals.update((name.id, refusal) for name in names)
+        for name in names:
+            self.targets.setdefault(name.id, name)
+
+    def fixed_value(self, node):
+        if parse_literal(node) is not None:
+            return ast.literal_eval(node)
+        match node:
+            case ast.Name():
+                return self.earlier_constant(node)
+            case ast.Tuple(items):
+                value = tuple(self.fixed_value(item) for item in items)
+            case ast.UnaryOp(sign, operand) if type(sign) in ARITHMETIC:
+                value = ARITHMETIC[type(sign)](self.fixed_value(operand))
+            case ast.BinOp(left, kind, right) if type(kind) in ARITHMETIC:
+                x, y = self.fixed_value(left), self.fixed_value(right)
+                if not (is_number(x) and is_number(y) or isinstance(x, str) and isinstance(kind, ast.Add)):
+                    raise OtherCode
+                value = ARITHMETIC[type(kind)](x, y)
+            case _:
+                raise OtherCode
+        if size_of(value, node.lineno) > MAX_PIECES:
+            raise Refusal(node.lineno, "this constant is too large to check")
+        return value
+
+
+class OtherCode(Exception):
+    """An assignment at the top of the file doesn't make a constant."""
+
+
+def is_number(value):
+    return isinstance(value, int | float)
+
+
+def is_assigned_name(node):
+    return isinstance(node, ast.Name) and isinstance(node.ctx, ast.Store)
+
+
+def unpacked(target, value):
+    """Gives each name that the target binds, with its part of the value."""
+    match target:
+        case ast.Name(name) if constant(value) is not None:
+            return [(name, value)]
+        case ast.Tuple(targets) | ast.List(targets) if isinstance(value, tuple):
+            if not any(isinstance(part, ast.Starred) for part in targets):
+                return [pair for part, item in zip(targets, value, strict=True) for pair in unpacked(part, item)]
+    raise OtherCode
+
+
+def size_of(value, line, depth=0):
+    """About how many digits, characters and items the value has. Each line of a file could double that."""
+    match value:
+        case tuple() if depth >= MAX_DEPTH:
+            raise Refusal(line, "this tuple is nested too deeply")
+        case tuple():
+            return 1 + sum(size_of(item, line, depth + 1) for item in value)
+        case str():
+            return 1 + len(value)
+        case int():
+            return 1 + int(value.bit_length() * math.log10(2))
+    return 1
 
 
 class Translator:
@@ -426,10 +535,16 @@ class Translator:
     def defines(self, name):
         return name in self.locals or name in self.module.functions
 
+    def written_out(self, node):
+        """Puts a constant's value in place of its name, for the places that tell a literal from other code."""
+        if isinstance(node, ast.Name) and node.id not in self.locals and self.module.has_constant(node.id):
+            return ast.Constant(self.module.use_constant(node))
+        return node
+
     def printing(self, values, keywords):
         """Gives an action for each value. The fixed words are left out, so that they can't affect the verdict."""
         for keyword in keywords:
-            if keyword.arg not in ("sep", "end") or not is_quoted_text(keyword.value):
+            if keyword.arg not in ("sep", "end") or not is_quoted_text(self.written_out(keyword.value)):
                 raise Refusal(keyword.lineno, "print's only keywords are `sep=` and `end=`, with quoted text")
         parts = [part for value in values for part in (value.values if isinstance(value, ast.JoinedStr) else [value])]
         return [self.printed(part) for part in parts if not is_quoted_text(part)] or [Action.skip]
@@ -501,8 +616,8 @@ class Translator:
                     return self.call(node, name, arguments)
                 case ast.BinOp(op=operator) if type(operator) in OPERATORS:
                     return self.arithmetic(node)
-                case ast.UnaryOp(ast.USub(), ast.Constant(float(value))) if math.isfinite(value):
-                    return literal(-value)
+                case ast.UnaryOp(ast.USub()) if (value := self.signed_float(node)) is not None:
+                    return literal(value)
                 case ast.UnaryOp(ast.USub(), operand):
                     return Expression.arithmetic(literal(0), [self.step(ast.Sub(), operand)])
                 case ast.UnaryOp(ast.UAdd(), operand):
@@ -522,6 +637,15 @@ class Translator:
 
     def expressions(self, nodes):
         return [self.expression(node) for node in nodes]
+
+    def signed_float(self, node):
+        """Returns None unless this is a plain float, after any number of minus signs."""
+        match self.written_out(node):
+            case ast.Constant(float(value)) if math.isfinite(value):
+                return value
+            case ast.UnaryOp(ast.USub(), operand) if (value := self.signed_float(operand)) is not None:
+                return -value
+        return None
 
     def variable(self, node, name):
         if name in self.locals:
@@ -556,7 +680,7 @@ class Translator:
         return Expression.arithmetic(self.expression(node), steps[::-1])
 
     def comparison(self, node, left, relation, right):
-        match relation, right:
+        match relation, self.written_out(right):
             case ast.Is(), ast.Constant(None):
                 relation = ast.Eq()
             case ast.IsNot(), ast.Constant(None):

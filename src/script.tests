@@ -158,13 +158,13 @@ test "print takes no keyword but `sep=` and `end=`, with quoted text" {
     "sep=None",
     "sep=1",
     "sep=b''",
-    "sep=GAP",
+    "sep=WIDTH",
     "end=a",
     "end=f'\{a}'",
     "end='.' + '.'",
     "end='\\ud800'",
   )
-  expect refusal("def f(a, b):\n  print(a,\n    {keyword})\nGAP = ' '")
+  expect refusal("def f(a, b):\n  print(a,\n    {keyword})\nWIDTH = 1")
     == "3: print's only keywords are `sep=` and `end=`, with quoted text"
 }
 
@@ -564,7 +564,7 @@ test "any text is either no constant, or the one that Python makes of it" {
 
 // Arithmetic on literals and these constants, which may raise an exception.
 fn drawn_number(edit rng: Rng, names: [Text], depth: Int) -> Text {
-  literals: List<Text> = ["0", "3", "-7", "True", "0.1", "-0.0", "2.5", "9007199254740993"]
+  literals: List<Text> = ["0", "3", "-7", "True", "0.1", "-0.0", "1e300", "9007199254740993"]
   if depth == 0 {
     return (literals + names)[rng.below(literals.size + names.size)]
   }

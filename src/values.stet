@@ -110,11 +110,15 @@ pub fn Value.depth(self) -> Int {
   1 + (items.map(item => item.depth()).max() else 0)
 }
 
-// Python that works a number out, for use as an operand.
+// Python that works a number out, for use as an operand. A fixed float is known by its value, so
+// `2 / 3` is the same as a constant that holds it.
 pub fn Value.code(self) -> Text {
   require @is_number()
 
-  if self is :fraction(code, _) { return code }
+  if self is :fraction(code, fixed) {
+    return if fixed is some(number) { "{number}" } else { code }
+  }
+
   (@as_sum() else panic("any other number is whole")).operand_text()
 }
 
