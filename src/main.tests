@@ -1471,3 +1471,18 @@ test "a value may be named for one candidate, and written out for the other" wit
     """
   expect check(source) == even_report(["line 4 returns None"])
 }
+
+test "a whole number may be rounded to some places" with scenarios {
+  source = """
+    def winner(a, b):
+        share = 100 * a / (a + b) if a + b else 0
+        print("Alice:", round(share, 1))
+        if a == b:
+            return "tie", round(7, 1)
+        if a > b:
+            return f"Alice by \{round(a - b, 2)}"
+        return f"Bob by \{b - a}"
+    """
+  expect check(source, alice_and_bob)
+    == even_report(["line 5 returns ('tie', 7)"], ["What it prints isn't compared: line 3."])
+}
