@@ -118,3 +118,8 @@ test "a whole number that may be too large to print with a format is found" {
   expect raises == (zeros >= 290)
   expect find(script.function()) == if raises { Overflow { line: 3, danger: :float } } else { none }
 }
+
+test "rounding a whole number to places doesn't bring it nearer to overflowing" {
+  use = each("str(X * 1{"0".repeat(4281)})", "a * 1e280 / X", "a * 1e290 / X")
+  expect line_in("x = {use.replace("X", "round(a, 1)")}") == line_in("x = {use.replace("X", "a")}")
+}

@@ -597,3 +597,20 @@ test "each kind of random function gets every verdict" {
 
   expect seen.size == 3 * Verdict.all.size
 }
+
+test "a whole number that's rounded to fixed places is the same number, as it is in Python" {
+  set_time_limit(120s)
+  number = each("a1", "c", "a1 - 3 * b1", "-7", "a1 > b1", "a1 // 2", "a1 / b1 if b1 else 0")
+  places = each("0", "1", "LIMIT", "LIMIT - 3", "1{"0".repeat(30)}")
+  use = each("return X > b2", "print(X, f'\{X:.1f}')", "return 'A' if 1 // X else 'B'")
+  drawn = Program { body: use.replace("X", "round({number}, {places})") }
+  expect_branches_match_python(drawn, elections(0))
+}
+
+test "rounding any whole number to places leaves the very same branches" (seed: u64) {
+  set_time_limit(120s)
+  drawn = named_program(seed)
+  body = drawn.body.replace("\nW, V", "; x, y = round(x, {seed % 3}), round(y, True)\nW, V")
+  expect branches_of(Program { body })
+    == branches_of(Program { body: drawn.body.replace("\nW, V", "; x, y = +x, +y\nW, V") })
+}
