@@ -82,7 +82,7 @@ Its parameters are whole numbers from 0 up, apart from any that are passed a nam
 - `if`, assignments, `return`, `raise` and `assert`
 - `+ - * / // %`, comparisons, `in`, `is None`, `and`, `or`, `not` and `x if c else y`
 - whole numbers, floats, strings, `True`, `False`, `None` and tuples, with `t[0]` for an item
-- `abs`, `min`, `max`, `sum`, `int` and `round`
+- `abs`, `min`, `max`, `sum`, `int` and `round`. A whole number that's rounded to a fixed number of places, from 0 up, is that same number. Other places are refused for a whole number, as in `round(a, -1)` or `round(a, b)`
 - f-strings, `+` and `str`, to build text from text and whole numbers. Outside a print there can be no format such as `{x:.1f}`, and text that holds a calculated number can't be compared or tested
 - `print(...)` as a statement of its own, with any of these values, and with quoted text for `sep=` and `end=`. An f-string that's passed straight to it may hold any value too, and a number there may have the format `.1f` or `.1%`, with any one digit
 - other loop-free functions from the same file

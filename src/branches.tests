@@ -91,7 +91,10 @@ test "an operation that isn't understood is refused, with its line" {
     "x = abs('A')",
     "x = int('1')",
     "x = max(a)",
-    "x = round(a, 1)",
+    "x = round(a, -1)",
+    "x = round(a, b)",
+    "x = round(a, 1.0)",
+    "x = round('A', 1)",
     "x = sum((a,), b)",
     "x = (a,) + (b,)",
     "x = 'AB'[0]",

@@ -33,6 +33,8 @@ pub fn apply(builtin: Builtin, arguments: [Value], when: Conditions) -> List<Cas
       fixed = work_out(arguments, numbers => "round({numbers.join(", ")})")
       only(when, :fraction("round({arguments[0].code()}, {places})", fixed))
     }
+    (:round, [number, places]) if number.as_sum() is some(sum) and is_fixed_count(places) =>
+      only(when, :whole(sum))
     (:str, [:text(text)]) => only(when, :text(text))
     (:str, [number]) if number.as_whole() is some(sum) => only(when, :text(Template.of_number(sum)))
     (:str, _) => fail refusal("text can only be built from text and whole numbers")
@@ -41,6 +43,10 @@ pub fn apply(builtin: Builtin, arguments: [Value], when: Conditions) -> List<Cas
     (:abs | :min | :max | :sum | :int | :round, _) =>
       fail refusal("{builtin.name} isn't supported with these arguments")
   }
+}
+
+fn is_fixed_count(value: Value) -> Bool {
+  value.as_sum()?.as_constant() is some(number) and not number.negative
 }
 
 fn zero() -> Value { :whole(Sum.of_int(0)) }

@@ -137,6 +137,8 @@ pub spec fn apply(builtin: Builtin, arguments: [Object]) -> Object? {
       :whole(if number < 0 { -number } else { number })
     }
     (:int | :round, [object]) => :whole(try object.number())
+    (:round, [object, places]) if places.number() is some(count) and count >= 0 =>
+      :whole(try object.number())
     (:min, [:tuple(items)]) => best_of(items, :less)
     (:min, [_, _, ..]) => best_of(arguments, :less)
     (:max, [:tuple(items)]) => best_of(items, :greater)

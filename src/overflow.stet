@@ -109,9 +109,10 @@ fn checked(take bound: Bound, line: Int) -> Bound {
 
 fn apply(builtin: Builtin, arguments: [Bound], line: Int) -> Bound {
   match (builtin, arguments) {
+    (:round, [x, _]) if not x.may_be_float => x
     // Rounding to some places can't double a number, or halve one that doesn't become zero.
     (:round, [x, _]) =>
-      checked(Bound.new(x.largest.shl(1), x.places + 1 + float_digits, x.may_be_float), line)
+      checked(Bound.new(x.largest.shl(1), x.places + 1 + float_digits, true), line)
     (:int | :round, _) => Bound.whole(total(arguments).largest)
     (:sum, _) => checked(total(arguments), line)
     (:abs | :min | :max, _) => any_of(arguments)
