@@ -1,7 +1,7 @@
 # Notes
 
 ## Open questions about the spec
-There are none.
+- Does rule 13 cover arithmetic that's at the very limit of a float? It's taken to be about values. Overflow is judged step by step inside a function, so `1e308 / 10` there leaves it undecided, where a constant that holds the same arithmetic, or its value `1e307`, can be even.
 
 ## Rules that must always hold
 1. A function is never called even if some vote counts would show it to be biased, in a name or in a number.
@@ -21,7 +21,7 @@ There are none.
 For a function that has floats, or that prints a calculated number or writes one as text, these are about counts below 2^63.
 
 ## Other rules
-- A parameter that belongs to neither candidate, such as a quorum, is a whole number from 0 up too. The function is refused if that parameter can get to a comparison with text or `None`, even as an item of two tuples that are compared. A comparison that no branch reaches, as under `if False`, doesn't count.
+- A parameter that belongs to neither candidate, such as a quorum, is a whole number from 0 up too. The function is refused if that parameter can get to a comparison with text or `None`, even as an item of two tuples that are compared. A comparison that no branch reaches, as under `if False`, doesn't count. `rule is "first"` and `None is rule` are refused as unsupported, whatever `rule` is.
 - Any arithmetic or builtin makes such a parameter a calculated value, even `quorum + 0` or `max(quorum, 10)`. But `min` and `max` hand it on if it's an item of a tuple that they choose, or is only compared with others like it.
 - Without `--names` or `--tallies`, a calculated result is refused, since nothing says whose number it is. With them, a calculated whole number that isn't a tally has to stay the same after the swap. A calculated float is refused either way.
 - Two calculated numbers match if their sums are the same, or the conditions make them equal without multiplying. So in a tie `a` matches `b` and `a // 2` matches `b // 2`, but `a * c` and `b * c` leave the function undecided. A calculated number can match a fixed one, or digits in a text.
@@ -49,7 +49,7 @@ For a function that has floats, or that prints a calculated number or writes one
 - Unless it's passed a name, a parameter with a default is still tried with every count, and its default is refused unless it's a whole number from 0 up, written out or as a constant that's set above the `def`. So is a pair of inputs with two different defaults.
 - A constant's arithmetic may have signs and brackets, and one line may set several, as `A = B = 1` does. If any part of that line is refused, so is each of its names, but only where one is used. `*` on text, `+` on tuples, `*REST` and a value that's `inf` or `nan` are refused. So is one that's worked out to more than about 100,000 digits, characters or items, as each line could double it.
 - A function, constant or builtin that the file may bind again, as by `import *`, is refused.
-- If a float may overflow, no branch counts as matched, so the function is biased or undecided. That's judged from the sizes of the numbers alone, even if a test such as `if a < 100` rules it out. Arithmetic in the function is judged step by step, and a constant by its value. The same goes for a number that's printed or written as text and may have more than 4,300 digits, as Python then raises an exception. A number that's printed with a format counts as a float.
+- If a float may overflow, no branch counts as matched, so the function is biased or undecided. That's judged from the sizes of the numbers alone, even if a test such as `if a < 100` rules it out. The same goes for a number that's printed or written as text and may have more than 4,300 digits, as Python then raises an exception. A number that's printed with a format counts as a float.
 - A file is refused if its encoding changes what ASCII characters mean, as UTF-7 does.
 - Code that's nested more than 50 deep is refused, and so is code that builds a tuple that deep.
 - A function is refused as too large if it has more than 100,000 statements and expressions once its helpers are written out, or if its branches take more than 256 MB or a minute to find, which is about 10,000 of them. So is one whose branches take more than a minute to match. Each minute is of the processor's time. A printed value adds branches only if it may raise an exception.

@@ -125,6 +125,7 @@ Most of these are tried on random functions, against plain Python running the un
 - Reading the pairs of outcomes, names and tallies from the command line, refusing wrong ones, and passing names as parameters.
 - That no two results of real calls are shown alike, and that no control character is shown. Every character is compared with Python's `repr`.
 - The report and the exit code. The calls that are printed for random functions are tried in Python.
+- That 16 seats or 11 districts get a verdict in seconds, and that a function is refused as too large if its branches take over a minute to match. slow/minute.sh tries the full minute, and is run by hand.
 - That common even functions are recognized. A checker that called nothing even would pass the proofs.
 
 The script's author is taken to be careless at worst, and not hostile. Nothing checks that the file, or a module that it imports, doesn't change its names by reflection, as `globals()["MARGIN"] = 1` does. "Even" assumes that it doesn't.
