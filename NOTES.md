@@ -1,8 +1,5 @@
 # Notes
 
-## Open questions about the spec
-- Does rule 13 cover arithmetic that's at the very limit of a float? It's taken to be about values. Overflow is judged step by step inside a function, so `1e308 / 10` there leaves it undecided, where a constant that holds the same arithmetic, or its value `1e307`, can be even.
-
 ## Rules that must always hold
 1. A function is never called even if some vote counts would show it to be biased, in a name or in a number.
 2. Every reported bias comes with vote counts for which swapping the candidates fails to swap the result.
@@ -16,7 +13,7 @@
 10. Changing the fixed words that a script prints never changes the verdict.
 11. An example never shows the same text for what a call should return and what it does return.
 12. No control character in a script reaches the terminal.
-13. Naming a value as a constant never changes the verdict.
+13. Naming a value as a constant never changes the verdict. That's about values, and not the arithmetic that gives them. Overflow inside a function is judged step by step, so `1e308 / 10` there leaves it undecided, where a constant that holds the same arithmetic, or its value `1e307`, can be even.
 
 For a function that has floats, or that prints a calculated number or writes one as text, these are about counts below 2^63.
 
