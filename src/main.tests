@@ -1486,3 +1486,137 @@ test "a whole number may be rounded to some places" with scenarios {
   expect check(source, alice_and_bob)
     == even_report(["line 5 returns ('tie', 7)"], ["What it prints isn't compared: line 3."])
 }
+
+test "a quorum can put a tie beyond the search" with scenarios {
+  source = """
+    def winner(a, b):
+        if a + b < 50:
+            return "no quorum"
+        return "Alice" if a >= b else "Bob"
+    """
+  stdout = """
+    undecided: winner doesn't match its mirror image, but no example of bias was found.
+
+    Undecided: nothing matches the branch that returns 'Alice'
+        4 |     return "Alice" if a >= b else "Bob"
+    when a + b >= 50 and a >= b.
+
+    The search covered counts that add up to 49 or less. --max-votes takes it further.
+
+    """
+  expect check(source, "-i a b -o Alice Bob --max-votes 49")
+    == CommandResult { exit_code: 3, stdout }
+}
+
+test "the notes come in one order, above the examples" with scenarios {
+  source = """
+    def compare(a, b, spoiled):
+        print("Spoiled:", spoiled)
+        weight = a * 1e300
+        return 5 if a >= b else 0
+    """
+  stdout = """
+    biased: compare treats the two candidates differently.
+    It never returns -1. Check the spelling in --outcomes.
+    Here 1 stands for any positive result, and -1 for any negative one.
+    A float may overflow on line 3, so no branch counts as matched.
+    Not swapped, as they belong to neither: spoiled.
+    What it prints isn't compared: line 2.
+
+    compare(a=0, b=0, spoiled=0) returns 1
+        2 |     print("Spoiled:", spoiled)
+        3 |     weight = a * 1e300
+        4 |     return 5 if a >= b else 0
+    Swapping the candidates leaves these counts the same, so it should also return -1.
+
+    Undecided: nothing matches the branch that returns 0
+        4 |     return 5 if a >= b else 0
+    when b > a.
+
+    The search covered counts that add up to 0 or less. --max-votes takes it further.
+
+    """
+  expect check(source, "-i a b -o 1 -1 --by-sign --max-votes 0")
+    == CommandResult { exit_code: 1, stdout }
+}
+
+test "there may be several pairs of inputs and of outcomes" with scenarios {
+  source = """
+    def winner(a1, a2, b1, b2):
+        if a1 != b1:
+            return "Alice" if a1 > b1 else "Bob"
+        if a2 != b2:
+            return "Alice on seconds" if a2 > b2 else "Bob on seconds"
+        return "tie"
+    """
+  expect check(source, `-i a1 b1 -i a2 b2 -o Alice Bob -o "Alice on seconds" "Bob on seconds"`)
+    == even_report(["line 6 returns 'tie'"])
+}
+
+test "a pair of outcomes that are both misspelled is refused" with scenarios {
+  source = """
+    def winner(a, b):
+        return "Alice" if a > b else "Bob" if b > a else "tie"
+    """
+  expect check(source, "-i a b -o alice bob") == refused(
+    "count.py: the function never returns 'alice' or 'bob': it returns 'tie', or returns 'Bob', or returns 'Alice'"
+  )
+}
+
+test "a pair of defaults that are different constants is refused" with scenarios {
+  source = """
+    NONE = 0
+    ONE = NONE + 1
+    def winner(a, b, a_postal=ONE, b_postal=NONE):
+        a += a_postal
+        b += b_postal
+        return "Alice" if a > b else "Bob" if b > a else "tie"
+    """
+  expect check(source, "-i a b -o Alice Bob -i a_postal b_postal") == refused(
+    "count.py:3: a_postal and b_postal have different defaults, which may favor one candidate"
+  )
+}
+
+test "a constant may follow `is`, `sep=` or a minus sign, and an unused one may be wrong"
+    with scenarios {
+  source = """
+    UNUSED = 1 // 0
+    MISSING, GAP = None, ":" + " "
+    HALF = 1 / 2
+
+    def winner(a, b):
+        print("Votes", a + b, sep=GAP)
+        if a is MISSING or b is MISSING:
+            return "missing"
+        if a == b:
+            return "tie", -HALF
+        return "Alice" if a > b else "Bob"
+    """
+  expect check(source, "-i a b -o Alice Bob")
+    == even_report(["line 10 returns ('tie', -0.5)"], ["What it prints isn't compared: line 6."])
+}
+
+test "the larger of a parameter and a number may be compared with None" with scenarios {
+  source = """
+    def winner(a, b, quorum):
+        needed = max(quorum, 10)
+        if needed is None or a + b < needed:
+            return "no quorum"
+        return "Alice" if a > b else "Bob" if b > a else "tie"
+    """
+  expect check(source, "-i a b -o Alice Bob") == even_report(
+    ["line 4 returns 'no quorum'", "line 5 returns 'tie'"],
+    ["Not swapped, as they belong to neither: quorum."],
+  )
+}
+
+test "the larger of two parameters can't be looked for among texts" with scenarios {
+  source = """
+    def winner(a, b, rule, fallback):
+        if (a == b
+                and max(rule, fallback) in ("first", "top")):
+            return "Alice"
+        return "Alice" if a > b else "Bob" if b > a else "tie"
+    """
+  expect check(source, "-i a b -o Alice Bob") == taken_for_a_number(3, "rule")
+}
