@@ -4,18 +4,17 @@ from __future__ import annotations
 
 import ast
 import builtins
-import codecs
 import copy
 import functools
 import itertools
 import math
 import re
-import tokenize
-import warnings
 from collections import defaultdict
 from contextlib import contextmanager
-from operator import add, floordiv, mod, mul, neg, pos, sub, truediv
+from operator import neg, pos
 
+from script_jobs.decoding import decode_lines, parse
+from script_jobs.syntax import BUILTINS, MAX_DEPTH, OPERATORS, RELATIONS, constant, literal_constant, parameters_of
 from stet import (
     Action,
     Builtin,
@@ -23,19 +22,14 @@ from stet import (
     Default,
     Expression,
     Function,
-    Operator,
     Outcome,
     PassedName,
     Refusal,
-    Relation,
     Run,
     Statement,
     Step,
     Target,
 )
-
-# A tree that's much deeper can't be passed to Stet.
-MAX_DEPTH = 50
 
 # A helper is translated again at each call, so a short file can have any number of statements and expressions.
 MAX_PIECES = 100_000
@@ -43,33 +37,7 @@ MAX_PIECES = 100_000
 # The variable in which a call notes what it runs. It isn't an identifier, so no script can name it.
 NOTES = "<notes>"
 
-OPERATORS = {
-    ast.Add: Operator.add,
-    ast.Sub: Operator.subtract,
-    ast.Mult: Operator.multiply,
-    ast.Div: Operator.divide,
-    ast.FloorDiv: Operator.floor_divide,
-    ast.Mod: Operator.remainder,
-}
-ARITHMETIC = {
-    ast.Add: add,
-    ast.Sub: sub,
-    ast.Mult: mul,
-    ast.Div: truediv,
-    ast.FloorDiv: floordiv,
-    ast.Mod: mod,
-    ast.UAdd: pos,
-    ast.USub: neg,
-}
-RELATIONS = {
-    ast.Lt: Relation.less,
-    ast.LtE: Relation.at_most,
-    ast.Eq: Relation.equal,
-    ast.NotEq: Relation.not_equal,
-    ast.GtE: Relation.at_least,
-    ast.Gt: Relation.greater,
-}
-BUILTINS = {name: getattr(Builtin, name) for name in ["abs", "min", "max", "sum", "int", "round", "str"]}
+SIGNS = {ast.UAdd: pos, ast.USub: neg}
 
 
 class Script:
@@ -157,12 +125,8 @@ def print_nothing(*values, sep=" ", end="\n"):
         str(value)
 
 
-def parse_literal(code: str | ast.expr) -> Constant | None:
-    try:
-        value = ast.literal_eval(code)
-    except Exception:  # It raises more kinds than its manual lists.
-        return None
-    return constant(value)
+def parse_literal(code: str) -> Constant | None:
+    return literal_constant(code)
 
 
 @functools.lru_cache(maxsize=4096)  # Each branch that gets to an expression asks for it again.
@@ -173,63 +137,12 @@ def work_out(code: str) -> Constant | None:
         return None
 
 
-def parse(source):
-    warnings.simplefilter("ignore")  # The script's style isn't our business.
-    try:
-        tree = ast.parse(source)
-        compile(tree, "script", "exec", dont_inherit=True)  # This finds errors that the parser doesn't.
-    except SyntaxError as error:
-        raise Refusal(error.lineno or None, f"this isn't valid Python: {error.msg}") from None
-    except ValueError as error:
-        raise Refusal(None, f"this isn't valid Python: {error}") from None
-    return tree
-
-
-def decode_lines(source):
-    lines = source.splitlines()
-
-    # The parser allows stray bytes in a comment, but detect_encoding doesn't.
-    cleaned = (line.decode("utf-8", "replace").encode() + b"\n" for line in lines)
-    encoding, heading = tokenize.detect_encoding(cleaned.__next__)
-    if not keeps_ascii(encoding):
-        message = f"the encoding {encoding} isn't supported, as it changes what ASCII characters mean"
-        raise Refusal(len(heading), message)
-    return [line.decode(encoding, "replace") for line in lines]
-
-
-def keeps_ascii(encoding):
-    """If it doesn't, a comment can spell a line break that `python FILE` sees and `ast.parse` misses."""
-    decoder = codecs.getincrementaldecoder(encoding)()
-    try:
-        return all(decoder.decode(bytes([code])) == chr(code) for code in range(128))
-    except UnicodeError:
-        return False
-
-
 def unsupported(node):
     try:
         code = ast.unparse(node).partition("\n")[0]
     except ValueError:  # Python won't print a number of thousands of digits.
         return Refusal(node.lineno, "this code isn't supported")
     return Refusal(node.lineno, f"`{code}` isn't supported")
-
-
-def constant(value, may_overflow=False):
-    """Returns the Constant for a Python value, or None if there's no such Constant."""
-    match value:
-        case None:
-            return Constant.nothing
-        case bool():
-            return Constant.truth(value)
-        case int():
-            return Constant.whole(value)
-        case float() if may_overflow or math.isfinite(value):
-            return Constant.fraction(repr(value))
-        case str() if not any("\ud800" <= char <= "\udfff" for char in value):
-            return Constant.text(value)
-        case tuple() if None not in (items := [constant(item, may_overflow) for item in value]):
-            return Constant.tuple(items)
-    return None
 
 
 def literal(value):
@@ -258,11 +171,6 @@ def is_printable_format(spec):
 def as_tuple(node):
     """A list that's only looked through, as in `max([a, b])`, acts just like a tuple."""
     return ast.copy_location(ast.Tuple(node.elts, ast.Load()), node) if isinstance(node, ast.List) else node
-
-
-def parameters_of(definition):
-    arguments = definition.args
-    return [argument.arg for argument in arguments.posonlyargs + arguments.args + arguments.kwonlyargs]
 
 
 def assigned_names(definition):
@@ -429,20 +337,20 @@ class Module:
             self.targets.setdefault(name.id, name)
 
     def fixed_value(self, node):
-        if parse_literal(node) is not None:
+        if literal_constant(node) is not None:
             return ast.literal_eval(node)
         match node:
             case ast.Name():
                 return self.earlier_constant(node)
             case ast.Tuple(items):
                 value = tuple(self.fixed_value(item) for item in items)
-            case ast.UnaryOp(sign, operand) if type(sign) in ARITHMETIC:
-                value = ARITHMETIC[type(sign)](self.fixed_value(operand))
-            case ast.BinOp(left, kind, right) if type(kind) in ARITHMETIC:
+            case ast.UnaryOp(sign, operand) if type(sign) in SIGNS:
+                value = SIGNS[type(sign)](self.fixed_value(operand))
+            case ast.BinOp(left, kind, right) if type(kind) in OPERATORS:
                 x, y = self.fixed_value(left), self.fixed_value(right)
                 if not (is_number(x) and is_number(y) or isinstance(x, str) and isinstance(kind, ast.Add)):
                     raise OtherCode
-                value = ARITHMETIC[type(kind)](x, y)
+                value = OPERATORS[type(kind)].apply(x, y)
             case _:
                 raise OtherCode
         if size_of(value, node.lineno) > MAX_PIECES:
@@ -669,7 +577,7 @@ class Translator:
         raise unsupported(node)
 
     def step(self, operator, operand):
-        return Step(OPERATORS[type(operator)], self.expression(operand))
+        return Step(OPERATORS[type(operator)].in_stet, self.expression(operand))
 
     def arithmetic(self, node):
         """Unrolls `a + b + c`, so that a long sum isn't a deep tree."""

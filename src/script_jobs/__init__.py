@@ -1,0 +1,1 @@
+"""The jobs that script.py puts together, with a module for each."""
