@@ -9,10 +9,10 @@ import functools
 import itertools
 import math
 import re
-from collections import defaultdict
 from contextlib import contextmanager
-from operator import neg, pos
 
+from script_jobs.bindings import Bindings
+from script_jobs.constants import Constants
 from script_jobs.decoding import decode_lines, parse
 from script_jobs.syntax import BUILTINS, MAX_DEPTH, OPERATORS, RELATIONS, constant, literal_constant, parameters_of
 from stet import (
@@ -37,9 +37,6 @@ MAX_PIECES = 100_000
 # The variable in which a call notes what it runs. It isn't an identifier, so no script can name it.
 NOTES = "<notes>"
 
-SIGNS = {ast.UAdd: pos, ast.USub: neg}
-
-
 class Script:
     def __init__(self, source: bytes, name: str | None, by_sign: bool, passed: dict[str, str]):
         module = Module(parse(source))
@@ -53,13 +50,13 @@ class Script:
         self.default_counts = defaults_of(module, definition, passed)
         translator = Translator(module, definition)
         if by_sign:
-            return_signs(definition, translator.written_out)
+            return_signs(definition, translator.write_out_or_refuse)
         self.translation = with_names(translator.function(), passed, definition.lineno)
         self.lines_with_prints = sorted(module.print_lines)
 
         # This comes second, so that only code that has been understood can be run.
         allowed = {name: getattr(builtins, name) for name in BUILTINS}
-        self.names = {"__builtins__": {**allowed, "print": print_nothing}, **module.constants}
+        self.names = {"__builtins__": {**allowed, "print": print_nothing}, **module.named_values}
         definitions = [definition, *module.helpers.values()]
 
         # The search makes many calls, so they note only what it takes to say where they end.
@@ -199,7 +196,7 @@ def defaults_of(module, definition, passed):
 
 
 def default_count(module, node):
-    match ast.Constant(module.earlier_constant(node)) if isinstance(node, ast.Name) else node:
+    match module.constants.write_out_or_refuse(node, as_file_runs=True):
         case ast.Constant(int(count)) if count >= 0:
             return Default(node.lineno, int(count))
     raise Refusal(node.lineno, "parameters are counts, so a default has to be a whole number")
@@ -212,11 +209,11 @@ def with_names(function, passed, line):
     return Function(function.name, counts, [Statement(line, action) for action in actions] + function.body)
 
 
-def return_signs(definition, written_out):
+def return_signs(definition, write_out):
     """Changes each `return x` to `return (x > 0) - (x < 0)`."""
     for node in list(ast.walk(definition)):
         match node:
-            case ast.Return(value) if value and not is_none(written_out(value)):
+            case ast.Return(value) if value and not is_none(write_out(value)):
                 above, below = (ast.Compare(value, [test], [ast.Constant(0)]) for test in [ast.Gt(), ast.Lt()])
                 node.value = ast.BinOp(above, ast.Sub(), below)
                 ast.fix_missing_locations(node)
@@ -229,56 +226,12 @@ class Module:
         self.functions = {node.name: node for node in tree.body if isinstance(node, ast.FunctionDef)}
 
         # These three hold only what the function has been found to use.
-        self.constants = {}
+        self.named_values = {}
         self.helpers = {}
         self.print_lines = set()
 
-        self.bindings = defaultdict(list)
-        self.note_bindings(tree)
-        for node in ast.walk(tree):
-            if isinstance(node, ast.Global):
-                for name in node.names:
-                    self.bindings[name].append(node)
-
-        # Where each name is first assigned at the top level, and its value or why that's refused.
-        self.targets = {}
-        self.values = {}
-        self.refusals = {}
-        for statement in tree.body:
-            match statement:
-                case ast.Assign(targets, value):
-                    self.note_constants(statement.lineno, targets, value)
-                case ast.AnnAssign(target, value=value):
-                    self.note_constants(statement.lineno, [target], value)
-
-    def note_bindings(self, node):
-        match node:
-            case ast.FunctionDef(name) | ast.AsyncFunctionDef(name) | ast.ClassDef(name):
-                self.bindings[name].append(node)
-                for part in ast.iter_child_nodes(node):
-                    if not isinstance(part, ast.stmt):  # What the body binds is local, but not a default's `:=`.
-                        self.note_bindings(part)
-                return
-            case (
-                ast.Name(name, ast.Store() | ast.Del())
-                | ast.ExceptHandler(name=name)
-                | ast.MatchAs(name=name)
-                | ast.MatchStar(name)
-                | ast.MatchMapping(rest=name)
-            ):
-                self.bindings[name].append(node)
-            case ast.alias(name, alias):
-                self.bindings[alias or name.partition(".")[0]].append(node)
-        for child in ast.iter_child_nodes(node):
-            self.note_bindings(child)
-
-    def check_unchanged(self, name, definition):
-        """Refuses a name that may stand for something else by the time it's used. A builtin has no definition."""
-        later_imports = [node for node in self.bindings["*"] if not definition or node.lineno >= definition.lineno]
-        other_builtins = [] if definition else self.bindings["__builtins__"]
-        for node in self.bindings[name] + later_imports + other_builtins:
-            if node is not definition:
-                raise Refusal(node.lineno, f"`{name}` may be changed here, so its meaning isn't certain")
+        self.bindings = Bindings(tree)
+        self.constants = Constants(tree, self.bindings)
 
     def choose_function(self, name):
         functions = self.functions
@@ -288,111 +241,17 @@ class Module:
             [name] = functions
         if name not in functions:
             raise Refusal(None, f"name one of these with --function: {', '.join(functions)}")
-        self.check_unchanged(name, functions[name])
+        self.bindings.check_unchanged(name, functions[name])
         return functions[name]
 
     def use_helper(self, name):
-        self.check_unchanged(name, self.functions[name])
+        self.bindings.check_unchanged(name, self.functions[name])
         self.helpers[name] = self.functions[name]
         return self.functions[name]
 
     def use_print(self, statement):
-        self.check_unchanged("print", None)
+        self.bindings.check_unchanged("print", None)
         self.print_lines.add(statement.lineno)
-
-    def use_constant(self, use):
-        if not self.has_constant(use.id):
-            message = f"`{use.id}` isn't a variable of the function's, or a plain constant of the file's"
-            raise Refusal(use.lineno, message)
-        self.constants[use.id] = self.values[use.id]
-        return self.values[use.id]
-
-    def earlier_constant(self, use):
-        """For a name that's looked up as the file is run: in another constant, or in a default."""
-        if not self.has_constant(use.id) or self.targets[use.id].lineno > use.lineno:
-            raise Refusal(use.lineno, f"`{use.id}` isn't a constant that's been set by this point")
-        return self.values[use.id]
-
-    def has_constant(self, name):
-        if name in self.targets:
-            self.check_unchanged(name, self.targets[name])
-        if name in self.refusals:
-            raise self.refusals[name]
-        return name in self.values
-
-    def note_constants(self, line, targets, node):
-        """What's wrong with an assignment is kept until one of its names is used."""
-        names = [part for target in targets for part in ast.walk(target) if is_assigned_name(part)]
-        try:
-            value = self.fixed_value(node)
-            self.values.update([pair for target in targets for pair in unpacked(target, value)])
-        except OtherCode:
-            pass
-        except Refusal as refusal:
-            self.refusals.update((name.id, refusal) for name in names)
-        except (ArithmeticError, TypeError, ValueError):
-            refusal = Refusal(line, "working out this constant raises an exception")
-            self.refusals.update((name.id, refusal) for name in names)
-        for name in names:
-            self.targets.setdefault(name.id, name)
-
-    def fixed_value(self, node):
-        if literal_constant(node) is not None:
-            return ast.literal_eval(node)
-        match node:
-            case ast.Name():
-                return self.earlier_constant(node)
-            case ast.Tuple(items):
-                value = tuple(self.fixed_value(item) for item in items)
-            case ast.UnaryOp(sign, operand) if type(sign) in SIGNS:
-                value = SIGNS[type(sign)](self.fixed_value(operand))
-            case ast.BinOp(left, kind, right) if type(kind) in OPERATORS:
-                x, y = self.fixed_value(left), self.fixed_value(right)
-                if not (is_number(x) and is_number(y) or isinstance(x, str) and isinstance(kind, ast.Add)):
-                    raise OtherCode
-                value = OPERATORS[type(kind)].apply(x, y)
-            case _:
-                raise OtherCode
-        if size_of(value, node.lineno) > MAX_PIECES:
-            raise Refusal(node.lineno, "this constant is too large to check")
-        return value
-
-
-class OtherCode(Exception):
-    """An assignment at the top of the file doesn't make a constant."""
-
-
-def is_number(value):
-    return isinstance(value, int | float)
-
-
-def is_assigned_name(node):
-    return isinstance(node, ast.Name) and isinstance(node.ctx, ast.Store)
-
-
-def unpacked(target, value):
-    """Gives each name that the target binds, with its part of the value."""
-    match target:
-        case ast.Name(name) if constant(value) is not None:
-            return [(name, value)]
-        case ast.Tuple(targets) | ast.List(targets) if isinstance(value, tuple):
-            if not any(isinstance(part, ast.Starred) for part in targets):
-                return [pair for part, item in zip(targets, value, strict=True) for pair in unpacked(part, item)]
-    raise OtherCode
-
-
-def size_of(value, line, depth=0):
-    """About how many digits, characters and items the value has. Each line of a file could double that."""
-    match value:
-        case tuple() if depth >= MAX_DEPTH:
-            raise Refusal(line, "this tuple is nested too deeply")
-        case tuple():
-            return 1 + sum(size_of(item, line, depth + 1) for item in value)
-        case str():
-            return 1 + len(value)
-        case int():
-            return 1 + int(value.bit_length() * math.log10(2))
-    return 1
 
 
 class Translator:
@@ -443,16 +302,19 @@ class Translator:
     def defines(self, name):
         return name in self.locals or name in self.module.functions
 
-    def written_out(self, node):
-        """Puts a constant's value in place of its name, for the places that tell a literal from other code."""
-        if isinstance(node, ast.Name) and node.id not in self.locals and self.module.has_constant(node.id):
-            return ast.Constant(self.module.use_constant(node))
-        return node
+    def write_out_or_refuse(self, node):
+        """Reads a name as a constant, unless one of the function's variables hides it, and notes that it's used."""
+        if not isinstance(node, ast.Name) or node.id in self.locals:
+            return node
+        written = self.module.constants.write_out_or_refuse(node)
+        if isinstance(written, ast.Constant):
+            self.module.named_values[node.id] = written.value
+        return written
 
     def printing(self, values, keywords):
         """Gives an action for each value. The fixed words are left out, so that they can't affect the verdict."""
         for keyword in keywords:
-            if keyword.arg not in ("sep", "end") or not is_quoted_text(self.written_out(keyword.value)):
+            if keyword.arg not in ("sep", "end") or not is_quoted_text(self.write_out_or_refuse(keyword.value)):
                 raise Refusal(keyword.lineno, "print's only keywords are `sep=` and `end=`, with quoted text")
         parts = [part for value in values for part in (value.values if isinstance(value, ast.JoinedStr) else [value])]
         return [self.printed(part) for part in parts if not is_quoted_text(part)] or [Action.skip]
@@ -548,7 +410,7 @@ class Translator:
 
     def signed_float(self, node):
         """Returns None unless this is a plain float, after any number of minus signs."""
-        match self.written_out(node):
+        match self.write_out_or_refuse(node):
             case ast.Constant(float(value)) if math.isfinite(value):
                 return value
             case ast.UnaryOp(ast.USub(), operand) if (value := self.signed_float(operand)) is not None:
@@ -558,7 +420,10 @@ class Translator:
     def variable(self, node, name):
         if name in self.locals:
             return Expression.variable(name)
-        return literal(self.module.use_constant(node))
+        match self.write_out_or_refuse(node):
+            case ast.Constant(value):
+                return literal(value)
+        raise Refusal(node.lineno, f"`{name}` isn't a variable of the function's, or a plain constant of the file's")
 
     def call(self, node, name, arguments):
         if name in self.module.functions:
@@ -570,7 +435,7 @@ class Translator:
                 raise Refusal(node.lineno, f"each of the arguments of `{name}` has to be given, in order")
             return Expression.call(function, self.expressions(arguments))
         if name in BUILTINS:
-            self.module.check_unchanged(name, None)
+            self.module.bindings.check_unchanged(name, None)
             if len(arguments) == 1:
                 arguments = [as_tuple(arguments[0])]
             return Expression.builtin(BUILTINS[name], self.expressions(arguments), node.lineno)
@@ -588,7 +453,7 @@ class Translator:
         return Expression.arithmetic(self.expression(node), steps[::-1])
 
     def comparison(self, node, left, relation, right):
-        match relation, self.written_out(right):
+        match relation, self.write_out_or_refuse(right):
             case ast.Is(), ast.Constant(None):
                 relation = ast.Eq()
             case ast.IsNot(), ast.Constant(None):
