@@ -3,8 +3,6 @@
 from __future__ import annotations
 
 import ast
-import builtins
-import copy
 import functools
 import itertools
 import math
@@ -14,6 +12,7 @@ from contextlib import contextmanager
 from script_jobs.bindings import Bindings
 from script_jobs.constants import Constants
 from script_jobs.decoding import decode_lines, parse
+from script_jobs.running import Runner
 from script_jobs.syntax import BUILTINS, MAX_DEPTH, OPERATORS, RELATIONS, constant, literal_constant, parameters_of
 from stet import (
     Action,
@@ -22,7 +21,6 @@ from stet import (
     Default,
     Expression,
     Function,
-    Outcome,
     PassedName,
     Refusal,
     Run,
@@ -34,92 +32,45 @@ from stet import (
 # A helper is translated again at each call, so a short file can have any number of statements and expressions.
 MAX_PIECES = 100_000
 
-# The variable in which a call notes what it runs. It isn't an identifier, so no script can name it.
-NOTES = "<notes>"
-
 class Script:
-    def __init__(self, source: bytes, name: str | None, by_sign: bool, passed: dict[str, str]):
-        module = Module(parse(source))
-        self.lines = decode_lines(source)
-        definition = module.choose_function(name)
-        self.parameters = parameters_of(definition)
-        for parameter in passed:
-            if parameter not in self.parameters:
-                raise Refusal(None, f"the function has no parameter named {parameter}")
-        self.passed_at = sorted((self.parameters.index(parameter), text) for parameter, text in passed.items())
-        self.default_counts = defaults_of(module, definition, passed)
-        translator = Translator(module, definition)
-        if by_sign:
-            return_signs(definition, translator.write_out_or_refuse)
-        self.translation = with_names(translator.function(), passed, definition.lineno)
-        self.lines_with_prints = sorted(module.print_lines)
-
-        # This comes second, so that only code that has been understood can be run.
-        allowed = {name: getattr(builtins, name) for name in BUILTINS}
-        self.names = {"__builtins__": {**allowed, "print": print_nothing}, **module.named_values}
-        definitions = [definition, *module.helpers.values()]
-
-        # The search makes many calls, so they note only what it takes to say where they end.
-        self.searching_code = compile_noting(definitions, {node: node.lineno for node in statements_of(definition)})
-        self.quoting_code = compile_noting(definitions, quotes_of(definition, module.helpers.values(), self.lines))
+    def __init__(self, lines, translation, runner):
+        self.lines = lines
+        self.translation = translation
+        self.runner = runner
 
     @staticmethod
     def load(source: bytes, name: str | None, by_sign: bool, passed: list[PassedName]) -> Script:
+        names = {each.parameter: each.name for each in passed}
         try:
-            return Script(source, name, by_sign, {each.parameter: each.name for each in passed})
+            module = Module(source)
+            lines = decode_lines(source)
+            translation = Translation(module, module.choose_function(name), by_sign, names)
+
+            # This comes last, so that only code that has been understood can be run.
+            return Script(lines, translation, Runner(translation, lines))
         except (RecursionError, MemoryError):
             raise Refusal(None, "the code is nested too deeply") from None
 
     def function(self) -> Function:
-        return self.translation
+        return self.translation.function
 
     def defaults(self) -> list[Default | None]:
-        return self.default_counts
+        return self.translation.defaults
 
     def print_lines(self) -> list[int]:
-        return self.lines_with_prints
+        return sorted(self.translation.uses.print_lines)
 
     def source_lines(self) -> list[str]:
         return [line.expandtabs(4) for line in self.lines]
 
     def run(self, elections: list[list[int]]) -> list[Run]:
-        return [Run(votes, lines[-1], outcome) for votes, lines, outcome in self.calls(self.searching_code, elections)]
+        return self.runner.run(elections)
 
     def quoted_lines(self, votes: list[int]) -> list[int]:
-        [(_, quotes, _)] = self.calls(self.quoting_code, [votes])
-        lines = {(is_helper, line) for is_helper, first, last in set(quotes) for line in range(first, last + 1)}
-        return [line for _, line in sorted(lines)]
+        return self.runner.quoted_lines(votes)
 
     def call_text(self, votes: list[int]) -> str:
-        arguments = (f"{parameter}={value!r}" for parameter, value in zip(self.parameters, self.arguments(votes)))
-        return f"{self.translation.name}({', '.join(arguments)})"
-
-    def arguments(self, votes):
-        arguments = list(votes)
-        for at, name in self.passed_at:
-            arguments.insert(at, name)
-        return arguments
-
-    def calls(self, code, elections):
-        """Gives each election, with the notes that its call made and its outcome."""
-        names = dict(self.names)
-        exec(code, names)
-        function = names[self.translation.name]
-        for votes in elections:
-            notes = names[NOTES] = []
-            arguments = self.arguments(votes) if self.passed_at else votes
-            try:
-                result = function(*arguments)
-            except Exception:
-                yield votes, notes, Outcome.error
-            else:
-                yield votes, notes, Outcome.fixed(constant(result, may_overflow=True))
-
-
-def print_nothing(*values, sep=" ", end="\n"):
-    """Stands in for print. It still makes the text, as that raises an exception for a number that's too long."""
-    for value in values:
-        str(value)
+        return self.runner.call_text(votes)
 
 
 def parse_literal(code: str) -> Constant | None:
@@ -219,17 +170,38 @@ def return_signs(definition, write_out):
                 ast.fix_missing_locations(node)
 
 
+class Translation:
+    """A function as Stet sees it. `passed` has the parameters that get a name in each call."""
+
+    def __init__(self, module, definition, by_sign, passed):
+        for parameter in passed:
+            if parameter not in parameters_of(definition):
+                raise Refusal(None, f"the function has no parameter named {parameter}")
+        self.definition = definition
+        self.passed = passed
+        self.defaults = defaults_of(module, definition, passed)
+        self.uses = Uses()
+        translator = Translator(module, self.uses, definition)
+        if by_sign:
+            return_signs(definition, translator.write_out_or_refuse)
+        self.function = with_names(translator.function(), passed, definition.lineno)
+
+
+class Uses:
+    """What a function and its helpers have been found to use."""
+
+    def __init__(self):
+        self.helpers = {}
+        self.named_values = {}
+        self.print_lines = set()
+
+
 class Module:
     """What the names at the top of a file stand for."""
 
-    def __init__(self, tree):
+    def __init__(self, source):
+        tree = parse(source)
         self.functions = {node.name: node for node in tree.body if isinstance(node, ast.FunctionDef)}
-
-        # These three hold only what the function has been found to use.
-        self.named_values = {}
-        self.helpers = {}
-        self.print_lines = set()
-
         self.bindings = Bindings(tree)
         self.constants = Constants(tree, self.bindings)
 
@@ -244,21 +216,13 @@ class Module:
         self.bindings.check_unchanged(name, functions[name])
         return functions[name]
 
-    def use_helper(self, name):
-        self.bindings.check_unchanged(name, self.functions[name])
-        self.helpers[name] = self.functions[name]
-        return self.functions[name]
-
-    def use_print(self, statement):
-        self.bindings.check_unchanged("print", None)
-        self.print_lines.add(statement.lineno)
-
 
 class Translator:
     """Translates one function."""
 
-    def __init__(self, module, definition, caller=None):
+    def __init__(self, module, uses, definition, caller=None):
         self.module = module
+        self.uses = uses
         self.active = [*caller.active, definition] if caller else [definition]
         self.definition = definition
         self.parameters = parameters_of(definition)
@@ -295,7 +259,8 @@ class Translator:
         self.count_piece()
         match node:
             case ast.Expr(ast.Call(ast.Name("print"), values, keywords)) if not self.defines("print"):
-                self.module.use_print(node)
+                self.module.bindings.check_unchanged("print", None)
+                self.uses.print_lines.add(node.lineno)
                 return self.printing(values, keywords)
         return [self.action(node)]
 
@@ -308,7 +273,7 @@ class Translator:
             return node
         written = self.module.constants.write_out_or_refuse(node)
         if isinstance(written, ast.Constant):
-            self.module.named_values[node.id] = written.value
+            self.uses.named_values[node.id] = written.value
         return written
 
     def printing(self, values, keywords):
@@ -427,10 +392,11 @@ class Translator:
 
     def call(self, node, name, arguments):
         if name in self.module.functions:
-            helper = self.module.use_helper(name)
+            helper = self.uses.helpers[name] = self.module.functions[name]
+            self.module.bindings.check_unchanged(name, helper)
             if helper in self.active:
                 raise Refusal(node.lineno, f"`{name}` calls itself, which is a loop")
-            function = Translator(self.module, helper, caller=self).function()
+            function = Translator(self.module, self.uses, helper, caller=self).function()
             if len(arguments) != len(function.parameters) or helper.args.kwonlyargs:
                 raise Refusal(node.lineno, f"each of the arguments of `{name}` has to be given, in order")
             return Expression.call(function, self.expressions(arguments))
@@ -466,77 +432,3 @@ class Translator:
             raise unsupported(node)
         left, right = self.expressions([left, right])
         return Expression.comparison(left, RELATIONS[type(relation)], right, node.lineno)
-
-
-def statements_of(definition):
-    return [node for node in ast.walk(definition) if isinstance(node, ast.stmt) and node is not definition]
-
-
-def quotes_of(function, helpers, lines):
-    """What to quote for each node that runs: whether it's a helper's, and its first and last lines."""
-    quotes = {helper: (True, helper.lineno, helper.lineno) for helper in helpers}
-    for definition in [function, *helpers]:
-        for node in statements_of(definition):
-            last = colon_line(node.test, lines) if isinstance(node, ast.If) else node.end_lineno
-            quotes[node] = (definition is not function, node.lineno, last)
-        if ast.get_docstring(definition) is not None:
-            del quotes[definition.body[0]]
-    return quotes
-
-
-def colon_line(test, lines):
-    """The ast doesn't have the colon after a test, but there can be no string between the two."""
-    line = test.end_lineno
-    rest = lines[line - 1].encode()[test.end_col_offset :]
-    while b":" not in rest.partition(b"#")[0]:
-        line += 1
-        rest = lines[line - 1].encode()
-    return line
-
-
-def compile_noting(definitions, notes):
-    tree = ast.Module([Runnable(notes).visit(definition) for definition in definitions], type_ignores=[])
-    return compile(ast.fix_missing_locations(tree), "script", "exec", dont_inherit=True, optimize=0)
-
-
-class Runnable(ast.NodeTransformer):
-    """Copies a function, without the parts that Translator doesn't look at.
-
-    Those are annotations, defaults and the details of exceptions, and they could hold any code.
-    Each statement or function that has a constant in `notes` adds it to the call's notes as it starts.
-    """
-
-    def __init__(self, notes):
-        self.notes = notes
-
-    def visit_FunctionDef(self, node):
-        parameters = [ast.arg(name) for name in parameters_of(node)]
-        function = copy.copy(node)
-        function.args = ast.arguments(posonlyargs=parameters, args=[], kwonlyargs=[], kw_defaults=[], defaults=[])
-        function.returns = None
-        function.body = self.note(node) + self.block(node.body)
-        return function
-
-    def block(self, statements):
-        return [part for statement in statements for part in [*self.note(statement), self.visit(statement)]]
-
-    def note(self, node):
-        if node not in self.notes:
-            return []
-        append = ast.Attribute(ast.Name(NOTES, ast.Load()), "append", ast.Load())
-        return [ast.Expr(ast.Call(append, [ast.Constant(self.notes[node])], []))]
-
-    def generic_visit(self, node):
-        return node  # Expressions are run just as they're written.
-
-    def visit_If(self, node):
-        return ast.If(node.test, self.block(node.body), self.block(node.orelse))
-
-    def visit_AnnAssign(self, node):
-        return ast.Assign([node.target], node.value)
-
-    def visit_Assert(self, node):
-        return ast.Assert(node.test)
-
-    def visit_Raise(self, node):
-        return ast.Assert(ast.Constant(False))
