@@ -93,7 +93,7 @@ Its parameters are whole numbers from 0 up, apart from any that are passed a nam
 Floats are rounded, so their sums aren't reordered, and they often leave a function undecided. `a > total / 2` does, where `2 * a > total` can be matched. Two fixed numbers are compared exactly, even if they're floats. For a function that has floats, or that prints a calculated number or writes one as text, "even" covers counts below 2^63.
 
 ## What's proved
-The proofs cover the checker's reasoning. Reading the Python (src/script.py), the account of what Python does (src/model.stet) and the wording of the report are only tested. The proofs take it that a call gives every argument, and that no number is too large to print or put in text.
+The proofs cover the checker's reasoning. Reading the Python (src/script.py and src/script_jobs/), the account of what Python does (src/model.stet) and the wording of the report are only tested. The proofs take it that a call gives every argument, and that no number is too large to print or put in text.
 
 The first three rules are proved **only for counts that use no division or floats.** That leaves out any counts for which the call, or the swapped call, uses `/`, `//` or `%`, or calculates with, compares or tests a float, even in a print. For those, the matching of branches is proved, but finding the right branches is only tested.
 - **"Even" is true.** A function is only called even if, for all counts from 0 up, swapping the candidates swaps its outcome, with its names, tallies and other numbers. Every exception is the same outcome, even one in working out a printed value. So an exception's kind and message aren't compared, even with `--names`.

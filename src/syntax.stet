@@ -1,4 +1,5 @@
-// The part of Python that the checker understands. script.py builds these from Python's ast.
+// The part of Python that the checker understands. script_jobs/translating.py builds these from
+// Python's ast.
 import big { Integer }
 import unicode
 
