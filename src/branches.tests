@@ -1,4 +1,4 @@
-import ./samples
+import ./testing/samples
 import ./script { Script }
 
 // Lists the branches of a function of a and b. Its body starts at line 2.

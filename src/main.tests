@@ -1,45 +1,13 @@
-import server/scenarios { CommandResult, run_command }
-import ./layouts { Layout }
+import server/scenarios { CommandResult }
+import ./testing/layouts { Layout }
 import ./plain_python { PlainPython }
-import ./programs { Program, call_with, mirrored, mirrored_result }
-
-const a_and_b = "--inputs a b --outcomes A B"
-
-const even = """
-  def winner(a, b):
-      if a > b:
-          return "A"
-      if b > a:
-          return "B"
-      return "tie"
-  """
-
-// Runs the command on a file named count.py.
-fn check(source: Str, arguments: Str = a_and_b) -> CommandResult {
-  var answer = CommandResult {}
-  scenarios.run(main, autostart: false, files: [("count.py", source)], () => {
-    answer = run_command("count.py {arguments}")
-  })
-
-  answer
-}
-
-fn refused(message: Str) -> CommandResult {
-  CommandResult { exit_code: 2, stderr: "even-treatment: {message}\n" }
+import ./testing/programs { Program, call_with, mirrored, mirrored_result }
+import ./testing/command {
+  a_and_b, alice_and_bob, check, even, even_report, passing_names, refused, unpaired_heading,
 }
 
 test "an even function" with scenarios {
   expect check(even) == even_report(["line 6 returns 'tie'"])
-}
-
-const unpaired_heading = "These results aren't swapped, so check that they favor neither candidate:"
-
-// The report on an even function named winner.
-fn even_report(entries: [Str], notes: [Str] = []) -> CommandResult {
-  headline = "even: winner treats the two candidates alike, whatever the counts."
-  above = notes.map(note => "{note}\n").join("")
-  list = entries.map(entry => "  {entry}\n").join("")
-  CommandResult { stdout: "{headline}\n{above}{unpaired_heading}\n{list}" }
 }
 
 test "an even report lists a result that may favor one candidate" with scenarios {
@@ -399,8 +367,6 @@ test "a float that a helper returns from an inner block can overflow" with scena
     == CommandResult { exit_code: 1, stdout }
 }
 
-const alice_and_bob = "-i a b --names Alice Bob"
-
 test "a tie that names one candidate first is a bias" with scenarios {
   source = """
     def winner(alice, bob):
@@ -452,8 +418,6 @@ test "--names and --tallies take the place of --outcomes and --by-sign" with sce
   expect (answer.exit_code, answer.stdout) == (2, "")
   expect answer.stderr.contains("can't be given with --outcomes or --by-sign")
 }
-
-const passing_names = "-i a b --names first=Alice second=Bob"
 
 test "the names stay where they're passed, so an alphabetical tie-break is a bias" with scenarios {
   source = """

@@ -1,4 +1,4 @@
-import ./samples
+import ./testing/samples
 
 fn unmatched_lines(parameters: Str, body: Str) -> List<Int> {
   script = samples.load(parameters, body)

@@ -1,4 +1,4 @@
-import ./samples
+import ./testing/samples
 import ./script { Script }
 
 // The body starts at line 2.

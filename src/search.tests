@@ -1,5 +1,5 @@
 import ./conditions { Conditions }
-import ./samples
+import ./testing/samples
 
 // No call ends this way, so a search for it goes to the end.
 const unreachable = Branch { when: Conditions.always(), ending: Ending { line: 0, value: :error } }

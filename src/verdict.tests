@@ -1,5 +1,5 @@
 import sim
-import ./samples
+import ./testing/samples
 
 fn findings(parameters: Str, body: Str) -> Findings {
   script = samples.load(parameters, body)

@@ -1,7 +1,7 @@
 // Writes random files whose statements are laid out in many ways. Each has a twin that notes the
 // lines of what it runs, so plain Python can say what an example should quote.
 import random { Rng }
-import ./plain_python { PlainPython }
+import ../plain_python { PlainPython }
 
 // In the twin, `ran(is_helper, first_line, last_line)` comes before each statement.
 pub type Layout { pub readonly source: Text = "", twin: Text = "", choices: Rng }

@@ -1,14 +1,14 @@
 // Writes random counting functions, and compares what the checker makes of them with Python.
 import random { Rng }
-import ./branches
-import ./conditions { Conditions }
-import ./matching { Versions }
-import ./model
-import ./plain_python { PlainPython }
+import ../branches
+import ../conditions { Conditions }
+import ../matching { Versions }
+import ../model
+import ../plain_python { PlainPython }
 import ./samples
-import ./script { Run, Script }
-import ./syntax { Function }
-import ./verdict { Verdict }
+import ../script { Run, Script }
+import ../syntax { Function }
+import ../verdict { Verdict }
 
 const parameters = "a1, a2, b1, b2, c"
 

@@ -1,8 +1,8 @@
 // Helpers for tests about a function `f`, whose inputs that start with a or b belong to A or B.
 import big { Integer }
-import ./parts { Parts }
-import ./roles { Roles }
-import ./script { Script }
+import ../parts { Parts }
+import ../roles { Roles }
+import ../script { Script }
 
 // What `f` can use from the rest of its file.
 const helpers = """
