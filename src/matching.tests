@@ -1,9 +1,7 @@
-import ./testing/samples
+import ./testing/samples { Sample }
 
 fn unmatched_lines(parameters: Str, body: Str) -> List<Int> {
-  script = samples.load(parameters, body)
-  roles = samples.roles_of(script)
-  Versions.of(script.function(), roles).unmatched(roles).map(branch => branch.ending.line)
+  Sample(samples.load(parameters, body)).unmatched().map(branch => branch.ending.line)
 }
 
 test "an even function is matched however it's written" {
@@ -66,9 +64,7 @@ test "a tie that's settled by an odd or even count isn't matched" {
 
 // Whether a function of a, b and c is matched, with `--names A B --tallies 2 3`.
 fn is_matched(body: Str) -> Bool {
-  script = samples.load("a, b, c", body)
-  roles = samples.named_roles_of(script, [(2, 3)])
-  Versions.of(script.function(), roles).unmatched(roles).is_empty()
+  Sample(samples.load("a, b, c", body), has_names: true).unmatched().is_empty()
 }
 
 test "two numbers match where the conditions make them equal, and nowhere else" {
@@ -129,6 +125,7 @@ test "tallies change places, and other numbers don't" {
 test "a gap has the same branches whichever count comes first" {
   script =
     samples.load("a, b", "return {each("abs(a - b)", "abs(b - a)", "abs(2 * b - 2 * a)")} < 10")
-  versions = Versions.of(script.function(), samples.roles_of(script))
+  sample = Sample(script)
+  versions = sample.versions
   expect Set.of(versions.original) == Set.of(versions.swapped)
 }

@@ -1,10 +1,8 @@
 import sim
-import ./testing/samples
+import ./testing/samples { Sample }
 
 fn findings(parameters: Str, body: Str) -> Findings {
-  script = samples.load(parameters, body)
-  roles = samples.roles_of(script)
-  judge(script, Versions.of(script.function(), roles), roles, 12)
+  Sample(samples.load(parameters, body)).judge(12)
 }
 
 fn verdict(parameters: Str, body: Str) -> Verdict { findings(parameters, body).verdict() }
@@ -137,10 +135,8 @@ test "a function whose branches take too long to match is refused" {
   sim.allow_panics(1)
   parameters = List.filled_by(9, n => "a{n}, b{n}").join(", ")
   gaps = List.filled_by(9, n => "(a{n} - b{n} if a{n} > b{n} else b{n} - a{n})").join(" + ")
-  script = samples.load(parameters, "return {gaps} < 10")
-  roles = samples.roles_of(script)
-  versions = Versions.of(script.function(), roles)
-  _ = judge(script, versions, roles, 0, time_to_match: 50ms) catch e {
+  sample = Sample(samples.load(parameters, "return {gaps} < 10"))
+  _ = judge(sample.script, sample.versions, sample.roles, 0, time_to_match: 50ms) catch e {
     expect e.line is none and e.message.starts_with("the function is too large to check")
     return
   }

@@ -1,12 +1,11 @@
 // A function's branches, and the model, have to mean what the function does in plain Python.
 import ../branches
 import ../conditions { Conditions }
-import ../matching { Versions }
 import ../model
 import ../script { Run, Script }
 import ../syntax { Function }
 import ../testing/programs { Program, elections, mirrored, named_program, program }
-import ../testing/samples
+import ../testing/samples { Sample }
 
 // Conditions print as Python, so Python can say which elections meet them.
 fn meet(conditions: Conditions, all: [List<Int>]) -> List<Bool> {
@@ -29,8 +28,7 @@ fn Program.is_whole(self) -> Bool {
 
 // Each election takes exactly one branch of each version, which ends as Python does.
 fn expect_branches_match_python(drawn: Program, all: [List<Int>]) {
-  script = drawn.script()
-  versions = Versions.of(script.function(), samples.roles_of(script))
+  Sample { script, versions, .. } = drawn.sample()
   expect meet(versions.given, all).all(is_met => is_met)
   for votes in all { _ = run_beside_model(script, votes, drawn.is_whole()) }
 

@@ -1,21 +1,9 @@
 // The verdicts on random functions, and the edits to one that mustn't change its branches.
 import ../branches
-import ../matching { Versions }
 import ../testing/programs { Program, elections, mirrored, mirrored_result, named_program, program }
-import ../testing/samples
 import ../verdict { Verdict }
 
-fn verdict_on(drawn: Program) -> Verdict {
-  script = drawn.script()
-  roles = samples.roles_of(script)
-  verdict.judge(script, Versions.of(script.function(), roles), roles, 3).verdict()
-}
-
-fn named_verdict_on(drawn: Program) -> Verdict {
-  script = drawn.script()
-  roles = samples.named_roles_of(script, [(2, 3)])
-  verdict.judge(script, Versions.of(script.function(), roles), roles, 3).verdict()
-}
+fn verdict_on(drawn: Program) -> Verdict { drawn.sample().judge(3).verdict() }
 
 fn expect_even_in_python(drawn: Program, all: [List<Int>]) {
   expect drawn.results(all.map(votes => mirrored(votes)))
@@ -56,7 +44,7 @@ test "each kind of random function gets every verdict" {
 
 test "random functions with names and numbers get every verdict" {
   set_time_limit(120s)
-  verdicts = List.filled_by(200, seed => named_verdict_on(named_program(u64(seed))))
+  verdicts = List.filled_by(200, seed => verdict_on(named_program(u64(seed))))
   for kind in Verdict.all { expect verdicts.count(found => found == kind) >= 5 }
 }
 
@@ -82,7 +70,7 @@ test "reordering the terms of sums inside results leaves the verdict and the bra
   order: u64,
 ) {
   set_time_limit(120s)
-  expect named_verdict_on(named_program(seed, order)) == named_verdict_on(named_program(seed))
+  expect verdict_on(named_program(seed, order)) == verdict_on(named_program(seed))
   expect branches_of(named_program(seed, order)) == branches_of(named_program(seed))
 }
 

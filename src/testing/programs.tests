@@ -2,7 +2,7 @@
 import random { Rng }
 import ../plain_python { PlainPython }
 import ../script { Script }
-import ./samples
+import ./samples { Sample }
 
 const parameters = "a1, a2, b1, b2, c"
 
@@ -222,7 +222,8 @@ fn Writer.fixed(edit self, depth: Int) -> Text {
   }
 }
 
-pub data Program { body: Text, by_sign: Bool = false }
+// The results of one that `has_names` are for --names and --tallies, and not for --outcomes.
+pub data Program { body: Text, by_sign: Bool = false, has_names: Bool = false }
 
 pub fn program(seed: u64, order: u64 = 0) -> Program {
   var writer = Writer(seed, order)
@@ -232,7 +233,7 @@ pub fn program(seed: u64, order: u64 = 0) -> Program {
 
 pub fn named_program(seed: u64, order: u64 = 0) -> Program {
   var writer = Writer(seed, order)
-  Program { body: writer.named_body() }
+  Program { body: writer.named_body(), has_names: true }
 }
 
 // Functions whose numbers are near the limits of a float.
@@ -281,6 +282,8 @@ pub fn Program.with_prints(self, seed: u64) -> Program {
 pub fn Program.source(self) -> Text { samples.source(parameters, @body) }
 
 pub fn Program.script(self) -> Script { Script.load(@source(), "f", @by_sign, passed: []) }
+
+pub fn Program.sample(self) -> Sample { Sample(@script(), @has_names) }
 
 pub fn call_with(votes: [Int]) -> Text { "f({votes.map(count => "{count}").join(", ")})" }
 

@@ -1,8 +1,11 @@
 // Helpers for tests about a function `f`, whose inputs that start with a or b belong to A or B.
 import big { Integer }
+import ../branches { Branch }
+import ../matching { Versions }
 import ../parts { Parts }
 import ../roles { Roles }
 import ../script { Script }
+import ../verdict { Findings }
 
 // What `f` can use from the rest of its file.
 const helpers = """
@@ -34,12 +37,26 @@ pub fn roles_of(script: Script) -> Roles {
   roles
 }
 
-// The roles with `--names A B`, and these tallies.
-pub fn named_roles_of(script: Script, tallies: [(Size, Size)] = []) -> Roles {
+// The roles with `--names A B --tallies 2 3`.
+fn named_roles_of(script: Script) -> Roles {
   parameters = script.function().parameters
-  Roles.of(parameters, input_pairs(parameters), [], Parts.of([("A", "B")], tallies))
+  Roles.of(parameters, input_pairs(parameters), [], Parts.of([("A", "B")], [(2, 3)]))
 }
 
 fn input_pairs(parameters: [Text]) -> List<(Text, Text)> {
   parameters.filter_map(name => (copy name, "b{try name.strip_prefix("a")}"))
+}
+
+// A function that's been read and given its roles, with its branches before and after the swap.
+pub data Sample { script: Script, roles: Roles, versions: Versions }
+
+pub fn Sample.new(take script: Script, has_names: Bool = false) -> Sample {
+  roles = if has_names { named_roles_of(script) } else { roles_of(script) }
+  Sample { versions: Versions.of(script.function(), roles), script, roles }
+}
+
+pub fn Sample.unmatched(self) -> List<Branch> { @versions.unmatched(@roles) }
+
+pub fn Sample.judge(self, max_votes: Size) -> Findings {
+  verdict.judge(@script, @versions, @roles, max_votes)
 }
