@@ -4,8 +4,9 @@ import ../conditions { Conditions }
 import ../model
 import ../script { Run, Script }
 import ../syntax { Function }
-import ../testing/programs { Program, elections, mirrored, named_program, program }
+import ../testing/programs { Program, elections, named_program, program }
 import ../testing/samples { Sample }
+import ../testing/swaps { mirrored }
 
 // Conditions print as Python, so Python can say which elections meet them.
 fn meet(conditions: Conditions, all: [List<Int>]) -> List<Bool> {

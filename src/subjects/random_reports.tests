@@ -1,22 +1,32 @@
 // Whatever the command prints about a random function has to be true in plain Python.
 import server/scenarios { CommandResult }
 import ../branches
-import ../plain_python { PlainPython }
 import ../testing/command { check, unpaired_heading }
-import ../testing/programs { Program, call_with, mirrored, mirrored_result }
+import ../testing/programs { Program, call_with }
+import ../testing/swaps { by_named_rules, fair_results, is_ever_unequal, mirrored, mirrored_result }
+
+// Returns none if the command has nothing to swap in the function's results.
+fn check_drawn(drawn: Program, max_votes: Int) -> CommandResult? {
+  roles = if drawn.has_names { name_options(drawn) } else { try outcome_options(drawn) }
+  answer = check(drawn.source(), "-f f -i a1 b1 {roles} --max-votes {max_votes}")
+  if drawn.has_names and answer.stderr.contains("the function never ") { none } else { answer }
+}
+
+fn name_options(drawn: Program) -> Text {
+  "-i a2 b2 --names A B{if drawn.has_tallies() { " --tallies 2 3" } else { "" }}"
+}
 
 // The command refuses a pair of outcomes if it finds neither, so this leaves out such pairs.
-fn check_drawn(drawn: Program, max_votes: Int) -> CommandResult? {
-  script = drawn.script()
-  given = branches.find(script.function(), script.function().parameters)
+fn outcome_options(drawn: Program) -> Text? {
+  function = drawn.script().function()
+  given = branches.find(function, function.parameters)
     .map(branch => branch.ending.summary().replace("returns ", ""))
   pairs = [("'A'", "'B'"), ("'a wins big'", "'b wins big'"), ("1", "-1")]
     .filter(((first, second)) => given.has(first) or given.has(second))
     .map(((first, second)) => "-o \"{first}\" \"{second}\"")
   if pairs.is_empty() { return none }
 
-  sign = if drawn.by_sign { " --by-sign" } else { "" }
-  check(drawn.source(), "-f f -i a1 b1 -i b2 a2 {pairs.join(" ")} --max-votes {max_votes}{sign}")
+  "-i b2 a2 {pairs.join(" ")}{if drawn.by_sign { " --by-sign" } else { "" }}"
 }
 
 // One call in a report, such as `f(a1=1, a2=0, b1=0, b2=0, c=2) returns 'A'`.
@@ -37,7 +47,7 @@ fn expect_real_bias(drawn: Program, paragraph: Str) {
 
   first = calls[0]
   other_votes = mirrored(first.votes)
-  fair = mirrored_result(first.answer)
+  fair = fair_results(drawn, [copy first.votes])[0]
   expect first.votes.all(count => count >= 0)
   expect drawn.results([other_votes]) != [fair]
   expect calls[1..].map(call => call.votes)
@@ -45,11 +55,6 @@ fn expect_real_bias(drawn: Program, paragraph: Str) {
 
   should = fair.replace("returns", "return").replace("raises an exception", "raise one too")
   expect paragraph.contains("should {should}, but") or paragraph.contains("should also {should}.")
-}
-
-fn is_ever_unequal(drawn: Program, all: [List<Int>]) -> Bool {
-  drawn.results(all.map(votes => mirrored(votes)))
-    != drawn.results(all).map(answer => mirrored_result(answer))
 }
 
 // Every way to give five inputs this many votes or fewer.
@@ -60,6 +65,20 @@ fn elections_up_to(max_votes: Int) -> List<List<Int>> {
   }
 
   all
+}
+
+// Numbers are left out of this comparison, as an entry doesn't show those that are calculated.
+fn without_numbers(entry: Str) -> List<u8> {
+  entry.replace("<n>", "").bytes.filter(byte => not byte.is_digit() and byte != '-')
+}
+
+fn expect_named_or_listed(drawn: Program, report: Str, all: [List<Int>]) {
+  listed = report.lines().filter_map(line => line.strip_prefix("  line ")?.cut(' ').1)
+  renamed = by_named_rules(drawn, all.map(votes => "rename({call_with(votes)})"))
+  for at, given in drawn.results(all) {
+    is_listed = listed.any(entry => without_numbers(entry) == without_numbers(given))
+    expect is_listed == (renamed[at] == given)
+  }
 }
 
 fn expect_true_report(drawn: Program, seed: u64) {
@@ -75,6 +94,9 @@ fn expect_true_report(drawn: Program, seed: u64) {
     expect (headline, answer.exit_code) == ("undecided", 3) and examples.is_empty()
   } else {
     expect (headline, answer.exit_code) == ("even", 0) and examples.is_empty()
+    if drawn.has_names {
+      expect_named_or_listed(drawn, answer.stdout, programs.elections(seed))
+    }
   }
 }
 
@@ -88,74 +110,10 @@ test "the report on a random function that prints is true in Python" (seed: u64)
   expect_true_report(programs.program(seed).with_prints(seed), seed)
 }
 
-// The ticket's rules for `--names A B`, with `--tallies 2 3` if TALLIES is true.
-const named_rules = """
-  import re
-  def rename(x):
-    if type(x) is tuple: return tuple(map(rename, x))
-    if type(x) is not str: return x
-    return re.sub('[A-Za-zé]+', lambda word: \{'A': 'B', 'B': 'A'}.get(word[0], word[0]), x)
-  def swap(x):
-    x = rename(x)
-    return x[:2] + (x[3], x[2]) + x[4:] if TALLIES and type(x) is tuple and len(x) > 3 else x
-  """
-
-// Works out each expression beside the function and the rules.
-fn by_named_rules(drawn: Program, has_tallies: Bool, expressions: [Text]) -> List<Text> {
-  tallies = "TALLIES = {Int(has_tallies)}"
-  PlainPython.evaluate("{drawn.source()}\n{named_rules}\n{tallies}", expressions)
-}
-
-fn is_unequal_by_name(drawn: Program, has_tallies: Bool, all: [List<Int>]) -> Bool {
-  drawn.results(all.map(votes => mirrored(votes)))
-    != by_named_rules(drawn, has_tallies, all.map(votes => "swap({call_with(votes)})"))
-}
-
-// Numbers are left out of this comparison, as an entry doesn't show those that are calculated.
-fn without_numbers(entry: Str) -> List<u8> {
-  entry.replace("<n>", "").bytes.filter(byte => not byte.is_digit() and byte != '-')
-}
-
-fn expect_named_or_listed(drawn: Program, report: Str, all: [List<Int>]) {
-  listed = report.lines().filter_map(line => line.strip_prefix("  line ")?.cut(' ').1)
-  renamed = by_named_rules(drawn, false, all.map(votes => "rename({call_with(votes)})"))
-  for at, given in drawn.results(all) {
-    is_listed = listed.any(entry => without_numbers(entry) == without_numbers(given))
-    expect is_listed == (renamed[at] == given)
-  }
-}
-
 test "the report on a random function with names and numbers is true in Python" (seed: u64)
     with scenarios {
   set_time_limit(120s)
-  drawn = programs.named_program(seed)
-  has_tallies = drawn.body.contains("x, y")
-  tallies = if has_tallies { " --tallies 2 3" } else { "" }
-  answer = check(drawn.source(), "-f f -i a1 b1 -i a2 b2 --names A B --max-votes 4{tallies}")
-  if answer.stderr.contains("the function never ") { return }
-
-  examples = answer.stdout.split_text("\n\n").filter(paragraph => paragraph.starts_with("f("))
-  for example in examples {
-    calls = printed_calls(example)
-    expect calls.map(call => call.answer) == drawn.results_of(calls.map(call => call.code))
-    expect calls[calls.size - 1].votes == mirrored(calls[0].votes)
-    expect is_unequal_by_name(drawn, has_tallies, [copy calls[0].votes])
-
-    should = by_named_rules(drawn, has_tallies, ["swap({calls[0].code})"])[0]
-      .replace("returns", "return")
-      .replace("raises an exception", "raise one too")
-    expect example.contains("should {should}, but") or example.contains("should also {should}.")
-  }
-
-  if is_unequal_by_name(drawn, has_tallies, elections_up_to(4)) {
-    expect answer.exit_code == 1 and examples.size > 0
-  } else if answer.stdout.contains("\nUndecided: ")
-      or is_unequal_by_name(drawn, has_tallies, programs.elections(seed)) {
-    expect answer.exit_code == 3 and examples.is_empty()
-  } else {
-    expect answer.exit_code == 0 and examples.is_empty()
-    expect_named_or_listed(drawn, answer.stdout, programs.elections(seed))
-  }
+  expect_true_report(programs.named_program(seed), seed)
 }
 
 test "whatever a random even function gives in Python is paired or listed" (seed: u64)

@@ -1,25 +1,21 @@
 // The verdicts on random functions, and the edits to one that mustn't change its branches.
 import ../branches
-import ../testing/programs { Program, elections, mirrored, mirrored_result, named_program, program }
+import ../testing/programs { Program, elections, named_program, program }
+import ../testing/swaps { is_ever_unequal }
 import ../verdict { Verdict }
 
 fn verdict_on(drawn: Program) -> Verdict { drawn.sample().judge(3).verdict() }
 
-fn expect_even_in_python(drawn: Program, all: [List<Int>]) {
-  expect drawn.results(all.map(votes => mirrored(votes)))
-    == drawn.results(all).map(answer => mirrored_result(answer))
-}
-
 test "a function that's called even is even in Python" (seed: u64) {
   set_time_limit(120s)
   drawn = program(seed)
-  if verdict_on(drawn) is :even { expect_even_in_python(drawn, elections(seed)) }
+  if verdict_on(drawn) is :even { expect not is_ever_unequal(drawn, elections(seed)) }
 }
 
 test "a function that's called even is even in Python, near the limits of a float" (seed: u64) {
   set_time_limit(120s)
   for drawn in programs.extreme_programs(seed, 10) {
-    if verdict_on(drawn) is :even { expect_even_in_python(drawn, elections(seed)) }
+    if verdict_on(drawn) is :even { expect not is_ever_unequal(drawn, elections(seed)) }
   }
 }
 

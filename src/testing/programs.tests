@@ -279,6 +279,8 @@ pub fn Program.with_prints(self, seed: u64) -> Program {
   Program { ..self, body: lines.join("\n") }
 }
 
+pub fn Program.has_tallies(self) -> Bool { @body.contains("x, y") }
+
 pub fn Program.source(self) -> Text { samples.source(parameters, @body) }
 
 pub fn Program.script(self) -> Script { Script.load(@source(), "f", @by_sign, passed: []) }
@@ -297,21 +299,6 @@ pub fn Program.results_of(self, calls: [Text]) -> List<Text> {
 
   sign = "def sign(x): return None if x is None else 0 if x == 0 else 1 if x > 0 else -1"
   PlainPython.evaluate("{@source()}\n{sign}", calls.map(call => "sign({call})"))
-}
-
-// These two say what a swap is, without the help of Roles.
-pub fn mirrored(votes: [Int]) -> List<Int> { [votes[2], votes[3], votes[0], votes[1], votes[4]] }
-
-pub fn mirrored_result(result_text: Str) -> Text {
-  match result_text {
-    "returns 'A'" => "returns 'B'"
-    "returns 'B'" => "returns 'A'"
-    "returns 'a wins big'" => "returns 'b wins big'"
-    "returns 'b wins big'" => "returns 'a wins big'"
-    "returns 1" => "returns -1"
-    "returns -1" => "returns 1"
-    else => result_text
-  }
 }
 
 pub fn elections(seed: u64) -> List<List<Int>> {
