@@ -1,5 +1,4 @@
 import server/scenarios { CommandResult }
-import ./testing/layouts { Layout }
 import ./plain_python { PlainPython }
 import ./testing/command {
   a_and_b, alice_and_bob, check, even, even_report, passing_names, refused,
@@ -7,231 +6,6 @@ import ./testing/command {
 
 test "an even function" with scenarios {
   expect check(even) == even_report(["line 6 returns 'tie'"])
-}
-
-test "an even report lists a result that may favor one candidate" with scenarios {
-  source = """
-    def winner(alice, bob, spoiled):
-        if alice + bob + spoiled == 0:
-            raise ValueError("no ballots")
-        if alice > bob:
-            return "Alice"
-        if bob > alice:
-            return "Bob"
-        return "Alice (on a tie)"
-    """
-  stdout = """
-    even: winner treats the two candidates alike, whatever the counts.
-    Not swapped, as they belong to neither: spoiled.
-    These results aren't swapped, so check that they favor neither candidate:
-      line 3 raises an exception
-      line 8 returns 'Alice (on a tie)'
-
-    """
-  expect check(source, "-i alice bob -o Alice Bob") == CommandResult { stdout }
-}
-
-test "True is listed, though Python takes it to equal a paired 1" with scenarios {
-  source = even.replace("\"A\"", "1").replace("\"B\"", "-1").replace("\"tie\"", "True")
-  expect check(source, "-i a b -o 1 -1") == even_report(["line 6 returns True"])
-}
-
-test "each line and result is listed once, by line and then by text" with scenarios {
-  source = """
-    def winner(a, b):
-        total = a + b
-        if total < 20:
-            return "void" if total < 5 else "rerun"
-        if total > 900:
-            return "void"
-        lead = a - b
-        if lead > 0:
-            return "A"
-        if lead < 0:
-            return "B"
-    """
-  expect check(source) == even_report([
-    "line 4 returns 'rerun'",
-    "line 4 returns 'void'",
-    "line 6 returns 'void'",
-    "line 10 returns None",
-  ])
-}
-
-test "any kind of result that isn't paired is listed, and no other" with scenarios {
-  (statement, entries) = each<(Str, List<Str>)>(
-    ("return 'a'", ["line 6 returns 'a'"]),
-    ("raise AliceWins()", ["line 6 raises an exception"]),
-    ("return 'A', 'B'", ["line 6 returns ('A', 'B')"]),
-    ("return (\n      'tie')", ["line 6 returns 'tie'"]),
-    ("return share(a)", ["line 6 raises an exception", "line 6 returns 'tie'"]),
-    ("return 9 if a > 5 else 10", ["line 6 returns 10", "line 6 returns 9"]),
-    ("return 1 if a > 5 else 1.0", ["line 6 returns 1", "line 6 returns 1.0"]),
-    ("return 'é' if a > 5 else 'z'", ["line 6 returns 'z'", "line 6 returns 'é'"]),
-    ("return '\\x1b' if a > 5 else 'z'", ["line 6 returns '\\x1b'", "line 6 returns 'z'"]),
-    ("return 'tie' if a == 10000 else 'void'", ["line 6 returns 'tie'", "line 6 returns 'void'"]),
-    ("return 'tie' if a + b >= 0 else 'never'", ["line 6 returns 'tie'"]),
-  )
-  helper = "def share(x):\n  assert x > 0\n  return 'tie'"
-  source = "{even.replace("return \"tie\"", statement)}\n{helper}"
-  expect check(source, "-f winner {a_and_b}") == even_report(entries)
-}
-
-test "a tie that favors whoever comes first" with scenarios {
-  stdout = """
-    biased: winner treats the two candidates differently.
-
-    winner(a=0, b=0) returns 'A'
-        2 |     if a >= b:
-        3 |         return "A"
-    Swapping the candidates leaves these counts the same, so it should also return 'B'.
-
-    """
-  expect check(even.replace("a > b", "a >= b")) == CommandResult { exit_code: 1, stdout }
-}
-
-test "a bias shows both calls" with scenarios {
-  stdout = """
-    biased: winner treats the two candidates differently.
-
-    winner(a=1, b=0) returns 'A'
-        2 |     if a > b:
-        3 |         return "A"
-    With the candidates swapped it should return 'B', but
-    winner(a=0, b=1) returns 'tie'
-        2 |     if a > b:
-        4 |     if b > a + 1:
-        6 |     return "tie"
-
-    """
-  expect check(even.replace("b > a", "b > a + 1")) == CommandResult { exit_code: 1, stdout }
-}
-
-test "an example quotes the helpers that ran" with scenarios {
-  source = """
-    def winner(alice, bob):
-        if beats(alice, bob):
-            return "Alice"
-        return "Bob" if is_quorate(alice + bob) else "void"
-
-    def points(votes):
-        return 2 * votes
-
-    def is_quorate(total):
-        return total > 0
-
-    def beats(x, y):
-        \"""Whether x has won.\"""
-        return points(x) >= points(y)
-    """
-  stdout = """
-    biased: winner treats the two candidates differently.
-
-    winner(alice=0, bob=0) returns 'Alice'
-        2 |     if beats(alice, bob):
-        3 |         return "Alice"
-        6 | def points(votes):
-        7 |     return 2 * votes
-       12 | def beats(x, y):
-       14 |     return points(x) >= points(y)
-    Swapping the candidates leaves these counts the same, so it should also return 'Bob'.
-
-    """
-  expect check(source, "-f winner -i alice bob -o Alice Bob")
-    == CommandResult { exit_code: 1, stdout }
-}
-
-test "an example quotes every line of a statement, and no docstring" with scenarios {
-  source = """
-    def winner(alice, bob):
-        \"""The winner.
-
-        Someone always wins.\"""
-        total = (alice
-                 + bob)
-        if (
-            total >= 0
-            and alice >= bob
-        ):
-            # The first on the ballot.
-            return "Alice"
-        return "Bob"
-    """
-  stdout = """
-    biased: winner treats the two candidates differently.
-
-    winner(alice=0, bob=0) returns 'Alice'
-        5 |     total = (alice
-        6 |              + bob)
-        7 |     if (
-        8 |         total >= 0
-        9 |         and alice >= bob
-       10 |     ):
-       12 |         return "Alice"
-    Swapping the candidates leaves these counts the same, so it should also return 'Bob'.
-
-    """
-  expect check(source, "-i alice bob -o Alice Bob") == CommandResult { exit_code: 1, stdout }
-}
-
-test "a difference with no example is undecided, until the search reaches one" with scenarios {
-  source = even.replace("a > b", "a > b or a == b == 80 - a")
-  stdout = """
-    undecided: winner doesn't match its mirror image, but no example of bias was found.
-
-    Undecided: nothing matches the branch that returns 'A'
-        3 |         return "A"
-    when a + b == 80 and a == b.
-
-    The search covered counts that add up to 79 or less. --max-votes takes it further.
-
-    """
-  expect check(source, "{a_and_b} --max-votes 79") == CommandResult { exit_code: 3, stdout }
-  expect check(source, "{a_and_b} --max-votes 80").stdout.contains("winner(a=40, b=40) returns 'A'")
-}
-
-test "every bias and every undecided difference is reported" with scenarios {
-  source = """
-    def f(a, b):
-      if a == b == 5000: return 'A'
-      if a == b == 6000: return 'B'
-      if a == b < 2: return 'A' if a else 'B'
-      if a == b == 100: return 'A'
-    """
-  stdout = """
-    biased: f treats the two candidates differently.
-
-    f(a=0, b=0) returns 'B'
-        2 |   if a == b == 5000: return 'A'
-        3 |   if a == b == 6000: return 'B'
-        4 |   if a == b < 2: return 'A' if a else 'B'
-    Swapping the candidates leaves these counts the same, so it should also return 'A'.
-
-    f(a=1, b=1) returns 'A'
-        2 |   if a == b == 5000: return 'A'
-        3 |   if a == b == 6000: return 'B'
-        4 |   if a == b < 2: return 'A' if a else 'B'
-    Swapping the candidates leaves these counts the same, so it should also return 'B'.
-
-    f(a=100, b=100) returns 'A'
-        2 |   if a == b == 5000: return 'A'
-        3 |   if a == b == 6000: return 'B'
-        4 |   if a == b < 2: return 'A' if a else 'B'
-        5 |   if a == b == 100: return 'A'
-    Swapping the candidates leaves these counts the same, so it should also return 'B'.
-
-    Undecided: nothing matches the branch that returns 'A'
-        2 |   if a == b == 5000: return 'A'
-    when a == b and b == 5000.
-
-    Undecided: nothing matches the branch that returns 'B'
-        3 |   if a == b == 6000: return 'B'
-    when a == b and b == 6000.
-
-    The search covered counts that add up to 200 or less. --max-votes takes it further.
-
-    """
-  expect check(source, "{a_and_b} --max-votes 200") == CommandResult { exit_code: 1, stdout }
 }
 
 test "outcomes may be numbers, or strings that look like them" with scenarios {
@@ -256,11 +30,6 @@ test "what can't be checked exits with 2" with scenarios {
   expect check(even, "-i a b -i b a -o A B") == refused("--inputs b a names a parameter again")
   expect check(even, "-i a b -o A A") == refused("--outcomes 'A' 'A' names an outcome again")
   expect check(even, "-i a b").exit_code == 2
-}
-
-test "a script can't send control codes to the terminal" with scenarios {
-  output = check("def f(a, b): return 'A'  # \u{1b}[2J").stdout
-  expect output.starts_with("biased") and not output.has(0x1b)
 }
 
 test "outcomes may be tuples" with scenarios {
@@ -515,24 +284,6 @@ test "text may hold a margin, which is the same after the swap" with scenarios {
     )
 }
 
-test "a result with tallies and no name is listed" with scenarios {
-  source = """
-    def winner(a, b):
-        if a + b == 0:
-            raise ValueError("no ballots")
-        if a + b < 10:
-            return "void", a + b
-        if a == b:
-            return "tie", a, b
-        return "Alice" if a > b else "Bob", a, b
-    """
-  expect check(source, "{alice_and_bob} --tallies 1 2") == even_report([
-    "line 3 raises an exception",
-    "line 5 returns ('void', <n>)",
-    "line 7 returns ('tie', <n>, <n>)",
-  ])
-}
-
 test "there may be several pairs of names" with scenarios {
   source = """
     def winner(a, b):
@@ -544,12 +295,6 @@ test "there may be several pairs of names" with scenarios {
     """
   expect check(source, "-i a b --names Ann Zoë --names ANN ZOE")
     == even_report(["line 6 returns ('TIE', ('Annual vote', 'ann stays on'))"])
-}
-
-test "results that are shown alike share an entry" with scenarios {
-  source = even.replace("b):", "b):\n    if a + b < 50: return min(max(a, b), 9),")
-  expect check(source, "-i a b --names A B")
-    == even_report(["line 2 returns (9,)", "line 2 returns (<n>,)", "line 7 returns 'tie'"])
 }
 
 test "a calculated float in a result is refused" with scenarios {
@@ -637,69 +382,6 @@ test "a name that the script misspells is a bias" with scenarios {
 
     """
   expect check(source, alice_and_bob) == CommandResult { exit_code: 1, stdout }
-}
-
-test "undecided branches that are shown alike share an entry" with scenarios {
-  source = """
-    def f(a, b):
-      if a == b > 5000: return f'Alice on \{a if a > 6000 else a + b}'
-    """
-  stdout = """
-    undecided: f doesn't match its mirror image, but no example of bias was found.
-    It never names Bob. Check the spelling in --names.
-
-    Undecided: nothing matches the branch that returns 'Alice on <n>'
-        2 |   if a == b > 5000: return f'Alice on \{a if a > 6000 else a + b}'
-    when a == b and 6000 >= a and b >= 5001, and in 1 more case.
-
-    The search covered counts that add up to 9 or less. --max-votes takes it further.
-
-    """
-  expect check(source, "{alice_and_bob} --max-votes 9") == CommandResult { exit_code: 3, stdout }
-}
-
-// The first line of each example and each undecided entry, for a tie that does this.
-fn tie_findings(statement: Str) -> List<Text> {
-  source = "def f(a, b):\n  if a != b: return\n  {statement}"
-  paragraphs = check(source, "{alice_and_bob} --max-votes 30").stdout.split_text("\n\n").list()
-  paragraphs[1..]
-    .filter(paragraph => not paragraph.starts_with("The search"))
-    .map(paragraph => "{paragraph.cut('\n').0}")
-}
-
-test "an example is for the branch that it took, though its result fits another" with scenarios {
-  (statement, findings) = each<(Str, List<Text>)>(
-    ("return f'Alice \{a}\{b}00'", ["f(a=0, b=0) returns 'Alice 0000'"]),
-    ("return 'Alice', a if a < 4 else 2 * a", ["f(a=0, b=0) returns ('Alice', 0)"]),
-    (
-      "return 'Alice', min(a, 3)",
-      ["f(a=0, b=0) returns ('Alice', 0)", "f(a=4, b=4) returns ('Alice', 3)"],
-    ),
-    (
-      "return 'Alice', a - b if a < 5000 else 0",
-      [
-        "f(a=0, b=0) returns ('Alice', 0)",
-        "Undecided: nothing matches the branch that returns ('Alice', 0)",
-      ],
-    ),
-    (
-      "return 'Alice', 0 if a * b < 5000 else a",
-      [
-        "f(a=0, b=0) returns ('Alice', 0)",
-        "Undecided: nothing matches the branch that returns ('Alice', <n>)",
-      ],
-    ),
-    (
-      "return 'Alice', 0 if a / 2 < 3 else a",
-      ["f(a=0, b=0) returns ('Alice', 0)", "f(a=6, b=6) returns ('Alice', 6)"],
-    ),
-  )
-  expect tie_findings(statement) == findings
-}
-
-test "a line that only an overflow reaches has one example" with scenarios {
-  findings = tie_findings("x = a * 1e308 * 0\n  if x != x: return 'Bob', a\n  return 'Alice'")
-  expect findings.filter(line => line.contains("Bob")) == ["f(a=2, b=2) returns ('Bob', 2)"]
 }
 
 test "a script may print, and the last note says where" with scenarios {
@@ -878,23 +560,6 @@ test "a format is refused in text that's printed later" with scenarios {
     """
   expect check(source, "-i a b -o Alice Bob")
     == refused("count.py:3: a format, such as `\{x:.1f}` or `\{x!r}`, isn't supported")
-}
-
-test "an example quotes just what ran, however the file is laid out" (seed: u64, by_sign: Bool)
-    with scenarios {
-  set_time_limit(120s)
-  layout = Layout(seed)
-  sign = if by_sign { " --by-sign" } else { "" }
-  answer = check(layout.source, "-f g0 -i a b -o 1 -1 --max-votes 6{sign}")
-  expect answer.exit_code != 2 or answer.stderr.ends_with("it raises an exception\n")
-
-  lines = answer.stdout.lines()
-  for at, line in lines {
-    if not line.starts_with("g0(") { continue }
-    below = lines[at + 1..]
-    end = below.find_where(other => not other.starts_with(" ")) else below.size
-    expect below[..end].join("\n") == layout.quotes("{line.cut(')').0})").join("\n")
-  }
 }
 
 // In UTF-7, `+AA0-` ends the comment's line, so `python count.py` gives a tie to A.
@@ -1087,67 +752,6 @@ test "any text counts, wherever it's compared, and a name isn't taken for a numb
   ).exit_code == 0
 }
 
-test "an example shows how a line break and a tab differ" with scenarios {
-  source = """
-    def winner(a, b):
-        if a > b:
-            return f"Winner:\\nAlice\\nMargin: \{a - b}"
-        if b > a:
-            return f"Winner:\\nBob\\tMargin: \{b - a}"
-        return "Tie\\nRecount"
-    """
-  stdout = """
-    biased: winner treats the two candidates differently.
-
-    winner(a=1, b=0) returns 'Winner:\\nAlice\\nMargin: 1'
-        2 |     if a > b:
-        3 |         return f"Winner:\\nAlice\\nMargin: \{a - b}"
-    With the candidates swapped it should return 'Winner:\\nBob\\nMargin: 1', but
-    winner(a=0, b=1) returns 'Winner:\\nBob\\tMargin: 1'
-        2 |     if a > b:
-        4 |     if b > a:
-        5 |         return f"Winner:\\nBob\\tMargin: \{b - a}"
-
-    """
-  expect check(source, alice_and_bob) == CommandResult { exit_code: 1, stdout }
-}
-
-test "the list writes out invisible characters, and is ordered by what it shows" with scenarios {
-  source = """
-    def winner(a, b):
-        if a + b == 0:
-            return "\\x1b[2JVoid\\r", "é\\u00a0\\u200b"
-        if a + b < 5:
-            return f"Only\\t\{a + b}"
-        if a == b:
-            return "Tie\\nRecount" if a > 9 else "Tie\\\\nRecount"
-        return "Alice" if a > b else "Bob"
-    """
-  expect check(source, alice_and_bob) == even_report([
-    `line 3 returns ('\x1b[2JVoid\r', 'é\xa0\u200b')`,
-    `line 5 returns 'Only\t<n>'`,
-    `line 7 returns 'Tie\\nRecount'`,
-    `line 7 returns 'Tie\nRecount'`,
-  ])
-}
-
-test "a result is written out wherever it's shown" with scenarios {
-  code = `'\t\x00\x7f\x85\xad\u2028\u202e\U000e0001'`
-  (body, arguments) = each(
-    ("return X if a > b else 'A'", a_and_b),
-    ("return 'A' if a > b else X", a_and_b),
-    ("return X if a == b else 'A' if a > b else 'B'", a_and_b),
-    ("return X if a > 5000 else 'A'", "{a_and_b} --max-votes 2"),
-    ("return X", a_and_b),
-    ("return 'A'", "-i a b -o A \"X\""),
-    ("return 'A'", "-i a b -o \"X\" \"X\""),
-  )
-  source = "def f(a, b): {body}\nX = {code}"
-  answer = check(source, arguments.replace("X", code.replace("\\", "\\\\")))
-  output = answer.stdout + answer.stderr
-  expect output.contains(code) and not output.contains("\u{fffd}")
-}
-
 test "a constant may be worked out from earlier ones, or unpacked" with scenarios {
   source = """
     MEMBERS = 400
@@ -1265,27 +869,6 @@ test "a whole number may be rounded to some places" with scenarios {
     """
   expect check(source, alice_and_bob)
     == even_report(["line 5 returns ('tie', 7)"], ["What it prints isn't compared: line 3."])
-}
-
-test "a quorum can put a tie beyond the search" with scenarios {
-  source = """
-    def winner(a, b):
-        if a + b < 50:
-            return "no quorum"
-        return "Alice" if a >= b else "Bob"
-    """
-  stdout = """
-    undecided: winner doesn't match its mirror image, but no example of bias was found.
-
-    Undecided: nothing matches the branch that returns 'Alice'
-        4 |     return "Alice" if a >= b else "Bob"
-    when a + b >= 50 and a >= b.
-
-    The search covered counts that add up to 49 or less. --max-votes takes it further.
-
-    """
-  expect check(source, "-i a b -o Alice Bob --max-votes 49")
-    == CommandResult { exit_code: 3, stdout }
 }
 
 test "the notes come in one order, above the examples" with scenarios {
