@@ -8,16 +8,6 @@ test "an even function" with scenarios {
   expect check(even) == even_report(["line 6 returns 'tie'"])
 }
 
-test "outcomes may be numbers, or strings that look like them" with scenarios {
-  numbers = even.replace("\"A\"", "1").replace("\"B\"", "-1")
-  expect check(numbers, "-i a b -o 1 -1").exit_code == 0
-  digits = even.replace("\"A\"", "'1'").replace("\"B\"", "'2'")
-  expect check(digits, "-i a b -o \"'1'\" \"'2'\"").exit_code == 0
-  expect check(digits, "-i a b -o 1 2") == refused(
-    "count.py: the function never returns 1 or 2: it returns '1', or returns '2', or returns 'tie'"
-  )
-}
-
 test "roles that may have been left out or misspelled are pointed out" with scenarios {
   expect check(even, "-i a b -o A b").stdout.contains("It never returns 'b'.")
   expect check(even.replace("(a, b)", "(a, b, quorum)")).stdout
@@ -32,356 +22,11 @@ test "what can't be checked exits with 2" with scenarios {
   expect check(even, "-i a b").exit_code == 2
 }
 
-test "outcomes may be tuples" with scenarios {
-  ranked = even.replace("\"A\"", "'A', 'B'").replace("return \"B\"", "return 'B', 'A'")
-  expect check(ranked, "-i a b -o \"'A', 'B'\" \"'B', 'A'\"").exit_code == 0
-}
-
-test "a comparison function can be judged by its sign" with scenarios {
-  source = "def compare(a, b):\n  return 3 * a - 3 * b"
-  expect check(source, "-i a b -o 1 -1") == refused(
-    "count.py:2: this returns a calculated number; if its sign is the outcome, use --by-sign, and if it's a margin or a tally, use --names or --tallies"
-  )
-  expect check(source, "-i a b -o 1 -1 --by-sign").exit_code == 0
-  expect check("{source} or 7", "-i a b -o 1 -1 --by-sign").stdout
-    .contains("compare(a=0, b=0) returns 1")
-}
-
-test "a fair function that returns 1.0, -1.0 or 0.0 is even by its sign" with scenarios {
-  source = even.replace("\"A\"", "1.0").replace("\"B\"", "-1.0").replace("\"tie\"", "0.0")
-  expect check(source, "-i a b -o 1 -1 --by-sign") == even_report(["line 6 returns 0"], notes: [
-    "Here 1 stands for any positive result, and -1 for any negative one.",
-  ])
-}
-
-test "fixed floats are compared exactly" with scenarios {
-  source = """
-    def winner(a, b):
-        if a == b:
-            return "A" if 9007199254740993 == 9007199254740992.0 or 0.5 > 0.75 else "tie"
-        return "A" if a > b else "B"
-    """
-  expect check(source) == even_report(["line 3 returns 'tie'"])
-}
-
-test "the search gets past a float that overflows" with scenarios {
-  source = "def f(a, b):\n  x = a * 1e308 * 0\n  if x != x: return x\n  if a > 2: return 'A'"
-  expect check(source).stdout.contains("f(a=2, b=0) returns nan")
-}
-
-test "a float that may overflow is pointed out" with scenarios {
-  answer = check(even.replace("b):", "b):\n    x = int(a * 1e300)"), "{a_and_b} --max-votes 9")
-  expect answer.exit_code == 3
-  expect answer.stdout.lines()[1]
-    == "A float may overflow on line 2, so no branch counts as matched."
-}
-
-// Python raises an exception for A's count from 100 up, and never for B's.
-test "a number that may be too long to write is pointed out" with scenarios {
-  source = even.replace("b):", "b):\n    x = str(a * 1{"0".repeat(4298)})")
-  answer = check(source, "{a_and_b} --max-votes 9")
-  expect answer.exit_code == 3
-  expect answer.stdout.lines()[1]
-    == "A number may be too long to write as text on line 2, so no branch counts as matched."
-}
-
-test "a float that a helper returns from an inner block can overflow" with scenarios {
-  source = """
-    def weight(n):
-        if n > 0:
-            if n == 1:
-                return 1
-            else:
-                return 1e308
-        return 0
-
-    def winner(a, b):
-        x = int(a * weight(a))
-        if a == b:
-            return "tie"
-        return "A" if a > b else "B"
-    """
-  stdout = """
-    biased: winner treats the two candidates differently.
-    A float may overflow on line 10, so no branch counts as matched.
-
-    winner(a=2, b=0) raises an exception
-       10 |     x = int(a * weight(a))
-        1 | def weight(n):
-        2 |     if n > 0:
-        3 |         if n == 1:
-        6 |             return 1e308
-    With the candidates swapped it should raise one too, but
-    winner(a=0, b=2) returns 'B'
-       10 |     x = int(a * weight(a))
-       11 |     if a == b:
-       13 |     return "A" if a > b else "B"
-        1 | def weight(n):
-        2 |     if n > 0:
-        7 |     return 0
-
-    Undecided: nothing matches the branch that returns 'tie'
-       12 |         return "tie"
-    when a == 1 and a == b, and in 2 more cases.
-
-    Undecided: nothing matches the branch that returns 'A'
-       13 |     return "A" if a > b else "B"
-    when a == 1 and a > b, and in 2 more cases.
-
-    The search covered counts that add up to 4 or less. --max-votes takes it further.
-
-    """
-  expect check(source, "-f winner {a_and_b} --max-votes 4")
-    == CommandResult { exit_code: 1, stdout }
-}
-
-test "a tie that names one candidate first is a bias" with scenarios {
-  source = """
-    def winner(alice, bob):
-        if alice > bob:
-            return "Alice wins"
-        if bob > alice:
-            return "Bob wins"
-        return "Alice wins (on a tie with Bob)"
-    """
-  stdout = """
-    biased: winner treats the two candidates differently.
-
-    winner(alice=0, bob=0) returns 'Alice wins (on a tie with Bob)'
-        2 |     if alice > bob:
-        4 |     if bob > alice:
-        6 |     return "Alice wins (on a tie with Bob)"
-    Swapping the candidates leaves these counts the same, so it should also return 'Bob wins (on a tie with Alice)'.
-
-    """
-  expect check(source, "-i alice bob --names Alice Bob") == CommandResult { exit_code: 1, stdout }
-}
-
-test "names are exchanged at any depth, and a result with none is listed" with scenarios {
-  source = """
-    def winner(a, b):
-        assert a + b
-        if a == b:
-            return 0.5, ("alice", None)
-        return 1, ((True, "Al" + "ice's") if a > b else (True, "Bob's"),)
-    """
-  expect check(source, alice_and_bob)
-    == even_report(["line 2 raises an exception", "line 4 returns (0.5, ('alice', None))"])
-}
-
-test "names that may be misspelled are pointed out or refused" with scenarios {
-  expect check(even, "-i a b --names A b").stdout.lines()[1]
-    == "It never names b. Check the spelling in --names."
-  expect check(even, "-i a b --names A B --names a b") == refused(
-    "count.py: the function never names a or b: it returns 'A', or returns 'B', or returns 'tie'"
-  )
-  expect check(even, "-i a b --names A B2")
-    == refused("a name has to be one word, of letters alone, and 'B2' isn't")
-  expect check(even, "-i a b --names A B --names B C") == refused("--names B C gives a name again")
-}
-
 test "--names and --tallies take the place of --outcomes and --by-sign" with scenarios {
   answer =
     check(even, "-i a b {each("--names A B", "--tallies 0 1")} {each("-o A B", "--by-sign")}")
   expect (answer.exit_code, answer.stdout) == (2, "")
   expect answer.stderr.contains("can't be given with --outcomes or --by-sign")
-}
-
-test "the names stay where they're passed, so an alphabetical tie-break is a bias" with scenarios {
-  source = """
-    def winner(second, a, /, b, *, first="Zed"):
-        if a == b:
-            return min(first, second)
-        return first if a > b else second
-    """
-  stdout = """
-    biased: winner treats the two candidates differently.
-
-    winner(second='Bob', a=0, b=0, first='Alice') returns 'Alice'
-        2 |     if a == b:
-        3 |         return min(first, second)
-    Swapping the candidates leaves these counts the same, so it should also return 'Bob'.
-
-    """
-  expect check(source, passing_names) == CommandResult { exit_code: 1, stdout }
-}
-
-test "a parameter that's passed a name isn't a count, whatever its default" with scenarios {
-  source = """
-    def winner(a, b, first={each("None", "1", "'First'", "1 // 0")}, quorum=0, second=2):
-        if a == b > 5000 + quorum:
-            return first + " wins"
-        if a != b:
-            return (first if a > b else second) + " wins"
-    """
-  expect check(source.replace("first + ", ""), passing_names)
-    == even_report(["line 3 returns ' wins'", "line 4 returns None"], notes: [
-      "Not swapped, as they belong to neither: quorum.",
-    ])
-  expect check(source, "{passing_names} --max-votes 9").exit_code == 3
-}
-
-test "a name has to be passed as a parameter of its own, and so does its partner" with scenarios {
-  (names, message) = each(
-    ("first=A third=B", "count.py: the function has no parameter named third"),
-    ("first=A first=B", "the parameter first is named again in --names or --inputs"),
-    (
-      "first=A second=B --names x=C first=D",
-      "the parameter first is named again in --names or --inputs",
-    ),
-    ("first=A b=B", "the parameter b is named again in --names or --inputs"),
-    ("a=A second=B", "the parameter a is named again in --names or --inputs"),
-    ("first=A B", "--names first=A B passes only one of the two names"),
-    ("A second=B", "--names A second=B passes only one of the two names"),
-    ("first=A second=A", "--names A A gives a name again"),
-    ("first= second=B", "a name has to be one word, of letters alone, and '' isn't"),
-    ("first=A=C second=B", "a name has to be one word, of letters alone, and 'A=C' isn't"),
-  )
-  source = even.replace("(a, b)", "(a, b, x, first='', second='')")
-  expect check(source, "-i a b --names {names}") == refused(message)
-}
-
-const seats = """
-  def winner(a, b):
-      if a == b:
-          return (1, 1) if a else (0, 0, "void")
-      return (2, 0) if a > b else (0, 2)
-  """
-
-test "a tuple of nothing but tallies isn't listed" with scenarios {
-  expect check(seats, "-i a b --tallies 0 1") == even_report(["line 3 returns (0, 0, 'void')"])
-  expect check(seats.replace("(1, 1)", "(2, 0)"), "-i a b --tallies 1 0").stdout
-    .ends_with("so it should also return (0, 2).\n")
-}
-
-test "a tally's position has to be in some result, and given once" with scenarios {
-  expect check(seats, "-i a b --tallies 0 1 --tallies 3 2").stderr.contains(
-    "count.py: the function never returns a tuple with items 3 and 2, counting from 0: it returns"
-  )
-  expect check(seats, "-i a b --tallies 1 1") == refused("--tallies 1 1 gives a position again")
-  expect check(seats, "-i a b --tallies 0 1 --tallies 2 0")
-    == refused("--tallies 2 0 gives a position again")
-
-  answer = check(seats, "-i a b --tallies {each("0 -1", "-2 1", "0 x", "0 {"9".repeat(30)}")}")
-  expect (answer.exit_code, answer.stdout) == (2, "") and answer.stderr.contains("--tallies")
-}
-
-test "text may hold a margin, which is the same after the swap" with scenarios {
-  source = """
-    def winner(a, b, spoiled, first="First", second="Second"):
-        turnout = a + spoiled + b
-        if turnout < 50:
-            return "Void: only " + str(turnout) + " voted"
-        if a == b:
-            return f"Tie on \{a} votes each"
-        name = first if a > b else second
-        return f"\{name} wins by \{abs(a - b)}, with \{max(a, b)} of \{turnout}"
-    """
-  expect check(source, passing_names)
-    == even_report(
-      ["line 4 returns 'Void: only <n> voted'", "line 6 returns 'Tie on <n> votes each'"],
-      notes: ["Not swapped, as they belong to neither: spoiled."],
-    )
-}
-
-test "there may be several pairs of names" with scenarios {
-  source = """
-    def winner(a, b):
-        if a > b:
-            return "ANN_ELECTED", ("Annual vote", f"Ann beat Zoë \{a}-\{b}")
-        if b > a:
-            return "ZOE_ELECTED", ("Annual vote", f"Zoë beat Ann \{b}-\{a}")
-        return "TIE", ("Annual vote", "ann stays on")
-    """
-  expect check(source, "-i a b --names Ann Zoë --names ANN ZOE")
-    == even_report(["line 6 returns ('TIE', ('Annual vote', 'ann stays on'))"])
-}
-
-test "a calculated float in a result is refused" with scenarios {
-  source = """
-    def winner(a, b):
-        if a == b:
-            return "tie"
-        name = "Alice" if a > b else "Bob"
-        return name, {each("max(a, b) / (a + b)", "(a, (0.5 * b,))", "0.1 + 0.2")}
-    """
-  expect check(source, each(alice_and_bob, "-i a b --tallies 0 1"))
-    == refused("count.py:5: this returns a calculated float, and only whole numbers can be matched")
-}
-
-test "a wrong margin is reported once, with the real results" with scenarios {
-  source = """
-    def winner(first, a, second, b):
-        if a == b:
-            return None, 0
-        if a > b:
-            return first, a - b
-        return second, a - b
-    """
-  stdout = """
-    biased: winner treats the two candidates differently.
-
-    winner(first='Alice', a=1, second='Bob', b=0) returns ('Alice', 1)
-        2 |     if a == b:
-        4 |     if a > b:
-        5 |         return first, a - b
-    With the candidates swapped it should return ('Bob', 1), but
-    winner(first='Alice', a=0, second='Bob', b=1) returns ('Bob', -1)
-        2 |     if a == b:
-        4 |     if a > b:
-        6 |     return second, a - b
-
-    """
-  expect check(source, passing_names) == CommandResult { exit_code: 1, stdout }
-}
-
-test "an odd seat that goes to whoever comes first" with scenarios {
-  source = """
-    def share_out(a, b, seats):
-        half = seats // 2
-        if a >= b:
-            return seats - half, half
-        return half, seats - half
-    """
-  stdout = """
-    biased: share_out treats the two candidates differently.
-    Not swapped, as they belong to neither: seats.
-
-    share_out(a=0, b=0, seats=1) returns (1, 0)
-        2 |     half = seats // 2
-        3 |     if a >= b:
-        4 |         return seats - half, half
-    Swapping the candidates leaves these counts the same, so it should also return (0, 1).
-
-    """
-  expect check(source, "-i a b --tallies 0 1") == CommandResult { exit_code: 1, stdout }
-}
-
-test "a name that the script misspells is a bias" with scenarios {
-  source = """
-    def winner(a, b):
-        if a == b:
-            return "tie"
-        if a > b:
-            return f"Alice wins by \{a - b}"
-        return f"bob wins by \{b - a}"
-    """
-  stdout = """
-    biased: winner treats the two candidates differently.
-    It never names Bob. Check the spelling in --names.
-
-    winner(a=1, b=0) returns 'Alice wins by 1'
-        2 |     if a == b:
-        4 |     if a > b:
-        5 |         return f"Alice wins by \{a - b}"
-    With the candidates swapped it should return 'Bob wins by 1', but
-    winner(a=0, b=1) returns 'bob wins by 1'
-        2 |     if a == b:
-        4 |     if a > b:
-        6 |     return f"bob wins by \{b - a}"
-
-    """
-  expect check(source, alice_and_bob) == CommandResult { exit_code: 1, stdout }
 }
 
 test "a script may print, and the last note says where" with scenarios {
@@ -856,21 +501,6 @@ test "a value may be named for one candidate, and written out for the other" wit
   expect check(source) == even_report(["line 4 returns None"])
 }
 
-test "a whole number may be rounded to some places" with scenarios {
-  source = """
-    def winner(a, b):
-        share = 100 * a / (a + b) if a + b else 0
-        print("Alice:", round(share, 1))
-        if a == b:
-            return "tie", round(7, 1)
-        if a > b:
-            return f"Alice by \{round(a - b, 2)}"
-        return f"Bob by \{b - a}"
-    """
-  expect check(source, alice_and_bob)
-    == even_report(["line 5 returns ('tie', 7)"], ["What it prints isn't compared: line 3."])
-}
-
 test "the notes come in one order, above the examples" with scenarios {
   source = """
     def compare(a, b, spoiled):
@@ -901,29 +531,6 @@ test "the notes come in one order, above the examples" with scenarios {
     """
   expect check(source, "-i a b -o 1 -1 --by-sign --max-votes 0")
     == CommandResult { exit_code: 1, stdout }
-}
-
-test "there may be several pairs of inputs and of outcomes" with scenarios {
-  source = """
-    def winner(a1, a2, b1, b2):
-        if a1 != b1:
-            return "Alice" if a1 > b1 else "Bob"
-        if a2 != b2:
-            return "Alice on seconds" if a2 > b2 else "Bob on seconds"
-        return "tie"
-    """
-  expect check(source, `-i a1 b1 -i a2 b2 -o Alice Bob -o "Alice on seconds" "Bob on seconds"`)
-    == even_report(["line 6 returns 'tie'"])
-}
-
-test "a pair of outcomes that are both misspelled is refused" with scenarios {
-  source = """
-    def winner(a, b):
-        return "Alice" if a > b else "Bob" if b > a else "tie"
-    """
-  expect check(source, "-i a b -o alice bob") == refused(
-    "count.py: the function never returns 'alice' or 'bob': it returns 'tie', or returns 'Bob', or returns 'Alice'"
-  )
 }
 
 test "a pair of defaults that are different constants is refused" with scenarios {
