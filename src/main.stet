@@ -2,8 +2,8 @@
 import cli
 import io
 import printf
-import tasks
 import ./branches { Branch }
+import ./effort
 import ./matching { Versions }
 import ./names
 import ./parts { Parts }
@@ -105,14 +105,10 @@ fn check_defaults(defaults: [Default?], roles: Roles) {
   }
 }
 
-// Each test can double the number of branches, so a short function could use up the machine.
 fn find_versions(function: Function, roles: Roles) -> Versions {
   claim if succeeds { result.describes(function, roles) }
 
-  limits = tasks.Limits { cpu: :total(60s), memory: 256 << 20 }
-  tasks.isolated(limits: limits, () => Versions.of(function, roles)) catch tasks.StopReport(stop) {
-    fail verdict.too_large(stop)
-  }
+  effort.limit_or_refuse(memory: effort.max_memory_to_find, () => Versions.of(function, roles))
 }
 
 fn examine(source: [u8], options: Options) -> Report {

@@ -1,12 +1,11 @@
 // Decides whether a function is even, biased or undecided.
-import tasks
 import ./branches { Branch }
+import ./effort
 import ./matching { Versions }
 import ./roles { Roles }
 import ./script { Script }
 import ./search { Bias }
 import ./shapes { ends_like }
-import ./syntax { Refusal }
 
 pub type Verdict = even | biased | undecided
 
@@ -33,7 +32,7 @@ pub fn judge(
   versions: Versions,
   roles: Roles,
   max_votes: Size,
-  time_to_match: Duration = 60s,
+  time_to_match: Duration = effort.max_time,
 ) -> Findings {
   // **Nobody is wrongly cleared.**
   claim if succeeds and result.verdict() is :even {
@@ -57,20 +56,8 @@ pub fn judge(
   }
 
   // Each branch may have to be tried against every branch of the other version.
-  limits = tasks.Limits { cpu: :total(time_to_match) }
-  unmatched = tasks.isolated(
-    limits: limits,
-    () => versions.unmatched(roles),
-  ) catch tasks.StopReport(stop) {
-    fail too_large(stop)
-  }
-
+  unmatched = effort.limit_or_refuse(time: time_to_match, () => versions.unmatched(roles))
   biases = search.find_biases(script, roles, unmatched, max_votes)
   undecided = unmatched.filter(branch => not search.is_explained(branch.ending, biases))
   Findings { biases, undecided }
-}
-
-pub fn too_large(stop: tasks.StopReport) -> Refusal {
-  if stop.reason is not :memory | :cpu { panic("the work on the branches was stopped by a bug") }
-  Refusal { line: none, message: "the function is too large to check: {stop}" }
 }
