@@ -2,17 +2,15 @@
 import cli
 import io
 import printf
-import ./branches { Branch }
 import ./effort
+import ./given { Given }
 import ./matching { Versions }
-import ./names
-import ./parts { Parts }
 import ./report { Report }
 import ./roles { RoleError, Roles }
 import ./script { Default, Script, Scripts }
 import ./search
-import ./syntax { Constant, Function, Refusal }
-import ./values { Value }
+import ./spelling
+import ./syntax { Function, Refusal }
 import ./verdict { Verdict }
 
 // Swaps two candidates' roles in a Python counting function, and shows where it treats them
@@ -49,48 +47,6 @@ table exit_code(verdict: Verdict) -> u8 {
   :even      => 0
   :biased    => 1
   :undecided => 3
-}
-
-// A word that isn't a Python literal is a string, so that `A` needs no quotes.
-fn parse_outcome(word: Str) -> Constant { Scripts.parse_literal(word) else :text(word) }
-
-// A misspelled outcome or name would look like a bias. If the function gives neither of a pair,
-// that's surely the cause. If it gives only one, it may really never let the other candidate win.
-fn note_missing(first: Constant, second: Constant, all: [Branch]) -> Text? {
-  given = Set.of(all.map(branch => branch.ending.value))
-  missing = [first, second].filter(constant => not given.has(Value.of(constant)))
-  if missing.size == 2 { fail never_does("returns {first} or {second}", all) }
-
-  "It never returns {try missing.first()}. Check the spelling in --outcomes."
-}
-
-fn note_unnamed(first: Str, second: Str, parts: Parts, all: [Branch]) -> Text? {
-  missing = [first, second].filter(name => {
-    not all.any(branch => parts.names_in(branch.ending.value).has(name))
-  })
-
-  if missing.size == 2 { fail never_does("names {first} or {second}", all) }
-
-  "It never names {try missing.first()}. Check the spelling in --names."
-}
-
-fn note_prints(lines: [Int]) -> Text? {
-  if lines.is_empty() { return none }
-
-  noun = if lines.size == 1 { "line" } else { "lines" }
-  "What it prints isn't compared: {noun} {lines.map(line => "{line}").join(", ")}."
-}
-
-fn check_tallies(first: Size, second: Size, all: [Branch]) {
-  last = max(first, second)
-  if not all.any(branch => branch.ending.value is :tuple(items) and last < items.size) {
-    fail never_does("returns a tuple with items {first} and {second}, counting from 0", all)
-  }
-}
-
-fn never_does(what: Str, all: [Branch]) -> Refusal {
-  others = Set.of(all.map(branch => branch.ending.summary())).keys().join(", or ")
-  Refusal { line: none, message: "the function never {what}: it {others}" }
 }
 
 // The branches are those of a call that gives every count, but a script may leave a pair out.
@@ -137,40 +93,14 @@ fn examine(source: [u8], options: Options) -> Report {
   // These are about the inputs that the command line pairs.
   claim if succeeds { result.roles.exchanges_just_inputs(options.inputs) }
 
-  (name_pairs, passed) = names.read_pairs(options.names, options.inputs)
-  parts = if options.outcomes.is_empty() { Parts.of(name_pairs, options.tallies) } else { none }
-  script = Script.load(source, options.function, options.by_sign, passed)
+  given = Given.read(options.inputs, options.outcomes, options.names, options.tallies)
+  script = Script.load(source, options.function, options.by_sign, given.passed)
   function = script.function()
-  outcomes =
-    options.outcomes.map(((first, second)) => (parse_outcome(first), parse_outcome(second)))
-
-  roles = Roles.of(function.parameters, options.inputs, outcomes, parts)
+  roles = Roles.of(function.parameters, options.inputs, given.outcomes, given.parts)
   check_defaults(script.defaults(), roles)
+
   versions = find_versions(function, roles)
-  var notes =
-    outcomes.filter_map(((first, second)) => note_missing(first, second, versions.original))
-  if parts is some(named) {
-    for (first, second) in name_pairs {
-      if note_unnamed(first, second, named, versions.original) is some(note) { notes.push(note) }
-    }
-  }
-
-  for (first, second) in options.tallies { check_tallies(first, second, versions.original) }
-  if options.by_sign {
-    notes.push("Here 1 stands for any positive result, and -1 for any negative one.")
-  }
-
-  if versions.overflow is some(risk) {
-    notes.push("{risk.danger.warning} on line {risk.line}, so no branch counts as matched.")
-  }
-
-  shared = roles.shared_inputs()
-  if not shared.is_empty() {
-    notes.push("Not swapped, as they belong to neither: {shared.join(", ")}.")
-  }
-
-  if note_prints(script.print_lines()) is some(note) { notes.push(note) }
-
+  missing = spelling.missing_or_refuse(given, versions.original)
   max_votes = options.max_votes else search.default_max_votes(function.parameters.size)
   findings = verdict.judge(script, versions, roles, max_votes)
   prove if findings.verdict() is :even { matching.is_even(function, roles) } by {
@@ -180,10 +110,11 @@ fn examine(source: [u8], options: Options) -> Report {
   unpaired = if findings.verdict() is :even { versions.unpaired(roles) } else { Set() }
   Report {
     name: function.name,
-    source: script.source_lines(),
     script,
     roles,
-    notes,
+    by_sign: options.by_sign,
+    missing,
+    overflow: versions.overflow,
     max_votes,
     findings,
     unpaired,

@@ -1,30 +1,33 @@
 // Words the findings for a returning officer.
 import printf
 import ./branches { Branch, Ending }
+import ./overflow { Overflow }
 import ./roles { Roles }
 import ./script { Run, Script }
 import ./search { Bias }
 import ./shapes { Shape }
+import ./spelling { Word }
 import ./verdict { Findings }
 
 pub data Report {
-  name: Text,          // the function's
-  source: List<Text>,  // the file's lines
+  name: Text,  // the function's
   script: Script,
   roles: Roles,
-  notes: List<Text>,
+  by_sign: Bool,
+  missing: List<Word>,  // the outcomes and names that it never gives
+  overflow: Overflow?,
   max_votes: Size,
   findings: Findings,
   unpaired: Set<Ending>,  // empty unless the function is even
 }
 
 pub fn Report.text(self) -> Text {
-  var lines: List<Text> = [@headline()]
-  lines.extend(@notes)
+  source = @script.source_lines()
+  var lines = [@headline()] + @notes()
   if not @unpaired.is_empty() { lines.append(@unpaired_lines()) }
-  for bias in @findings.biases { lines.append([""] + @bias_lines(bias)) }
+  for bias in @findings.biases { lines.append([""] + @bias_lines(bias, source)) }
   for _, group in @findings.undecided.group_by(branch => Shape.of(branch.ending)) {
-    lines.append([""] + @undecided_lines(group))
+    lines.append([""] + undecided_lines(group, source))
   }
 
   if not @findings.undecided.is_empty() {
@@ -47,6 +50,36 @@ fn Report.headline(self) -> Text {
   }
 }
 
+fn Report.notes(self) -> List<Text> {
+  var notes = @missing.map(word => spelling_note(word))
+  if @by_sign {
+    notes.push("Here 1 stands for any positive result, and -1 for any negative one.")
+  }
+
+  if @overflow is some(risk) {
+    notes.push("{risk.danger.warning} on line {risk.line}, so no branch counts as matched.")
+  }
+
+  shared = @roles.shared_inputs()
+  if not shared.is_empty() {
+    notes.push("Not swapped, as they belong to neither: {shared.join(", ")}.")
+  }
+
+  prints = @script.print_lines()
+  if not prints.is_empty() { notes.push(prints_note(prints)) }
+  notes
+}
+
+fn spelling_note(word: Word) -> Text {
+  option = if word is :outcome(_) { "--outcomes" } else { "--names" }
+  "It never {word.verb()} {word}. Check the spelling in {option}."
+}
+
+fn prints_note(lines: [Int]) -> Text {
+  noun = if lines.size == 1 { "line" } else { "lines" }
+  "What it prints isn't compared: {noun} {lines.map(line => "{line}").join(", ")}."
+}
+
 fn Report.unpaired_lines(self) -> List<Text> {
   // Results that differ only in their calculated numbers share an entry.
   entries = Set.of(@unpaired.map(ending => (ending.line, ending.summary()))).keys()
@@ -54,32 +87,32 @@ fn Report.unpaired_lines(self) -> List<Text> {
     + entries.sorted().map(((line, outcome)) => "  line {line} {outcome}")
 }
 
-fn Report.bias_lines(self, bias: Bias) -> List<Text> {
+fn Report.bias_lines(self, bias: Bias, source: [Text]) -> List<Text> {
   expected = match @roles.swap_outcome(bias.original.outcome) {
     :fixed(constant) => "return {constant}"
     :error => "raise one too"
   }
 
-  var lines = @run_lines(bias.original)
+  var lines = @run_lines(bias.original, source)
   if bias.swapped.votes == bias.original.votes {
     lines.push(
       "Swapping the candidates leaves these counts the same, so it should also {expected}."
     )
   } else {
     lines.push("With the candidates swapped it should {expected}, but")
-    lines.append(@run_lines(bias.swapped))
+    lines.append(@run_lines(bias.swapped, source))
   }
 
   lines
 }
 
-fn Report.run_lines(self, run: Run) -> List<Text> {
+fn Report.run_lines(self, run: Run, source: [Text]) -> List<Text> {
   numbers = @script.quoted_lines(run.votes)
-  ["{@script.call_text(run.votes)} {run.outcome}"] + numbers.map(number => @quote(number))
+  ["{@script.call_text(run.votes)} {run.outcome}"] + numbers.map(number => quote(number, source))
 }
 
 // The branches all have the same shape.
-fn Report.undecided_lines(self, group: [Branch]) -> List<Text> {
+fn undecided_lines(group: [Branch], source: [Text]) -> List<Text> {
   require group.size > 0
 
   ending = group[0].ending
@@ -91,11 +124,11 @@ fn Report.undecided_lines(self, group: [Branch]) -> List<Text> {
 
   [
     "Undecided: nothing matches the branch that {ending.summary()}",
-    @quote(ending.line),
+    quote(ending.line, source),
     "when {group[0].when}{others}.",
   ]
 }
 
-fn Report.quote(self, line: Int) -> Text {
-  "{"{line}".pad_start(5)} | {@source[line - 1].trim_end()}"
+fn quote(line: Int, source: [Text]) -> Text {
+  "{"{line}".pad_start(5)} | {source[line - 1].trim_end()}"
 }

@@ -3,6 +3,7 @@
 from __future__ import annotations
 
 import functools
+import warnings
 
 from script_jobs.decoding import decode_lines
 from script_jobs.module import Module
@@ -10,6 +11,8 @@ from script_jobs.running import Runner
 from script_jobs.syntax import constant, literal_constant
 from script_jobs.translating import Translation
 from stet import Constant, Default, Function, PassedName, Refusal, Run
+
+warnings.simplefilter("ignore")  # The style of a script, or of an outcome, isn't our business.
 
 
 class Script:

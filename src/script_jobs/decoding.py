@@ -3,13 +3,11 @@
 import ast
 import codecs
 import tokenize
-import warnings
 
 from stet import Refusal
 
 
 def parse(source):
-    warnings.simplefilter("ignore")  # The script's style isn't our business.
     try:
         tree = ast.parse(source)
         compile(tree, "script", "exec", dont_inherit=True)  # This finds errors that the parser doesn't.
