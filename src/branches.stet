@@ -2,8 +2,8 @@
 import ./builtins
 import ./conditions { Conditions }
 import ./model { Object, State, Variable }
-import ./shared_inputs { check_equality, check_membership }
-import ./sums { Sum, Values }
+import ./shared_inputs { Whole }
+import ./sums { Values }
 import ./syntax {
   Builtin, Constant, Expression, Function, Operator, Refusal, Relation, Statement, Step, Target,
 }
@@ -62,8 +62,7 @@ pub fn find(
     if succeeds and expected is some(object) { end_with(result, values, object) }
   }
 
-  arguments: List<Value> =
-    unknowns.map(name => if shared.has(name) { :shared(name) } else { :whole(Sum.unknown(name)) })
+  arguments = unknowns.map(name => Value.whole(Whole.input(name, is_shared: shared.has(name))))
   call(function, arguments, Conditions.always()).map(exit => {
     exit.check(may_calculate)
     Branch { when: exit.when, ending: Ending { line: exit.line, value: exit.value } }
@@ -414,7 +413,7 @@ fn Operation.apply(self, left: Value, right: Value, when: Conditions) -> List<Ca
   match self {
     :calculate(operator) => calculate(left, operator, right, when)
     :compare(relation, line) => {
-      if relation is :equal | :not_equal { check_equality(left, right, line) }
+      shared_inputs.check_comparison(left, relation, right, line)
       compare(left, relation, right, when)
     }
     :index => only(when, item_of(left, right))
@@ -465,7 +464,7 @@ fn evaluate_builtin(
     }
 
     if builtin is :is_in and case.value is :tuple([item, group]) {
-      check_membership(item, group, line)
+      shared_inputs.check_membership(item, group, line)
     }
 
     cases.append(match case.value {

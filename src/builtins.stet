@@ -1,6 +1,7 @@
 // Python's built-in functions, on values that depend on vote counts that aren't known.
 import ./conditions { Conditions }
 import ./model
+import ./shared_inputs { chosen }
 import ./sums { Sum, Values }
 import ./syntax { Builtin, Operator, Relation }
 import ./templates { Template }
@@ -26,17 +27,17 @@ pub fn apply(builtin: Builtin, arguments: [Value], when: Conditions) -> List<Cas
     (:int | :round, [:fraction(code, _)]) => {
       fixed = work_out(arguments, numbers => "{builtin.name}({numbers[0]})")
       if fixed is some(number) { return only(when, Value.of(number)) }
-      only(when, :whole(Sum.unknown("{builtin.name}({code})")))
+      only(when, Value.of_sum(Sum.unknown("{builtin.name}({code})")))
     }
-    (:int | :round, [number]) if number.as_sum() is some(sum) => only(when, :whole(sum))
-    (:round, [:fraction(_, _), count]) if count.as_whole() is some(places) => {
+    (:int | :round, [number]) if number.as_sum() is some(sum) => only(when, Value.of_sum(sum))
+    (:round, [:fraction(_, _), :whole(places)]) => {
       fixed = work_out(arguments, numbers => "round({numbers.join(", ")})")
-      only(when, :fraction("round({arguments[0].code()}, {places})", fixed))
+      only(when, :fraction("round({arguments[0].code()}, {places.sum()})", fixed))
     }
     (:round, [number, places]) if number.as_sum() is some(sum) and is_fixed_count(places) =>
-      only(when, :whole(sum))
+      only(when, Value.of_sum(sum))
     (:str, [:text(text)]) => only(when, :text(text))
-    (:str, [number]) if number.as_whole() is some(sum) => only(when, :text(Template.of_number(sum)))
+    (:str, [:whole(number)]) => only(when, :text(Template.of_number(number.sum())))
     (:str, _) => fail refusal("text can only be built from text and whole numbers")
     (:is_in, [item, :tuple(items)]) => is_in(item, items, when)
     (:is_in, _) => fail refusal("`in` is only supported with a tuple")
@@ -49,7 +50,7 @@ fn is_fixed_count(value: Value) -> Bool {
   value.as_sum()?.as_constant() is some(number) and not number.negative
 }
 
-fn zero() -> Value { :whole(Sum.of_int(0)) }
+fn zero() -> Value { Value.of_sum(Sum.of_int(0)) }
 
 fn absolute(number: Value, when: Conditions) -> List<Case> {
   claim every values: Values {
@@ -62,7 +63,7 @@ fn absolute(number: Value, when: Conditions) -> List<Case> {
   // function and its mirror image have the same branches. With n of them, 3^n pairs would overlap
   // otherwise.
   var signs = compare(number, :less, zero(), when)
-  if signs.size > 1 and number is :whole(sum) and sum.starts_with_minus() {
+  if signs.size > 1 and number is :whole(whole) and whole.sum().starts_with_minus() {
     signs = compare(number, :at_most, zero(), when)
   }
 
@@ -123,11 +124,6 @@ fn better_of(earlier: Value, later: Value, beats: Relation, when: Conditions) ->
     when: is_better.when,
     value: if is_better.is_true() { chosen(later, earlier) } else { chosen(earlier, later) },
   })
-}
-
-// `max(quorum, 10)` is a calculated number, but of two shared parameters, both might be text.
-fn chosen(best: Value, rival: Value) -> Value {
-  if best is :shared(name) and rival is not :shared(_) { :whole(Sum.unknown(name)) } else { best }
 }
 
 fn add_up(items: [Value], when: Conditions) -> List<Case> {

@@ -14,11 +14,8 @@ pub fn are_equal(left: Value, right: Value, when: Conditions, given: Conditions)
     }
   }
 
-  if left.as_whole() is some(x) and right.as_whole() is some(y) {
-    return when.make_equal(x, y, given)
-  }
-
   match (left, right) {
+    (:whole(x), :whole(y)) => when.make_equal(x.sum(), y.sum(), given)
     (:text(x), :text(y)) => are_same_text(x, y, when, given)
     (:tuple(x), :tuple(y)) if x.size == y.size => {
       for at, item in x {

@@ -58,7 +58,7 @@ fn Parts.swap_value_names(self, value: Value) -> Value {
   match value {
     :text(text) => :text(@names.swap_template(text))
     :tuple(items) => :tuple(items.map(item => @swap_value_names(item)))
-    :whole(_) | :shared(_) | :fraction(_, _) | :truth(_) | :nothing | :error => value
+    :whole(_) | :fraction(_, _) | :truth(_) | :nothing | :error => value
   }
 }
 
@@ -81,7 +81,7 @@ pub fn Parts.names_in(self, value: Value) -> List<Text> {
   match value {
     :text(text) => @names.found_in(text)
     :tuple(items) => items.flat_map(item => @names_in(item))
-    :whole(_) | :shared(_) | :fraction(_, _) | :truth(_) | :nothing | :error => []
+    :whole(_) | :fraction(_, _) | :truth(_) | :nothing | :error => []
   }
 }
 

@@ -4,6 +4,7 @@ import big { Integer }
 import ./conditions { Conditions }
 import ./model { Object }
 import ./script { Scripts }
+import ./shared_inputs { Whole }
 import ./sums { Sum, Values }
 import ./syntax { Constant, Operator, Refusal, Relation, tuple_text }
 import ./templates { Template }
@@ -11,9 +12,7 @@ import ./templates { Template }
 // An exception is the value `error`, which spreads to whatever uses it. Both operands are worked
 // out even after an error, so that a sum has the same cases whichever term comes first.
 pub type Value =
-  | whole(Sum)
-  // A parameter that belongs to neither candidate, as it was passed. It's a whole number too.
-  | shared(name: Text)
+  | whole(Whole)
   // A float has the Python that works it out, and its value if that uses no counts.
   | fraction(code: Text, fixed: Constant?)
   | truth(Bool)
@@ -29,11 +28,13 @@ pub fn Case.is_true(self) -> Bool { @value is :truth(true) }
 
 pub fn only(when: Conditions, take value: Value) -> List<Case> { [Case { when, value }] }
 
+pub fn Value.of_sum(take sum: Sum) -> Value { :whole(:plain(sum)) }
+
 pub fn Value.of(constant: Constant) -> Value {
   claim every values: Values { result.object(values) == model.object_of(constant) }
 
   match constant {
-    :whole(number) => :whole(Sum.of(number))
+    :whole(number) => Value.of_sum(Sum.of(number))
     :fraction(code) => :fraction(code, constant)
     :truth(is_true) => :truth(is_true)
     :text(text) => :text(Template { start: text })
@@ -49,7 +50,7 @@ pub fn Value.as_constant(self) -> Constant? {
   }
 
   match self {
-    :whole(sum) => :whole(try sum.as_constant())
+    :whole(number) => :whole(try number.as_constant())
     :fraction(code, _) => if code.to_float() is not none { :fraction(code) } else { none }
     :truth(is_true) => :truth(is_true)
     :text(text) => :text(try text.as_fixed())
@@ -60,7 +61,7 @@ pub fn Value.as_constant(self) -> Constant? {
 
       :tuple(constants)
     }
-    :shared(_) | :error => none
+    :error => none
   }
 }
 
@@ -83,26 +84,19 @@ pub fn Value.summary(self) -> Text {
   }
 }
 
-// In Python, True and False are also 1 and 0.
+// The value as arithmetic sees it, where True and False are also 1 and 0. Where they're different
+// from those, as in text or in a result, match `:whole` instead.
 pub fn Value.as_sum(self) -> Sum? {
   claim every values: Values { result?.value(values) == @object(values).number() }
 
   match self {
-    :whole(sum) => sum
-    :shared(name) => Sum.unknown(name)
+    :whole(number) => number.sum()
     :truth(is_true) => Sum.of_int(if is_true { 1 } else { 0 })
     :fraction(_, _) | :text(_) | :nothing | :tuple(_) | :error => none
   }
 }
 
-// The same, without True and False.
-pub fn Value.as_whole(self) -> Sum? {
-  if self is :truth(_) { none } else { @as_sum() }
-}
-
-pub fn Value.is_number(self) -> Bool {
-  self is :whole(_) | :shared(_) | :fraction(_, _) | :truth(_)
-}
+pub fn Value.is_number(self) -> Bool { self is :whole(_) | :fraction(_, _) | :truth(_) }
 
 // How many tuples the innermost item is in.
 pub fn Value.depth(self) -> Int {
@@ -181,9 +175,9 @@ fn combine(left: Value, operator: Operator, right: Value, when: Conditions) -> L
     (left.as_sum(), right.as_sum()) else return only(when, fraction_of(left, operator, right))
 
   match operator {
-    :add => only(when, :whole(x.plus(y)))
-    :subtract => only(when, :whole(x.minus(y)))
-    :multiply => only(when, :whole(x.times(y)))
+    :add => only(when, Value.of_sum(x.plus(y)))
+    :subtract => only(when, Value.of_sum(x.minus(y)))
+    :multiply => only(when, Value.of_sum(x.times(y)))
     :divide => only(when, fraction_of(left, operator, right))
     :floor_divide | :remainder => divide_whole(x, y, operator is :remainder, when)
   }
@@ -226,7 +220,7 @@ fn divide_whole(x: Sum, y: Sum, wants_remainder: Bool, when: Conditions) -> List
   }
 
   known = when.assuming_all(facts) else return []
-  only(known, :whole(if wants_remainder { remainder } else { quotient }))
+  only(known, Value.of_sum(if wants_remainder { remainder } else { quotient }))
 }
 
 fn quotient_of(x: Sum, y: Sum) -> Sum {
@@ -266,8 +260,7 @@ pub fn truth_of(value: Value, when: Conditions) -> List<Case> {
 
   check_testable(value)
   match value {
-    :whole(_) | :shared(_) | :fraction(_, _) =>
-      compare(value, :not_equal, :whole(Sum.of_int(0)), when)
+    :whole(_) | :fraction(_, _) => compare(value, :not_equal, Value.of_sum(Sum.of_int(0)), when)
     :truth(_) | :error => only(when, value)
     :text(text) => only(when, :truth(not text.start.is_empty()))
     :nothing => only(when, :truth(false))
@@ -435,8 +428,7 @@ fn compare_with_zero(sum: Sum, relation: Relation, when: Conditions) -> List<Cas
 // What the value is, for these counts.
 pub spec fn Value.object(self, values: Values) -> Object {
   match self {
-    :whole(sum) => :whole(sum.value(values))
-    :shared(name) => :whole(sums.number_named(name, values))
+    :whole(number) => :whole(number.value(values))
     :fraction(code, _) => :fraction(code)
     :truth(is_true) => :truth(is_true)
     :text(text) => :text(text.filled(values))
