@@ -334,8 +334,7 @@ fn evaluate(expression: Expression, variables: Variables, when: Conditions) -> L
     :arithmetic(first, steps) => evaluate_steps(first, steps, variables, when)
     :comparison(left, relation, right, line) =>
       operate(evaluate(left, variables, when), :compare(relation, line), right, variables)
-    :builtin(builtin, arguments, line) =>
-      evaluate_builtin(builtin, arguments, line, variables, when)
+    :builtin(builtin, arguments) => evaluate_builtin(builtin, arguments, variables, when)
     :call(helper, arguments) => evaluate_call(helper, arguments, variables, when)
     :all_of(operands) => short_circuit(operands, false, variables, when)
     :any_of(operands) => short_circuit(operands, true, variables, when)
@@ -446,12 +445,11 @@ fn evaluate_tuple(items: [Expression], variables: Variables, when: Conditions) -
 fn evaluate_builtin(
   builtin: Builtin,
   arguments: [Expression],
-  line: Int,
   variables: Variables,
   when: Conditions,
 ) -> List<Case> {
   claim every values: Values {
-    expected = model.evaluate(:builtin(builtin, arguments, line), scope(variables, values))
+    expected = model.evaluate(:builtin(builtin, arguments), scope(variables, values))
     if succeeds { gives(result, when, values, expected) }
   }
 
@@ -459,12 +457,8 @@ fn evaluate_builtin(
   var cases = List<Case>()
   for at, case in tuples {
     invariant every values: Values {
-      expected = model.evaluate(:builtin(builtin, arguments, line), scope(variables, values))
+      expected = model.evaluate(:builtin(builtin, arguments), scope(variables, values))
       continues(cases, tuples[..at], values, expected)
-    }
-
-    if builtin is :is_in and case.value is :tuple([item, group]) {
-      shared_inputs.check_membership(item, group, line)
     }
 
     cases.append(match case.value {

@@ -25,9 +25,9 @@ pub fn apply(builtin: Builtin, arguments: [Value], when: Conditions) -> List<Cas
     (:max, [_, _, ..]) => best_of(arguments, :greater, when)
     (:sum, [:tuple(items)]) => add_up(items, when)
     (:int | :round, [:fraction(code, _)]) => {
-      fixed = work_out(arguments, numbers => "{builtin.name}({numbers[0]})")
+      fixed = work_out(arguments, numbers => "{builtin}({numbers[0]})")
       if fixed is some(number) { return only(when, Value.of(number)) }
-      only(when, Value.of_sum(Sum.unknown("{builtin.name}({code})")))
+      only(when, Value.of_sum(Sum.unknown("{builtin}({code})")))
     }
     (:int | :round, [number]) if number.as_sum() is some(sum) => only(when, Value.of_sum(sum))
     (:round, [:fraction(_, _), :whole(places)]) => {
@@ -39,10 +39,13 @@ pub fn apply(builtin: Builtin, arguments: [Value], when: Conditions) -> List<Cas
     (:str, [:text(text)]) => only(when, :text(text))
     (:str, [:whole(number)]) => only(when, :text(Template.of_number(number.sum())))
     (:str, _) => fail refusal("text can only be built from text and whole numbers")
-    (:is_in, [item, :tuple(items)]) => is_in(item, items, when)
-    (:is_in, _) => fail refusal("`in` is only supported with a tuple")
-    (:abs | :min | :max | :sum | :int | :round, _) =>
-      fail refusal("{builtin.name} isn't supported with these arguments")
+    (:is_in(line), [item, group]) => {
+      shared_inputs.check_membership(item, group, line)
+      :tuple(items) = group else fail refusal("`in` is only supported with a tuple")
+      is_in(item, items, when)
+    }
+    (:abs | :min | :max | :sum | :int | :round | :is_in(_), _) =>
+      fail refusal("{builtin} isn't supported with these arguments")
   }
 }
 

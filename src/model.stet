@@ -146,7 +146,7 @@ pub spec fn apply(builtin: Builtin, arguments: [Object]) -> Object? {
     (:sum, [:tuple(items)]) => add_up(items)
     (:str, [:text(text)]) => :text(text)
     (:str, [:whole(number)]) => :text(signed_decimal(number))
-    (:is_in, [item, :tuple(items)]) => is_in(item, items)
+    (:is_in(_), [item, :tuple(items)]) => is_in(item, items)
     else => none
   }
 }
@@ -199,7 +199,7 @@ pub spec fn evaluate(expression: Expression, scope: [Variable]) -> Object? {
     :arithmetic(first, steps) => take_steps(try evaluate(first, scope), steps, scope)
     :comparison(left, relation, right, _) =>
       compare(try evaluate(left, scope), relation, try evaluate(right, scope))
-    :builtin(builtin, arguments, _) => {
+    :builtin(builtin, arguments) => {
       :tuple(items) = try evaluate_tuple(arguments, scope) else return :error
       apply(builtin, items)
     }

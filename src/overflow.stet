@@ -118,7 +118,7 @@ fn apply(builtin: Builtin, arguments: [Bound], line: Int) -> Bound {
     (:abs | :min | :max, _) => any_of(arguments)
     (:str, [x]) if x.largest == too_long => fail Overflow { line, danger: :text }
     (:str, _) => Bound.zero()
-    (:is_in, _) => Bound.truth()
+    (:is_in(_), _) => Bound.truth()
   }
 }
 
@@ -200,8 +200,7 @@ fn evaluate(expression: Expression, variables: Variables, line: Int) -> Bound {
       _ = evaluate(right, variables, line)
       Bound.truth()
     }
-    :builtin(builtin, arguments, _) =>
-      apply(builtin, evaluate_each(arguments, variables, line), line)
+    :builtin(builtin, arguments) => apply(builtin, evaluate_each(arguments, variables, line), line)
     :call(helper, arguments) => call(helper, evaluate_each(arguments, variables, line))
     :all_of(operands) | :any_of(operands) => any_of(evaluate_each(operands, variables, line))
     :choice(condition, yes, no) => {

@@ -54,7 +54,10 @@ pub table Operator | symbol: Str | divides: Bool {
 }
 
 pub type Relation = less | at_most | equal | not_equal | at_least | greater
-pub type Builtin = abs | min | max | sum | int | round | str | is_in
+
+// `is_in` is the operator `in`. It and `Expression.comparison` have a line, as shared_inputs.stet
+// refuses a comparison at its own line. Other code is refused at its statement's first line.
+pub type Builtin = abs | min | max | sum | int | round | str | is_in(line: Int)
 
 pub data Step { operator: Operator, operand: Expression }
 
@@ -65,7 +68,7 @@ pub type Expression =
   | item(tuple: Expression, position: Expression)
   | arithmetic(first: Expression, steps: List<Step>)  // worked out from left to right
   | comparison(left: Expression, relation: Relation, right: Expression, line: Int)
-  | builtin(function: Builtin, arguments: List<Expression>, line: Int)
+  | builtin(function: Builtin, arguments: List<Expression>)
   | call(helper: Function, arguments: List<Expression>)
   | all_of(List<Expression>)  // `and`
   | any_of(List<Expression>)  // `or`

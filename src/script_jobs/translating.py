@@ -195,7 +195,7 @@ class Translator:
                 case ast.JoinedStr(parts):
                     return Expression.arithmetic(literal(""), [self.step(ast.Add(), part) for part in parts])
                 case ast.FormattedValue(value, conversion=-1, format_spec=None):
-                    return Expression.builtin(Builtin.str, [self.expression(value)], value.lineno)
+                    return Expression.builtin(Builtin.str, [self.expression(value)])
                 case ast.FormattedValue(value):  # Before Python 3.12, its own line is where the whole string starts.
                     raise Refusal(value.lineno, "a format, such as `{x:.1f}` or `{x!r}`, isn't supported")
                 case ast.Subscript(items, position):
@@ -259,7 +259,7 @@ class Translator:
             self.module.bindings.check_unchanged(name, None)
             if len(arguments) == 1:
                 arguments = [as_tuple(arguments[0])]
-            return Expression.builtin(BUILTINS[name], self.expressions(arguments), node.lineno)
+            return Expression.builtin(BUILTINS[name], self.expressions(arguments))
         raise unsupported(node)
 
     def step(self, operator, operand):
@@ -281,7 +281,7 @@ class Translator:
                 relation = ast.NotEq()
             case ast.In() | ast.NotIn(), _:
                 with self.nested(node):
-                    is_in = Expression.builtin(Builtin.is_in, self.expressions([left, as_tuple(right)]), node.lineno)
+                    is_in = Expression.builtin(Builtin.is_in(node.lineno), self.expressions([left, as_tuple(right)]))
                 return is_in if isinstance(relation, ast.In) else negation(is_in)
         if type(relation) not in RELATIONS:
             raise unsupported(node)
