@@ -3,7 +3,7 @@ import ./conditions { Conditions }
 import ./model
 import ./shared_inputs { chosen }
 import ./sums { Sum, Values }
-import ./syntax { Builtin, Operator, Relation }
+import ./syntax { Builtin, Operator, Refusal, Relation }
 import ./templates { Template }
 import ./values {
   Case, Value, calculate, compare, continues, gives, objects, only, refusal, work_out,
@@ -24,18 +24,8 @@ pub fn apply(builtin: Builtin, arguments: [Value], when: Conditions) -> List<Cas
     (:max, [:tuple(items)]) => best_of(items, :greater, when)
     (:max, [_, _, ..]) => best_of(arguments, :greater, when)
     (:sum, [:tuple(items)]) => add_up(items, when)
-    (:int | :round, [:fraction(code, _)]) => {
-      fixed = work_out(arguments, numbers => "{builtin}({numbers[0]})")
-      if fixed is some(number) { return only(when, Value.of(number)) }
-      only(when, Value.of_sum(Sum.unknown("{builtin}({code})")))
-    }
-    (:int | :round, [number]) if number.as_sum() is some(sum) => only(when, Value.of_sum(sum))
-    (:round, [:fraction(_, _), :whole(places)]) => {
-      fixed = work_out(arguments, numbers => "round({numbers.join(", ")})")
-      only(when, :fraction("round({arguments[0].code()}, {places.sum()})", fixed))
-    }
-    (:round, [number, places]) if number.as_sum() is some(sum) and is_fixed_count(places) =>
-      only(when, Value.of_sum(sum))
+    (:int, [number]) => only(when, made_whole(:int, number))
+    (:round, _) => only(when, rounded(arguments))
     (:str, [:text(text)]) => only(when, :text(text))
     (:str, [:whole(number)]) => only(when, :text(Template.of_number(number.sum())))
     (:str, _) => fail refusal("text can only be built from text and whole numbers")
@@ -44,8 +34,37 @@ pub fn apply(builtin: Builtin, arguments: [Value], when: Conditions) -> List<Cas
       :tuple(items) = group else fail refusal("`in` is only supported with a tuple")
       is_in(item, items, when)
     }
-    (:abs | :min | :max | :sum | :int | :round | :is_in(_), _) =>
-      fail refusal("{builtin} isn't supported with these arguments")
+    (:abs | :min | :max | :sum | :int | :is_in(_), _) => fail wrong_arguments(builtin)
+  }
+}
+
+fn wrong_arguments(builtin: Builtin) -> Refusal {
+  refusal("{builtin} isn't supported with these arguments")
+}
+
+// Gives `int(number)` or `round(number)`.
+fn made_whole(builtin: Builtin, number: Value) -> Value {
+  if number.as_sum() is some(sum) { return Value.of_sum(sum) }
+
+  :fraction(code, _) = number else fail wrong_arguments(builtin)
+  fixed = work_out([number], numbers => "{builtin}({numbers[0]})")
+  if fixed is some(whole) {
+    Value.of(whole)
+  } else {
+    Value.of_sum(Sum.unknown("{builtin}({code})"))
+  }
+}
+
+fn rounded(arguments: [Value]) -> Value {
+  match arguments {
+    [number] => made_whole(:round, number)
+    [:fraction(_, _), :whole(places)] => {
+      fixed = work_out(arguments, numbers => "round({numbers.join(", ")})")
+      :fraction("round({arguments[0].code()}, {places.sum()})", fixed)
+    }
+    // Negative places would change a whole number, and places that aren't fixed might be negative.
+    [number, places] if number.as_sum() is some(sum) and is_fixed_count(places) => Value.of_sum(sum)
+    else => fail wrong_arguments(:round)
   }
 }
 
