@@ -1,21 +1,15 @@
 #!/bin/sh
 # Short functions with thousands of branches get their verdicts in seconds.
 set -eu
-. "$(dirname "$0")/large_functions"
+. "$(dirname "$0")/helpers"
+time_limit=45
 
-expect() {
-  wanted=$1
-  shift
-  check_within 45 "$@"
-  [ "$code" = "$wanted" ] || give_up "exit code $wanted"
-}
-
-seats 'a * (y + 1) >= b * (x + 1)' > count.py
-expect 1 -f f -i a b --tallies 0 1
+share_seats 'a * (y + 1) >= b * (x + 1)' > count.py
+expect 1 'biased: f' -f f -i a b --tallies 0 1
 grep -qxF 'f(a=0, b=0) returns (16, 0)' report
 
-districts 'abs(a& - b&)' "$fair" > count.py
-expect 0 $pairs -o A B
+recount_if_close 'abs(a& - b&)' "$fair_result" > count.py
+expect 0 'even: f' $(district_inputs 11) -o A B
 
-districts 'abs(b& - a&)' "'tie' if x == y else 'A' if x >= y else 'B'" > count.py
-expect 0 $pairs -o A B
+recount_if_close 'abs(b& - a&)' "'tie' if x == y else 'A' if x >= y else 'B'" > count.py
+expect 0 'even: f' $(district_inputs 11) -o A B

@@ -1,19 +1,7 @@
 #!/bin/sh
 # Runs the built program, $PROGRAM, on real files.
 set -eu
-
-# Checks count.py, and expects this exit code and a report that has this text.
-expect() {
-  wanted=$1 text=$2
-  shift 2
-  code=0
-  "$PROGRAM" count.py "$@" > report 2>&1 || code=$?
-  if [ "$code" != "$wanted" ] || ! grep -qF -- "$text" report; then
-    echo "expected exit code $wanted and \"$text\", but got $code:"
-    cat count.py report
-    exit 1
-  fi
-}
+. "$(dirname "$0")/helpers"
 
 printf 'def f(a, b):\n  if a != b: return "A" if a > b else "B"\n' > count.py
 expect 0 'even: f' -i a b -o A B
@@ -26,7 +14,7 @@ expect 1 '3 |   return "Zoë" if a >= b else "Al"' -i a b -o Zoë Al
 printf 'def f(a, b):\n  if a > b + 5000: return "A"\n' > count.py
 expect 3 'add up to 705 or less' -i a b -o A B
 
-# So does this, and every election has a wrong margin, which is reported once.
+# Every election in the default search has a wrong margin, which is reported once.
 printf 'def f(a, b):\n  if a > 5000: return "B"\n  return f"A by {a - b}"\n' > count.py
 expect 1 'add up to 705 or less' -i a b --names A B
 [ "$(grep -c '^f(' report)" = 1 ]
@@ -41,35 +29,48 @@ END
 expect 1 'add up to 705 or less' -i a b -o A B
 [ "$(grep SECRET report | sort -u)" = "    2 | $(sed -n 2p count.py)" ]
 
-# Whoever wins more districts wins. Each district triples the number of branches.
-districts() {
-  parameters= pairs= body=
-  for n in $(seq "$1"); do
-    parameters="${parameters}a$n, b$n, "
-    pairs="$pairs -i a$n b$n"
-    body="$body  lead += (a$n > b$n) - (a$n < b$n)\n"
-  done
-  printf "def f($parameters):\n  lead = 0\n$body  return lead\n" > count.py
+# Begins a function whose `lead` is how many more of these districts A has won than B has. Each
+# district triples the number of branches.
+count_leads() {
+  district_heading "$1"
+  echo '  lead = 0'
+  seq "$1" | sed 's/.*/  lead += (a& > b&) - (a& < b&)/'
 }
 
-districts 8
-expect 0 'even: f' $pairs -o 1 -1 --by-sign
+# Whoever wins more districts wins.
+{
+  count_leads 8
+  echo '  return lead'
+} > count.py
+expect 0 'even: f' $(district_inputs 8) -o 1 -1 --by-sign
 grep -qxF '  line 11 returns 0' report
 
-# The same, with a name and a calculated number in the result.
-sed -i '$d' count.py
-cat >> count.py <<'END'
+# The result may have a name and a calculated number.
+{
+  count_leads 8
+  cat <<'END'
   if not lead: return f"Tie, with {a1 + b1} votes in the capital"
   return f"{'Zoë' if lead > 0 else 'Al'} wins by {abs(lead)}", a1, b1
 END
-expect 0 "line 11 returns 'Tie, with <n> votes in the capital'" $pairs --names Zoë Al --tallies 1 2
+} > count.py
+expect 0 "line 11 returns 'Tie, with <n> votes in the capital'" \
+  $(district_inputs 8) --names Zoë Al --tallies 1 2
 
-districts 25
-expect 2 'too large to check' $pairs -o 1 -1 --by-sign
+# Counting the leads in 25 districts takes too many branches.
+{
+  count_leads 25
+  echo '  return lead'
+} > count.py
+expect 2 'too large to check' $(district_inputs 25) -o 1 -1 --by-sign
 
-# Printing who leads in each of those adds no branches.
-sed -i 's/lead += \(.*\)/print("Lead:", \1)/; s/return lead/return a1 - b1/' count.py
-expect 0 "isn't compared: lines $(seq -s ', ' 3 27)." $pairs -o 1 -1 --by-sign
+# Printing who leads in 25 districts adds no branches.
+{
+  district_heading 25
+  echo '  lead = 0'
+  seq 25 | sed 's/.*/  print("Lead:", (a& > b&) - (a& < b&))/'
+  echo '  return a1 - b1'
+} > count.py
+expect 0 "isn't compared: lines $(seq -s ', ' 3 27)." $(district_inputs 25) -o 1 -1 --by-sign
 
 # A helper of nearly the largest size is quoted to its end.
 {
@@ -79,8 +80,12 @@ expect 0 "isn't compared: lines $(seq -s ', ' 3 27)." $pairs -o 1 -1 --by-sign
 } > count.py
 expect 1 '49002 |   return z >= y' -f f -i a b -o A B --max-votes 2
 
-# So is one that does nothing but print, and the note has each of its lines.
-sed -i 's/z = x/print(f"x: {x:.1f}")/; s/return z/return x/' count.py
+# A helper of nothing but prints is quoted to its end too, and the note has each of its lines.
+{
+  echo 'def beats(x, y):'
+  yes '  print(f"x: {x:.1f}")' | head -n 49000
+  printf '  return x >= y\ndef f(a, b): return "A" if beats(a, b) else "B"\n'
+} > count.py
 expect 1 '49002 |   return x >= y' -f f -i a b -o A B --max-votes 2
 seq -s ', ' 2 49001 | sed "s/.*/What it prints isn't compared: lines &./" > note
 sed -n 2p report | cmp - note
