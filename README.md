@@ -1,11 +1,21 @@
 # Even Treatment Checker
 
-Checks that a Python counting function doesn't care which candidate is listed first. It swaps the two candidates throughout the function, and matches the branches against the original's. Where one doesn't match, it tries small vote counts to find unequal treatment.
+This command is for a returning officer who wants to know, before an election, that the counting script doesn't care which candidate is listed first. You give it a short Python function, and say which inputs and results belong to each candidate. It then tells you that the function treats the two alike, or shows you vote counts for which it doesn't, or says that it can't decide.
+
+It swaps the two candidates throughout the function, and matches the branches against the original's. Where one doesn't match, it tries small vote counts to find unequal treatment.
 
 ## Running it
-Build it with `stet build`, which needs Python 3.11 or later and a C compiler. That writes tmp/main, and a folder main.foreign that has to stay beside it.
+Build it by running `stet build` in this folder, which needs Python 3.11 or later and a C compiler. That writes tmp/main, and a folder main.foreign that has to stay beside it.
 
-Say which parameters and which results belong to each candidate:
+This script gives a tie to Alice:
+
+    $ cat examples/president.py
+    def winner(alice, bob):
+        if alice >= bob:
+            return "Alice"
+        return "Bob"
+
+To check it, name each candidate's parameter after `--inputs`, and each candidate's result after `--outcomes`:
 
     $ tmp/main examples/president.py --inputs alice bob --outcomes Alice Bob
     biased: winner treats the two candidates differently.
@@ -15,9 +25,18 @@ Say which parameters and which results belong to each candidate:
         3 |         return "Alice"
     Swapping the candidates leaves these counts the same, so it should also return 'Bob'.
 
+The report's first word is the verdict, and the exit code gives it too.
+
+| Exit code | Verdict | Meaning |
+|-|-|-|
+| 0 | even | Every branch matched. Read the next section before you sign it off. |
+| 1 | biased | For the counts that are printed, swapping the candidates doesn't swap the result. |
+| 3 | undecided | A branch didn't match, and no example was found. `--max-votes N` searches further. |
+| 2 | | The function or the command line was refused, and the message says why. |
+
 Each call in an example quotes the statements that ran: the function's own, and then those of each helper that ran, under its `def` line. A control or invisible character in a result is written as Python's `repr` has it, such as `\n` or `\u200b`.
 
-Repeat `--inputs` (`-i`) or `--outcomes` (`-o`) for more pairs. What you don't pair, such as spoiled ballots or "tie", belongs to neither candidate.
+Repeat `--inputs` (`-i`) or `--outcomes` (`-o`) for more pairs. What you don't pair, such as spoiled ballots or "tie", belongs to neither candidate. If the file has several functions, choose one with `--function` (`-f`).
 
     $ tmp/main examples/treasurer.py --function winner -i alice_first bob_first -i alice_second bob_second -o Alice Bob
     even: winner treats the two candidates alike, whatever the counts.
@@ -26,16 +45,17 @@ Repeat `--inputs` (`-i`) or `--outcomes` (`-o`) for more pairs. What you don't p
       line 10 returns 'no quorum'
       line 14 returns 'tie'
 
-**Reading that list is the returning officer's job.** With `--outcomes` the checker doesn't guess whose a result is, so a function is still called even if its tie returns "Alice (on a tie)" or a misspelled "alice", or raises `AliceWins`. Sign it off only if nothing in the list favors a candidate.
-
-| Exit code | Verdict | Meaning |
-|-|-|-|
-| 0 | even | Every branch matched. |
-| 1 | biased | For the counts that are printed, swapping the candidates doesn't swap the result. |
-| 3 | undecided | A branch didn't match, and no example was found. `--max-votes N` searches further. |
-| 2 | | The function or the command line was refused, and the message says why. |
-
 An outcome is a word or a Python literal, such as `-1`, `True` or `"('A', 'B')"`. For a function like `return a - b`, use `--by-sign -o 1 -1`.
+
+## What "even" doesn't cover
+"Even" means that swapping the candidates' counts always swaps the result. Two checks are still the returning officer's job.
+- **Read the list of results that aren't swapped.** With `--outcomes` the checker doesn't guess whose a result is, so a function is still called even if its tie returns "Alice (on a tie)" or a misspelled "alice", or raises `AliceWins`. Sign it off only if nothing in the list favors a candidate.
+- **Read the words that the report doesn't show.** A function is still called even if it prints "Alice wins" when Bob has won. Every exception is the same outcome, so its kind and message aren't compared, even with `--names`. With `--names`, a result that has a name isn't listed, whatever else it says.
+
+"Even" also has these limits.
+- It says nothing of a call that passes anything but whole numbers from 0 up. A function is still called even if it favors Alice when `rule == ("first",)`, when `bonus < 0`, or when her own count is `None`.
+- For a function that has floats, or that prints a calculated number or writes one as text, it covers only counts below 2^63.
+- It takes the script's author to be careless at worst, and not hostile. Nothing checks that the file, or a module that it imports, doesn't change its names by reflection, as `globals()["MARGIN"] = 1` does.
 
 ## Results with names and numbers
 For results such as "Alice wins by 12" or `("Alice", margin)`, give `--names`, `--tallies` or both in place of `--outcomes`. Each can be repeated. A result may then hold whole numbers that are calculated from the counts, which are shown as `<n>` outside an example. Apart from tallies, they have to be the same after the swap.
@@ -73,12 +93,10 @@ A function or a helper may print its working. What's printed isn't part of the r
       line 4 returns 'no votes'
       line 7 returns 'tie'
 
-**Reading the printed words for fairness is the returning officer's job.** A function is still called even if it prints "Alice wins" when Bob has won.
-
 A print's values are still worked out, since one may stop the count. `print(a / b)` is a bias, because it raises an exception when only the second candidate has no votes.
 
 ## What a function may use
-Its parameters are whole numbers from 0 up, apart from any that are passed a name. Without `--names` or `--tallies` it returns fixed values, and even with them it can't return a calculated float. Anything that isn't listed here is refused, with its line. Apart from working out its constants, the rest of the file is never run.
+Its parameters are whole numbers from 0 up, apart from any that are passed a name. Without `--names` or `--tallies` it returns fixed values, and even with them it can't return a calculated float. Anything that isn't listed here is refused, with its line. Apart from working out its constants, the rest of the file is never run. A function may use:
 - `if`, assignments, `return`, `raise` and `assert`
 - `+ - * / // %`, comparisons, `in`, `is None`, `and`, `or`, `not` and `x if c else y`
 - whole numbers, floats, strings, `True`, `False`, `None` and tuples, with `t[0]` for an item
@@ -88,16 +106,16 @@ Its parameters are whole numbers from 0 up, apart from any that are passed a nam
 - other loop-free functions from the same file
 - the file's constants, even as a default. One may be worked out from literals and earlier constants by `+ - * / // %`, with `+` joining texts too, or be unpacked from a tuple of those. It's refused if it rests on any other code or on a name that the file may bind again, or if working it out raises an exception
 
-**A parameter that belongs to neither candidate is taken for a whole number,** unless it's passed a name. So a function is refused if it compares one with text or `None`, as `rule == "first"` and `casting_vote is None` do, even through a variable or a helper. A candidate's own count, or a calculated value, may be compared so. The limit that remains is that "even" says nothing of a call that passes anything but whole numbers from 0 up. A function is still called even if it favors Alice when `rule == ("first",)`, when `bonus < 0`, or when her own count is `None`.
+**A parameter that belongs to neither candidate is taken for a whole number,** unless it's passed a name. So a function is refused if it compares one with text or `None`, as `rule == "first"` and `casting_vote is None` do, even through a variable or a helper. A candidate's own count, or a calculated value, may be compared so.
 
-Floats are rounded, so their sums aren't reordered, and they often leave a function undecided. `a > total / 2` does, where `2 * a > total` can be matched. Two fixed numbers are compared exactly, even if they're floats. For a function that has floats, or that prints a calculated number or writes one as text, "even" covers counts below 2^63.
+Floats are rounded, so their sums aren't reordered, and they often leave a function undecided. `a > total / 2` does, where `2 * a > total` can be matched. Two fixed numbers are compared exactly, even if they're floats.
 
 ## What's proved
 The proofs cover the checker's reasoning. Reading the Python (src/script.py and src/script_jobs/), the account of what Python does (src/model.stet) and the wording of the report are only tested. The proofs take it that a call gives every argument, and that no number is too large to print or put in text.
 
 The first three rules are proved **only for counts that use no division or floats.** That leaves out any counts for which the call, or the swapped call, uses `/`, `//` or `%`, or calculates with, compares or tests a float, even in a print. For those, the matching of branches is proved, but finding the right branches is only tested.
-- **"Even" is true.** A function is only called even if, for all counts from 0 up, swapping the candidates swaps its outcome, with its names, tallies and other numbers. Every exception is the same outcome, even one in working out a printed value. So an exception's kind and message aren't compared, even with `--names`.
-- **No result goes unmentioned.** If a function is called even, whatever it gives for any counts from 0 up is either paired or listed. With `--names` or `--tallies`, "paired" means that it has a name or is nothing but tallies, so a result with a name isn't listed, whatever else it says.
+- **"Even" is true.** A function is only called even if, for all counts from 0 up, swapping the candidates swaps its outcome, with its names, tallies and other numbers. Every exception is the same outcome, even one in working out a printed value.
+- **No result goes unmentioned.** If a function is called even, whatever it gives for any counts from 0 up is either paired or listed. With `--names` or `--tallies`, "paired" means that it has a name or is nothing but tallies.
 - **No difference is dropped.** If a branch treats the candidates differently, either it's undecided, or an example ends on its line with its outcome. If that outcome holds a calculated number, only the line is proved.
 
 The rest hold for any counts.
@@ -108,24 +126,31 @@ The rest hold for any counts.
 - **Whole-number sums are put in one standard order,** however their terms are ordered or bracketed, and adding, subtracting and multiplying them gives the right value. That reordering a sum never changes the verdict is only tested.
 
 ## What's only tested
-Most of these are tried on random functions, against plain Python running the untouched file. Those include `--by-sign`, two pairs of outcomes, names, tallies, prints, and counts up to about 2^62.
-- Reading and translating the Python, `--by-sign` and the file's encoding included. That the model agrees with Python, and has an answer for any function without division or floats.
-- The branches of division and floats, and each branch's line. A quotient or a float is known by its text, and it's only tested that equal texts mean equal numbers.
-- That two fixed numbers compare as they do in Python, where either is a float.
-- That the list has the results of counts that use division or floats, and has no paired result. Its lines and its order.
-- That an example quotes the statements that ran, and no others. That's tried on random files with many layouts.
-- That a function isn't called even if a float could overflow in it, or a number could be too large for Python to print or write as text, for counts below 2^63.
-- That nothing a script prints appears outside a quoted line, that changing its fixed words never changes the verdict, and that the note has each print's line.
-- That a pair of inputs with different defaults is refused, and so is comparing a parameter of neither candidate's with text or `None`.
-- That code that isn't understood is refused with its line, and so is a name that the file may bind again. That the parts that aren't read are never run: annotations, defaults, an exception's details and the rest of the file.
-- That a constant has the value that Python gives it, and acts as that value would if it were written out.
-- That reordering a sum leaves the branches and the verdict alone, even inside a result.
-- That results which are shown alike share one entry or example, and that an example with a calculated number goes with the right branch.
-- That the search misses nothing within its limit, and that Python's answers are passed on faithfully.
-- Reading the pairs of outcomes, names and tallies from the command line, refusing wrong ones, and passing names as parameters.
-- That no two results of real calls are shown alike, and that no control character is shown. Every character is compared with Python's `repr`.
-- The report and the exit code. The calls that are printed for random functions are tried in Python.
-- That 16 seats or 11 districts get a verdict in seconds, and that a function is refused as too large if its branches take over a minute to match. slow/minute.sh tries the full minute, and is run by hand.
-- That common even functions are recognized. A checker that called nothing even would pass the proofs.
+Most of these tests write random functions, and compare the checker with plain Python running the untouched file. The functions use `--by-sign`, two pairs of outcomes, names, tallies and prints, and are tried with counts up to about 2^62. What matters most to a returning officer comes first.
 
-The script's author is taken to be careless at worst, and not hostile. Nothing checks that the file, or a module that it imports, doesn't change its names by reflection, as `globals()["MARGIN"] = 1` does. "Even" assumes that it doesn't.
+**An "even" verdict rests on these tests, as well as on the proofs.**
+- The Python is read and translated correctly, in the file's own encoding and under `--by-sign` too. A constant has the value that Python gives it, and acts as that value would if it were written out.
+- The account of Python that the proofs use agrees with Python, and has an answer for any function without division or floats.
+- The right branches are found for division and floats. The checker knows a quotient or a float by its text, and equal texts mean equal numbers. Two fixed numbers compare as they do in Python, even if either is a float.
+- A function isn't called even if a float could overflow in it, or a number could be too large for Python to print or write as text, for counts below 2^63.
+- The list of results that aren't swapped has those of counts that use division or floats, and has no paired result. Its lines and its order are right.
+- The pairs of outcomes, names and tallies are read correctly from the command line, and names are passed as the right parameters.
+
+**What can't be checked is refused.**
+- Code that isn't understood is refused with its line, and so is a name that the file may bind again.
+- The parts that aren't read are never run. Those are annotations, defaults, an exception's details and the rest of the file.
+- A pair of inputs with different defaults is refused, and so is a wrong pair on the command line. So is comparing a parameter of neither candidate's with text or `None`.
+- A function is refused as too large if its branches take over a minute to match. slow/minute.sh tries the full minute, and is run by hand.
+
+**The report says what was found.**
+- The report and the exit code agree with the findings, and each branch has the right line. The calls that are printed for random functions are tried in Python.
+- An example quotes the statements that ran, and no others. That's tried on random files with many layouts.
+- Results that are shown alike share one entry or example, and an example with a calculated number goes with the right branch.
+- No two results of real calls are shown alike, and no control character is shown. Every character is compared with Python's `repr`.
+- Nothing that a script prints appears outside a quoted line, and the note on prints has each one's line.
+
+**The checker gives an answer when it should.**
+- Common even functions are recognized. A checker that called nothing even would pass the proofs.
+- The search misses nothing within its limit, and Python's answers are passed on faithfully.
+- Reordering a sum leaves the branches and the verdict alone, even inside a result. Changing the fixed words that a script prints never changes the verdict.
+- A function that shares out 16 seats, or adds up 11 districts, gets its verdict in seconds.
