@@ -54,6 +54,7 @@ An outcome is a word or a Python literal, such as `-1`, `True` or `"('A', 'B')"`
 
 "Even" also has these limits.
 - It says nothing of a call that passes anything but whole numbers from 0 up. A function is still called even if it favors Alice when `rule == ("first",)`, when `bonus < 0`, or when her own count is `None`.
+- It assumes that printing succeeds. A function that prints "Łukasz wins" or "Bob wins" is even, though on a terminal that can't show Ł it raises an exception just when Łukasz wins.
 - For a function that has floats, or that prints a calculated number or writes one as text, it covers only counts below 2^63.
 - It takes the script's author to be careless at worst, and not hostile. Nothing checks that the file, or a module that it imports, doesn't change its names by reflection, as `globals()["MARGIN"] = 1` does.
 
@@ -109,6 +110,18 @@ Its parameters are whole numbers from 0 up, apart from any that are passed a nam
 **A parameter that belongs to neither candidate is taken for a whole number,** unless it's passed a name. So a function is refused if it compares one with text or `None`, as `rule == "first"` and `casting_vote is None` do, even through a variable or a helper. A candidate's own count, or a calculated value, may be compared so.
 
 Floats are rounded, so their sums aren't reordered, and they often leave a function undecided. `a > total / 2` does, where `2 * a > total` can be matched. Two fixed numbers are compared exactly, even if they're floats.
+
+## When a script is undecided or refused
+**A quorum can put a tie beyond the search.** By default the search tries the smallest elections, about 250,000 of them. That's up to 705 votes in all for two inputs, 47 for four and 20 for six. So with three polling stations and a quorum of 50, a tie that goes to Alice is undecided. `--max-votes 50` finds it, but takes a minute or two.
+
+A fair script can be refused, though a small change often gets it through.
+- **Under `--by-sign`, a result that isn't a number is refused,** as in `return "no quorum"` or `return a - b if a + b >= 10 else None`. Only a plain `return`, `return None` or the return of a constant that's `None` is allowed.
+- **A helper can't be called with a keyword, or with an argument left to its default.** For `def beats(x, y, margin=0)`, write `beats(a, b, 0)`.
+- **A helper's call can't be a statement of its own,** even if it only prints, as `banner()` does. Text can't be repeated either, so `print("-" * 20)` is refused.
+- **A format can be refused for what a negative count would do.** After `share = a / total if total > 0 else None`, printing `{share:.1%}` is refused if the function has only returned for `total == 0`. Test `total <= 0` instead.
+- **A parameter has to be named as Python normalizes it.** If the file spells it `nº1`, write `no1` on the command line.
+- **Each `elif` counts as a level of nesting,** so a flat chain of about 48 tests is refused as nested too deeply.
+- **A function with too many branches is refused as too large,** at about 10,000 of them. Comparing each of seven candidates with all the others is too much, where six are fine. So is an `if` and an `elif` in each of eight districts, even if they only print, but `print("Alice" if ... else ...)` adds no branches. This refusal comes after a stack trace on standard error, which isn't a crash.
 
 ## What's proved
 The proofs cover the checker's reasoning. Reading the Python (src/script.py and src/script_jobs/), the account of what Python does (src/model.stet) and the wording of the report are only tested. The proofs take it that a call gives every argument, and that no number is too large to print or put in text.
