@@ -56,6 +56,7 @@ An outcome is a word or a Python literal, such as `-1`, `True` or `"('A', 'B')"`
 - It says nothing of a call that passes anything but whole numbers from 0 up. A function is still called even if it favors Alice when `rule == ("first",)`, when `bonus < 0`, or when her own count is `None`.
 - It assumes that printing succeeds. A function that prints "Łukasz wins" or "Bob wins" is even, though on a terminal that can't show Ł it raises an exception just when Łukasz wins.
 - For a function that has floats, or that prints a calculated number or writes one as text, it covers only counts below 2^63.
+- For counts that use division or floats, it rests partly on tests, and not on proofs alone. "What's proved" below has the details.
 - It takes the script's author to be careless at worst, and not hostile. Nothing checks that the file, or a module that it imports, doesn't change its names by reflection, as `globals()["MARGIN"] = 1` does.
 
 ## Results with names and numbers
@@ -121,7 +122,7 @@ A fair script can be refused, though a small change often gets it through.
 - **A format can be refused for what a negative count would do.** After `share = a / total if total > 0 else None`, printing `{share:.1%}` is refused if the function has only returned for `total == 0`. Test `total <= 0` instead.
 - **A parameter has to be named as Python normalizes it.** If the file spells it `nº1`, write `no1` on the command line.
 - **Each `elif` counts as a level of nesting,** so a flat chain of about 48 tests is refused as nested too deeply.
-- **A function with too many branches is refused as too large,** at about 10,000 of them. Comparing each of seven candidates with all the others is too much, where six are fine. So is an `if` and an `elif` in each of eight districts, even if they only print, but `print("Alice" if ... else ...)` adds no branches. This refusal comes after a stack trace on standard error, which isn't a crash.
+- **A function with too many branches is refused as too large,** at about 10,000 of them. Six candidates can each be compared with all the others, but seven can't. An `if` and an `elif` in each of eight districts are too many as well, even if they only print, though `print("Alice" if ... else ...)` adds no branches. This refusal comes after a stack trace on standard error, which isn't a crash.
 
 ## What's proved
 The proofs cover the checker's reasoning. Reading the Python (src/script.py and src/script_jobs/), the account of what Python does (src/model.stet) and the wording of the report are only tested. The proofs take it that a call gives every argument, and that no number is too large to print or put in text.
